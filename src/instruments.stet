@@ -1,0 +1,103 @@
+// The names by which publishers and librarians know each instrument.
+import unicode
+
+// The instruments that one player might change between.
+pub type Family =
+  | flutes
+  | oboes
+  | clarinets
+  | bassoons
+  | saxophones
+  | horns
+  | trumpets
+  | low_brass
+  | percussion
+  | harps
+  | keyboards
+  | strings
+
+// The other spellings are in lower case, and those in English are singular.
+pub table Instrument | title: Str        | family: Family | spellings: Str {
+  piccolo            | "Piccolo"         | :flutes        | "picc,ottavino,flauto piccolo,petite flûte"
+  flute              | "Flute"           | :flutes        | "fl,flauto,flauti,flöte,flöten,flûte"
+  alto_flute         | "Alto Flute"      | :flutes        | "alto fl,altflöte"
+  oboe               | "Oboe"            | :oboes         | "ob,oboi,oboen,hautbois"
+  english_horn       | "English Horn"    | :oboes         | "eh,eng horn,cor anglais,corno inglese"
+  clarinet           | "Clarinet"        | :clarinets     | "cl,clarinetto,clarinetti,klarinette"
+  e_flat_clarinet    | "E-flat Clarinet" | :clarinets     | "piccolo clarinet"
+  bass_clarinet      | "Bass Clarinet"   | :clarinets     | "bcl,bass cl,clarinetto basso"
+  bassoon            | "Bassoon"         | :bassoons      | "bsn,fg,fagott,fagotto,fagotti,basson"
+  contrabassoon      | "Contrabassoon"   | :bassoons      | "cbsn,double bassoon,kontrafagott"
+  alto_sax           | "Alto Saxophone"  | :saxophones    | "alto sax"
+  tenor_sax          | "Tenor Saxophone" | :saxophones    | "tenor sax"
+  horn               | "Horn"            | :horns         | "hn,french horn,cor,corno,corni,hörner"
+  wagner_tuba        | "Wagner Tuba"     | :horns         | "wagnertuba"
+  trumpet            | "Trumpet"         | :trumpets      | "tpt,tromba,trombe,trompete,trompette"
+  cornet             | "Cornet"          | :trumpets      | "cnt"
+  trombone           | "Trombone"        | :low_brass     | "tbn,trb,tromboni,posaune,posaunen"
+  bass_trombone      | "Bass Trombone"   | :low_brass     | "bass tbn,trombone basso"
+  tuba               | "Tuba"            | :low_brass     | "tba"
+  timpani            | "Timpani"         | :percussion    | "timp,pauken,timbale"
+  percussion         | "Percussion"      | :percussion    | "perc,schlagzeug"
+  harp               | "Harp"            | :harps         | "hp,arpa,harfe,harpe"
+  piano              | "Piano"           | :keyboards     | "pno,pianoforte,klavier"
+  celesta            | "Celesta"         | :keyboards     | "celeste"
+  organ              | "Organ"           | :keyboards     | "organo,orgel,orgue"
+  violin             | "Violin"          | :strings       | "vn,vln,violino,violini,violine,violon"
+  viola              | "Viola"           | :strings       | "va,vla,bratsche"
+  cello              | "Cello"           | :strings       | "vc,vlc,celli,violoncello,violoncelli"
+  double_bass        | "Double Bass"     | :strings       | "db,cb,bass,basso,contrabass,contrabasso,kontrabass"
+}
+
+const by_spelling: Map<Text, Instrument> = index_spellings()
+
+fn index_spellings() -> Map<Text, Instrument> {
+  var index = Map<Text, Instrument>()
+  for instrument in Instrument.all {
+    index[instrument.title.lower_ascii()] = instrument
+    for spelling in instrument.spellings.split(',') { index[spelling] = instrument }
+  }
+
+  index
+}
+
+fn singular(word: Str) -> Str {
+  if word.ends_with("sses") { return word.trim_suffix("es") }
+  if word.size < 3 or ["ss", "is", "us"].any(ending => word.ends_with(ending)) { return word }
+  word.trim_suffix("s")
+}
+
+fn capitalized(word: Str) -> Text {
+  var result_word = ""
+  for letter in word.chars {
+    result_word.push_char(if result_word.is_empty() { unicode.title_char(letter) } else { letter })
+  }
+
+  result_word
+}
+
+// These make a different part, wherever they stand in its name.
+fn is_role(word: Str) -> Bool { word is "solo" | "offstage" }
+
+// Looks up an instrument by the lower-case words of its name.
+pub fn find(words: [Text]) -> Instrument? {
+  by_spelling.get(
+    words.filter(word => not is_role(word)).map(word => Text(singular(word))).join(" ")
+  )
+}
+
+// The one spelling by which these lower-case words are compared and shown. A word that isn't
+// understood is kept, so that a Bass Flute is never taken for a Flute.
+pub fn standard_name(words: [Text], key: Text?) -> Text {
+  var name = words.filter(word => is_role(word)).sorted().map(word => capitalized(word))
+  match find(words) {
+    // The small clarinets have their own player, unlike those in A, B-flat and C.
+    some(:clarinet) if key == "Eb" or key == "D" => name.push(Instrument.e_flat_clarinet.title)
+    some(instrument) => name.push(instrument.title)
+    none => for word in words {
+      if not is_role(word) { name.push(capitalized(singular(word))) }
+    }
+  }
+
+  name.join(" ")
+}

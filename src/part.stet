@@ -1,0 +1,40 @@
+// A part is one line of music, such as Horn 2 in F or Violin 1b.
+
+pub type Number = Int where 1 <= it <= 99
+
+// One line of a divided section.
+pub type Division = a | b | c | d | e | f | g | h
+
+pub data Part {
+  instrument: Text,
+  number: Number? = none,
+  division: Division? = none,
+  key: Text? = none,
+}
+
+pub fn Part.title(self) -> Text {
+  var title = copy @instrument
+  if @number is not none or @division is not none { title += " " }
+  if @number is some(number) { title += "{number}" }
+  if @division is some(division) { title += division.name }
+  if @key is some(key) { title += " in {key}" }
+  title
+}
+
+pub fn titles(parts: [Part]) -> Text { parts.map(part => part.title()).join(", ") }
+
+// Whether a player who is assigned `wanted` can play from this part.
+pub fn Part.serves(self, wanted: Part) -> Bool {
+  claim if self == wanted { result }
+
+  // Nobody is given the music of another instrument, chair, division or transposition.
+  claim if result { @instrument == wanted.instrument }
+  claim if result { (@number else 1) == (wanted.number else 1) }
+  claim if result and @division is not none { @division == wanted.division }
+  claim if result and @key is some(printed) and wanted.key is some(asked) { printed == asked }
+
+  @instrument == wanted.instrument
+    and (@number == wanted.number or (@number is none and wanted.number == 1))
+    and (@division is none or @division == wanted.division)
+    and (@key is none or wanted.key is none or @key == wanted.key)
+}
