@@ -1,0 +1,142 @@
+// Splits a name such as "1st & 2nd Horns in F" into the pieces that have a meaning.
+import unicode
+import ./part { Division, Number }
+
+pub type Token = word(Text) | number(Number) | division(Division) | key(Text) | dash | joiner
+
+type CharKind = letter | digit | sign | space
+
+fn kind_of(char: Char) -> CharKind {
+  if char.is_digit() { return :digit }
+  if char is '-' | '–' | ',' | ';' | '&' | '+' | '/' { return :sign }
+  if char is '\'' | '’' | '#' or unicode.is_letter(char) { :letter } else { :space }
+}
+
+// Runs of letters, runs of digits and single signs, in lower case.
+fn pieces_of(name: Str) -> List<Text> {
+  chars = unicode.lower(unicode.nfc(name)).replace("♭", "b").replace("♯", "#").char_list()
+  var pieces = List<Text>(), previous = CharKind.space
+  for at, char in chars {
+    kind = kind_of(char)
+    if char is '_' | '.' and previous == :digit and chars.get(at + 1)?.is_digit() == true {
+      pieces.push(",")  // As in Horns_1_2.
+    } else if kind != :space {
+      if kind != previous or kind == :sign { pieces.push("") }
+      pieces[pieces.size - 1].push_char(char)
+    }
+
+    previous = kind
+  }
+
+  pieces
+}
+
+const romans: List<Text> = ["i", "ii", "iii", "iv", "v", "vi", "vii", "viii", "ix", "x"]
+const ordinals: List<Text> = ["first", "second", "third", "fourth", "fifth", "sixth"]
+
+fn spelled_number(piece: Str) -> Number? {
+  Number.of(1 + try (romans.find(piece) else ordinals.find(piece)))
+}
+
+table note_name(piece: Str) -> Str? {
+  "c" or "do"           => "C"
+  "d" or "re"           => "D"
+  "e" or "mi"           => "E"
+  "f" or "fa"           => "F"
+  "g" or "sol"          => "G"
+  "a" or "la"           => "A"
+  "b" or "h"            => "B"
+  "db"                  => "Db"
+  "eb" or "es" or "mib" => "Eb"
+  "f#"                  => "F#"
+  "ab"                  => "Ab"
+  "bb" or "sib"         => "Bb"
+  else                  => none
+}
+
+// Reads a key from the front, with the number of pieces that spell it.
+fn leading_key(pieces: [Text]) -> (Text, Int)? {
+  note = try note_name(try pieces.first())
+  match pieces {
+    [_, "flat", ..] => ("{note}b", 2)
+    [_, "-", "flat", ..] => ("{note}b", 3)
+    else => (note, 1)
+  }
+}
+
+// Reads a key, if that's what comes next. A bare letter is one only before the instrument, as in
+// "F Horn", or in a list of keys, as in "in Bb and A". Elsewhere it's a division.
+fn next_key(pieces: [Text], earlier: [Token]) -> (Text, Int)? {
+  if pieces[0] == "in" {
+    (key, size) = try leading_key(pieces[1..])
+    return (key, size + 1)
+  }
+
+  (key, size) = try leading_key(pieces)
+  if size > 1 or pieces[0] is "bb" | "eb" { return (key, size) }
+  if pieces[0].size > 1 { return none }
+
+  follows_joiner = earlier.last() is none | some(:joiner)
+  precedes_word = pieces.get(1) is some(next) and next.size > 1 and not is_joiner(next)
+  is_listed = earlier is [.., :key(_), :joiner]
+  if follows_joiner and (precedes_word or is_listed) { (key, size) } else { none }
+}
+
+fn is_joiner(piece: Str) -> Bool {
+  piece is "," | ";" | "&" | "+" | "/" | "and" | "und" | "et" | "doubling" | "dbl" | "also"
+}
+
+// Reads what comes next, with the number of pieces that spell it. Returns none for a number that
+// can't be a part's.
+fn next_tokens(pieces: [Text], earlier: [Token]) -> (List<Token>, Int)? {
+  if next_key(pieces, earlier) is some((key, size)) { return ([:key(key)], size) }
+
+  piece = pieces[0]
+  next: Str = pieces.get(1) else ""
+  if piece[0].is_digit() {
+    number = try Number.of(try piece.to_int())
+    return ([:number(number)], if next is "st" | "nd" | "rd" | "th" { 2 } else { 1 })
+  }
+
+  if piece is "div" | "divisi" {
+    line = next.to_int() else spelled_number(next) else return ([], 1)
+    return ([:division(try Division.all.get(line - 1))], 2)
+  }
+
+  // The Italian for "and" is only a division if nothing follows for it to join.
+  if is_joiner(piece) or (piece == "e" and next != "" and not is_joiner(next)) {
+    return ([:joiner], 1)
+  }
+
+  (word_tokens(piece), 1)
+}
+
+fn word_tokens(piece: Str) -> List<Token> {
+  if piece is "-" | "–" { return [:dash] }
+  if piece is "upper" | "outside" { return [:division(:a)] }
+  if piece is "lower" | "inside" { return [:division(:b)] }
+  if Division.from_name(piece) is some(division) { return [:division(division)] }
+  if spelled_number(piece) is some(number) { return [:number(number)] }
+
+  // As in Violin IIb.
+  for division in Division.all {
+    if piece.strip_suffix(division.name) is some(roman) and roman is "i" | "ii" | "iii" {
+      return word_tokens(roman) + [:division(division)]
+    }
+  }
+
+  [:word(piece)]
+}
+
+// Returns none if the name has a number that can't be a part's, such as a year.
+pub fn read(name: Str) -> List<Token>? {
+  pieces = pieces_of(name)
+  var tokens = List<Token>(), at = 0
+  while at < pieces.size {
+    (found, size) = try next_tokens(pieces[at..], tokens)
+    tokens.append(found)
+    at += size
+  }
+
+  tokens
+}

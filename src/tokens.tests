@@ -1,0 +1,31 @@
+test "a number can be written in several ways" {
+  expect read("Horn {each("2", "02", "II", "2nd", "second")}") == [:word("horn"), :number(2)]
+  expect read("horn2") == [:word("horn"), :number(2)]
+  expect read("Horn {each("0", "1812", "99999999999999999999")}") is none
+}
+
+test "so can a division" {
+  name = "Violin {each("1b", "Ib", "I (div. b)", "1 div. 2", "1 divisi II", "1 lower", "1 inside")}"
+  expect read(name) == [:word("violin"), :number(1), :division(:b)]
+  expect read("Viola div.") == [:word("viola")]
+}
+
+test "so can a key" {
+  expect read("Clarinet {each("in Bb", "in B♭", "in B-flat", "(B flat)", "Bb", "in Sib")}")
+    == [:word("clarinet"), :key("Bb")]
+  expect read("F Horn") == [:key("F"), :word("horn")]
+}
+
+test "a single letter depends on where it stands" {
+  expect read("Cello e Basso") == [:word("cello"), :joiner, :word("basso")]
+  expect read("Cello e") == [:word("cello"), :division(:e)]
+  expect read("Horn in E") == [:word("horn"), :key("E")]
+  expect read("Cl in Bb/A") == [:word("cl"), :key("Bb"), :joiner, :key("A")]
+  expect read("Vla a/b") == [:word("vla"), :division(:a), :joiner, :division(:b)]
+}
+
+test "an underscore is a space, except between digits" {
+  expect read("Horns_1_2") == [:word("horns"), :number(1), :joiner, :number(2)]
+}
+
+test "any text can be read or refused" (name: Text) { _ = read(name) }
