@@ -68,23 +68,26 @@ fn singular(word: Str) -> Str {
 }
 
 fn capitalized(word: Str) -> Text {
-  var result_word = ""
+  var letters = ""
   for letter in word.chars {
-    result_word.push_char(if result_word.is_empty() { unicode.title_char(letter) } else { letter })
+    letters.push_char(if letters.is_empty() { unicode.title_char(letter) } else { letter })
   }
 
-  result_word
+  letters
 }
 
 // These make a different part, wherever they stand in its name.
-fn is_role(word: Str) -> Bool { word is "solo" | "offstage" }
+pub fn is_role(word: Str) -> Bool { word is "solo" | "offstage" | "banda" }
+
+// The words that name the instrument itself, in the singular.
+fn instrument_words(words: [Text]) -> List<Text> {
+  var kept = words.filter(word => not is_role(word))
+  if kept.pop() is some(last) { kept.push(singular(last)) }
+  kept
+}
 
 // Looks up an instrument by the lower-case words of its name.
-pub fn find(words: [Text]) -> Instrument? {
-  by_spelling.get(
-    words.filter(word => not is_role(word)).map(word => Text(singular(word))).join(" ")
-  )
-}
+pub fn find(words: [Text]) -> Instrument? { by_spelling.get(instrument_words(words).join(" ")) }
 
 // The one spelling by which these lower-case words are compared and shown. A word that isn't
 // understood is kept, so that a Bass Flute is never taken for a Flute.
@@ -94,9 +97,7 @@ pub fn standard_name(words: [Text], key: Text?) -> Text {
     // The small clarinets have their own player, unlike those in A, B-flat and C.
     some(:clarinet) if key == "Eb" or key == "D" => name.push(Instrument.e_flat_clarinet.title)
     some(instrument) => name.push(instrument.title)
-    none => for word in words {
-      if not is_role(word) { name.push(capitalized(singular(word))) }
-    }
+    none => name.append(instrument_words(words).map(word => capitalized(word)))
   }
 
   name.join(" ")

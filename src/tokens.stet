@@ -89,7 +89,11 @@ fn is_joiner(piece: Str) -> Bool {
 // Reads what comes next, with the number of pieces that spell it. Returns none for a number that
 // can't be a part's.
 fn next_tokens(pieces: [Text], earlier: [Token]) -> (List<Token>, Int)? {
-  if next_key(pieces, earlier) is some((key, size)) { return ([:key(key)], size) }
+  if next_key(pieces, earlier) is some((key, size)) {
+    // This one is part of the instrument's name, as in "E-flat Clarinet in D".
+    if key == "Eb" and pieces.get(size) == "clarinet" { return ([:word("e-flat")], size) }
+    return ([:key(key)], size)
+  }
 
   piece = pieces[0]
   next: Str = pieces.get(1) else ""
@@ -104,7 +108,7 @@ fn next_tokens(pieces: [Text], earlier: [Token]) -> (List<Token>, Int)? {
   }
 
   // The Italian for "and" is only a division if nothing follows for it to join.
-  if is_joiner(piece) or (piece == "e" and next != "" and not is_joiner(next)) {
+  if is_joiner(piece) or (piece == "e" and next is not "" | "in" and not is_joiner(next)) {
     return ([:joiner], 1)
   }
 

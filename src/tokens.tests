@@ -19,6 +19,7 @@ test "so can a key" {
 test "a single letter depends on where it stands" {
   expect read("Cello e Basso") == [:word("cello"), :joiner, :word("basso")]
   expect read("Cello e") == [:word("cello"), :division(:e)]
+  expect read("Horn e in A") == [:word("horn"), :division(:e), :key("A")]
   expect read("Horn in E") == [:word("horn"), :key("E")]
   expect read("Cl in Bb/A") == [:word("cl"), :key("Bb"), :joiner, :key("A")]
   expect read("Vla a/b") == [:word("vla"), :division(:a), :joiner, :division(:b)]

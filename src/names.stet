@@ -1,0 +1,175 @@
+// Works out which parts a name stands for. File names and seating lines are read in the same way.
+import unicode
+import ./instruments
+import ./part { Division, Number, Part }
+import ./tokens { Token }
+
+// What's between two joiners. "Horns 1-2 and 4" has two terms, and the second has no words.
+data Term {
+  words: List<Text> = [],
+  numbers: List<Number> = [],
+  divisions: List<Division> = [],
+  key: Text? = none,
+  starts_with_number: Bool = false,
+}
+
+fn words_in(phrase: [Token]) -> List<Text> {
+  phrase.filter_map(token => if token is :word(word) { copy word } else { none })
+}
+
+// Finds where a second instrument begins without a joiner, as in "Flute 3 (Piccolo)". It has to be
+// of the same family, since "Trumpet 1 (Piccolo)" has no piccolo in it.
+fn doubling_start(phrase: [Token]) -> Size? {
+  at = 1 + try phrase.find_where(token => token is :number(_))
+  first = try instruments.find(words_in(phrase[..at]))
+  second = try instruments.find(words_in(phrase[at..]))
+  if first.family != second.family { return none }
+  Size.of(at + try phrase[at..].find_where(token => token is :word(_)))
+}
+
+// Returns none if two numbers or divisions have nothing to link them. "Flute 1 (2)" is more likely
+// to be a second download than the second flute.
+fn read_term(phrase: [Token]) -> Term? {
+  var term = Term { starts_with_number: phrase.first() is some(:number(_)) }
+  for at, token in phrase {
+    match token {
+      :word(word) => term.words.push(word)
+      :number(number) => if phrase[..at] is [.., :number(low), :dash] and low < number {
+        for between in low + 1..=number { term.numbers.push(between) }
+      } else {
+        if not term.numbers.is_empty() { return none }
+        term.numbers.push(number)
+      }
+      :division(division) => if phrase[..at] is [.., :division(low), :dash] {
+        if Int(low) >= Int(division) { return none }
+        term.divisions.extend(Division.all[Int(low) + 1..Int(division) + 1])
+      } else {
+        if not term.divisions.is_empty() { return none }
+        term.divisions.push(division)
+      }
+      :key(key) => {
+        if term.key is not none { return none }
+        term.key = key
+      }
+      :dash | :joiner => {}
+    }
+  }
+
+  term
+}
+
+fn read_terms(all: [Token]) -> List<Term>? {
+  var terms = List<Term>()
+  for phrase in all.split_where(token => token is :joiner) {
+    if doubling_start(phrase) is some(at) {
+      terms.push(try read_term(phrase[..at]))
+      terms.push(try read_term(phrase[at..]))
+    } else if phrase.any(token => token is not :dash) {
+      terms.push(try read_term(phrase))
+    }
+  }
+
+  terms
+}
+
+// Groups the terms by instrument. One with no words goes with the instrument before it, as in
+// "Horns 1 and 2", unless the numbers come first, as in "1st and 2nd Horns".
+fn group_terms(terms: [Term]) -> List<List<Term>> {
+  var groups = List<List<Term>>()
+  for term in terms {
+    named = groups.last()?.first_where(earlier => not earlier.words.is_empty())
+    starts_group = groups.is_empty()
+      or (named is some(earlier)
+        and (not term.words.is_empty() or (earlier.starts_with_number and term.starts_with_number)))
+    if starts_group { groups.push([]) }
+    groups[groups.size - 1].push(term)
+  }
+
+  groups
+}
+
+fn each_or_none<T: Copy + Plain>(values: [T]) -> List<T?> {
+  if values.is_empty() { [none] } else { values.map(value => some(value)) }
+}
+
+// Returns none if no term names the instrument.
+fn parts_of_group(group: [Term]) -> List<Part>? {
+  words = (try group.first_where(term => not term.words.is_empty())).words
+  var parts = List<Part>(), numbers = List<Number>()
+  for at, term in group {
+    // In "Violin 1a and b" the number carries on, and in "Horns 1 and 2 in F" the key reaches back.
+    if not term.numbers.is_empty() { numbers = term.numbers }
+    key = group[at..].first_where(later => later.key is not none)?.key
+      else group[..at].last_where(earlier => earlier.key is not none)?.key
+
+    instrument = instruments.standard_name(words, key)
+    is_key_in_name = instrument.ends_with("E-flat Clarinet") and key == "Eb"
+    for number in each_or_none(numbers) {
+      for division in each_or_none(term.divisions) {
+        parts.push(Part {
+          instrument,
+          number,
+          division,
+          key: if is_key_in_name { none } else { key },
+        })
+      }
+    }
+  }
+
+  parts
+}
+
+// The parts that a name such as "Flute 3 and Piccolo" stands for, or none if it can't be read.
+pub fn read(name: Str) -> List<Part>? {
+  var parts = List<Part>()
+  for group in group_terms(try read_terms(try tokens.read(name))) {
+    for part in try parts_of_group(group) { parts.push_unique(part) }
+  }
+
+  if parts.is_empty() { none } else { parts }
+}
+
+fn without_extension(file_name: Str) -> Str {
+  (stem, some(extension)) = file_name.cut_last('.') else return file_name
+  is_extension = not extension.has(' ') and tokens.read(extension) is some([:word(_), ..])
+  if is_extension { stem } else { file_name }
+}
+
+const digits = ascii_set("0123456789")
+const spacers = ascii_set(" ._-")
+
+// Drops a number that's only there to sort the files, as in "07 Tuba". A single digit is one only
+// if the part has a number of its own. Otherwise this returns none, since "2 Violin" could be the
+// second violins, both violins or the second file.
+fn without_sort_number(name: Str) -> Str? {
+  digit_count = name.skip(0, digits)
+  rest = name[name.skip(digit_count, spacers)..]
+  is_set_apart = digit_count > 0 and digit_count + rest.size < name.size
+  if not is_set_apart { return name }
+
+  has_own_number = read(rest) is some([first, ..]) and first.number is not none
+  is_range = rest.skip(0, digits) > 0 or tokens.read(rest) is some([:joiner, ..])
+  if digit_count > 1 or (has_own_number and not is_range) { rest } else { none }
+}
+
+// Whether this could be the beginning of a part's name, and not a title such as "Violin Concerto".
+fn begins_part(text: Str) -> Bool {
+  all = tokens.read(text) else return false
+  words = words_in(all[..all.find(:joiner) else all.size])
+  instruments.find(words) is not none
+    or (not words.is_empty() and words.all(word => instruments.is_role(word)))
+}
+
+// Drops the titles in a name such as "Ravel - Bolero - Flute 1". After the part, only the piece's
+// own title is dropped, since anything else there may say that it's a different part.
+fn without_titles(name: Str, piece: Str) -> Text {
+  sections =
+    name.split_text(" - ").filter(text => unicode.name_key(text) != unicode.name_key(piece))
+  start = sections.find_where(text => begins_part(without_sort_number(text) else text)) else 0
+  sections[start..].join(" - ")
+}
+
+// The parts in a file of this piece, or none if its name can't be read.
+pub fn read_file_name(file_name: Str, piece: Str) -> List<Part>? {
+  read(try without_sort_number(without_titles(without_extension(file_name), piece)))
+}

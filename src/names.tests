@@ -1,0 +1,92 @@
+fn reading(name: Str) -> Text { part.titles(read(name) else return "unreadable") }
+
+fn file_reading(name: Str) -> Text {
+  part.titles(read_file_name(name, "Bolero") else return "unreadable")
+}
+
+test "doubling" {
+  expect reading(
+    "Flute 3 {each("and Piccolo", "& Picc.", "(Piccolo)", "dbl. piccolo", "- Piccolo")}"
+  ) == "Flute 3, Piccolo"
+  expect reading("2nd Oboe/Cor anglais") == "Oboe 2, English Horn"
+  expect reading("Violoncello e Basso") == "Cello, Double Bass"
+  expect reading("Clarinet 2 in A and Clarinet in E-flat") == "Clarinet 2 in A, E-flat Clarinet"
+}
+
+test "a word from another family isn't a doubling" {
+  expect reading("Trumpet 1 (Piccolo)") == "Trumpet Piccolo 1"
+  expect reading("Trombone 3 (Bass)") == "Trombone Bass 3"
+}
+
+test "ranges and lists" {
+  expect reading(each("Horns 1-2", "Horn 1, 2", "Corni I e II", "1st & 2nd Horns", "Hn 1–2"))
+    == "Horn 1, Horn 2"
+  expect reading("Horns 1-3, and 5") == "Horn 1, Horn 2, Horn 3, Horn 5"
+  expect reading("1st Flute, 1st and 2nd Oboes") == "Flute 1, Oboe 1, Oboe 2"
+  expect reading("Horn 1 and Horn 1") == "Horn 1"
+}
+
+test "divided sections" {
+  expect reading(each("Violin 1a-b", "Violin I a/b", "Violin 1a and 1b")) == "Violin 1a, Violin 1b"
+  expect reading("Violas div. a-c") == "Viola a, Viola b, Viola c"
+}
+
+test "keys" {
+  expect reading(each("E-flat Clarinet in D", "Clarinet in D")) == "E-flat Clarinet in D"
+  expect reading(each("Horns 1 and 2 in F", "Horn in F 1, 2")) == "Horn 1 in F, Horn 2 in F"
+  expect reading("Horns 1 in F, 2 in Eb") == "Horn 1 in F, Horn 2 in Eb"
+  expect reading("Clarinet 1 in Bb and A") == "Clarinet 1 in Bb, Clarinet 1 in A"
+}
+
+test "a name that could mean several things isn't guessed at" {
+  expect reading(each("", "3", "Flute 1 (2)", "Flute 1-1", "Horns 4-1", "Viola b-a", "Flute 2024"))
+    == "unreadable"
+  expect file_reading(each("2 Violin.pdf", "2. Violine.pdf", "1-2 Horn.pdf", "1 & 2 Horn.pdf"))
+    == "unreadable"
+}
+
+test "a file's extension, sort number and titles are dropped" {
+  name = each(
+    "Flute 1.pdf",
+    "Fl.1",
+    "Fl.I",
+    "1st Flute.PDF",
+    "02_Flute_1.pdf",
+    "2. Flute 1.pdf",
+    "Symphony No. 104 - 02 Flute 1.pdf",
+    "Violin Concerto - Flute 1.pdf",
+    "Flute 1 - bolero.pdf",
+  )
+
+  expect file_reading(name) == "Flute 1"
+  expect file_reading("12 Tuba.pdf") == "Tuba"
+  expect file_reading("Bolero - Ondes Martenot.pdf") == "Ondes Martenot"
+}
+
+test "words that make it another part are kept" {
+  expect file_reading(each("Trumpet 1 - offstage.pdf", "Offstage - Trumpet 1.pdf"))
+    == "Offstage Trumpet 1"
+  expect file_reading("Flute 1 (old).pdf") == "Flute Old 1"
+}
+
+type Key = c | f | a
+
+test "parts that are written out read back as themselves" (
+  written: List<(instruments.Instrument, Number?, Division?, Key?)>,
+) {
+  var parts = List<Part>()
+  for (instrument, number, division, key) in written {
+    parts.push_unique(Part {
+      instrument: instrument.title,
+      number,
+      division,
+      key: key?.name.upper_ascii(),
+    })
+  }
+
+  if parts.is_empty() { return }
+  expect read(part.titles(parts)) == parts
+  expect read_file_name("{part.titles(parts)}.pdf", "Bolero") == parts
+}
+
+test "any name can be read or refused" (name: Text) { _ = read_file_name(name, "Bolero") }
