@@ -1,0 +1,60 @@
+// The library has a folder for each piece, and in it a folder of files for each edition.
+import io
+import ./names
+import ./part { Part }
+
+pub data PartFile { name: Text, parts: List<Part> }
+pub data SkippedFile { name: Text, reason: SkipReason }
+
+pub table SkipReason | message: Str {
+  unreadable_name    | "its name doesn't say which parts it has"
+  empty              | "it's empty"
+  not_a_file         | "it isn't a file"
+}
+
+// The piece and the edition are spelled as their folders are.
+pub data Edition {
+  piece: Text,
+  name: Text,
+  files: List<PartFile> = [],
+  skipped: List<SkippedFile> = [],
+}
+
+fn visible_names(folder: Path) -> List<Text> {
+  io.list_names(folder).filter(name => not name.starts_with("."))
+}
+
+fn folder_names(folder: Path) -> List<Text> {
+  visible_names(folder).filter(name => io.stat("{folder}/{name}")?.kind == :folder)
+}
+
+fn read_edition(library: Path, piece: Str, name: Str) -> Edition {
+  claim if succeeds { result.piece == piece and result.name == name }
+
+  var files = List<PartFile>(), skipped = List<SkippedFile>()
+  for file in visible_names("{library}/{piece}/{name}") {
+    stat = io.stat("{library}/{piece}/{name}/{file}")
+    if stat?.kind != :file {
+      skipped.push(SkippedFile { name: file, reason: :not_a_file })
+    } else if stat?.size == 0 {
+      skipped.push(SkippedFile { name: file, reason: :empty })
+    } else if names.read_file_name(file, piece) is some(parts) {
+      files.push(PartFile { name: file, parts })
+    } else {
+      skipped.push(SkippedFile { name: file, reason: :unreadable_name })
+    }
+  }
+
+  Edition { piece, name, files, skipped }
+}
+
+pub fn all_editions(library: Path) -> List<Edition> {
+  var editions = List<Edition>()
+  for piece in folder_names(library) {
+    for name in folder_names("{library}/{piece}") {
+      editions.push(read_edition(library, piece, name))
+    }
+  }
+
+  editions
+}
