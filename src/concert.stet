@@ -1,0 +1,153 @@
+// Reads a concert file, which has the usual seating and then the pieces in concert order.
+//
+//     stand Flutes
+//       Ann: Flute 1
+//       Dee: Flute 2
+//
+//     piece Bolero
+//     edition Durand
+//     tacet Ann
+//     stand Piccolo
+//       Dee: Flute 3 and Piccolo
+import unicode { name_key }
+import ./names
+import ./part { Part }
+
+pub data Seat { stand: Text, player: Text, parts: List<Part> }
+
+// `seats` is the whole seating for this piece, including what it takes from the usual seating.
+pub data Piece { title: Text, edition: Text, seats: List<Seat> }
+
+pub data Mistake { line: Int, message: Text }
+
+// The longest name that common disks allow for a file or a folder.
+pub const max_name_bytes = 255
+
+// A piece whose lines are still being read. Players are held by their `name_key`.
+data Draft {
+  line: Int,
+  title: Text,
+  edition: Text? = none,
+  seats: List<Seat> = [],
+  resting: Set<Text> = Set(),
+}
+
+type Parser {
+  line: Int = 0,
+  usual: List<Seat> = [],
+  drafts: List<Draft> = [],
+  stand: Text? = none,
+  stand_spellings: Map<Text, Text> = Map(),
+}
+
+fn Parser.mistake(self, message: Str) -> Mistake { Mistake { line: @line, message } }
+
+fn is_folder_name(name: Str) -> Bool {
+  name.size <= max_name_bytes
+    and not name.starts_with(".")
+    and not name.chars.any(char => char is '/' | '\\' or char.is_unsafe_to_print())
+}
+
+fn Parser.read_stand(edit self, name: Str) {
+  if not is_folder_name(name) {
+    fail @mistake(
+      "a stand's name becomes a folder's, so it can't have a slash or a control "
+        + "character, begin with a dot or be over {max_name_bytes} bytes"
+    )
+  }
+
+  @stand = @stand_spellings.get_or_insert(name_key(name), name)
+}
+
+fn Parser.read_player(edit self, text: Str) {
+  (name, some(assigned)) = text.cut(':') else fail @mistake("expected PLAYER: PARTS")
+  player = unicode.trim(name)
+  if player.is_empty() { fail @mistake("expected PLAYER: PARTS") }
+  stand = @stand else fail @mistake("{player} needs a stand line above")
+  parts = names.read(assigned) else fail @mistake("can't tell which parts {player} plays")
+
+  seat = Seat { stand, player, parts }
+  if edit @drafts.last() is some(draft) { draft.seats.push(seat) } else { @usual.push(seat) }
+}
+
+fn Parser.read_edition(edit self, name: Str) {
+  line = @line
+  edit draft = @drafts.last()
+    else fail Mistake { line, message: "edition needs a piece line above" }
+  if draft.edition is not none {
+    fail Mistake { line, message: "a piece has only one edition" }
+  }
+
+  draft.edition = name
+}
+
+fn Parser.read_tacet(edit self, players: Str) {
+  if @drafts.is_empty() { fail @mistake("tacet needs a piece line above") }
+
+  // A name may have a comma in it, so the whole line is tried as one name first.
+  usual = @usual.map(seat => name_key(seat.player))
+  var resting = List<Text>()
+  if usual.has(name_key(players)) {
+    resting = [name_key(players)]
+  } else if name_key(players) == "all" {
+    resting = usual
+  } else {
+    for player in players.split(',') {
+      if not usual.has(name_key(player)) {
+        fail @mistake("nobody called \"{player.trim()}\" is in the usual seating")
+      }
+
+      resting.push(name_key(player))
+    }
+  }
+
+  @drafts[@drafts.size - 1].resting.extend(resting)
+}
+
+fn Parser.read_line(edit self, text: Str) {
+  content = unicode.trim(text)
+  if content.is_empty() or content.starts_with("#") { return }
+  if not text.starts_with(content) { return @read_player(content) }
+
+  (keyword, rest) = unicode.split_prefix_where(content, char => not char.is_space())
+  value = unicode.trim(rest)
+  match keyword.lower_ascii() {
+    "piece" | "edition" | "stand" | "tacet" if value.is_empty() =>
+      fail @mistake("{keyword} needs a name after it")
+    "piece" => {
+      @drafts.push(Draft { line: @line, title: value })
+      @stand = none
+    }
+    "edition" => @read_edition(value)
+    "stand" => @read_stand(value)
+    "tacet" => @read_tacet(value)
+    else => fail @mistake("expected piece, edition, stand or tacet, or an indented PLAYER: PARTS")
+  }
+}
+
+// A player who has a line in the piece, or is tacet in it, leaves their usual seat.
+fn Draft.finish(self, usual: [Seat]) -> Piece {
+  edition = @edition else fail Mistake { line: @line, message: "{@title} needs an edition line" }
+  away = @resting.union(Set.of(@seats.map(seat => name_key(seat.player))))
+  seats = usual.filter(seat => not away.has(name_key(seat.player))) + @seats
+  if seats.is_empty() {
+    fail Mistake { line: @line, message: "nobody is seated for {@title}" }
+  }
+
+  Piece { title: @title, edition, seats }
+}
+
+// Returns the pieces in concert order.
+pub fn read(text: Str) -> List<Piece> {
+  var parser = Parser {}
+  for index, line in text.trim_prefix("\u{feff}").lines() {
+    parser.line = index + 1
+    parser.read_line(line)
+  }
+
+  if parser.drafts.is_empty() {
+    fail Mistake { line: max(parser.line, 1), message: "the concert has no piece line" }
+  }
+
+  parser.drafts.map(draft => draft.finish(parser.usual))
+}

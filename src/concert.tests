@@ -1,0 +1,78 @@
+const usual = "stand Flutes\n  Ann: Flute 1\n  Dee: Flute 2\n"
+const bolero = "piece Bolero\nedition Durand\n"
+
+// The seating of each piece, on a line.
+fn seating(text: Str) -> List<Text> {
+  read(text).map(piece => {
+    piece.seats.map(seat => "{seat.stand}/{seat.player}/{part.titles(seat.parts)}").join("; ")
+  })
+}
+
+fn mistake_in(text: Str) -> Text {
+  _ = read(text) catch mistake { return "{mistake.line}: {mistake.message}" }
+  "no mistake"
+}
+
+test "pieces come in the order that they're written" {
+  pieces = read("{usual}piece Symphony: Adagio\nedition Henle\n\n# interval\n{bolero}")
+  expect pieces.map(piece => "{piece.title} [{piece.edition}]")
+    == ["Symphony: Adagio [Henle]", "Bolero [Durand]"]
+}
+
+test "a player's line in a piece replaces the usual one, for that piece alone" {
+  expect seating("{usual}{bolero}stand Piccolo\n  dee: Flute 3 and Piccolo\n{bolero}") == [
+    "Flutes/Ann/Flute 1; Piccolo/dee/Flute 3, Piccolo",
+    "Flutes/Ann/Flute 1; Flutes/Dee/Flute 2",
+  ]
+}
+
+test "a player can have several stands" {
+  expect seating("{bolero}stand Piano\n  Kim: Piano\nstand Celesta\n  Kim: Celesta")
+    == ["Piano/Kim/Piano; Celesta/Kim/Celesta"]
+}
+
+test "tacet takes players out of the usual seating" {
+  expect seating("{usual}{bolero}tacet ann") == ["Flutes/Dee/Flute 2"]
+  expect seating("{usual}{bolero}tacet {each("all", "Ann, Dee")}\nstand Harp\n  Hal: Harp")
+    == ["Harp/Hal/Harp"]
+  expect seating("{usual}  Lee, J.: Flute 3\n{bolero}tacet Lee, J.\ntacet Ann")
+    == ["Flutes/Dee/Flute 2"]
+}
+
+test "a stand keeps its first spelling" {
+  expect seating("{usual}{bolero}stand FLUTES\n  Dee: Piccolo")
+    == ["Flutes/Ann/Flute 1; Flutes/Dee/Piccolo"]
+}
+
+test "a file from another editor is read too" {
+  expect seating("\u{feff}Stand\tHarp \r\n\tHal:Harp\r\nPiece Bolero\r\nEdition Durand\r\n")
+    == ["Harp/Hal/Harp"]
+}
+
+test "a mistake is reported with its line" {
+  expect mistake_in("") == "1: the concert has no piece line"
+  expect mistake_in(bolero) == "1: nobody is seated for Bolero"
+  expect mistake_in("{usual}piece Bolero") == "4: Bolero needs an edition line"
+  expect mistake_in("{bolero}edition Kalmus") == "3: a piece has only one edition"
+  expect mistake_in("edition Kalmus") == "1: edition needs a piece line above"
+  expect mistake_in("{usual}tacet Ann") == "4: tacet needs a piece line above"
+  expect mistake_in("{usual}{bolero}tacet Anne")
+    == `6: nobody called "Anne" is in the usual seating`
+  expect mistake_in("{usual}{bolero}  Hal: Harp") == "6: Hal needs a stand line above"
+  expect mistake_in("stand Harp\n  {each("Hal", ": Harp")}") == "2: expected PLAYER: PARTS"
+  expect mistake_in("stand Harp\n  Hal: {each("", "2")}") == "2: can't tell which parts Hal plays"
+  expect mistake_in("stand") == "1: stand needs a name after it"
+  expect mistake_in("Hal: Harp")
+    == "1: expected piece, edition, stand or tacet, or an indented PLAYER: PARTS"
+}
+
+test "a stand can't be named so that it leaves the folders or hides among them" {
+  name: Text = each("..", "a/b", ".stands", "a\u{1b}b", "x".repeat(256))
+  expect mistake_in("stand {name}").starts_with("1: a stand's name becomes a folder's")
+}
+
+test "a damaged file is read or refused" (position: u8, inserted: Text) {
+  text = "{usual}{bolero}tacet Ann\n"
+  at = Int(position) % text.size
+  _ = mistake_in("{text[..at]}{inserted}{text[at..]}")
+}
