@@ -1,5 +1,6 @@
 // The library has a folder for each piece, and in it a folder of files for each edition.
 import io
+import unicode { name_key }
 import ./names
 import ./part { Part }
 
@@ -57,4 +58,39 @@ pub fn all_editions(library: Path) -> List<Edition> {
   }
 
   editions
+}
+
+pub data NotInLibrary { message: Text }
+
+// The folder that someone means by this name, whatever its case, unless that leaves a choice.
+fn find_name(candidates: [Text], typed: Str) -> Text? {
+  claim if result is some(found) { found == typed or name_key(found) == name_key(typed) }
+
+  if candidates.has(typed) { return typed }
+  [only] = candidates.filter(name => name_key(name) == name_key(typed)) else return none
+  only
+}
+
+fn listed(folders: [Text]) -> Text {
+  if folders.is_empty() { "none" } else { folders.join(", ") }
+}
+
+// Another edition is never used in its place, even if it's the only one.
+pub fn find_edition(library: Path, title: Str, chosen: Str) -> Edition {
+  claim if succeeds {
+    result.piece == title or name_key(result.piece) == name_key(title)
+  }
+
+  claim if succeeds {
+    result.name == chosen or name_key(result.name) == name_key(chosen)
+  }
+
+  piece = find_name(folder_names(library), title)
+    else fail NotInLibrary { message: "the library has no piece called {title}" }
+  editions = folder_names("{library}/{piece}")
+  name = find_name(editions, chosen) else fail NotInLibrary {
+    message: "the library has no {chosen} edition of {piece} (it has {listed(editions)})",
+  }
+
+  read_edition(library, piece, name)
 }

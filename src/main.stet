@@ -1,23 +1,49 @@
 import cli
 import io
 import system
+import ./assignment { AssignedPiece }
+import ./concert
+import ./contents
 import ./library
 import ./report
 
 // Fills each music stand's concert folder with the parts that its players need.
 type Command =
   | parts(library: cli.File)  // show how the name of each file in the library is read
+  | preview(concert: cli.File, library: cli.File)  // show each folder, and the uncovered parts
 
 Command is cli.Cli
 
+const exit_shortage: u8 = 1
 const exit_bad_input: u8 = 2
 
-fn run(command: Command) -> u8 {
-  match command {
-    :parts(folder) => Console.print(report.catalog(library.all_editions(folder.path())).trim_end())
+data Outcome { text: Text, has_shortage: Bool = false }
+
+fn read_program(concert_file: Path, library_folder: Path) -> List<AssignedPiece> {
+  var program = List<AssignedPiece>()
+  for piece in concert.read(io.read_text(concert_file)) {
+    edition = library.find_edition(library_folder, piece.title, piece.edition)
+    program.push(assignment.assign(piece.seats, edition))
   }
 
-  0
+  program
+}
+
+fn has_shortage(program: [AssignedPiece]) -> Bool {
+  program.any(piece => not piece.shortages().is_empty())
+}
+
+fn preview(concert_file: Path, library_folder: Path) -> Outcome {
+  program = read_program(concert_file, library_folder)
+  text = report.preview(program, contents.items_of(program))
+  Outcome { text, has_shortage: has_shortage(program) }
+}
+
+fn run(command: Command) -> Outcome {
+  match command {
+    :parts(folder) => Outcome { text: report.catalog(library.all_editions(folder.path())) }
+    :preview(concert_file, library_folder) => preview(concert_file.path(), library_folder.path())
+  }
 }
 
 fn report_error(exit_code: u8, message: Str) -> u8 {
@@ -26,5 +52,14 @@ fn report_error(exit_code: u8, message: Str) -> u8 {
 
 fn main() -> u8 {
   command = cli.read<Command>("stands") catch e { return cli.report(e) }
-  run(command) catch e { report_error(exit_bad_input, "{e}") }
+  outcome = run(command) catch failure {
+    return match failure {
+      concert.Mistake(e) => report_error(exit_bad_input, "concert, line {e.line}: {e.message}")
+      library.NotInLibrary(e) => report_error(exit_bad_input, e.message)
+      io.Error(e) => report_error(exit_bad_input, "{e}")
+    }
+  }
+
+  Console.print(outcome.text.trim_suffix("\n"))
+  if outcome.has_shortage { exit_shortage } else { 0 }
 }

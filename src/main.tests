@@ -68,3 +68,103 @@ test "a library that's missing or has no editions" with scenarios {
       == printed("No editions found. Files belong in LIBRARY/PIECE/EDITION/.")
   })
 }
+
+const gala = """
+  stand Flutes
+    Ann: Flute 1
+  stand Horns
+    Hal: Horn 1
+    Ida: Horn 2
+  stand Violins
+    Bea: Violin 1a
+    Cal: Violin 1b
+
+  piece Egmont
+  edition Henle
+
+  piece Bolero
+  edition Durand
+  stand Piccolo
+    Dee: Flute 3 and Piccolo
+  """
+
+fn preview_of(text: Str) -> CommandResult {
+  write_file("concert", text)
+  run_command("preview concert library")
+}
+
+test "preview lists each folder in concert order" with scenarios {
+  with_library(() => {
+    expect preview_of(gala) == printed("""
+      Flutes
+        01 Egmont [Henle] Flute 1.pdf   Ann (Flute 1)
+        02 Bolero [Durand] Flute 1.pdf  Ann (Flute 1)
+
+      Horns
+        01 Egmont [Henle] Horn 1.pdf      Hal (Horn 1)
+        01 Egmont [Henle] Horn 2.pdf      Ida (Horn 2)
+        02 Bolero [Durand] Horns 1-2.pdf  Hal (Horn 1), Ida (Horn 2)
+
+      Violins
+        01 Egmont [Henle] Violin 1.pdf    Bea (Violin 1a), Cal (Violin 1b)
+        02 Bolero [Durand] Violin Ia.pdf  Bea (Violin 1a)
+        02 Bolero [Durand] Violin Ib.pdf  Cal (Violin 1b)
+
+      Piccolo
+        02 Bolero [Durand] Flute 3 and Piccolo.pdf  Dee (Flute 3, Piccolo)
+
+      No shortages.
+      """)
+  })
+}
+
+test "a part that only another edition has is a shortage" with scenarios {
+  with_library(() => {
+    write_file("library/Bolero/Durand/Flute 1.musicxml", "the same part")
+    write_file("library/Bolero/Durand/Horn 1.pdf", "a closer fit")
+    write_file("library/Bolero/Durand/Oboe 1.pdf", "")
+    seating = "stand Solo\n Ann: Flute 1\n Oli: Oboe 1\n Bea: Violin 1\n Hal: Horn 1\n"
+    expect preview_of("{seating}piece bolero\nedition DURAND") == printed(
+      """
+        Solo
+          01 Bolero [Durand] Flute 1.musicxml  Ann (Flute 1)
+          01 Bolero [Durand] Flute 1.pdf       Ann (Flute 1)
+          01 Bolero - MISSING Oboe 1.txt       Oli (Oboe 1)
+          01 Bolero - MISSING Violin 1.txt     Bea (Violin 1)
+          01 Bolero [Durand] Horn 1.pdf        Hal (Horn 1)
+
+        Uncovered in the library
+          Bolero [Durand]  Flute 3 and Piccolo.pdf  nobody plays Flute 3, Piccolo
+          Bolero [Durand]  Horns 1-2.pdf            nobody plays Horn 2
+          Bolero [Durand]  Violin Ia.pdf            nobody plays Violin 1a
+          Bolero [Durand]  Violin Ib.pdf            nobody plays Violin 1b
+          Bolero [Durand]  Oboe 1.pdf               skipped: it's empty
+
+        Several files fit, so all are given
+          Bolero [Durand]  Flute 1 for Ann: Flute 1.musicxml, Flute 1.pdf
+
+        SHORTAGES
+          Bolero [Durand]  no Oboe 1 for Oli at Solo
+          Bolero [Durand]  no Violin 1 for Bea at Solo; it has Violin 1a, Violin 1b
+        """,
+      exit_code: 1,
+    )
+  })
+}
+
+test "a file that a closer fit leaves out is reported" with scenarios {
+  with_library(() => {
+    write_file("library/Egmont/Henle/Horns 1-2.pdf", "both")
+    expect preview_of(gala).stdout.contains("Horns 1-2.pdf  not needed, as other files fit better")
+  })
+}
+
+test "a concert that can't be followed is refused" with scenarios {
+  with_library(() => {
+    expect preview_of(gala.replace("Henle", "Peters"))
+      == refused("the library has no Peters edition of Egmont (it has Henle)")
+    expect preview_of(gala.replace("Egmont", "../library/Egmont"))
+      == refused("the library has no piece called ../library/Egmont")
+    expect preview_of("stand") == refused("concert, line 1: stand needs a name after it")
+  })
+}

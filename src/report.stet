@@ -1,6 +1,8 @@
 // The text that the commands print.
 import printf
 import unicode
+import ./assignment { AssignedPiece, Assignment }
+import ./contents { Item }
 import ./library { Edition }
 import ./part
 
@@ -30,4 +32,68 @@ pub fn catalog(editions: [Edition]) -> Text {
     if rows.is_empty() { rows.push(["no files"]) }
     section(edition_title(edition), rows)
   }))
+}
+
+fn folder_section(stand: Str, items: [Item]) -> Text {
+  section(stand, items.map(item => {
+    readers = item.players().map(player => {
+      own = item.readers.filter(reader => reader.player == player).map(reader => reader.part)
+      "{player} ({part.titles(own)})"
+    })
+
+    [item.file_name(), readers.join(", ")]
+  }))
+}
+
+fn shortage_row(edition: Edition, short: Assignment) -> List<Text> {
+  similar = edition.files
+    .flat_map(file => file.parts)
+    .filter(offered => offered.instrument == short.part.instrument)
+  hint = if similar.is_empty() { "" } else { "; it has {part.titles(Set.of(similar).keys())}" }
+  [edition_title(edition), "no {short.part.title()} for {short.player} at {short.stand}{hint}"]
+}
+
+fn leftover_rows(piece: AssignedPiece) -> List<List<Text>> {
+  title = edition_title(piece.edition)
+  var rows = List<List<Text>>()
+  for file in piece.edition.files {
+    unplayed = piece.unplayed(file)
+    if not unplayed.is_empty() {
+      rows.push([title, file.name, "nobody plays {part.titles(unplayed)}"])
+    } else if not piece.hands_out(file) {
+      rows.push([title, file.name, "not needed, as other files fit better"])
+    }
+  }
+
+  for file in piece.edition.skipped {
+    rows.push([title, file.name, "skipped: {file.reason.message}"])
+  }
+
+  rows
+}
+
+fn tie_rows(piece: AssignedPiece) -> List<List<Text>> {
+  piece.assignments.filter(given => given.files.size > 1).map(given => [
+    edition_title(piece.edition),
+    "{given.part.title()} for {given.player}: {given.files.join(", ")}",
+  ])
+}
+
+// The shortages come last, where they stay on the screen.
+fn coverage(program: [AssignedPiece]) -> Text {
+  shortages = program.flat_map(piece => {
+    piece.shortages().map(short => shortage_row(piece.edition, short))
+  })
+
+  join_sections([
+    section("Uncovered in the library", program.flat_map(piece => leftover_rows(piece))),
+    section("Several files fit, so all are given", program.flat_map(piece => tie_rows(piece))),
+    section("SHORTAGES", shortages),
+    if shortages.is_empty() { "No shortages.\n" } else { "" },
+  ])
+}
+
+pub fn preview(program: [AssignedPiece], items: [Item]) -> Text {
+  folders = items.group_by(item => copy item.stand).map((stand, own) => folder_section(stand, own))
+  join_sections(folders + [coverage(program)])
 }
