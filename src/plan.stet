@@ -1,0 +1,91 @@
+// Compares what the stands need with what they hold, and plans the fewest changes.
+import ./contents { Item }
+
+// A hash of a file's bytes.
+pub type Fingerprint = Text
+
+pub data Wanted { item: Item, fingerprint: Fingerprint }
+
+// A file that's in a stand's folder now, or set aside there.
+pub data Held {
+  stand: Text,
+  is_aside: Bool = false,
+  name: Text,
+  label: Text,
+  fingerprint: Fingerprint,
+  is_marked: Bool,
+}
+
+pub type Step =
+  | keep(Held, Wanted)
+  | move(Held, Wanted)
+  | replace(Held, Wanted)
+  | add(Wanted)
+  | set_aside(Held)
+  | remove(Held)
+
+fn Held.is_in_place(self, wanted: Wanted) -> Bool {
+  not @is_aside and @stand == wanted.item.stand and @name == wanted.item.file_name()
+}
+
+// Why a copy that's held would be used for an item, best first.
+type Match = in_place | marked_on_stand | clean_on_stand | marked_aside
+
+fn Held.fits(self, wanted: Wanted, kind: Match) -> Bool {
+  is_here = @stand == wanted.item.stand
+  @label == wanted.item.label() and match kind {
+    :in_place => @is_in_place(wanted)
+    :marked_on_stand => is_here and not @is_aside and @is_marked
+    :clean_on_stand => is_here and not @is_aside and @fingerprint == wanted.fingerprint
+    :marked_aside => is_here and @is_marked
+  }
+}
+
+// For each item, the position in `held` of the copy to use. No copy is used twice.
+fn match_copies(needs: [Wanted], held: [Held]) -> List<Size?> {
+  var unused = Map<Text, List<Size>>()
+  for at, existing in held { unused.get_or_insert(existing.label, []).push(at) }
+
+  var matches: List<Size?> = List.filled(needs.size, none)
+  for kind in Match.all {
+    for index, wanted in needs {
+      if matches[index] is not none { continue }
+      edit candidates = unused.get(wanted.item.label()) else continue
+      found = candidates.find_where(at => held[at].fits(wanted, kind)) else continue
+      matches[index] = candidates.remove(found)
+    }
+  }
+
+  matches
+}
+
+fn step_for(wanted: Wanted, existing: Held) -> Step {
+  if not existing.is_marked and existing.fingerprint != wanted.fingerprint {
+    :replace(existing, wanted)
+  } else if existing.is_in_place(wanted) {
+    :keep(existing, wanted)
+  } else {
+    :move(existing, wanted)
+  }
+}
+
+// The copies that leave come first, and then there's a step for each item, in order.
+pub fn steps(needs: [Wanted], held: [Held]) -> List<Step> {
+  matches = match_copies(needs, held)
+  used = Set.of(matches.filter_map(at => at))
+  var planned = List<Step>()
+  for at, existing in held {
+    if used.has(at) { continue }
+    if not existing.is_marked {
+      planned.push(:remove(existing))
+    } else if not existing.is_aside {
+      planned.push(:set_aside(existing))
+    }
+  }
+
+  for index, wanted in needs {
+    planned.push(if matches[index] is some(at) { step_for(wanted, held[at]) } else { :add(wanted) })
+  }
+
+  planned
+}

@@ -1,0 +1,71 @@
+import ./contents { Reader }
+import ./part { Part }
+
+fn need(stand: Str, file: Str, position: Str = "01", player: Str = "Ann") -> Wanted {
+  item = Item {
+    stand,
+    position,
+    piece: "Bolero",
+    edition: "Durand",
+    content: :file(file),
+    readers: [Reader { player, part: Part { instrument: "Flute" } }],
+  }
+
+  Wanted { item, fingerprint: "fresh" }
+}
+
+fn clean(wanted: Wanted) -> Held {
+  Held {
+    stand: wanted.item.stand,
+    name: wanted.item.file_name(),
+    label: wanted.item.label(),
+    fingerprint: wanted.fingerprint,
+    is_marked: false,
+  }
+}
+
+fn marked(wanted: Wanted) -> Held {
+  Held { ..clean(wanted), fingerprint: "pencil", is_marked: true }
+}
+
+fn aside(held: Held) -> Held { Held { ..held, is_aside: true } }
+
+const first = need("A", "Flute 1")
+const second = need("A", "Flute 2")
+const encore = need("A", "Flute 1", position: "05")
+
+test "a copy that's in place is kept, marked or not" {
+  existing = each(clean(first), marked(first))
+  expect steps([first, second], [existing]) == [:keep(existing, first), :add(second)]
+}
+
+test "a copy that isn't needed is removed, unless it's marked" {
+  expect steps([second], [clean(first)]) == [:remove(clean(first)), :add(second)]
+  expect steps([second], [marked(first)]) == [:set_aside(marked(first)), :add(second)]
+  expect steps([], [aside(marked(first))]) == []
+  expect steps([], [aside(clean(first))]) == [:remove(aside(clean(first)))]
+}
+
+test "a corrected part replaces a copy, unless it's marked" {
+  corrected = Wanted { ..first, fingerprint: "corrected" }
+  expect steps([corrected], [clean(first)]) == [:replace(clean(first), corrected)]
+  expect steps([corrected], [marked(first)]) == [:keep(marked(first), corrected)]
+}
+
+test "a marked copy of another edition doesn't stay in the folder" {
+  kalmus = Wanted { ..first, item: Item { ..first.item, edition: "Kalmus" } }
+  expect steps([kalmus], [marked(first)]) == [:set_aside(marked(first)), :add(kalmus)]
+}
+
+test "a new order only renames" {
+  existing = each(clean(first), marked(first))
+  expect steps([encore], [existing]) == [:move(existing, encore)]
+}
+
+test "a piece that's played twice has two copies" {
+  expect steps([first, encore], [marked(encore)]) == [:add(first), :keep(marked(encore), encore)]
+}
+
+test "a marked copy that was set aside comes back" {
+  expect steps([first], [aside(marked(first))]) == [:move(aside(marked(first)), first)]
+}
