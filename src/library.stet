@@ -94,3 +94,7 @@ pub fn find_edition(library: Path, title: Str, chosen: Str) -> Edition {
 
   read_edition(library, piece, name)
 }
+
+pub fn read_file(library: Path, piece: Str, edition: Str, name: Str) -> List<u8> {
+  io.read("{library}/{piece}/{edition}/{name}")
+}

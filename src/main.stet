@@ -4,6 +4,7 @@ import system
 import ./assignment { AssignedPiece }
 import ./concert
 import ./contents
+import ./folders
 import ./library
 import ./report
 
@@ -11,6 +12,7 @@ import ./report
 type Command =
   | parts(library: cli.File)  // show how the name of each file in the library is read
   | preview(concert: cli.File, library: cli.File)  // show each folder, and the uncovered parts
+  | plan(concert: cli.File, library: cli.File, folders: cli.File)  // show what fill would change
 
 Command is cli.Cli
 
@@ -39,10 +41,18 @@ fn preview(concert_file: Path, library_folder: Path) -> Outcome {
   Outcome { text, has_shortage: has_shortage(program) }
 }
 
+fn plan(concert_file: Path, library_folder: Path, stand_folders: Path) -> Outcome {
+  program = read_program(concert_file, library_folder)
+  survey = folders.survey_at(stand_folders, contents.items_of(program), library_folder)
+  Outcome { text: report.changes(program, survey), has_shortage: has_shortage(program) }
+}
+
 fn run(command: Command) -> Outcome {
   match command {
     :parts(folder) => Outcome { text: report.catalog(library.all_editions(folder.path())) }
     :preview(concert_file, library_folder) => preview(concert_file.path(), library_folder.path())
+    :plan(concert_file, library_folder, stand_folders) =>
+      plan(concert_file.path(), library_folder.path(), stand_folders.path())
   }
 }
 
@@ -56,6 +66,7 @@ fn main() -> u8 {
     return match failure {
       concert.Mistake(e) => report_error(exit_bad_input, "concert, line {e.line}: {e.message}")
       library.NotInLibrary(e) => report_error(exit_bad_input, e.message)
+      folders.Obstacle(e) => report_error(exit_bad_input, e.message)
       io.Error(e) => report_error(exit_bad_input, "{e}")
     }
   }

@@ -1,5 +1,5 @@
 // These tests run the real main on a simulated machine.
-import server/scenarios { CommandResult, run_command, write_file }
+import server/scenarios { CommandResult, main_host, run_command, write_file }
 
 const library_files: List<Text> = [
   "Bolero/Durand/Flute 1.pdf",
@@ -166,5 +166,77 @@ test "a concert that can't be followed is refused" with scenarios {
     expect preview_of(gala.replace("Egmont", "../library/Egmont"))
       == refused("the library has no piece called ../library/Egmont")
     expect preview_of("stand") == refused("concert, line 1: stand needs a name after it")
+  })
+}
+
+const duet = """
+  stand Left
+    Ann: Flute 1
+  stand Right
+    Hal: Horn 1
+  piece Egmont
+  edition Henle
+  """
+
+// What a command prints about the folders, without what's uncovered in the library.
+fn changes_by(command: Str, text: Str) -> Text {
+  write_file("concert", text)
+  result = run_command("{command} concert library folders")
+  expect result.stderr == ""
+  expect result.exit_code == if result.stdout.contains("SHORTAGES") { 1 } else { 0 }
+  result.stdout.cut_text("\n\nUncovered").0.cut_text("\n\nNo shortages").0
+}
+
+test "the first plan adds everything, and writes nothing" with scenarios {
+  with_library(() => {
+    expect changes_by("plan", duet) == """
+      Left
+        add  01 Egmont [Henle] Flute 1.pdf
+
+      Right
+        add  01 Egmont [Henle] Horn 1.pdf
+
+      2 changes to make.
+      """
+    expect not main_host().edit_disk(disk => disk.is_folder("folders"))
+  })
+}
+
+test "a copy with no record counts as marked, and other files are left alone" with scenarios {
+  with_library(() => {
+    write_file("folders/Left/01 Egmont [Henle] Flute 1.pdf", "pencil")
+    write_file("folders/Right/07 Egmont [Henle] Horn 1.pdf", "Egmont/Henle/Horn 1.pdf")
+    write_file("folders/Right/Warm-ups.pdf", "scales")
+    expect changes_by("plan", duet) == """
+      Left
+        keep  01 Egmont [Henle] Flute 1.pdf (marked)
+
+      Right
+        move in  01 Egmont [Henle] Horn 1.pdf (from Right/07 Egmont [Henle] Horn 1.pdf)
+
+      Other files, left alone
+        Right/Warm-ups.pdf
+
+      1 change to make.
+      """
+  })
+}
+
+test "folders that can't be filled are refused" with scenarios {
+  with_library(() => {
+    write_file("concert", duet)
+    write_file("blocked/Left/01 Egmont [Henle] Flute 1.pdf/page 1", "")
+    expect run_command("plan concert library blocked") == refused(
+      "blocked/Left/01 Egmont [Henle] Flute 1.pdf isn't a file, and is in the way of a part"
+    )
+
+    write_file("damaged/.stands/record.json", "\{")
+    damaged = run_command("plan concert library damaged")
+    expect damaged.exit_code == 2 and damaged.stderr.contains("record.json can't be read")
+
+    long = "{"x".repeat(230)} - Flute 1.pdf"
+    write_file("library/Egmont/Henle/{long}", "a long name")
+    expect run_command("plan concert library folders")
+      == refused("this name is too long for a file: 01 Egmont [Henle] {long}")
   })
 }

@@ -3,8 +3,10 @@ import printf
 import unicode
 import ./assignment { AssignedPiece, Assignment }
 import ./contents { Item }
+import ./folders { Survey }
 import ./library { Edition }
 import ./part
+import ./plan { Held, Step, Wanted }
 
 // File names come from other people, so they mustn't be able to control the terminal.
 fn heading(text: Str) -> Text { "{printf.replace_control_chars(text)}\n" }
@@ -94,6 +96,51 @@ fn coverage(program: [AssignedPiece]) -> Text {
 }
 
 pub fn preview(program: [AssignedPiece], items: [Item]) -> Text {
-  folders = items.group_by(item => copy item.stand).map((stand, own) => folder_section(stand, own))
-  join_sections(folders + [coverage(program)])
+  stands = items.group_by(item => copy item.stand).map((stand, own) => folder_section(stand, own))
+  join_sections(stands + [coverage(program)])
+}
+
+// A copy that's the same as the library's file may count as marked, but it would be odd to say so.
+fn marking_note(held: Held, wanted: Wanted) -> List<Text> {
+  if held.fingerprint == wanted.fingerprint { [] } else { ["marked"] }
+}
+
+fn row(action: Str, name: Str, notes: [Text] = []) -> List<Text> {
+  if notes.is_empty() { [action, name] } else { [action, "{name} ({notes.join("; ")})"] }
+}
+
+// The stand that a step is listed under, and its line. A clean copy that's kept doesn't have one.
+fn step_row(step: Step) -> (Text, List<Text>)? {
+  match step {
+    :keep(held, wanted) => {
+      notes = marking_note(held, wanted)
+      if notes.is_empty() { none } else { (held.stand, row("keep", held.name, notes)) }
+    }
+    :move(held, wanted) => {
+      notes = marking_note(held, wanted) + ["from {folders.path_of(held)}"]
+      (wanted.item.stand, row("move in", wanted.item.file_name(), notes))
+    }
+    :replace(_, wanted) => (wanted.item.stand, row("replace", wanted.item.file_name()))
+    :add(wanted) => (wanted.item.stand, row("add", wanted.item.file_name()))
+    :set_aside(held) => (held.stand, row("set aside", held.name, ["marked"]))
+    :remove(held) => (held.stand, row("remove", held.name))
+  }
+}
+
+pub fn changes(program: [AssignedPiece], survey: Survey) -> Text {
+  stands = survey.steps.filter_map(step => step_row(step)).group_by(((stand, _)) => copy stand)
+  count = survey.steps.count(step => step is not :keep(_, _))
+  summary = if count == 0 {
+    "The folders are up to date."
+  } else {
+    "{count.with_noun("change", "changes")} to make."
+  }
+
+  join_sections(
+    stands.map((stand, rows) => section(stand, rows.map(((_, cells)) => cells))) + [
+      section("Other files, left alone", survey.strangers.map(path => [path])),
+      "{summary}\n",
+      coverage(program),
+    ]
+  )
 }

@@ -1,0 +1,44 @@
+// Remembers what was put on each stand, which is how a marked copy is told from a clean one.
+//
+// It's saved before the steps that it describes, and no fingerprint is ever dropped from it. So
+// it's right about every copy, wherever a fill was cut short.
+import codec
+import json { Json }
+import sha256
+import unicode { name_key }
+import ./contents { Item }
+import ./plan { Fingerprint }
+
+data Entry { handed_out: List<Fingerprint> = [] }
+
+// The entries are by stand, and then by label.
+pub type Record { stands: Map<Text, Map<Text, Entry>> = Map() }
+pub Record is Json { is_saved = true }
+
+pub fn Record.new() -> Record { Record {} }
+
+pub fn fingerprint(bytes: [u8]) -> Fingerprint { codec.hex(sha256.sha256(bytes)) }
+
+fn Record.entry(self, stand: Str, label: Str) -> read Entry? { (try @stands.get(stand)).get(label) }
+
+fn Record.entry_for(edit self, item: Item) -> edit Entry {
+  @stands.get_or_insert(item.stand, Map()).get_or_insert(item.label(), Entry {})
+}
+
+pub fn Record.stand_names(self) -> List<Text> { @stands.keys() }
+
+// A stand keeps its folder if it's typed in another case, which many disks take for the same name.
+pub fn Record.folder_name(self, stand: Str) -> Text {
+  if @stands.has(stand) { return stand }
+  @stands.keys().first_where(known => name_key(known) == name_key(stand)) else stand
+}
+
+pub fn Record.knows(self, stand: Str, label: Str) -> Bool { @entry(stand, label) is not none }
+
+// Anything else counts as marked, even if that's only because the record was lost.
+pub fn Record.was_handed_out(self, stand: Str, label: Str, contents: Str) -> Bool {
+  @entry(stand, label) is some(entry) and entry.handed_out.has(contents)
+}
+
+// From now on, a file with this item's label on its stand is a copy, and not a stranger.
+pub fn Record.introduce(edit self, item: Item) { _ = @entry_for(item) }
