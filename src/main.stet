@@ -4,6 +4,7 @@ import system
 import ./assignment { AssignedPiece }
 import ./concert
 import ./contents
+import ./fill
 import ./folders
 import ./library
 import ./report
@@ -13,11 +14,13 @@ type Command =
   | parts(library: cli.File)  // show how the name of each file in the library is read
   | preview(concert: cli.File, library: cli.File)  // show each folder, and the uncovered parts
   | plan(concert: cli.File, library: cli.File, folders: cli.File)  // show what fill would change
+  | fill(concert: cli.File, library: cli.File, folders: cli.File)  // make those changes
 
 Command is cli.Cli
 
 const exit_shortage: u8 = 1
 const exit_bad_input: u8 = 2
+const exit_interrupted: u8 = 3
 
 data Outcome { text: Text, has_shortage: Bool = false }
 
@@ -41,10 +44,25 @@ fn preview(concert_file: Path, library_folder: Path) -> Outcome {
   Outcome { text, has_shortage: has_shortage(program) }
 }
 
+fn check_apart(library_folder: Path, stand_folders: Path) {
+  if io.is_within(stand_folders, library_folder) or io.is_within(library_folder, stand_folders) {
+    fail folders.Obstacle { message: "the library and the folders can't be inside one another" }
+  }
+}
+
 fn plan(concert_file: Path, library_folder: Path, stand_folders: Path) -> Outcome {
+  check_apart(library_folder, stand_folders)
   program = read_program(concert_file, library_folder)
   survey = folders.survey_at(stand_folders, contents.items_of(program), library_folder)
-  Outcome { text: report.changes(program, survey), has_shortage: has_shortage(program) }
+  Outcome { text: report.planned(program, survey), has_shortage: has_shortage(program) }
+}
+
+fn fill_folders(concert_file: Path, library_folder: Path, stand_folders: Path) -> Outcome {
+  check_apart(library_folder, stand_folders)
+  program = read_program(concert_file, library_folder)
+  filled = fill.fill(stand_folders, contents.items_of(program), library_folder)
+  text = report.filled(program, filled.survey, filled.rescued)
+  Outcome { text, has_shortage: has_shortage(program) }
 }
 
 fn run(command: Command) -> Outcome {
@@ -53,6 +71,8 @@ fn run(command: Command) -> Outcome {
     :preview(concert_file, library_folder) => preview(concert_file.path(), library_folder.path())
     :plan(concert_file, library_folder, stand_folders) =>
       plan(concert_file.path(), library_folder.path(), stand_folders.path())
+    :fill(concert_file, library_folder, stand_folders) =>
+      fill_folders(concert_file.path(), library_folder.path(), stand_folders.path())
   }
 }
 
@@ -67,6 +87,8 @@ fn main() -> u8 {
       concert.Mistake(e) => report_error(exit_bad_input, "concert, line {e.line}: {e.message}")
       library.NotInLibrary(e) => report_error(exit_bad_input, e.message)
       folders.Obstacle(e) => report_error(exit_bad_input, e.message)
+      fill.Interrupted(e) =>
+        report_error(exit_interrupted, "{e.reason}. The folders aren't ready: run fill again")
       io.Error(e) => report_error(exit_bad_input, "{e}")
     }
   }

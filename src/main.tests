@@ -1,5 +1,5 @@
 // These tests run the real main on a simulated machine.
-import server/scenarios { CommandResult, main_host, run_command, write_file }
+import server/scenarios { CommandResult, main_host, read_file, run_command, write_file }
 
 const library_files: List<Text> = [
   "Bolero/Durand/Flute 1.pdf",
@@ -238,5 +238,120 @@ test "folders that can't be filled are refused" with scenarios {
     write_file("library/Egmont/Henle/{long}", "a long name")
     expect run_command("plan concert library folders")
       == refused("this name is too long for a file: 01 Egmont [Henle] {long}")
+  })
+}
+
+// Every file in the stands' folders, by its path below them.
+fn on_stands() -> Map<Text, Text> {
+  var found = Map<Text, Text>()
+  for path in main_host().edit_disk(disk => disk.files.keys()).sorted() {
+    below = path.strip_prefix("folders/") else continue
+    if not below.starts_with(".stands/") {
+      found[below] = read_file(path) else panic("it was just listed")
+    }
+  }
+
+  found
+}
+
+const left_flute = "Left/01 Egmont [Henle] Flute 1.pdf"
+const right_horn = "Right/01 Egmont [Henle] Horn 1.pdf"
+
+// Starts with the duet's folders filled, and Ann's copy marked.
+fn with_marked_duet(scene: fn()) {
+  with_library(() => {
+    _ = changes_by("fill", duet)
+    write_file("folders/{left_flute}", "Ann's pencil")
+    scene()
+  })
+}
+
+test "fill does what was planned, and then there's nothing to do" with scenarios {
+  with_library(() => {
+    planned = changes_by("plan", duet)
+    expect changes_by("fill", duet) == planned.replace("to make", "made")
+    expect on_stands() == Map.of_pairs([
+      (left_flute, "Egmont/Henle/Flute 1.pdf"),
+      (right_horn, "Egmont/Henle/Horn 1.pdf"),
+    ])
+    expect changes_by("fill", each(duet, duet.replace("Left", "LEFT")))
+      == "The folders are up to date."
+  })
+}
+
+test "a seating change replaces only what it has to" with scenarios {
+  with_marked_duet(() => {
+    expect changes_by("fill", duet.replace("Horn 1", "Horn 2")) == """
+      Right
+        remove  01 Egmont [Henle] Horn 1.pdf
+        add     01 Egmont [Henle] Horn 2.pdf
+
+      Left
+        keep  01 Egmont [Henle] Flute 1.pdf (marked)
+
+      2 changes made.
+      """
+    expect on_stands() == Map.of_pairs([
+      (left_flute, "Ann's pencil"),
+      ("Right/01 Egmont [Henle] Horn 2.pdf", "Egmont/Henle/Horn 2.pdf"),
+    ])
+  })
+}
+
+test "a marked copy is set aside while it isn't needed, and then comes back" with scenarios {
+  with_marked_duet(() => {
+    before = on_stands()
+    _ = changes_by("fill", "stand Left\n Ann: Flute 1\npiece Bolero\nedition Kalmus")
+    expect on_stands() == Map.of_pairs([
+      ("Left/01 Bolero [Kalmus] Flute 1.pdf", "Bolero/Kalmus/Flute 1.pdf"),
+      ("Left/Set aside/01 Egmont [Henle] Flute 1.pdf", "Ann's pencil"),
+    ])
+    expect not main_host().edit_disk(disk => disk.is_folder("folders/Right"))
+
+    _ = changes_by("fill", duet)
+    expect on_stands() == before
+  })
+}
+
+test "two marked copies with one name are both kept" with scenarios {
+  with_marked_duet(() => {
+    write_file("folders/Left/Set aside/01 Egmont [Henle] Flute 1.pdf", "last year's pencil")
+    _ = changes_by("fill", duet.replace("Flute 1", "Horn 2"))
+    expect on_stands()["Left/Set aside/01 Egmont [Henle] Flute 1.pdf"] == "last year's pencil"
+    expect on_stands()["Left/Set aside/02 Egmont [Henle] Flute 1.pdf"] == "Ann's pencil"
+  })
+}
+
+test "a shortage notice stays on the stand until the part arrives" with scenarios {
+  with_library(() => {
+    doubling = duet.replace("Flute 1", "Flute 1 and Piccolo")
+    _ = changes_by("fill", doubling)
+    expect on_stands()["Left/01 Egmont - MISSING Piccolo.txt"] == """
+      MISSING PART
+      Egmont: Piccolo, for Ann.
+      The library has no file for this part in the Henle edition.\n
+      """
+
+    write_file("library/Egmont/Henle/Ottavino.pdf", "found")
+    _ = changes_by("fill", doubling)
+    expect on_stands().keys() == [left_flute, "Left/01 Egmont [Henle] Ottavino.pdf", right_horn]
+  })
+}
+
+test "markings that were copied into the library still count as markings" with scenarios {
+  with_marked_duet(() => {
+    write_file("library/Egmont/Henle/Flute 1.pdf", "Ann's pencil")
+    expect changes_by("fill", duet) == "The folders are up to date."
+    write_file("library/Egmont/Henle/Flute 1.pdf", "erased again")
+    _ = changes_by("fill", duet)
+    expect on_stands()[left_flute] == "Ann's pencil"
+  })
+}
+
+test "the folders can't overlap the library" with scenarios {
+  with_library(() => {
+    write_file("concert", duet)
+    expect run_command("{each("plan", "fill")} concert library {each("library", "library/a", ".")}")
+      == refused("the library and the folders can't be inside one another")
   })
 }

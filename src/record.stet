@@ -7,7 +7,7 @@ import json { Json }
 import sha256
 import unicode { name_key }
 import ./contents { Item }
-import ./plan { Fingerprint }
+import ./plan { Fingerprint, Step }
 
 data Entry { handed_out: List<Fingerprint> = [] }
 
@@ -42,3 +42,12 @@ pub fn Record.was_handed_out(self, stand: Str, label: Str, contents: Str) -> Boo
 
 // From now on, a file with this item's label on its stand is a copy, and not a stranger.
 pub fn Record.introduce(edit self, item: Item) { _ = @entry_for(item) }
+
+pub fn Record.note(edit self, step: Step) {
+  match step {
+    :add(wanted) | :replace(_, wanted) =>
+      @entry_for(wanted.item).handed_out.push_unique(wanted.fingerprint)
+    // A marked copy stays marked, even if it has since become the library's own file.
+    :keep(_, _) | :move(_, _) | :set_aside(_) | :remove(_) => {}
+  }
+}

@@ -127,20 +127,29 @@ fn step_row(step: Step) -> (Text, List<Text>)? {
   }
 }
 
-pub fn changes(program: [AssignedPiece], survey: Survey) -> Text {
+fn changes(survey: Survey, state: Str) -> Text {
   stands = survey.steps.filter_map(step => step_row(step)).group_by(((stand, _)) => copy stand)
   count = survey.steps.count(step => step is not :keep(_, _))
   summary = if count == 0 {
     "The folders are up to date."
   } else {
-    "{count.with_noun("change", "changes")} to make."
+    "{count.with_noun("change", "changes")} {state}."
   }
 
   join_sections(
-    stands.map((stand, rows) => section(stand, rows.map(((_, cells)) => cells))) + [
-      section("Other files, left alone", survey.strangers.map(path => [path])),
-      "{summary}\n",
-      coverage(program),
-    ]
+    stands.map((stand, rows) => section(stand, rows.map(((_, cells)) => cells)))
+      + [section("Other files, left alone", survey.strangers.map(path => [path])), "{summary}\n"]
   )
+}
+
+pub fn planned(program: [AssignedPiece], survey: Survey) -> Text {
+  join_sections([changes(survey, "to make"), coverage(program)])
+}
+
+pub fn filled(program: [AssignedPiece], survey: Survey, rescued: [Text]) -> Text {
+  join_sections([
+    changes(survey, "made"),
+    section("Being marked during the fill, so set aside after all", rescued.map(path => [path])),
+    coverage(program),
+  ])
 }

@@ -29,3 +29,26 @@ expect_text err 'no such file or folder'
 
 expect_exit 0 "$PROGRAM" --help
 expect_text out usage
+
+printf 'stand Flutes\n  Dee: Piccolo\npiece Bolero\nedition Durand\n' > concert
+copy='01 Bolero [Durand] Flute 3 and Piccolo.pdf'
+expect_exit 0 "$PROGRAM" fill concert library folders
+cmp "folders/Flutes/$copy" 'library/Bolero/Durand/Flute 3 and Piccolo.pdf'
+
+# An app that has a copy open for writing can still save its markings after a fill.
+sed 's/Piccolo/Tuba/' concert > reseated
+exec 3>> "folders/Flutes/$copy"
+expect_exit 1 "$PROGRAM" fill reseated library folders 3>&-
+echo pencil >&3
+exec 3>&-
+expect_text out 'no Tuba for Dee at Flutes'
+expect_text "folders/Flutes/Set aside/$copy" pencil
+
+expect_exit 0 "$PROGRAM" fill concert library folders
+expect_text "folders/Flutes/$copy" pencil
+
+# A link where a stand's folder belongs isn't followed.
+mkdir linked
+ln -s ../library/Bolero/Durand linked/Flutes
+expect_exit 2 "$PROGRAM" fill concert library linked
+[ "$(ls library/Bolero/Durand)" = 'Flute 3 and Piccolo.pdf' ]
