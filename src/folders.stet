@@ -81,9 +81,7 @@ fn Found.look_in(edit self, folders: io.Folder, known: Record, stand: Str, is_as
     if label_in(name) is some(label)
         and known.knows(stand, label)
         and folders.stat(path)?.kind == :file {
-      contents = fingerprint(folders.read(path))
-      is_marked = not known.was_handed_out(stand, label, contents)
-      @held.push(Held { stand, is_aside, name, label, fingerprint: contents, is_marked })
+      @held.push(known.describe(stand, is_aside, name, label, folders.read(path)))
     } else {
       @strangers.push(path)
     }

@@ -355,3 +355,43 @@ test "the folders can't overlap the library" with scenarios {
       == refused("the library and the folders can't be inside one another")
   })
 }
+
+test "markings follow a player who changes stands" with scenarios {
+  with_marked_duet(() => {
+    swapped = "stand Left\n Hal: Horn 1\nstand Right\n Ann: Flute 1\npiece Egmont\nedition Henle"
+    expect changes_by("fill", swapped) == """
+      Right
+        remove   01 Egmont [Henle] Horn 1.pdf
+        move in  01 Egmont [Henle] Flute 1.pdf (marked; from Left/01 Egmont [Henle] Flute 1.pdf)
+
+      Left
+        add  01 Egmont [Henle] Horn 1.pdf
+
+      3 changes made.
+      """
+    expect on_stands() == Map.of_pairs([
+      ("Left/01 Egmont [Henle] Horn 1.pdf", "Egmont/Henle/Horn 1.pdf"),
+      ("Right/01 Egmont [Henle] Flute 1.pdf", "Ann's pencil"),
+    ])
+  })
+}
+
+test "a corrected part replaces a clean copy, and a marked one is reported" with scenarios {
+  with_marked_duet(() => {
+    write_file("library/Egmont/Henle/Flute 1.pdf", "corrected flute")
+    write_file("library/Egmont/Henle/Horn 1.pdf", "corrected horn")
+    expect changes_by("fill", duet) == """
+      Left
+        keep  01 Egmont [Henle] Flute 1.pdf (marked; the library's file has changed since)
+
+      Right
+        replace  01 Egmont [Henle] Horn 1.pdf
+
+      1 change made.
+      """
+    expect on_stands()
+      == Map.of_pairs([(left_flute, "Ann's pencil"), (right_horn, "corrected horn")])
+    expect changes_by("fill", duet.replace("Left", "Center")).contains("has changed since")
+    expect changes_by("plan", duet.replace("Left", "Center")).contains("has changed since")
+  })
+}

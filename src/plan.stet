@@ -1,4 +1,5 @@
 // Compares what the stands need with what they hold, and plans the fewest changes.
+import unicode { name_key }
 import ./contents { Item }
 
 // A hash of a file's bytes.
@@ -14,6 +15,8 @@ pub data Held {
   label: Text,
   fingerprint: Fingerprint,
   is_marked: Bool,
+  players: List<Text> = [],       // Who last read from it.
+  original: Fingerprint? = none,  // What it was when it was handed out, if that's known.
 }
 
 pub type Step =
@@ -28,8 +31,12 @@ fn Held.is_in_place(self, wanted: Wanted) -> Bool {
   not @is_aside and @stand == wanted.item.stand and @name == wanted.item.file_name()
 }
 
+fn Held.shares_player(self, wanted: Wanted) -> Bool {
+  wanted.item.readers.any(reader => @players.any(last => name_key(last) == name_key(reader.player)))
+}
+
 // Why a copy that's held would be used for an item, best first.
-type Match = in_place | marked_on_stand | clean_on_stand | marked_aside
+type Match = in_place | marked_on_stand | clean_on_stand | marked_by_player | marked_aside
 
 fn Held.fits(self, wanted: Wanted, kind: Match) -> Bool {
   is_here = @stand == wanted.item.stand
@@ -37,6 +44,7 @@ fn Held.fits(self, wanted: Wanted, kind: Match) -> Bool {
     :in_place => @is_in_place(wanted)
     :marked_on_stand => is_here and not @is_aside and @is_marked
     :clean_on_stand => is_here and not @is_aside and @fingerprint == wanted.fingerprint
+    :marked_by_player => @is_marked and @shares_player(wanted)
     :marked_aside => is_here and @is_marked
   }
 }

@@ -69,3 +69,23 @@ test "a piece that's played twice has two copies" {
 test "a marked copy that was set aside comes back" {
   expect steps([first], [aside(marked(first))]) == [:move(aside(marked(first)), first)]
 }
+
+fn anns(held: Held) -> Held { Held { ..held, players: ["ann"] } }
+
+test "a marked copy that its stand no longer needs follows its player, and nobody else" {
+  (moved, other) = (need("B", "Flute 1"), need("C", "Flute 1", player: "Bea"))
+  existing = anns(each(marked(first), aside(marked(first))))
+  expect steps([other, moved], [existing]) == [:add(other), :move(existing, moved)]
+}
+
+test "a marked copy stays on a stand that still needs it" {
+  (moved, successor) = (need("B", "Flute 1"), need("A", "Flute 1", position: "02", player: "Bea"))
+  existing = anns(marked(first))
+  expect steps([moved, successor], [existing]) == [:add(moved), :move(existing, successor)]
+}
+
+test "a player's own markings come before those that were set aside at the new stand" {
+  moved = need("B", "Flute 1")
+  expect steps([moved], [aside(marked(moved)), anns(marked(first))])
+    == [:move(anns(marked(first)), moved)]
+}

@@ -7,9 +7,13 @@ import json { Json }
 import sha256
 import unicode { name_key }
 import ./contents { Item }
-import ./plan { Fingerprint, Step }
+import ./plan { Fingerprint, Held, Step }
 
-data Entry { handed_out: List<Fingerprint> = [] }
+data Entry {
+  handed_out: List<Fingerprint> = [],
+  players: List<Text> = [],
+  original: Fingerprint? = none,
+}
 
 // The entries are by stand, and then by label.
 pub type Record { stands: Map<Text, Map<Text, Entry>> = Map() }
@@ -43,11 +47,40 @@ pub fn Record.was_handed_out(self, stand: Str, label: Str, contents: Str) -> Boo
 // From now on, a file with this item's label on its stand is a copy, and not a stranger.
 pub fn Record.introduce(edit self, item: Item) { _ = @entry_for(item) }
 
+// Describes a file that was found on a stand.
+pub fn Record.describe(
+  self,
+  stand: Str,
+  is_aside: Bool,
+  name: Str,
+  label: Str,
+  bytes: [u8],
+) -> Held {
+  contents = fingerprint(bytes)
+  Held {
+    stand,
+    is_aside,
+    name,
+    label,
+    fingerprint: contents,
+    is_marked: not @was_handed_out(stand, label, contents),
+    players: @entry(stand, label)?.players else [],
+    original: @entry(stand, label)?.original,
+  }
+}
+
 pub fn Record.note(edit self, step: Step) {
   match step {
-    :add(wanted) | :replace(_, wanted) =>
-      @entry_for(wanted.item).handed_out.push_unique(wanted.fingerprint)
+    :add(wanted) | :replace(_, wanted) => {
+      edit entry = @entry_for(wanted.item)
+      entry.handed_out.push_unique(wanted.fingerprint)
+      (entry.players, entry.original) = (wanted.item.players(), wanted.fingerprint)
+    }
     // A marked copy stays marked, even if it has since become the library's own file.
-    :keep(_, _) | :move(_, _) | :set_aside(_) | :remove(_) => {}
+    :keep(held, wanted) | :move(held, wanted) => {
+      edit entry = @entry_for(wanted.item)
+      (entry.players, entry.original) = (wanted.item.players(), held.original)
+    }
+    :set_aside(_) | :remove(_) => {}
   }
 }

@@ -102,7 +102,11 @@ pub fn preview(program: [AssignedPiece], items: [Item]) -> Text {
 
 // A copy that's the same as the library's file may count as marked, but it would be odd to say so.
 fn marking_note(held: Held, wanted: Wanted) -> List<Text> {
-  if held.fingerprint == wanted.fingerprint { [] } else { ["marked"] }
+  if held.fingerprint == wanted.fingerprint { return [] }
+  is_outdated = wanted.item.content is :file(_)
+    and held.original is some(original)
+    and original != wanted.fingerprint
+  if is_outdated { ["marked", "the library's file has changed since"] } else { ["marked"] }
 }
 
 fn row(action: Str, name: Str, notes: [Text] = []) -> List<Text> {
