@@ -40,7 +40,7 @@ fn set_aside(top: io.Folder, held: Held) -> Text {
 fn discard(top: io.Folder, held: Held, known: Record) -> Text? {
   path = set_aside(top, held)
   if top.is_open_for_writing(path) == true { return path }
-  if not known.was_handed_out(held.stand, held.label, fingerprint(top.read(path))) { return path }
+  if not known.is_clean(held.stand, held.label, fingerprint(top.read(path))) { return path }
   top.remove(path)
   none
 }

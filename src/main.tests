@@ -395,3 +395,16 @@ test "a corrected part replaces a clean copy, and a marked one is reported" with
     expect changes_by("plan", duet.replace("Left", "Center")).contains("has changed since")
   })
 }
+
+test "a marked copy stays marked on a stand that was once handed the same bytes" with scenarios {
+  with_marked_duet(() => {
+    write_file("library/Egmont/Henle/Flute 1.pdf", "Ann's pencil")
+    _ = changes_by("fill", duet.replace("Horn 1", "Flute 1"))
+    _ = changes_by("fill", duet)
+    _ = changes_by("fill", "stand Right\n Ann: Flute 1\npiece Egmont\nedition Henle")
+
+    write_file("library/Egmont/Henle/Flute 1.pdf", "erased again")
+    _ = changes_by("fill", duet.replace("Flute 1", "Horn 2"))
+    expect on_stands().values().has("Ann's pencil")
+  })
+}

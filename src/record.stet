@@ -11,6 +11,7 @@ import ./plan { Fingerprint, Held, Step }
 
 data Entry {
   handed_out: List<Fingerprint> = [],
+  found_marked: List<Fingerprint> = [],
   players: List<Text> = [],
   original: Fingerprint? = none,
 }
@@ -25,8 +26,8 @@ pub fn fingerprint(bytes: [u8]) -> Fingerprint { codec.hex(sha256.sha256(bytes))
 
 fn Record.entry(self, stand: Str, label: Str) -> read Entry? { (try @stands.get(stand)).get(label) }
 
-fn Record.entry_for(edit self, item: Item) -> edit Entry {
-  @stands.get_or_insert(item.stand, Map()).get_or_insert(item.label(), Entry {})
+fn Record.entry_for(edit self, stand: Str, label: Str) -> edit Entry {
+  @stands.get_or_insert(stand, Map()).get_or_insert(label, Entry {})
 }
 
 pub fn Record.stand_names(self) -> List<Text> { @stands.keys() }
@@ -39,13 +40,16 @@ pub fn Record.folder_name(self, stand: Str) -> Text {
 
 pub fn Record.knows(self, stand: Str, label: Str) -> Bool { @entry(stand, label) is not none }
 
-// Anything else counts as marked, even if that's only because the record was lost.
-pub fn Record.was_handed_out(self, stand: Str, label: Str, contents: Str) -> Bool {
-  @entry(stand, label) is some(entry) and entry.handed_out.has(contents)
+// Anything else counts as marked, even if that's only because the record was lost. A marked copy
+// stays marked if it later becomes the library's own file, as a leader's bowings may.
+pub fn Record.is_clean(self, stand: Str, label: Str, contents: Str) -> Bool {
+  @entry(stand, label) is some(entry)
+    and entry.handed_out.has(contents)
+    and not entry.found_marked.has(contents)
 }
 
 // From now on, a file with this item's label on its stand is a copy, and not a stranger.
-pub fn Record.introduce(edit self, item: Item) { _ = @entry_for(item) }
+pub fn Record.introduce(edit self, item: Item) { _ = @entry_for(item.stand, item.label()) }
 
 // Describes a file that was found on a stand.
 pub fn Record.describe(
@@ -63,7 +67,7 @@ pub fn Record.describe(
     name,
     label,
     fingerprint: contents,
-    is_marked: not @was_handed_out(stand, label, contents),
+    is_marked: not @is_clean(stand, label, contents),
     players: @entry(stand, label)?.players else [],
     original: @entry(stand, label)?.original,
   }
@@ -72,15 +76,17 @@ pub fn Record.describe(
 pub fn Record.note(edit self, step: Step) {
   match step {
     :add(wanted) | :replace(_, wanted) => {
-      edit entry = @entry_for(wanted.item)
+      edit entry = @entry_for(wanted.item.stand, wanted.item.label())
       entry.handed_out.push_unique(wanted.fingerprint)
       (entry.players, entry.original) = (wanted.item.players(), wanted.fingerprint)
     }
-    // A marked copy stays marked, even if it has since become the library's own file.
     :keep(held, wanted) | :move(held, wanted) => {
-      edit entry = @entry_for(wanted.item)
+      edit entry = @entry_for(wanted.item.stand, wanted.item.label())
       (entry.players, entry.original) = (wanted.item.players(), held.original)
+      if held.is_marked { entry.found_marked.push_unique(held.fingerprint) }
     }
-    :set_aside(_) | :remove(_) => {}
+    :set_aside(held) =>
+      @entry_for(held.stand, held.label).found_marked.push_unique(held.fingerprint)
+    :remove(_) => {}
   }
 }
