@@ -76,7 +76,15 @@ fn take_step(top: io.Folder, step: Step, known: Record, library_folder: Path) ->
   rescued
 }
 
+// A fill that was killed may have left a rename that a power cut would still undo.
+fn sync_earlier_work(top: io.Folder, known: Record) {
+  possible = known.stand_names().flat_map(stand => [aside_folder(stand), stand])
+  top.sync_all(possible.filter(folder => top.exists(folder)))
+}
+
 fn carry_out(top: io.Folder, survey: Survey, stands: [Text], library_folder: Path) -> List<Text> {
+  sync_earlier_work(top, survey.record)
+
   var known = copy survey.record
   for step in survey.steps { known.note(step) }
   top.make_folders(own_folder)
