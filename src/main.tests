@@ -1,4 +1,5 @@
 // These tests run the real main on a simulated machine.
+import io
 import sim
 import server/scenarios {
   CommandResult, check_concurrent, main_host, read_file, run_command, write_file,
@@ -521,5 +522,118 @@ test "markings that are saved at any moment of a fill are kept" with scenarios {
     if operation == last_operation { expect saved is none }  // So no moment was left out.
     expect run_command(reseat).exit_code == 1
     expect on_stands().values().has("just now") == (saved is not none)
+  })
+}
+
+// A model of a season's changes. It knows each chair's files by heart, and calls none of the code.
+table Chair   | part: Str   | egmont: Str    | durand: Str               | kalmus: Str {
+  flute       | "Flute 1"   | "Flute 1.pdf"  | "Flute 1.pdf"             | "Flute 1.pdf"
+  piccolo     | "Piccolo"   | ""             | "Flute 3 and Piccolo.pdf" | ""
+  first_horn  | "Horn 1"    | "Horn 1.pdf"   | "Horns 1-2.pdf"           | ""
+  second_horn | "Horn 2"    | "Horn 2.pdf"   | "Horns 1-2.pdf"           | ""
+  outside     | "Violin 1a" | "Violin 1.pdf" | "Violin Ia.pdf"           | ""
+  inside      | "Violin 1b" | "Violin 1.pdf" | "Violin Ib.pdf"           | ""
+}
+
+type Player = ann | bea | cal
+type Stand = front | back
+type Event = seat(Player, Stand, Chair) | mark(u8) | correct(u8) | change_edition | change_order
+type Events = List<Event> where it.size <= 10
+
+data Season {
+  seats: Map<Player, (Stand, Chair)> = Map.of_pairs([(:ann, (:front, :flute))]),
+  is_kalmus: Bool = false,
+  is_bolero_first: Bool = false,
+}
+
+fn Season.program(self) -> List<(Text, Text)> {
+  bolero: (Text, Text) = ("Bolero", if @is_kalmus { "Kalmus" } else { "Durand" })
+  if @is_bolero_first { [bolero, ("Egmont", "Henle")] } else { [("Egmont", "Henle"), bolero] }
+}
+
+fn Season.concert(self) -> Text {
+  seating = @seats.map((player, (stand, chair)) => "stand {stand}\n {player}: {chair.part}\n")
+  (seating + @program().map(((piece, edition)) => "piece {piece}\nedition {edition}\n")).join("")
+}
+
+// Each path that should be in the folders, with its path in the library unless it's a notice.
+fn Season.expected(self) -> Map<Text, Text?> {
+  var expected = Map<Text, Text?>()
+  for index, (piece, edition) in @program() {
+    for _, (stand, chair) in @seats {
+      file = match edition {
+        "Henle" => chair.egmont
+        "Durand" => chair.durand
+        else => chair.kalmus
+      }
+
+      start = "{stand}/0{index + 1} {piece}"
+      if file == "" {
+        expected["{start} - MISSING {chair.part}.txt"] = none
+      } else {
+        expected["{start} [{edition}] {file}"] = "library/{piece}/{edition}/{file}"
+      }
+    }
+  }
+
+  expected
+}
+
+fn stat_of(path: Str) -> io.Stat? {
+  folders: Path = "folders"
+  main_host().run_function(() => io.stat(try folders.inside(path)))
+}
+
+// Fills the folders, and checks them against the model. A marking names the file that it's on.
+fn fill_and_check(season: Season, markings: [Text]) {
+  expected = season.expected()
+  var already_right = Map<Text, io.Stat?>()
+  for path, text in on_stands() {
+    if expected.get(path) is some(some(source))
+        and (markings.has(text) or read_file(source) == text) {
+      already_right[path] = stat_of(path)
+    }
+  }
+
+  _ = changes_by("fill", season.concert())
+  found = on_stands()
+  expect found.keys().filter(path => not path.contains("/Set aside/")) == expected.keys().sorted()
+  for path, text in found {
+    match expected.get(path) {
+      some(some(source)) => expect text == read_file(source) or text.starts_with("{source} marked")
+      some(none) => expect text.starts_with("MISSING PART")
+      none => expect markings.has(text)
+    }
+  }
+
+  for marking in markings { expect found.values().count(text => text == marking) == 1 }
+  for path, stat in already_right { expect stat is not none and stat_of(path) == stat }
+  expect changes_by("plan", season.concert()).ends_with("The folders are up to date.")
+}
+
+test "a season of changes matches the model" (events: Events) with scenarios {
+  set_time_limit(120s)
+  with_library(() => {
+    var season = Season {}, markings = List<Text>()
+    fill_and_check(season, markings)
+    for time, event in events {
+      match event {
+        :seat(player, stand, chair) => season.seats[player] = (stand, chair)
+        :change_edition => season.is_kalmus = not season.is_kalmus
+        :change_order => season.is_bolero_first = not season.is_bolero_first
+        :correct(choice) =>
+          write_file("library/{library_files[choice % library_files.size]}", "corrected at {time}")
+        :mark(choice) => {
+          copies = season.expected().entry_list()
+          chosen = copies[choice % copies.size]
+          source = chosen.value else continue
+          markings.retain(marking => marking != read_file("folders/{chosen.key}"))
+          markings.push("{source} marked at {time}")
+          write_file("folders/{chosen.key}", "{source} marked at {time}")
+        }
+      }
+
+      fill_and_check(season, markings)
+    }
   })
 }
