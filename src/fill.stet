@@ -38,6 +38,19 @@ fn set_aside(top: io.Folder, held: Held) -> Text {
 // A player may have marked the copy since the survey. So it's first moved from where their app
 // would save it, and then checked again. Returns its new path if it has to be kept.
 fn discard(top: io.Folder, held: Held, known: Record) -> Text? {
+  claim before io.Folder.remove(_, removed) {
+    last io.Folder.read(_, checked) returned bytes
+      and checked == removed
+      and known.is_clean(held.stand, held.label, fingerprint(bytes))
+  }
+
+  claim never uses files except [
+    files.read,
+    io.Folder.make_folders,
+    io.Folder.rename_new,
+    io.Folder.remove,
+  ]
+
   path = set_aside(top, held)
   if top.is_open_for_writing(path) == true { return path }
   if not known.is_clean(held.stand, held.label, fingerprint(top.read(path))) { return path }

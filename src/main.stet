@@ -18,6 +18,21 @@ type Command =
 
 Command is cli.Cli
 
+// Nothing is overwritten but the program's own two files, and only `discard` removes a file.
+claim before io.Folder.save(_, path) { path == folders.record_path or path == fill.incoming_path }
+
+claim never uses files except [
+  files.read,
+  io.Folder.open_or_create,
+  io.Folder.lock,
+  io.Folder.make_folders,
+  io.Folder.save,
+  io.Folder.rename_new,
+  io.Folder.sync_all,
+  io.Folder.remove_folder_if_empty,
+  fill.discard,
+]
+
 const exit_shortage: u8 = 1
 const exit_bad_input: u8 = 2
 const exit_interrupted: u8 = 3
@@ -35,6 +50,10 @@ fn read_program(concert_file: Path, library_folder: Path) -> List<AssignedPiece>
 }
 
 fn has_shortage(program: [AssignedPiece]) -> Bool {
+  claim result == any piece in program {
+    any given in piece.assignments { given.files.is_empty() }
+  }
+
   program.any(piece => not piece.shortages().is_empty())
 }
 
@@ -66,6 +85,10 @@ fn fill_folders(concert_file: Path, library_folder: Path, stand_folders: Path) -
 }
 
 fn run(command: Command) -> Outcome {
+  // The other commands only read.
+  claim if command is not :fill(_, _, _) { fill_folders never called }
+  claim never uses files except [files.read, io.Folder.lock, fill_folders]
+
   match command {
     :parts(folder) => Outcome { text: report.catalog(library.all_editions(folder.path())) }
     :preview(concert_file, library_folder) => preview(concert_file.path(), library_folder.path())

@@ -51,6 +51,13 @@ fn Held.fits(self, wanted: Wanted, kind: Match) -> Bool {
 
 // For each item, the position in `held` of the copy to use. No copy is used twice.
 fn match_copies(needs: [Wanted], held: [Held]) -> List<Size?> {
+  claim result.size == needs.size
+  claim every index in 0..needs.size {
+    if result[index] is some(at) {
+      at < held.size and held[at].label == needs[index].item.label()
+    }
+  }
+
   var unused = Map<Text, List<Size>>()
   for at, existing in held { unused.get_or_insert(existing.label, []).push(at) }
 
@@ -77,8 +84,28 @@ fn step_for(wanted: Wanted, existing: Held) -> Step {
   }
 }
 
+spec fn loses_markings(step: Step) -> Bool {
+  step is :remove(existing) | :replace(existing, _) and existing.is_marked
+}
+
+// The step leaves the stand with a fresh copy, or with a marked or current copy of the same file.
+spec fn provides(step: Step, wanted: Wanted) -> Bool {
+  match step {
+    :add(target) | :replace(_, target) => target == wanted
+    :keep(existing, target) | :move(existing, target) => target == wanted
+      and existing.label == wanted.item.label()
+      and (existing.is_marked or existing.fingerprint == wanted.fingerprint)
+    :set_aside(_) | :remove(_) => false
+  }
+}
+
 // The copies that leave come first, and then there's a step for each item, in order.
 pub fn steps(needs: [Wanted], held: [Held]) -> List<Step> {
+  claim every step in result { not loses_markings(step) }
+  claim every wanted in needs {
+    any step in result { provides(step, wanted) }
+  }
+
   matches = match_copies(needs, held)
   used = Set.of(matches.filter_map(at => at))
   var planned = List<Step>()

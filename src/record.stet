@@ -43,6 +43,8 @@ pub fn Record.knows(self, stand: Str, label: Str) -> Bool { @entry(stand, label)
 // Anything else counts as marked, even if that's only because the record was lost. A marked copy
 // stays marked if it later becomes the library's own file, as a leader's bowings may.
 pub fn Record.is_clean(self, stand: Str, label: Str, contents: Str) -> Bool {
+  claim if result { @stands[stand][label].handed_out.has(contents) }
+
   @entry(stand, label) is some(entry)
     and entry.handed_out.has(contents)
     and not entry.found_marked.has(contents)
