@@ -1,0 +1,45 @@
+#!/bin/sh
+# Fills a full orchestra's folders for a long program, and then moves one player.
+# PIECES and KILOBYTES make it larger.
+set -eu
+pieces=${PIECES:-12}
+kilobytes=${KILOBYTES:-64}
+
+winds='Flute Oboe Clarinet Bassoon Horn Trumpet Trombone Percussion'
+strings='Violin_I Violin_II Viola Cello Bass'
+
+for wind in $winds; do
+  for chair in 1 2 3 4; do
+    printf 'stand %s %s\n  %s player %s: %s %s\n' $wind $chair $wind $chair $wind $chair
+  done
+done > concert
+for section in $strings; do
+  for desk in 1 2 3 4 5 6 7 8; do
+    echo "stand $section desk $desk"
+    for side in outside inside; do echo "  $section $desk $side: $section $side"; done
+  done
+done >> concert
+
+for piece in $(seq "$pieces"); do
+  printf 'piece Dance %s\nedition Urtext\n' "$piece" >> concert
+  edition="library/Dance $piece/Urtext"
+  mkdir -p "$edition"
+  for name in $strings $(for wind in $winds; do echo "${wind}s_1-2 ${wind}s_3-4"; done); do
+    head -c "${kilobytes}k" /dev/urandom > "$edition/$name.pdf"
+  done
+done
+
+"$PROGRAM" fill concert library folders > out
+grep -qx "$((72 * pieces)) changes made." out
+grep -qx 'No shortages.' out
+cmp 'library/Dance 1/Urtext/Horns_3-4.pdf' folders/Horn\ 4/*'1 Dance 1 [Urtext] Horns_3-4.pdf'
+
+# Only the one stand's files are touched, and its marked copy survives.
+others() { stat -c '%i %y %n' folders/*/* | grep -v 'folders/Horn 4/'; }
+others > before
+for copy in folders/Horn\ 4/*'1 Dance 1 [Urtext]'*; do echo pencil >> "$copy"; done
+sed 's/: Horn 4/: Horn 1/' concert > reseated
+"$PROGRAM" fill reseated library folders > out
+grep -qx "$((2 * pieces)) changes made." out
+others | cmp - before
+tail -c 7 'folders/Horn 4/Set aside/'* | grep -qx pencil
