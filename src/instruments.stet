@@ -27,7 +27,7 @@ pub table Instrument | title: Str        | family: Family | spellings: Str {
   e_flat_clarinet    | "E-flat Clarinet" | :clarinets     | "piccolo clarinet"
   bass_clarinet      | "Bass Clarinet"   | :clarinets     | "bcl,bass cl,clarinetto basso"
   bassoon            | "Bassoon"         | :bassoons      | "bsn,fg,fagott,fagotto,fagotti,basson"
-  contrabassoon      | "Contrabassoon"   | :bassoons      | "cbsn,double bassoon,kontrafagott"
+  contrabassoon      | "Contrabassoon"   | :bassoons      | "cbsn,contra bassoon,double bassoon,kontrafagott"
   alto_sax           | "Alto Saxophone"  | :saxophones    | "alto sax"
   tenor_sax          | "Tenor Saxophone" | :saxophones    | "tenor sax"
   horn               | "Horn"            | :horns         | "hn,french horn,cor,corno,corni,hörner"

@@ -19,11 +19,19 @@ fn words_in(phrase: [Token]) -> List<Text> {
 
 // Finds where a second instrument begins without a joiner, as in "Flute 3 (Piccolo)". It has to be
 // of the same family, since "Trumpet 1 (Piccolo)" has no piccolo in it.
-fn doubling_start(phrase: [Token]) -> Size? {
+fn doubling_start(phrase: [Token], earlier: [Term]) -> Size? {
   at = 1 + try phrase.find_where(token => token is :number(_))
-  first = try instruments.find(words_in(phrase[..at]))
+  var words = words_in(phrase[..at])
+  if words.is_empty() {
+    // As in "Flutes 1 and 2 (Piccolo)", but not "1st Flute and 2nd Piccolo".
+    named = try earlier.last_where(term => not term.words.is_empty())
+    if named.starts_with_number { return none }
+    words = named.words
+  }
+
+  first = try instruments.find(words)
   second = try instruments.find(words_in(phrase[at..]))
-  if first.family != second.family { return none }
+  if first == second or first.family != second.family { return none }
   Size.of(at + try phrase[at..].find_where(token => token is :word(_)))
 }
 
@@ -61,7 +69,7 @@ fn read_term(phrase: [Token]) -> Term? {
 fn read_terms(all: [Token]) -> List<Term>? {
   var terms = List<Term>()
   for phrase in all.split_where(token => token is :joiner) {
-    if doubling_start(phrase) is some(at) {
+    if doubling_start(phrase, terms) is some(at) {
       terms.push(try read_term(phrase[..at]))
       terms.push(try read_term(phrase[at..]))
     } else if phrase.any(token => token is not :dash) {
@@ -119,10 +127,20 @@ fn parts_of_group(group: [Term]) -> List<Part>? {
   parts
 }
 
+// "Bass" alone is the double bass among strings, but not in "Trombones 1-2 and Bass".
+fn has_unclear_bass(terms: [Term]) -> Bool {
+  named = terms.filter(term => not term.words.is_empty())
+  named.any(term => term.words is ["bass" | "basso"])
+    and named.any(term => instruments.find(term.words)?.family != :strings)
+}
+
 // The parts that a name such as "Flute 3 and Piccolo" stands for, or none if it can't be read.
 pub fn read(name: Str) -> List<Part>? {
+  terms = try read_terms(try tokens.read(name))
+  if has_unclear_bass(terms) { return none }
+
   var parts = List<Part>()
-  for group in group_terms(try read_terms(try tokens.read(name))) {
+  for group in group_terms(terms) {
     for part in try parts_of_group(group) { parts.push_unique(part) }
   }
 
@@ -169,7 +187,24 @@ fn without_titles(name: Str, piece: Str) -> Text {
   sections[start..].join(" - ")
 }
 
+// Drops the piece's title from a name such as "Bolero_Flute_1".
+fn without_leading_title(name: Str, piece: Str) -> Str {
+  start = name.slice(0, piece.size) else return name
+  rest = name[name.skip(piece.size, spacers)..]
+  is_title = unicode.name_key(start.replace("_", " ")) == unicode.name_key(piece)
+  is_set_apart = start.size + rest.size < name.size
+  if is_title and is_set_apart and not begins_part(piece) { rest } else { name }
+}
+
+// Whether it ends as a second download does, in "Harp (2)".
+fn is_numbered_duplicate(name: Str) -> Bool {
+  (_, some(inside)) = name.cut_last('(') else return false
+  inside.strip_suffix(")") is some(number) and number.to_int() is not none
+}
+
 // The parts in a file of this piece, or none if its name can't be read.
 pub fn read_file_name(file_name: Str, piece: Str) -> List<Part>? {
-  read(try without_sort_number(without_titles(without_extension(file_name), piece)))
+  name = without_titles(without_extension(file_name), piece)
+  if is_numbered_duplicate(name) { return none }
+  read(try without_sort_number(without_leading_title(name, piece)))
 }

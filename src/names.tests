@@ -8,6 +8,8 @@ test "doubling" {
   expect reading(
     "Flute 3 {each("and Piccolo", "& Picc.", "(Piccolo)", "dbl. piccolo", "- Piccolo")}"
   ) == "Flute 3, Piccolo"
+  expect reading("Flutes 1 and 2 (Piccolo)") == "Flute 1, Flute 2, Piccolo"
+  expect reading("1st Flute and 2nd Piccolo") == "Flute 1, Piccolo 2"
   expect reading("2nd Oboe/Cor anglais") == "Oboe 2, English Horn"
   expect reading("Violoncello e Basso") == "Cello, Double Bass"
   expect reading("Clarinet 2 in A and Clarinet in E-flat") == "Clarinet 2 in A, E-flat Clarinet"
@@ -39,6 +41,8 @@ test "keys" {
 }
 
 test "a name that could mean several things isn't guessed at" {
+  expect reading("Trombones 1-2 and Bass") == "unreadable"
+  expect file_reading("Harp (2).pdf") == "unreadable"
   expect reading(each("", "3", "Flute 1 (2)", "Flute 1-1", "Horns 4-1", "Viola b-a", "Flute 2024"))
     == "unreadable"
   expect file_reading(each("2 Violin.pdf", "2. Violine.pdf", "1-2 Horn.pdf", "1 & 2 Horn.pdf"))
@@ -56,6 +60,8 @@ test "a file's extension, sort number and titles are dropped" {
     "Symphony No. 104 - 02 Flute 1.pdf",
     "Violin Concerto - Flute 1.pdf",
     "Flute 1 - bolero.pdf",
+    "Bolero_Flute_1.pdf",
+    "BOLERO-02 Flute 1.pdf",
   )
 
   expect file_reading(name) == "Flute 1"
@@ -90,3 +96,8 @@ test "parts that are written out read back as themselves" (
 }
 
 test "any name can be read or refused" (name: Text) { _ = read_file_name(name, "Bolero") }
+
+test "a title that could be a part's name is kept" {
+  expect read_file_name("Solo Violin.pdf", "Solo") == read("Solo Violin")
+  expect read_file_name("Flöte 1.pdf", "Air") == read("Flute 1")
+}
