@@ -17,3 +17,31 @@
 4. A copy that a player has marked up is never overwritten or discarded, even if a fill is cut short.
 5. After a seating change, only the copies that have to change are touched.
 6. Previewing and planning change nothing, and nothing ever changes the library.
+
+## Other rules
+Names:
+- `Horns 1-3` is a range, and `Horns 1, 3` a list. A chair's number is from 1 to 99.
+- A letter from a to h after the instrument is a division, so a key needs "in", as in `Clarinet 1 in A`.
+  Upper and outside mean a, and lower and inside mean b.
+- A clarinet in E-flat or D is the E-flat Clarinet. Solo, offstage, banda and any unknown word make a
+  different instrument.
+- In a file's name, titles before " - " and the piece's own title are ignored.
+- A name that could mean several things, such as `2 Violin`, `Harp (2)` or `Trombones 1-2 and Bass`, is
+  skipped and reported. So is an empty file. Hidden files are ignored.
+
+Choosing files:
+- A file with no number serves chair 1. A seat with no number or division isn't given a numbered or
+  divided file: it's a shortage, which lists what the edition has.
+- The best file spells out the part exactly, then has most of that player's other parts, and then
+  fewest of anyone else's. All files that tie are given. A neighbor's parts play no role.
+- A piece or an edition that the library lacks is refused. An empty edition gives shortages.
+- Pieces, editions, stands and players are matched whatever their case.
+
+Folders:
+- One set of folders holds one concert. Filling it with another removes the clean copies of the last.
+- A new concert order renames copies. A piece that's played twice has two.
+- A clean copy is replaced when the library's file changes. One that was deleted is put back.
+- If the record is lost, every copy counts as marked, and files that aren't needed are left alone.
+- A copy that's being written to as it's about to be removed is set aside, and reported.
+- A power cut during a fill can leave a second copy of a marked file in `Set aside`.
+- Links inside the folders aren't followed. The folders and the library can't contain each other.
