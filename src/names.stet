@@ -17,22 +17,32 @@ fn words_in(phrase: [Token]) -> List<Text> {
   phrase.filter_map(token => if token is :word(word) { copy word } else { none })
 }
 
-// Finds where a second instrument begins without a joiner, as in "Flute 3 (Piccolo)". It has to be
-// of the same family, since "Trumpet 1 (Piccolo)" has no piccolo in it.
+// The second has to be of the same family, since "Trumpet 1 (Piccolo)" has no piccolo in it.
+fn is_doubling(first_words: [Text], second_words: [Text]) -> Bool {
+  first = instruments.find(first_words) else return false
+  second = instruments.find(second_words) else return false
+  first != second and first.family == second.family
+}
+
+// Finds where a second instrument begins without a joiner, as in "Flute 3 (Piccolo)".
 fn doubling_start(phrase: [Token], earlier: [Term]) -> Size? {
-  at = 1 + try phrase.find_where(token => token is :number(_))
-  var words = words_in(phrase[..at])
-  if words.is_empty() {
-    // As in "Flutes 1 and 2 (Piccolo)", but not "1st Flute and 2nd Piccolo".
-    named = try earlier.last_where(term => not term.words.is_empty())
-    if named.starts_with_number { return none }
-    words = named.words
+  // The first may have been named earlier, as in "Flutes 1 and 2 (Piccolo)". That isn't so in
+  // "1st Flute and 2nd Piccolo".
+  var carried = List<Text>()
+  if earlier.last_where(term => not term.words.is_empty()) is some(named) {
+    if not named.starts_with_number { carried = named.words }
   }
 
-  first = try instruments.find(words)
-  second = try instruments.find(words_in(phrase[at..]))
-  if first == second or first.family != second.family { return none }
-  Size.of(at + try phrase[at..].find_where(token => token is :word(_)))
+  number_at = try phrase.find_where(token => token is :number(_))
+  for at in number_at + 1..phrase.size {
+    if phrase[at] is not :word(_) { continue }
+    own = words_in(phrase[..at])
+    is_one_name = not own.is_empty() and instruments.find(words_in(phrase)) is not none
+    first = if own.is_empty() { carried } else { own }
+    if not is_one_name and is_doubling(first, words_in(phrase[at..])) { return at }
+  }
+
+  none
 }
 
 // Returns none if two numbers or divisions have nothing to link them. "Flute 1 (2)" is more likely

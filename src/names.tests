@@ -10,7 +10,8 @@ test "doubling" {
   ) == "Flute 3, Piccolo"
   expect reading("Flutes 1 and 2 (Piccolo)") == "Flute 1, Flute 2, Piccolo"
   expect reading("1st Flute and 2nd Piccolo") == "Flute 1, Piccolo 2"
-  expect reading("2nd Oboe/Cor anglais") == "Oboe 2, English Horn"
+  expect reading("2nd Flauto piccolo") == "Piccolo 2"
+  expect reading("2nd Oboe{each("/Cor anglais", " (Cor anglais)")}") == "Oboe 2, English Horn"
   expect reading("Violoncello e Basso") == "Cello, Double Bass"
   expect reading("Clarinet 2 in A and Clarinet in E-flat") == "Clarinet 2 in A, E-flat Clarinet"
 }
