@@ -2,8 +2,14 @@
 # Fills a full orchestra's folders for a long program, and then moves one player.
 # PIECES and KILOBYTES make it larger.
 set -eu
-pieces=${PIECES:-12}
+pieces=${PIECES:-20}
 kilobytes=${KILOBYTES:-64}
+
+# The count is printed with commas, as in "1,440 changes made."
+expect_changes() {
+  count=$(echo "$1" | sed -E ':again; s/([0-9])([0-9]{3})($|,)/\1,\2\3/; t again')
+  grep -qxF "$count changes made." out || { echo "expected $count changes: $(tail -3 out)"; exit 1; }
+}
 
 winds='Flute Oboe Clarinet Bassoon Horn Trumpet Trombone Percussion'
 strings='Violin_I Violin_II Viola Cello Bass'
@@ -30,16 +36,21 @@ for piece in $(seq "$pieces"); do
 done
 
 "$PROGRAM" fill concert library folders > out
-grep -qx "$((72 * pieces)) changes made." out
+expect_changes $((72 * pieces))
 grep -qx 'No shortages.' out
 cmp 'library/Dance 1/Urtext/Horns_3-4.pdf' folders/Horn\ 4/*'1 Dance 1 [Urtext] Horns_3-4.pdf'
 
 # Only the one stand's files are touched, and its marked copy survives.
-others() { stat -c '%i %y %n' folders/*/* | grep -v 'folders/Horn 4/'; }
+others() {
+  for stand in folders/*; do
+    [ "$stand" = 'folders/Horn 4' ] || stat -c '%i %y %n' "$stand"/*
+  done
+}
+
 others > before
 for copy in folders/Horn\ 4/*'1 Dance 1 [Urtext]'*; do echo pencil >> "$copy"; done
 sed 's/: Horn 4/: Horn 1/' concert > reseated
 "$PROGRAM" fill reseated library folders > out
-grep -qx "$((2 * pieces)) changes made." out
+expect_changes $((2 * pieces))
 others | cmp - before
 tail -c 7 'folders/Horn 4/Set aside/'* | grep -qx pencil
