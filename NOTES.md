@@ -26,8 +26,9 @@ Names:
 - A clarinet in E-flat or D is the E-flat Clarinet. Solo, offstage, banda and any unknown word make a
   different instrument.
 - In a file's name, titles before " - " and the piece's own title are ignored.
-- A name that could mean several things, such as `2 Violin`, `Harp (2)` or `Trombones 1-2 and Bass`, is
-  skipped and reported. So is an empty file. Hidden files are ignored.
+- A name that could mean several things, such as `2 Violin`, `II - Violin`, `Harp (2)` or
+  `Trombones 1-2 and Bass`, is skipped and reported. So is an empty file. Hidden files are ignored.
+- Numerals such as `Ⅱ` and `２` are read as II and 2. A name with another script's digits is skipped.
 
 Choosing files:
 - A file with no number serves chair 1. A seat with no number or division isn't given a numbered or

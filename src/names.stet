@@ -188,13 +188,24 @@ fn begins_part(text: Str) -> Bool {
     or (not words.is_empty() and words.all(word => instruments.is_role(word)))
 }
 
+// Whether it's just a number, and not one that's only for sorting, such as "07".
+fn could_be_chair(text: Str) -> Bool {
+  all = tokens.read(text) else return false
+  is_for_sorting = text.size > 1 and text.skip(0, digits) == text.size
+  all.any(token => token is :number(_)) and words_in(all).is_empty() and not is_for_sorting
+}
+
 // Drops the titles in a name such as "Ravel - Bolero - Flute 1". After the part, only the piece's
-// own title is dropped, since anything else there may say that it's a different part.
-fn without_titles(name: Str, piece: Str) -> Text {
-  sections =
-    name.split_text(" - ").filter(text => unicode.name_key(text) != unicode.name_key(piece))
+// own title is dropped, since anything else there may say that it's a different part. Also returns
+// whether what came just before the part could be its chair, as in "II - Violin".
+fn without_titles(name: Str, piece: Str) -> (Text, Bool) {
+  sections: List<Text> = name.split_text(" - ").map(text => {
+    if unicode.name_key(text) == unicode.name_key(piece) { "" } else { copy text }
+  })
+
   start = sections.find_where(text => begins_part(without_sort_number(text) else text)) else 0
-  sections[start..].join(" - ")
+  kept = sections[start..].filter(text => not text.is_empty())
+  (kept.join(" - "), start > 0 and could_be_chair(sections[start - 1]))
 }
 
 // Drops the piece's title from a name such as "Bolero_Flute_1".
@@ -214,7 +225,11 @@ fn is_numbered_duplicate(name: Str) -> Bool {
 
 // The parts in a file of this piece, or none if its name can't be read.
 pub fn read_file_name(file_name: Str, piece: Str) -> List<Part>? {
-  name = without_titles(without_extension(file_name), piece)
+  title = tokens.with_plain_numerals(piece)
+  stem = tokens.with_plain_numerals(without_extension(file_name))
+  (name, follows_number) = without_titles(stem, title)
   if is_numbered_duplicate(name) { return none }
-  read(try without_sort_number(without_leading_title(name, piece)))
+
+  parts = try read(try without_sort_number(without_leading_title(name, title)))
+  if follows_number and parts[0].number is none { none } else { parts }
 }

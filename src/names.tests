@@ -43,11 +43,30 @@ test "keys" {
 
 test "a name that could mean several things isn't guessed at" {
   expect reading("Trombones 1-2 and Bass") == "unreadable"
+  expect reading(each("Viola a b", "Horn in F in D")) == "unreadable"
   expect file_reading("Harp (2).pdf") == "unreadable"
   expect reading(each("", "3", "Flute 1 (2)", "Flute 1-1", "Horns 4-1", "Viola b-a", "Flute 2024"))
     == "unreadable"
   expect file_reading(each("2 Violin.pdf", "2. Violine.pdf", "1-2 Horn.pdf", "1 & 2 Horn.pdf"))
     == "unreadable"
+}
+
+test "a number before a dash may be the chair's, so the file doesn't go to the first chair" {
+  number = each("2", "2nd", "II", "Second", "1-2", "1st & 2nd")
+  expect file_reading("{each("", "Ravel - ", "Bolero - ")}{number} - Violin.pdf") == "unreadable"
+}
+
+test "a number before a dash only sorts a file that can't be taken for another chair's" {
+  expect file_reading("{each("2", "II", "07")} - Flute 1.pdf") == "Flute 1"
+  expect file_reading(each("07 - Tuba.pdf", "Symphony 2 - Tuba.pdf", "2 - Bolero - Tuba.pdf"))
+    == "Tuba"
+}
+
+test "a chair's number counts however it's typed" {
+  expect file_reading("Violin {each("Ⅱ", "ⅱ", "２", "²", "②")}.pdf") == "Violin 2"
+  expect file_reading("Violin {each("٢", "२", "❷")}.pdf") == "unreadable"
+  expect file_reading("０２ Horn.pdf") == file_reading("02 Horn.pdf")
+  expect reading("Viola Ⅱ {each("upper", "outside")}") == "Viola 2a"
 }
 
 test "a file's extension, sort number and titles are dropped" {

@@ -12,6 +12,19 @@ fn kind_of(char: Char) -> CharKind {
   if char is '\'' | '’' | '#' or unicode.is_letter(char) { :letter } else { :space }
 }
 
+fn is_unusual_numeral(char: Char) -> Bool {
+  not char.is_digit() and unicode.category(char) is :decimal_number | :letter_number | :other_number
+}
+
+// Spells numerals such as Ⅱ and ２ in ASCII, where they have such a form.
+pub fn with_plain_numerals(name: Str) -> Text {
+  name.char_list()
+    .map(char => {
+      if is_unusual_numeral(char) { unicode.nfkc("{char}") } else { "{char}" }
+    })
+    .join("")
+}
+
 // Runs of letters, runs of digits and single signs, in lower case.
 fn pieces_of(name: Str) -> List<Text> {
   chars = unicode.lower(unicode.nfc(name)).replace("♭", "b").replace("♯", "#").char_list()
@@ -132,9 +145,13 @@ fn word_tokens(piece: Str) -> List<Token> {
   [:word(piece)]
 }
 
-// Returns none if the name has a number that can't be a part's, such as a year.
+// Returns none if the name has a number that can't be a part's, such as a year, or one that
+// can't be read. Without its number, any chair's file would pass for the first chair's.
 pub fn read(name: Str) -> List<Token>? {
-  pieces = pieces_of(name)
+  plain = with_plain_numerals(name)
+  if plain.chars.any(char => is_unusual_numeral(char)) { return none }
+
+  pieces = pieces_of(plain)
   var tokens = List<Token>(), at = 0
   while at < pieces.size {
     (found, size) = try next_tokens(pieces[at..], tokens)
