@@ -25,7 +25,15 @@ pub fn titles(parts: [Part]) -> Text { parts.map(part => part.title()).join(", "
 
 // Whether a player who is assigned `wanted` can play from this part.
 pub fn Part.serves(self, wanted: Part) -> Bool {
-  claim if self == wanted { result }
+  // A player can use their own part, even if it leaves out a first chair's number, their division
+  // or their key, or states a key that they weren't assigned.
+  claim if @instrument == wanted.instrument
+      and (@number else 1) == (wanted.number else 1)
+      and (@number is none or wanted.number is not none)
+      and (@division else wanted.division) == wanted.division
+      and (@key else wanted.key) == (wanted.key else @key) {
+    result
+  }
 
   // Nobody is given the music of another instrument, chair, division or transposition.
   claim if result { @instrument == wanted.instrument }
@@ -33,8 +41,17 @@ pub fn Part.serves(self, wanted: Part) -> Bool {
   claim if result and @division is not none { @division == wanted.division }
   claim if result and @key is some(printed) and wanted.key is some(asked) { printed == asked }
 
+  // A player with no number isn't taken for the first chair.
+  claim if result and wanted.number is none { @number is none }
+
   @instrument == wanted.instrument
     and (@number == wanted.number or (@number is none and wanted.number == 1))
     and (@division is none or @division == wanted.division)
     and (@key is none or wanted.key is none or @key == wanted.key)
+}
+
+// Violin 1b can play from Violin 1b, and from Violin 1.
+pub proof fn a_division_has_its_sections_part(wanted: Part) {
+  claim wanted.serves(wanted)
+  claim Part { ..wanted, division: none }.serves(wanted)
 }
