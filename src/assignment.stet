@@ -9,6 +9,8 @@ pub data Assignment { stand: Text, player: Text, part: Part, files: List<Text> }
 pub data AssignedPiece { edition: Edition, assignments: List<Assignment> }
 
 pub fn has_part(file: PartFile, wanted: Part) -> Bool {
+  claim result == any offered in file.parts { offered.serves(wanted) }
+
   file.parts.any(offered => offered.serves(wanted))
 }
 
@@ -26,16 +28,54 @@ fn misfit(file: PartFile, wanted: Part, own: [Part]) -> (Bool, Int, Int) {
   (is_inexact, own_left_out, others_included)
 }
 
+// The file has the part, and no other file that has it fits better.
+pub spec fn is_best(file: PartFile, files: [PartFile], wanted: Part, own: [Part]) -> Bool {
+  has_part(file, wanted) and every other in files {
+    if has_part(other, wanted) { misfit(file, wanted, own) <= misfit(other, wanted, own) }
+  }
+}
+
+spec fn is_same_line(a: Part, b: Part) -> Bool {
+  a.instrument == b.instrument and a.number == b.number and a.division == b.division
+}
+
 // The names of the files that fit best. If several fit equally, as Clarinet 1 in A and in Bb do,
 // the player gets them all.
 fn choose(files: [PartFile], wanted: Part, own: [Part]) -> List<Text> {
   claim result.is_empty() == not files.any(file => has_part(file, wanted))
   claim every name in result {
-    files.any(file => file.name == name and has_part(file, wanted))
+    any file in files { file.name == name and is_best(file, files, wanted, own) }
+  }
+
+  claim every file in files {
+    if is_best(file, files, wanted, own) { result.has(file.name) }
+  }
+
+  // A player whose very part is there is never left with the whole section's.
+  claim if files.any(file => file.parts.has(wanted)) {
+    every name in result {
+      any file in files {
+        file.name == name and file.parts.any(offered => is_same_line(offered, wanted))
+      }
+    }
   }
 
   var chosen = List<Text>(), best = (false, 0, 0)
-  for file in files {
+  for at, file in files {
+    invariant every name in chosen {
+      any seen in files[..at] {
+        seen.name == name and has_part(seen, wanted) and misfit(seen, wanted, own) == best
+      }
+    }
+
+    invariant every seen in files[..at] {
+      if has_part(seen, wanted) {
+        not chosen.is_empty()
+          and best <= misfit(seen, wanted, own)
+          and (misfit(seen, wanted, own) != best or chosen.has(seen.name))
+      }
+    }
+
     if not has_part(file, wanted) { continue }
     score = misfit(file, wanted, own)
     if chosen.is_empty() or score < best {
@@ -61,13 +101,26 @@ pub spec fn is_right(assignment: Assignment, files: [PartFile]) -> Bool {
     }
 }
 
+// Each part of each seat has an assignment, and there are no others. A player's files don't depend
+// on who else is seated.
+pub spec fn follows_seating(piece: AssignedPiece, seats: [Seat]) -> Bool {
+  (every seat in seats {
+    every part in seat.parts {
+      any given in piece.assignments { is_for(given, seat, part) }
+    }
+  })
+    and every given in piece.assignments {
+      is_right(given, piece.edition.files) and any seat in seats {
+        seat.parts.has(given.part)
+          and is_for(given, seat, given.part)
+          and given.files == choose(piece.edition.files, given.part, seat.parts)
+      }
+    }
+}
+
 pub fn assign(seats: [Seat], take edition: Edition) -> AssignedPiece {
   claim result.edition == old edition
-  claim every seat in seats {
-    every part in seat.parts { result.assignments.any(given => is_for(given, seat, part)) }
-  }
-
-  claim every given in result.assignments { is_right(given, result.edition.files) }
+  claim follows_seating(result, seats)
 
   var assignments = List<Assignment>()
   for seat in seats {
