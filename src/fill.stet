@@ -71,7 +71,7 @@ fn stage(top: io.Folder, wanted: Wanted, library_folder: Path) {
 fn take_step(top: io.Folder, step: Step, known: Record, library_folder: Path) -> Text? {
   var rescued: Text? = none
   match step {
-    :keep(_, _) => {}
+    :keep(_, _) | :leave_aside(_) => {}
     :move(held, wanted) => top.rename_new(path_of(held), place_of(wanted.item))
     :replace(held, wanted) => {
       stage(top, wanted, library_folder)

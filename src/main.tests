@@ -413,6 +413,19 @@ test "a marked copy stays marked on a stand that was once handed the same bytes"
   })
 }
 
+test "markings that were made in Set aside survive being handed out" with scenarios {
+  with_marked_duet(() => {
+    write_file("folders/Right/Set aside/01 Egmont [Henle] Horn 1.pdf", "Hal's pencil")
+    write_file("library/Egmont/Henle/Horn 1.pdf", "Hal's pencil")
+    _ = changes_by("fill", duet)
+    expect on_stands()[right_horn] == "Hal's pencil"
+
+    write_file("library/Egmont/Henle/Horn 1.pdf", "erased again")
+    _ = changes_by("fill", duet)
+    expect on_stands().get("Right/Set aside/01 Egmont [Henle] Horn 1.pdf") == "Hal's pencil"
+  })
+}
+
 const quartet = """
   stand A
     Ann: Flute 1

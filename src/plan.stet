@@ -25,6 +25,7 @@ pub type Step =
   | replace(Held, Wanted)
   | add(Wanted)
   | set_aside(Held)
+  | leave_aside(Held)
   | remove(Held)
 
 fn Held.is_in_place(self, wanted: Wanted) -> Bool {
@@ -95,7 +96,7 @@ spec fn provides(step: Step, wanted: Wanted) -> Bool {
     :keep(existing, target) | :move(existing, target) => target == wanted
       and existing.label == wanted.item.label()
       and (existing.is_marked or existing.fingerprint == wanted.fingerprint)
-    :set_aside(_) | :remove(_) => false
+    :set_aside(_) | :leave_aside(_) | :remove(_) => false
   }
 }
 
@@ -113,7 +114,9 @@ pub fn steps(needs: [Wanted], held: [Held]) -> List<Step> {
     if used.has(at) { continue }
     if not existing.is_marked {
       planned.push(:remove(existing))
-    } else if not existing.is_aside {
+    } else if existing.is_aside {
+      planned.push(:leave_aside(existing))
+    } else {
       planned.push(:set_aside(existing))
     }
   }

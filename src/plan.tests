@@ -42,7 +42,7 @@ test "a copy that's in place is kept, marked or not" {
 test "a copy that isn't needed is removed, unless it's marked" {
   expect steps([second], [clean(first)]) == [:remove(clean(first)), :add(second)]
   expect steps([second], [marked(first)]) == [:set_aside(marked(first)), :add(second)]
-  expect steps([], [aside(marked(first))]) == []
+  expect steps([], [aside(marked(first))]) == [:leave_aside(aside(marked(first)))]
   expect steps([], [aside(clean(first))]) == [:remove(aside(clean(first)))]
 }
 
@@ -87,5 +87,5 @@ test "a marked copy stays on a stand that still needs it" {
 test "a player's own markings come before those that were set aside at the new stand" {
   moved = need("B", "Flute 1")
   expect steps([moved], [aside(marked(moved)), anns(marked(first))])
-    == [:move(anns(marked(first)), moved)]
+    == [:leave_aside(aside(marked(moved))), :move(anns(marked(first)), moved)]
 }

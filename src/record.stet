@@ -87,7 +87,7 @@ pub fn Record.note(edit self, step: Step) {
       (entry.players, entry.original) = (wanted.item.players(), held.original)
       if held.is_marked { entry.found_marked.push_unique(held.fingerprint) }
     }
-    :set_aside(held) =>
+    :set_aside(held) | :leave_aside(held) =>
       @entry_for(held.stand, held.label).found_marked.push_unique(held.fingerprint)
     :remove(_) => {}
   }

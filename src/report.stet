@@ -113,7 +113,8 @@ fn row(action: Str, name: Str, notes: [Text] = []) -> List<Text> {
   if notes.is_empty() { [action, name] } else { [action, "{name} ({notes.join("; ")})"] }
 }
 
-// The stand that a step is listed under, and its line. A clean copy that's kept doesn't have one.
+// The stand that a step is listed under, and its line. A clean copy that's kept doesn't have one,
+// and nor does a copy that stays aside.
 fn step_row(step: Step) -> (Text, List<Text>)? {
   match step {
     :keep(held, wanted) => {
@@ -127,13 +128,14 @@ fn step_row(step: Step) -> (Text, List<Text>)? {
     :replace(_, wanted) => (wanted.item.stand, row("replace", wanted.item.file_name()))
     :add(wanted) => (wanted.item.stand, row("add", wanted.item.file_name()))
     :set_aside(held) => (held.stand, row("set aside", held.name, ["marked"]))
+    :leave_aside(_) => none
     :remove(held) => (held.stand, row("remove", held.name))
   }
 }
 
 fn changes(survey: Survey, state: Str) -> Text {
   stands = survey.steps.filter_map(step => step_row(step)).group_by(((stand, _)) => copy stand)
-  count = survey.steps.count(step => step is not :keep(_, _))
+  count = survey.steps.count(step => step is not :keep(_, _) | :leave_aside(_))
   summary = if count == 0 {
     "The folders are up to date."
   } else {
