@@ -2,6 +2,8 @@
 import unicode { name_key }
 import ./contents { Item }
 
+part proofs/plan
+
 // A hash of a file's bytes.
 pub type Fingerprint = Text
 
@@ -40,6 +42,9 @@ fn Held.shares_player(self, wanted: Wanted) -> Bool {
 type Match = in_place | marked_on_stand | clean_on_stand | marked_by_player | marked_aside
 
 fn Held.fits(self, wanted: Wanted, kind: Match) -> Bool {
+  claim if result { rank(self, wanted) <= Int(kind) }
+  claim if rank(self, wanted) == Int(kind) { result }
+
   is_here = @stand == wanted.item.stand
   @label == wanted.item.label() and match kind {
     :in_place => @is_in_place(wanted)
@@ -50,21 +55,103 @@ fn Held.fits(self, wanted: Wanted, kind: Match) -> Bool {
   }
 }
 
+// How well a copy suits an item, for the claims. Lower is better.
+spec fn rank(existing: Held, wanted: Wanted) -> Int {
+  if existing.label != wanted.item.label() { return unusable }
+  if is_at_place(existing, wanted) { return 0 }
+  is_here = existing.stand == wanted.item.stand
+  if is_here and not existing.is_aside and existing.is_marked { return 1 }
+  if is_here and not existing.is_aside and existing.fingerprint == wanted.fingerprint { return 2 }
+  if existing.is_marked and was_read_by_its_player(existing, wanted) { return 3 }
+  if is_here and existing.is_marked { 4 } else { unusable }
+}
+
+const unusable = 5
+
+spec fn is_at_place(existing: Held, wanted: Wanted) -> Bool {
+  not existing.is_aside
+    and existing.stand == wanted.item.stand
+    and existing.name == wanted.item.file_name()
+}
+
+spec fn was_read_by_its_player(existing: Held, wanted: Wanted) -> Bool {
+  any reader in wanted.item.readers {
+    any last in existing.players { name_key(last) == name_key(reader.player) }
+  }
+}
+
+// If this item and this copy aren't put together, one of them has a match that's as good.
+spec fn is_settled(needs: [Wanted], held: [Held], matches: [Size?], index: Int, at: Int) -> Bool {
+  any other in 0..min(needs.size, matches.size) {
+    matches[other] is some(used)
+      and (other == index or used == at)
+      and used < held.size
+      and 0 <= index < needs.size
+      and 0 <= at < held.size
+      and rank(held[used], needs[other]) <= rank(held[at], needs[index])
+  }
+}
+
 // For each item, the position in `held` of the copy to use. No copy is used twice.
 fn match_copies(needs: [Wanted], held: [Held]) -> List<Size?> {
   claim result.size == needs.size
   claim every index in 0..needs.size {
-    if result[index] is some(at) {
-      at < held.size and held[at].label == needs[index].item.label()
+    if result[index] is some(at) { at < held.size and rank(held[at], needs[index]) < unusable }
+  }
+
+  claim every i in 0..needs.size {
+    every j in 0..needs.size {
+      if i != j and result[i] is not none { result[i] != result[j] }
+    }
+  }
+
+  claim every index in 0..needs.size {
+    every at in 0..held.size {
+      if rank(held[at], needs[index]) < unusable { is_settled(needs, held, result, index, at) }
     }
   }
 
   var unused = Map<Text, List<Size>>()
-  for at, existing in held { unused.get_or_insert(existing.label, []).push(at) }
+  for at, existing in held {
+    invariant every label, candidates in unused {
+      candidates.all_distinct(free => free)
+        and every free in candidates { free < at and held[free].label == label }
+    }
+
+    invariant every done in 0..at { is_free(unused, held[done].label, done) }
+
+    unused.get_or_insert(existing.label, []).push(at)
+  }
 
   var matches: List<Size?> = List.filled(needs.size, none)
-  for kind in Match.all {
+  for round, kind in Match.all {
+    invariant matches.size == needs.size
+    invariant tracks(unused, held, matches)
+    invariant every i in 0..needs.size {
+      if matches[i] is some(at) { at < held.size and rank(held[at], needs[i]) < round }
+    }
+
+    invariant every i in 0..needs.size {
+      every at in 0..held.size {
+        if rank(held[at], needs[i]) < round { is_settled(needs, held, matches, i, at) }
+      }
+    }
+
     for index, wanted in needs {
+      invariant matches.size == needs.size
+      invariant tracks(unused, held, matches)
+      invariant every i in 0..needs.size {
+        if matches[i] is some(at) { at < held.size and rank(held[at], needs[i]) <= round }
+      }
+
+      invariant every i in 0..needs.size {
+        every at in 0..held.size {
+          if rank(held[at], needs[i]) < round + Int(i < index) {
+            is_settled(needs, held, matches, i, at)
+          }
+        }
+      }
+
       if matches[index] is not none { continue }
       edit candidates = unused.get(wanted.item.label()) else continue
       found = candidates.find_where(at => held[at].fits(wanted, kind)) else continue
@@ -100,6 +187,91 @@ spec fn provides(step: Step, wanted: Wanted) -> Bool {
   }
 }
 
+pub spec fn copy_in(step: Step) -> Held? {
+  match step {
+    :keep(existing, _) | :move(existing, _) | :replace(existing, _) => existing
+    :set_aside(existing) | :leave_aside(existing) | :remove(existing) => existing
+    :add(_) => none
+  }
+}
+
+pub spec fn need_in(step: Step) -> Wanted? {
+  match step {
+    :keep(_, wanted) | :move(_, wanted) | :replace(_, wanted) | :add(wanted) => wanted
+    :set_aside(_) | :leave_aside(_) | :remove(_) => none
+  }
+}
+
+// Each kind of step is only taken for its own reason.
+spec fn has_reason(step: Step) -> Bool {
+  match step {
+    :keep(existing, wanted) => is_at_place(existing, wanted)
+    :move(existing, wanted) => not is_at_place(existing, wanted) and can_move(existing, wanted)
+    :replace(existing, wanted) =>
+      is_at_place(existing, wanted) and existing.fingerprint != wanted.fingerprint
+    :set_aside(existing) => existing.is_marked and not existing.is_aside
+    :leave_aside(existing) => existing.is_marked and existing.is_aside
+    :add(_) | :remove(_) => true
+  }
+}
+
+// A clean copy is only renamed. A marked one may also come back, or follow its player.
+spec fn can_move(existing: Held, wanted: Wanted) -> Bool {
+  is_here = existing.stand == wanted.item.stand
+  existing.label == wanted.item.label()
+    and if existing.is_marked {
+      is_here or was_read_by_its_player(existing, wanted)
+    } else {
+      is_here and not existing.is_aside and existing.fingerprint == wanted.fingerprint
+    }
+}
+
+spec fn rank_of(step: Step) -> Int {
+  if copy_in(step) is some(existing) and need_in(step) is some(wanted) {
+    rank(existing, wanted)
+  } else {
+    unusable
+  }
+}
+
+// Each copy is dealt with by one step, and no step is about any other file.
+pub spec fn deals_with(planned: [Step], held: [Held]) -> Bool {
+  (every existing in held {
+    any step in planned { copy_in(step) == existing }
+  })
+    and every step in planned {
+      if copy_in(step) is some(existing) { held.has(existing) }
+    }
+}
+
+spec fn uses_no_copy_twice(planned: [Step]) -> Bool {
+  every i in 0..planned.size {
+    every j in 0..i {
+      copy_in(planned[i]) is none or copy_in(planned[i]) != copy_in(planned[j])
+    }
+  }
+}
+
+// No other pairing of a copy and an item would be better for both.
+spec fn is_best_pairing(planned: [Step]) -> Bool {
+  every a in planned {
+    every b in planned {
+      if copy_in(a) is some(existing) and need_in(b) is some(wanted) {
+        min(rank_of(a), rank_of(b)) <= rank(existing, wanted)
+      }
+    }
+  }
+}
+
+// The copy is marked or current, and nothing else has or needs its place.
+spec fn is_already_right(existing: Held, wanted: Wanted, needs: [Wanted], held: [Held]) -> Bool {
+  is_at_place(existing, wanted)
+    and existing.label == wanted.item.label()
+    and (existing.is_marked or existing.fingerprint == wanted.fingerprint)
+    and (every other in held { other == existing or not is_at_place(other, wanted) })
+    and every other in needs { other == wanted or not is_at_place(existing, other) }
+}
+
 // The copies that leave come first, and then there's a step for each item, in order.
 pub fn steps(needs: [Wanted], held: [Held]) -> List<Step> {
   claim every step in result { not loses_markings(step) }
@@ -107,10 +279,46 @@ pub fn steps(needs: [Wanted], held: [Held]) -> List<Step> {
     any step in result { provides(step, wanted) }
   }
 
+  claim every step in result {
+    has_reason(step) and if need_in(step) is some(wanted) { provides(step, wanted) }
+  }
+
+  claim result.filter_map(step => need_in(step)) == needs
+  claim deals_with(result, held)
+  claim if held.all_distinct(existing => existing) { uses_no_copy_twice(result) }
+  claim is_best_pairing(result)
+
+  // A copy that's already right isn't touched.
+  claim every existing in held {
+    every wanted in needs {
+      if is_already_right(existing, wanted, needs, held) { result.has(:keep(existing, wanted)) }
+    }
+  }
+
+  // No copy is taken away while a fresh one is added where it could have gone.
+  claim every step in result {
+    if need_in(step) is none and copy_in(step) is some(existing) {
+      every other in result {
+        if other is :add(wanted) { not can_move(existing, wanted) }
+      }
+    }
+  }
+
   matches = match_copies(needs, held)
   used = Set.of(matches.filter_map(at => at))
+  prove every at in 0..held.size { used.has(at) == matches.has(at) }
   var planned = List<Step>()
   for at, existing in held {
+    invariant every step in planned {
+      is_leaving(step, held, matches, at) and has_reason(step) and not loses_markings(step)
+    }
+
+    invariant every done in 0..at {
+      matches.has(done) or any step in planned { copy_in(step) == held[done] }
+    }
+
+    invariant if held.all_distinct(one => one) { uses_no_copy_twice(planned) }
+
     if used.has(at) { continue }
     if not existing.is_marked {
       planned.push(:remove(existing))
@@ -121,8 +329,33 @@ pub fn steps(needs: [Wanted], held: [Held]) -> List<Step> {
     }
   }
 
+  spec leaving = planned
   for index, wanted in needs {
+    invariant planned.size == leaving.size + index and planned[..leaving.size] == leaving
+    invariant every done in 0..index {
+      is_matched(planned[leaving.size + done], needs[done], held, matches[done])
+    }
+
     planned.push(if matches[index] is some(at) { step_for(wanted, held[at]) } else { :add(wanted) })
+  }
+
+  proof pairing_is_best(planned, leaving.size, needs, held, matches)
+  prove every step in planned {
+    if need_in(step) is some(target) { needs.has(target) }
+  }
+
+  prove every step in planned { has_reason(step) and not loses_markings(step) }
+  prove deals_with(planned, held)
+  prove every wanted in needs {
+    any step in planned { need_in(step) == wanted }
+  }
+
+  prove every existing in held {
+    every wanted in needs {
+      if is_already_right(existing, wanted, needs, held) { planned.has(:keep(existing, wanted)) }
+    }
+  } by {
+    right_copy_is_kept(planned, needs, held, existing, wanted)
   }
 
   planned
