@@ -34,16 +34,31 @@ pub fn Record.stand_names(self) -> List<Text> { @stands.keys() }
 
 // A stand keeps its folder if it's typed in another case, which many disks take for the same name.
 pub fn Record.folder_name(self, stand: Str) -> Text {
+  claim result == stand or name_key(result) == name_key(stand)
+
   if @stands.has(stand) { return stand }
   @stands.keys().first_where(known => name_key(known) == name_key(stand)) else stand
 }
 
 pub fn Record.knows(self, stand: Str, label: Str) -> Bool { @entry(stand, label) is not none }
 
+pub spec fn Record.was_handed_out(self, stand: Text, label: Text, contents: Fingerprint) -> Bool {
+  @stands.get(stand) is some(entries)
+    and entries.get(label) is some(entry)
+    and entry.handed_out.has(contents)
+}
+
+pub spec fn Record.was_found_marked(self, stand: Text, label: Text, contents: Fingerprint) -> Bool {
+  @stands.get(stand) is some(entries)
+    and entries.get(label) is some(entry)
+    and entry.found_marked.has(contents)
+}
+
 // Anything else counts as marked, even if that's only because the record was lost. A marked copy
 // stays marked if it later becomes the library's own file, as a leader's bowings may.
 pub fn Record.is_clean(self, stand: Str, label: Str, contents: Str) -> Bool {
-  claim if result { @stands[stand][label].handed_out.has(contents) }
+  claim result
+    == (@was_handed_out(stand, label, contents) and not @was_found_marked(stand, label, contents))
 
   @entry(stand, label) is some(entry)
     and entry.handed_out.has(contents)
@@ -51,7 +66,15 @@ pub fn Record.is_clean(self, stand: Str, label: Str, contents: Str) -> Bool {
 }
 
 // From now on, a file with this item's label on its stand is a copy, and not a stranger.
-pub fn Record.introduce(edit self, item: Item) { _ = @entry_for(item.stand, item.label()) }
+pub fn Record.introduce(edit self, item: Item) {
+  claim every stand: Text, label: Text, contents: Fingerprint {
+    @was_handed_out(stand, label, contents) == (old self).was_handed_out(stand, label, contents)
+      and @was_found_marked(stand, label, contents)
+        == (old self).was_found_marked(stand, label, contents)
+  }
+
+  _ = @entry_for(item.stand, item.label())
+}
 
 // Describes a file that was found on a stand.
 pub fn Record.describe(
@@ -62,6 +85,11 @@ pub fn Record.describe(
   label: Str,
   bytes: [u8],
 ) -> Held {
+  claim result.stand == stand and result.is_aside == is_aside
+  claim result.name == name and result.label == label
+  claim result.fingerprint == fingerprint(bytes)
+  claim result.is_marked == not @is_clean(stand, label, fingerprint(bytes))
+
   contents = fingerprint(bytes)
   Held {
     stand,
@@ -75,7 +103,52 @@ pub fn Record.describe(
   }
 }
 
+// The step puts a fresh copy with these contents on this stand.
+pub spec fn hands_out(step: Step, stand: Text, label: Text, contents: Fingerprint) -> Bool {
+  step is :add(wanted) | :replace(_, wanted)
+    and wanted.item.stand == stand
+    and wanted.item.label() == label
+    and wanted.fingerprint == contents
+}
+
+// The step keeps a marked copy with these contents, which is on this stand before it or after it.
+pub spec fn finds_marked(step: Step, stand: Text, label: Text, contents: Fingerprint) -> Bool {
+  match step {
+    :keep(held, wanted) | :move(held, wanted) => held.is_marked
+      and held.fingerprint == contents
+      and ((held.stand == stand and held.label == label)
+        or (wanted.item.stand == stand and wanted.item.label() == label))
+    :set_aside(held) | :leave_aside(held) =>
+      held.fingerprint == contents and held.stand == stand and held.label == label
+    :add(_) | :replace(_, _) | :remove(_) => false
+  }
+}
+
+fn Record.note_marked(edit self, on_stand: Text, with_label: Text, found: Fingerprint) {
+  claim every stand: Text, label: Text, contents: Fingerprint {
+    @was_handed_out(stand, label, contents) == (old self).was_handed_out(stand, label, contents)
+      and @was_found_marked(stand, label, contents)
+        == ((old self).was_found_marked(stand, label, contents)
+          or (stand, label, contents) == (on_stand, with_label, found))
+  }
+
+  @entry_for(on_stand, with_label).found_marked.push_unique(found)
+}
+
+// The record gains just what the step hands out or finds marked, and forgets neither.
 pub fn Record.note(edit self, step: Step) {
+  claim every stand: Text, label: Text, contents: Fingerprint {
+    @was_handed_out(stand, label, contents)
+      == ((old self).was_handed_out(stand, label, contents)
+        or hands_out(step, stand, label, contents))
+  }
+
+  claim every stand: Text, label: Text, contents: Fingerprint {
+    @was_found_marked(stand, label, contents)
+      == ((old self).was_found_marked(stand, label, contents)
+        or finds_marked(step, stand, label, contents))
+  }
+
   match step {
     :add(wanted) | :replace(_, wanted) => {
       edit entry = @entry_for(wanted.item.stand, wanted.item.label())
@@ -85,10 +158,13 @@ pub fn Record.note(edit self, step: Step) {
     :keep(held, wanted) | :move(held, wanted) => {
       edit entry = @entry_for(wanted.item.stand, wanted.item.label())
       (entry.players, entry.original) = (wanted.item.players(), held.original)
-      if held.is_marked { entry.found_marked.push_unique(held.fingerprint) }
+      if held.is_marked {
+        // Which stand it ends up on depends on whether the fill is cut short.
+        @note_marked(held.stand, held.label, held.fingerprint)
+        @note_marked(wanted.item.stand, wanted.item.label(), held.fingerprint)
+      }
     }
-    :set_aside(held) | :leave_aside(held) =>
-      @entry_for(held.stand, held.label).found_marked.push_unique(held.fingerprint)
+    :set_aside(held) | :leave_aside(held) => @note_marked(held.stand, held.label, held.fingerprint)
     :remove(_) => {}
   }
 }

@@ -1,0 +1,41 @@
+import ./plan { Wanted }
+
+test "a fingerprint is SHA-256 in hex, so earlier records still apply" {
+  expect fingerprint("abc") == "ba7816bf8f01cfea414140de5dae2223b00361a396177a9cb410ff61f20015ad"
+}
+
+test "a marking anywhere in a long file changes its fingerprint" {
+  clean = List.filled(100_000, u8(0))
+  var marked = copy clean
+  marked[each(0, 50_000, 99_999)] = 1
+  expect fingerprint(marked) != fingerprint(clean)
+}
+
+test "the record reads back as it was saved" (known: Record) {
+  expect json.decode_saved<Record>(json.pretty(json.encode(known))) == known
+}
+
+fn horn_for(stand: Str, bytes: Str) -> Wanted {
+  item = Item {
+    stand,
+    position: "01",
+    piece: "Egmont",
+    edition: "Henle",
+    content: :file("Horn.pdf"),
+    readers: [],
+  }
+
+  Wanted { item, fingerprint: fingerprint(bytes) }
+}
+
+test "a marked copy that's about to move is still marked if the fill stops first" {
+  var known = Record.new()
+  (here, there) = (horn_for("A", "pencil"), horn_for("B", "pencil"))
+  label = here.item.label()
+  marked = known.describe("A", true, here.item.file_name(), label, "pencil")
+
+  // The library has taken up the markings, so they're handed out in the same fill.
+  known.note(:add(here))
+  known.note(:move(marked, there))
+  expect known.describe(each("A", "B"), true, marked.name, label, "pencil").is_marked
+}
