@@ -1,10 +1,11 @@
 // Looks at the stands' folders. Nothing here changes them.
 import io
 import json
+import unicode { name_key }
 import ./concert { max_name_bytes }
 import ./contents { Item }
 import ./library
-import ./plan { Fingerprint, Held, Step, Wanted }
+import ./plan { Fingerprint, Held, Step, Wanted, copy_in, need_in }
 import ./record { Record, fingerprint }
 
 pub const record_path = ".stands/record.json"
@@ -25,16 +26,59 @@ pub fn path_of(held: Held) -> Text {
 pub fn place_of(item: Item) -> Text { "{item.stand}/{item.file_name()}" }
 
 pub fn bytes_of(item: Item, library_folder: Path) -> List<u8> {
+  claim if succeeds and item.content is :file(name) {
+    any library.read_file(_, piece, edition, file) returned bytes {
+      piece == item.piece and edition == item.edition and file == name and bytes == result
+    }
+  }
+
   match item.content {
     :file(name) => library.read_file(library_folder, item.piece, item.edition, name)
     :notice(missing) => item.notice_text(missing).into_bytes()
   }
 }
 
+// It's the same item, though its stand may be spelled as an existing folder is.
+pub spec fn is_need_for(wanted: Wanted, item: Item) -> Bool {
+  wanted.item == Item { ..item, stand: wanted.item.stand }
+    and (wanted.item.stand == item.stand or name_key(wanted.item.stand) == name_key(item.stand))
+}
+
+pub spec fn are_needs_for(needs: [Wanted], items: [Item]) -> Bool {
+  needs.size == items.size and every at in 0..items.size { is_need_for(needs[at], items[at]) }
+}
+
+// The library's file was read, and had this fingerprint.
+spec fn was_in_library(piece: Text, edition: Text, name: Text, contents: Fingerprint) -> Bool {
+  any library.read_file(_, title, chosen, file) returned bytes {
+    title == piece and chosen == edition and file == name and fingerprint(bytes) == contents
+  }
+}
+
 // This reads every file that's needed, so one that can't be read is found before anything changes.
 fn needs_of(items: [Item], library_folder: Path, known: Record) -> List<Wanted> {
+  claim if succeeds { are_needs_for(result, items) }
+  claim if succeeds {
+    every wanted in result {
+      if wanted.item.content is :file(name) {
+        was_in_library(wanted.item.piece, wanted.item.edition, name, wanted.fingerprint)
+      }
+    }
+  }
+
   var needs = List<Wanted>(), fingerprints = Map<(Text, Text, Text), Fingerprint>()
-  for item in items {
+  for at, item in items {
+    invariant are_needs_for(needs, items[..at])
+    invariant every key, known_contents in fingerprints {
+      was_in_library(key.0, key.1, key.2, known_contents)
+    }
+
+    invariant every wanted in needs {
+      if wanted.item.content is :file(name) {
+        was_in_library(wanted.item.piece, wanted.item.edition, name, wanted.fingerprint)
+      }
+    }
+
     if item.file_name().size > max_name_bytes {
       fail Obstacle { message: "this name is too long for a file: {item.file_name()}" }
     }
@@ -72,7 +116,17 @@ fn label_in(name: Str) -> Str? {
 
 data Found { held: List<Held> = [], strangers: List<Text> = [] }
 
+// The copy's file was read, and it only counts as clean if those bytes were handed out there.
+spec fn was_examined(held: Held, known: Record) -> Bool {
+  held.is_marked == not known.is_clean(held.stand, held.label, held.fingerprint)
+    and any io.Folder.read(_, path) returned bytes {
+      path == path_of(held) and fingerprint(bytes) == held.fingerprint
+    }
+}
+
 fn Found.look_in(edit self, folders: io.Folder, known: Record, stand: Str, is_aside: Bool) {
+  claim every held in @held { (old @held).has(held) or was_examined(held, known) }
+
   folder: Text = if is_aside { aside_folder(stand) } else { stand }
   if folders.stat(folder) is none { return }
   for name in folders.list_names(folder) {
@@ -88,11 +142,41 @@ fn Found.look_in(edit self, folders: io.Folder, known: Record, stand: Str, is_as
   }
 }
 
+// The steps provide each of the items, and nothing else.
+pub spec fn Survey.provides(self, items: [Item]) -> Bool {
+  are_needs_for(@steps.filter_map(step => need_in(step)), items)
+}
+
 pub fn survey(folders: io.Folder, items: [Item], library_folder: Path) -> Survey {
+  claim if succeeds {
+    any plan.steps(_, _) returned planned { planned == result.steps }
+  }
+
+  claim if succeeds { result.provides(items) }
+  claim if succeeds {
+    every step in result.steps {
+      if copy_in(step) is some(held) { was_examined(held, result.record) }
+    }
+  }
+
+  // A copy is only planned away if it has the very bytes that were handed out to its stand.
+  claim if succeeds {
+    every step in result.steps {
+      if step is :remove(held) | :replace(held, _) {
+        any io.Folder.read(_, path) returned bytes {
+          path == path_of(held)
+            and result.record.was_handed_out(held.stand, held.label, fingerprint(bytes))
+        }
+      }
+    }
+  }
+
   var known = read_record(folders), found = Found {}
   needs = needs_of(items, library_folder, known)
   for wanted in needs { known.introduce(wanted.item) }
   for stand in known.stand_names() {
+    invariant every held in found.held { was_examined(held, known) }
+
     found.look_in(folders, known, stand, is_aside: false)
     found.look_in(folders, known, stand, is_aside: true)
   }
@@ -107,6 +191,8 @@ pub fn survey(folders: io.Folder, items: [Item], library_folder: Path) -> Survey
 
 // Like `survey`, but the folders needn't exist yet.
 pub fn survey_at(path: Path, items: [Item], library_folder: Path) -> Survey {
+  claim if succeeds { result.provides(items) }
+
   folders = io.Folder.open_to_read(path) catch io.Error { reason: :missing, .. } {
     known = Record.new()
     return Survey { record: known, steps: plan.steps(needs_of(items, library_folder, known), []) }
