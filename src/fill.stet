@@ -4,11 +4,10 @@
 // short is finished by running it again. A file only arrives in a stand's folder by a rename that
 // refuses to replace anything.
 import io
-import json
 import ./contents { Item }
 import ./folders { Survey, aside_folder, path_of, place_of, record_path }
-import ./plan { Held, Step, Wanted }
-import ./record { Record, fingerprint }
+import ./plan { Fingerprint, Held, Step, Wanted }
+import ./record { Record, finds_marked, fingerprint, hands_out }
 
 const own_folder = ".stands"
 pub const incoming_path = ".stands/incoming"
@@ -22,6 +21,10 @@ pub data Filled { survey: Survey, rescued: List<Text> }
 // Moves a copy to its stand's Set aside folder, and returns its path there. If the name is taken,
 // another number goes in front of the label.
 fn set_aside(top: io.Folder, held: Held) -> Text {
+  claim if succeeds {
+    any io.Folder.rename_new(_, from, to) returned _ { from == path_of(held) and to == result }
+  }
+
   folder = aside_folder(held.stand)
   top.make_folders(folder)
 
@@ -59,6 +62,12 @@ fn discard(top: io.Folder, held: Held, known: Record) -> Text? {
 }
 
 fn stage(top: io.Folder, wanted: Wanted, library_folder: Path) {
+  claim if succeeds {
+    last io.Folder.save(_, path, staged) returned _
+      and path == incoming_path
+      and fingerprint(staged) == wanted.fingerprint
+  }
+
   bytes = folders.bytes_of(wanted.item, library_folder)
   if fingerprint(bytes) != wanted.fingerprint {
     fail Interrupted { reason: "{wanted.item.label()} changed in the library" }
@@ -69,6 +78,37 @@ fn stage(top: io.Folder, wanted: Wanted, library_folder: Path) {
 
 // Returns the path of a copy that was rescued.
 fn take_step(top: io.Folder, step: Step, known: Record, library_folder: Path) -> Text? {
+  claim if step is :keep(_, _) | :leave_aside(_) {
+    io.Folder.rename_new never called and io.Folder.save never called
+  }
+
+  claim before discard(_, discarded, _) {
+    step is :remove(held) | :replace(held, _) and held == discarded
+  }
+
+  // The stand gets a fresh copy that has the planned bytes, or else the copy that was chosen.
+  claim if succeeds and step is :add(wanted) | :replace(_, wanted) {
+    last io.Folder.save(_, path, staged) returned _
+      and path == incoming_path
+      and fingerprint(staged) == wanted.fingerprint
+  }
+
+  claim if succeeds and step is :add(wanted) | :replace(_, wanted) {
+    last io.Folder.rename_new(_, from, to) returned _
+      and from == incoming_path
+      and to == place_of(wanted.item)
+  }
+
+  claim if succeeds and step is :move(held, wanted) {
+    last io.Folder.rename_new(_, from, to) returned _
+      and from == path_of(held)
+      and to == place_of(wanted.item)
+  }
+
+  claim if succeeds and step is :remove(held) | :replace(held, _) | :set_aside(held) {
+    any set_aside(_, moved) returned _ { moved == held }
+  }
+
   var rescued: Text? = none
   match step {
     :keep(_, _) | :leave_aside(_) => {}
@@ -95,13 +135,61 @@ fn sync_earlier_work(top: io.Folder, known: Record) {
   top.sync_all(possible.filter(folder => top.exists(folder)))
 }
 
-fn carry_out(top: io.Folder, survey: Survey, stands: [Text], library_folder: Path) -> List<Text> {
-  sync_earlier_work(top, survey.record)
+// The record as it has to be saved before these steps are taken.
+fn record_for(survey: Survey) -> Record {
+  claim every stand: Text, label: Text, contents: Fingerprint {
+    result.was_handed_out(stand, label, contents)
+      == (survey.record.was_handed_out(stand, label, contents)
+        or any step in survey.steps { hands_out(step, stand, label, contents) })
+  }
+
+  claim every stand: Text, label: Text, contents: Fingerprint {
+    result.was_found_marked(stand, label, contents)
+      == (survey.record.was_found_marked(stand, label, contents)
+        or any step in survey.steps { finds_marked(step, stand, label, contents) })
+  }
 
   var known = copy survey.record
-  for step in survey.steps { known.note(step) }
+  for at, step in survey.steps {
+    invariant every stand: Text, label: Text, contents: Fingerprint {
+      known.was_handed_out(stand, label, contents)
+        == (survey.record.was_handed_out(stand, label, contents)
+          or any done in survey.steps[..at] { hands_out(done, stand, label, contents) })
+    }
+
+    invariant every stand: Text, label: Text, contents: Fingerprint {
+      known.was_found_marked(stand, label, contents)
+        == (survey.record.was_found_marked(stand, label, contents)
+          or any done in survey.steps[..at] { finds_marked(done, stand, label, contents) })
+    }
+
+    known.note(step)
+  }
+
+  known
+}
+
+fn carry_out(top: io.Folder, survey: Survey, stands: [Text], library_folder: Path) -> List<Text> {
+  // Only planned steps are taken, and not until the record that describes them is saved.
+  claim before take_step(_, step, used, _) {
+    survey.steps.has(step)
+      and identical(used, record_for(survey))
+      and any io.Folder.save(_, path, saved) returned _ {
+        path == record_path and saved == used.encoded()
+      }
+  }
+
+  claim if succeeds {
+    every step in survey.steps {
+      any take_step(_, taken, _, _) returned _ { taken == step }
+    }
+  }
+
+  sync_earlier_work(top, survey.record)
+
+  known = record_for(survey)
   top.make_folders(own_folder)
-  top.save(record_path, json.pretty(json.encode(known)))
+  top.save(record_path, known.encoded())
 
   for stand in stands { top.make_folders(known.folder_name(stand)) }
   var rescued = List<Text>()
@@ -118,6 +206,11 @@ fn carry_out(top: io.Folder, survey: Survey, stands: [Text], library_folder: Pat
 }
 
 pub fn fill(path: Path, items: [Item], library_folder: Path) -> Filled {
+  claim if succeeds { result.survey.provides(items) }
+  claim if succeeds {
+    any carry_out(_, carried_out, _, _) returned _ { identical(carried_out, result.survey) }
+  }
+
   top = io.Folder.open_or_create(path)
   _lock = top.lock()
   survey = folders.survey(top, items, library_folder)

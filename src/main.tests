@@ -538,6 +538,28 @@ test "markings that are saved at any moment of a fill are kept" with scenarios {
   })
 }
 
+test "a library file that changes at any moment of a fill isn't taken for markings" with scenarios {
+  set_time_limit(120s)
+  with_library(() => {
+    write_file("concert", "stand Right\n Hal: Horn 1\npiece Egmont\nedition Henle")
+    operation = each(1..=last_operation)
+    (first, corrected) = sim.pause_at_file_operation(
+      operation,
+      1m,
+      () => run_command("fill concert library folders"),
+      _ => write_file("library/Egmont/Henle/Horn 1.pdf", "corrected"),
+    )
+
+    if operation == last_operation { expect corrected is none }  // So no moment was left out.
+    if corrected is none { return }
+    expect first.exit_code == if first.stderr.contains("changed in the library") { 3 } else { 0 }
+
+    write_file("library/Egmont/Henle/Horn 1.pdf", "corrected again")
+    expect run_command("fill concert library folders").exit_code == 0
+    expect on_stands() == Map.of_pairs([(right_horn, "corrected again")])
+  })
+}
+
 // A model of a season's changes. It knows each chair's files by heart, and calls none of the code.
 table Chair   | part: Str   | egmont: Str    | durand: Str               | kalmus: Str {
   flute       | "Flute 1"   | "Flute 1.pdf"  | "Flute 1.pdf"             | "Flute 1.pdf"

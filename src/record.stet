@@ -22,6 +22,8 @@ pub Record is Json { is_saved = true }
 
 pub fn Record.new() -> Record { Record {} }
 
+pub fn Record.encoded(self) -> Text { json.pretty(json.encode(self)) }
+
 pub fn fingerprint(bytes: [u8]) -> Fingerprint { codec.hex(sha256.sha256(bytes)) }
 
 fn Record.entry(self, stand: Str, label: Str) -> read Entry? { (try @stands.get(stand)).get(label) }

@@ -12,7 +12,7 @@ test "a marking anywhere in a long file changes its fingerprint" {
 }
 
 test "the record reads back as it was saved" (known: Record) {
-  expect json.decode_saved<Record>(json.pretty(json.encode(known))) == known
+  expect json.decode_saved<Record>(known.encoded()) == known
 }
 
 fn horn_for(stand: Str, bytes: Str) -> Wanted {
