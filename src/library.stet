@@ -31,9 +31,28 @@ fn folder_names(folder: Path) -> List<Text> {
 
 fn read_edition(library: Path, piece: Str, name: Str) -> Edition {
   claim if succeeds { result.piece == piece and result.name == name }
+  claim if succeeds {
+    every file in result.files { names.read_file_name(file.name, piece) == file.parts }
+  }
+
+  // Each file in the folder is either offered or reported, and none comes from elsewhere.
+  claim if succeeds {
+    any visible_names(_) returned listed {
+      (every file in result.files { listed.has(file.name) }) and every found in listed {
+        result.files.any(file => file.name == found)
+          or result.skipped.any(file => file.name == found)
+      }
+    }
+  }
 
   var files = List<PartFile>(), skipped = List<SkippedFile>()
-  for file in visible_names("{library}/{piece}/{name}") {
+  in_folder = visible_names("{library}/{piece}/{name}")
+  for at, file in in_folder {
+    invariant every offered in files { in_folder.has(offered.name) }
+    invariant every found in in_folder[..at] {
+      files.any(offered => offered.name == found) or skipped.any(left => left.name == found)
+    }
+
     stat = io.stat("{library}/{piece}/{name}/{file}")
     if stat?.kind != :file {
       skipped.push(SkippedFile { name: file, reason: :not_a_file })

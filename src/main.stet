@@ -1,8 +1,9 @@
 import cli
 import io
 import system
+import unicode { name_key }
 import ./assignment { AssignedPiece }
-import ./concert
+import ./concert { Piece }
 import ./contents
 import ./fill
 import ./folders
@@ -39,9 +40,27 @@ const exit_interrupted: u8 = 3
 
 data Outcome { text: Text, has_shortage: Bool = false }
 
+spec fn is_same_name(a: Text, b: Text) -> Bool { a == b or name_key(a) == name_key(b) }
+
+// Each piece has its own seating, and the edition that was chosen for it.
+spec fn follows_concert(program: [AssignedPiece], pieces: [Piece]) -> Bool {
+  program.size == pieces.size and every at, piece in pieces {
+    is_same_name(program[at].edition.piece, piece.title)
+      and is_same_name(program[at].edition.name, piece.edition)
+      and assignment.follows_seating(program[at], piece.seats)
+  }
+}
+
 fn read_program(concert_file: Path, library_folder: Path) -> List<AssignedPiece> {
+  claim if succeeds {
+    any concert.read(_) returned written { follows_concert(result, written) }
+  }
+
+  pieces = concert.read(io.read_text(concert_file))
   var program = List<AssignedPiece>()
-  for piece in concert.read(io.read_text(concert_file)) {
+  for at, piece in pieces {
+    invariant follows_concert(program, pieces[..at])
+
     edition = library.find_edition(library_folder, piece.title, piece.edition)
     program.push(assignment.assign(piece.seats, edition))
   }
@@ -70,6 +89,15 @@ fn check_apart(library_folder: Path, stand_folders: Path) {
 }
 
 fn plan(concert_file: Path, library_folder: Path, stand_folders: Path) -> Outcome {
+  claim if succeeds {
+    any read_program(_, _) returned assigned {
+      result.has_shortage == has_shortage(assigned)
+        and any folders.survey_at(_, items, _) returned _ {
+          contents.follows_program(items, assigned)
+        }
+    }
+  }
+
   check_apart(library_folder, stand_folders)
   program = read_program(concert_file, library_folder)
   survey = folders.survey_at(stand_folders, contents.items_of(program), library_folder)
@@ -77,6 +105,16 @@ fn plan(concert_file: Path, library_folder: Path, stand_folders: Path) -> Outcom
 }
 
 fn fill_folders(concert_file: Path, library_folder: Path, stand_folders: Path) -> Outcome {
+  claim before fill.fill(_, _, _) { check_apart returned _ }
+
+  // The folders are filled with what the concert calls for, and a shortage is reported.
+  claim if succeeds {
+    any read_program(_, _) returned assigned {
+      result.has_shortage == has_shortage(assigned)
+        and any fill.fill(_, items, _) returned _ { contents.follows_program(items, assigned) }
+    }
+  }
+
   check_apart(library_folder, stand_folders)
   program = read_program(concert_file, library_folder)
   filled = fill.fill(stand_folders, contents.items_of(program), library_folder)
