@@ -23,6 +23,44 @@ pub data Mistake { line: Int, message: Text }
 // The longest name that common disks allow for a file or a folder.
 pub const max_name_bytes = 255
 
+// What one line says by itself.
+type Line =
+  | blank
+  | piece(title: Text)
+  | edition(name: Text)
+  | stand(name: Text)
+  | tacet(players: Text)
+  | player(name: Text, parts: List<Part>?)  // With no parts, they couldn't be read.
+  | malformed(message: Text)
+
+fn player_line(text: Str) -> Line {
+  (name, assigned) = text.cut(':')
+  player = unicode.trim(name)
+  if assigned is some(parts) and not player.is_empty() {
+    :player(player, names.read(parts))
+  } else {
+    :malformed("expected PLAYER: PARTS")
+  }
+}
+
+fn line_of(text: Str) -> Line {
+  content = unicode.trim(text)
+  if content.is_empty() or content.starts_with("#") { return :blank }
+  if not text.starts_with(content) { return player_line(content) }
+
+  (keyword, rest) = unicode.split_prefix_where(content, char => not char.is_space())
+  value = unicode.trim(rest)
+  match keyword.lower_ascii() {
+    "piece" | "edition" | "stand" | "tacet" if value.is_empty() =>
+      :malformed("{keyword} needs a name after it")
+    "piece" => :piece(value)
+    "edition" => :edition(value)
+    "stand" => :stand(value)
+    "tacet" => :tacet(value)
+    else => :malformed("expected piece, edition, stand or tacet, or an indented PLAYER: PARTS")
+  }
+}
+
 // A piece whose lines are still being read. Players are held by their `name_key`.
 data Draft {
   line: Int,
@@ -59,12 +97,9 @@ fn Parser.read_stand(edit self, name: Str) {
   @stand = @stand_spellings.get_or_insert(name_key(name), name)
 }
 
-fn Parser.read_player(edit self, text: Str) {
-  (name, some(assigned)) = text.cut(':') else fail @mistake("expected PLAYER: PARTS")
-  player = unicode.trim(name)
-  if player.is_empty() { fail @mistake("expected PLAYER: PARTS") }
+fn Parser.read_player(edit self, player: Str, assigned: List<Part>?) {
   stand = @stand else fail @mistake("{player} needs a stand line above")
-  parts = names.read(assigned) else fail @mistake("can't tell which parts {player} plays")
+  parts = assigned else fail @mistake("can't tell which parts {player} plays")
 
   seat = Seat { stand, player, parts }
   if edit @drafts.last() is some(draft) { draft.seats.push(seat) } else { @usual.push(seat) }
@@ -104,24 +139,18 @@ fn Parser.read_tacet(edit self, players: Str) {
   @drafts[@drafts.size - 1].resting.extend(resting)
 }
 
-fn Parser.read_line(edit self, text: Str) {
-  content = unicode.trim(text)
-  if content.is_empty() or content.starts_with("#") { return }
-  if not text.starts_with(content) { return @read_player(content) }
-
-  (keyword, rest) = unicode.split_prefix_where(content, char => not char.is_space())
-  value = unicode.trim(rest)
-  match keyword.lower_ascii() {
-    "piece" | "edition" | "stand" | "tacet" if value.is_empty() =>
-      fail @mistake("{keyword} needs a name after it")
-    "piece" => {
-      @drafts.push(Draft { line: @line, title: value })
+fn Parser.read_line(edit self, line: Line) {
+  match line {
+    :blank => {}
+    :piece(title) => {
+      @drafts.push(Draft { line: @line, title })
       @stand = none
     }
-    "edition" => @read_edition(value)
-    "stand" => @read_stand(value)
-    "tacet" => @read_tacet(value)
-    else => fail @mistake("expected piece, edition, stand or tacet, or an indented PLAYER: PARTS")
+    :edition(name) => @read_edition(name)
+    :stand(name) => @read_stand(name)
+    :tacet(players) => @read_tacet(players)
+    :player(name, parts) => @read_player(name, parts)
+    :malformed(message) => fail @mistake(message)
   }
 }
 
@@ -137,10 +166,9 @@ fn Draft.finish(self, usual: [Seat]) -> Piece {
   Piece { title: @title, edition, seats }
 }
 
-// Returns the pieces in concert order.
-pub fn read(text: Str) -> List<Piece> {
+fn pieces_in(lines: [Line]) -> List<Piece> {
   var parser = Parser {}
-  for index, line in text.trim_prefix("\u{feff}").lines() {
+  for index, line in lines {
     parser.line = index + 1
     parser.read_line(line)
   }
@@ -150,4 +178,9 @@ pub fn read(text: Str) -> List<Piece> {
   }
 
   parser.drafts.map(draft => draft.finish(parser.usual))
+}
+
+// Returns the pieces in concert order.
+pub fn read(text: Str) -> List<Piece> {
+  pieces_in(text.trim_prefix("\u{feff}").lines().map(line => line_of(line)))
 }

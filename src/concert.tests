@@ -76,3 +76,80 @@ test "a damaged file is read or refused" (position: u8, inserted: Text) {
   at = Int(position) % text.size
   _ = mistake_in("{text[..at]}{inserted}{text[at..]}")
 }
+
+// A model of a concert file, which writes one and knows who is seated without reading it.
+type Player = ann | bea | cal
+type Stand = front | back
+
+table Chair | written: Str          | parts: Str {
+  horn      | "2nd Horn"            | "Horn 2"
+  doubling  | "Flute 3 and Piccolo" | "Flute 3, Piccolo"
+}
+
+data PlayerLine { stand: Stand, player: Player, chair: Chair, is_in_capitals: Bool }
+type PlayerLines = List<PlayerLine> where it.size <= 4
+type Tacet = nobody | all | on_one_line(Set<Player>) | line_each(Set<Player>)
+data WrittenPiece { own: PlayerLines, tacet: Tacet, is_tacet_first: Bool }
+type WrittenPieces = List<WrittenPiece> where 1 <= it.size <= 3
+
+fn PlayerLine.name(self) -> Text {
+  if @is_in_capitals { @player.name.upper_ascii() } else { copy @player.name }
+}
+
+// Players on one stand share its line.
+fn written(lines: [PlayerLine]) -> Text {
+  var text = ""
+  for at, line in lines {
+    if at == 0 or lines[at - 1].stand != line.stand { text += "stand {line.stand}\n" }
+    text += "  {line.name()}: {line.chair.written}\n\n# piece by piece\n"
+  }
+
+  text
+}
+
+test "each player's line ends up in the right pieces" (
+  regular: PlayerLines,
+  pieces: WrittenPieces,
+) {
+  var text = written(regular), expected = List<Text>()
+  for index, piece in pieces {
+    resting = Player.all.filter(player => {
+      regular.any(line => line.player == player) and match piece.tacet {
+        :nobody => false
+        :all => true
+        :on_one_line(players) | :line_each(players) => players.has(player)
+      }
+    })
+
+    tacet = match piece.tacet {
+      :all => "tacet all\n"
+      :on_one_line(_) if not resting.is_empty() =>
+        "tacet {resting.map(player => player.name).join(", ")}\n"
+      else => resting.map(player => "tacet {player}\n").join("")
+    }
+
+    text += "piece Dance {index}\nedition Urtext {index}\n"
+    text += if piece.is_tacet_first {
+      tacet + written(piece.own)
+    } else {
+      written(piece.own) + tacet
+    }
+
+    staying = regular.filter(line => {
+      not resting.has(line.player) and not piece.own.any(own => own.player == line.player)
+    })
+
+    seats = (staying + piece.own).map(line => "{line.stand}/{line.name()}/{line.chair.parts}")
+    expected.push(seats.join("; "))
+  }
+
+  if expected.find("") is some(index) {
+    expect mistake_in(text).ends_with(": nobody is seated for Dance {index}")
+    return
+  }
+
+  expect seating(text) == expected
+  for index, piece in read(text) {
+    expect piece.title == "Dance {index}" and piece.edition == "Urtext {index}"
+  }
+}
