@@ -13,6 +13,8 @@ import unicode { name_key }
 import ./names
 import ./part { Part }
 
+part proofs/concert
+
 pub data Seat { stand: Text, player: Text, parts: List<Part> }
 
 // `seats` is the whole seating for this piece, including what it takes from the usual seating.
@@ -116,7 +118,11 @@ fn Parser.read_edition(edit self, name: Str) {
   draft.edition = name
 }
 
+fn listed_keys(players: Str) -> List<Text> { players.split(',').map(player => name_key(player)) }
+
 fn Parser.read_tacet(edit self, players: Str) {
+  claim if succeeds { follows_line(old self, self, :tacet(players)) }
+
   if @drafts.is_empty() { fail @mistake("tacet needs a piece line above") }
 
   // A name may have a comma in it, so the whole line is tried as one name first.
@@ -131,15 +137,17 @@ fn Parser.read_tacet(edit self, players: Str) {
       if not usual.has(name_key(player)) {
         fail @mistake("nobody called \"{player.trim()}\" is in the usual seating")
       }
-
-      resting.push(name_key(player))
     }
+
+    resting = listed_keys(players)
   }
 
   @drafts[@drafts.size - 1].resting.extend(resting)
 }
 
 fn Parser.read_line(edit self, line: Line) {
+  claim if succeeds { follows_line(old self, self, line) }
+
   match line {
     :blank => {}
     :piece(title) => {
@@ -156,6 +164,8 @@ fn Parser.read_line(edit self, line: Line) {
 
 // A player who has a line in the piece, or is tacet in it, leaves their usual seat.
 fn Draft.finish(self, usual: [Seat]) -> Piece {
+  claim if succeeds { is_finished(self, usual, result) }
+
   edition = @edition else fail Mistake { line: @line, message: "{@title} needs an edition line" }
   away = @resting.union(Set.of(@seats.map(seat => name_key(seat.player))))
   seats = usual.filter(seat => not away.has(name_key(seat.player))) + @seats
@@ -166,18 +176,126 @@ fn Draft.finish(self, usual: [Seat]) -> Piece {
   Piece { title: @title, edition, seats }
 }
 
+// The piece that a line is in, counting from 1. The usual seating is 0.
+spec fn section(lines: [Line], at: Int) -> Int {
+  claim result >= 0
+
+  if at <= 0 or at > lines.size {
+    0
+  } else {
+    section(lines, at - 1) + Int(lines[at - 1] is :piece(_))
+  }
+}
+
+// For the claims, since a proof can't assume that `name_key` returns. This is none if it doesn't.
+fn key_of(name: Str) -> Text? { name_key(name) }
+
+// Whether the last stand line above, in the same section, names the stand with this key.
+spec fn is_under_stand(lines: [Line], at: Int, key: Text) -> Bool {
+  0 < at <= lines.size and match lines[at - 1] {
+    :stand(name) => key_of(name) == key
+    :piece(_) => false
+    else => is_under_stand(lines, at - 1, key)
+  }
+}
+
+// This is the seat that the line describes. A stand may be spelled as it was on an earlier line.
+spec fn is_seat_on(lines: [Line], at: Int, seat: Seat) -> Bool {
+  0 <= at < lines.size
+    and lines[at] is :player(name, some(parts))
+    and seat.player == name
+    and seat.parts == parts
+    and key_of(seat.stand) is some(key)
+    and is_under_stand(lines, at, key)
+}
+
+spec fn has_line_in(lines: [Line], piece: Int, key: Text) -> Bool {
+  any at in 0..lines.size {
+    section(lines, at) == piece and lines[at] is :player(name, _) and key_of(name) == key
+  }
+}
+
+// A tacet line names one player, or all, or else has a list.
+spec fn is_named(lines: [Line], players: Text, key: Text) -> Bool {
+  whole = key_of(players) else return false
+  if has_line_in(lines, 0, whole) { return key == whole }
+  if whole == "all" { return has_line_in(lines, 0, key) }
+  keys_of(players) is some(keys) and keys.has(key)
+}
+
+fn keys_of(players: Str) -> List<Text>? { listed_keys(players) }
+
+spec fn is_tacet(lines: [Line], piece: Int, key: Text) -> Bool {
+  any at in 0..lines.size {
+    section(lines, at) == piece and lines[at] is :tacet(players) and is_named(lines, players, key)
+  }
+}
+
+// A player keeps their usual seat unless they have a line in the piece, or are tacet in it.
+spec fn stays(lines: [Line], piece: Int, player: Str) -> Bool {
+  opaque
+  key_of(player) is some(key)
+    and not has_line_in(lines, piece, key)
+    and not is_tacet(lines, piece, key)
+}
+
+spec fn applies_to(lines: [Line], at: Int, piece: Int) -> Bool {
+  0 <= at < lines.size
+    and lines[at] is :player(name, _)
+    and (section(lines, at) == piece or (section(lines, at) == 0 and stays(lines, piece, name)))
+}
+
+// The piece has a seat for each line that applies to it, and no others.
+spec fn is_seated_by(lines: [Line], piece: Int, seats: [Seat]) -> Bool {
+  (every at in 0..lines.size {
+    if applies_to(lines, at, piece) {
+      any seat in seats { is_seat_on(lines, at, seat) }
+    }
+  })
+    and every seat in seats {
+      any at in 0..lines.size { applies_to(lines, at, piece) and is_seat_on(lines, at, seat) }
+    }
+}
+
 fn pieces_in(lines: [Line]) -> List<Piece> {
+  claim if succeeds { result.size == section(lines, lines.size) }
+  claim if succeeds {
+    every index, piece in result { is_seated_by(lines, index + 1, piece.seats) }
+  }
+
+  claim if succeeds {
+    every at, line in lines {
+      if line is :piece(title) { result.get(section(lines, at))?.title == title }
+    }
+  }
+
+  claim if succeeds {
+    every at, line in lines {
+      if line is :edition(name) { result.get(section(lines, at) - 1)?.edition == name }
+    }
+  }
+
   var parser = Parser {}
   for index, line in lines {
+    invariant parser.has_read(lines, index)
+
     parser.line = index + 1
+    spec before = parser
     parser.read_line(line)
+    proof line_is_read(lines, index, before, parser)
   }
 
   if parser.drafts.is_empty() {
     fail Mistake { line: max(parser.line, 1), message: "the concert has no piece line" }
   }
 
-  parser.drafts.map(draft => draft.finish(parser.usual))
+  pieces = parser.drafts.map(draft => draft.finish(parser.usual))
+  prove every index, piece in pieces { is_finished(parser.drafts[index], parser.usual, piece) }
+  prove every index, piece in pieces { is_seated_by(lines, index + 1, piece.seats) } by {
+    piece_is_seated(lines, index + 1, parser.usual, parser.drafts[index], piece)
+  }
+
+  pieces
 }
 
 // Returns the pieces in concert order.
