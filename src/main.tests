@@ -863,3 +863,34 @@ test "a season of changes matches the model" (weeks: Weeks, starts_marked: Bool)
   set_time_limit(120s)
   check_season(weeks, starts_marked)
 }
+
+test "markings that were set aside follow their own player, whoever has had the stand since"
+    with scenarios {
+  check_season(
+    [
+      [:seat(:bea, Place { stand: :middle, chair: :flute })],
+      [:mark_all, :seat(:ann, Place { stand: :back, chair: :first_horn })],
+      [:change_stand(:bea, :front)],
+      each(
+        [Event.seat(:ann, Place { stand: :back, chair: :flute })],
+        [Event.seat(:cal, Place { stand: :front, chair: :flute }), Event.change_stand(:bea, :back)],
+      ),
+    ],
+    starts_marked: false,
+  )
+}
+
+test "a copy that was set aside is reported as out of date, whoever has had the stand since"
+    with scenarios {
+  with_marked_duet(() => {
+    flute_on = "stand Left\n Hal: Horn 1\nstand Right\n Bea: Flute 1\npiece Egmont\nedition Henle"
+    write_file("library/Egmont/Henle/Flute 1.pdf", "corrected")
+    _ = changes_by("fill", flute_on)
+    write_file("folders/Right/01 Egmont [Henle] Flute 1.pdf", "Bea's pencil")
+    _ = changes_by("fill", flute_on.replace("Right", "Left"))
+    _ = changes_by("fill", flute_on)
+
+    expect changes_by("fill", duet).contains("the library's file has changed since")
+    expect on_stands()[left_flute] == "Ann's pencil"
+  })
+}

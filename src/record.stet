@@ -9,11 +9,22 @@ import unicode { name_key }
 import ./contents { Item }
 import ./plan { Fingerprint, Held, Step }
 
+// Who last read from a copy, and what it was when it was handed out.
+data History { players: List<Text>, original: Fingerprint? }
+
+// `players` and `original` are those of the latest copy in the folder. Each copy that was set aside
+// keeps its own.
 data Entry {
   handed_out: List<Fingerprint> = [],
   found_marked: List<Fingerprint> = [],
   players: List<Text> = [],
   original: Fingerprint? = none,
+  set_aside: Map<Fingerprint, History> = Map(),
+}
+
+fn Entry.history_of(self, contents: Fingerprint, is_aside: Bool) -> History {
+  if is_aside and @set_aside.get(contents) is some(own) { return own }
+  History { players: @players, original: @original }
 }
 
 // The entries are by stand, and then by label.
@@ -93,6 +104,7 @@ pub fn Record.describe(
   claim result.is_marked == not @is_clean(stand, label, fingerprint(bytes))
 
   contents = fingerprint(bytes)
+  history = @entry(stand, label)?.history_of(contents, is_aside)
   Held {
     stand,
     is_aside,
@@ -100,8 +112,8 @@ pub fn Record.describe(
     label,
     fingerprint: contents,
     is_marked: not @is_clean(stand, label, contents),
-    players: @entry(stand, label)?.players else [],
-    original: @entry(stand, label)?.original,
+    players: history?.players else [],
+    original: history?.original,
   }
 }
 
@@ -166,7 +178,14 @@ pub fn Record.note(edit self, step: Step) {
         @note_marked(wanted.item.stand, wanted.item.label(), held.fingerprint)
       }
     }
-    :set_aside(held) | :leave_aside(held) => @note_marked(held.stand, held.label, held.fingerprint)
+    :set_aside(held) | :leave_aside(held) => {
+      @entry_for(held.stand, held.label).set_aside[held.fingerprint] = History {
+        players: held.players,
+        original: held.original,
+      }
+
+      @note_marked(held.stand, held.label, held.fingerprint)
+    }
     :remove(_) => {}
   }
 }

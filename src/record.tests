@@ -39,3 +39,10 @@ test "a marked copy that's about to move is still marked if the fill stops first
   known.note(:move(marked, there))
   expect known.describe(each("A", "B"), true, marked.name, label, "pencil").is_marked
 }
+
+test "a record from before copies kept their own history still reads" {
+  saved = `{"stands":{"A":{"Horn":{"handed_out":["1"],"found_marked":[],"players":["Hal"]}}}}`
+  known = json.decode_saved<Record>(saved)
+  expect known.is_clean("A", "Horn", "1")
+  expect known.describe("A", true, "01 Horn", "Horn", "pencil").players == ["Hal"]
+}
