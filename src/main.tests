@@ -894,3 +894,18 @@ test "a copy that was set aside is reported as out of date, whoever has had the 
     expect on_stands()[left_flute] == "Ann's pencil"
   })
 }
+
+test "markings stay when two players swap desks, and then follow their new reader" with scenarios {
+  check_season(
+    [
+      [:swap_stands(:bea, :cal)],
+      [:change_stand(:cal, :front), :tacet(:egmont, :bea)],
+      [
+        :as_usual(:bea),
+        :seat_in(:bolero, :ann, Place { stand: :back, chair: :third_flute, doubling: :piccolo }),
+      ],
+      [:delete(0), :change_edition, :change_order],
+    ],
+    starts_marked: true,
+  )
+}
