@@ -185,10 +185,6 @@ pub fn items_of(program: [AssignedPiece]) -> List<Item> {
       is_delivered(items, program[done], position_of(done, program.size))
     }
 
-    invariant every item in items {
-      any at, due in program { is_due(item, due, position_of(at, program.size)) }
-    }
-
     items.append(items_of_piece(piece, position_of(index, program.size)))
   }
 

@@ -67,16 +67,9 @@ fn needs_of(items: [Item], library_folder: Path, known: Record) -> List<Wanted> 
   }
 
   var needs = List<Wanted>(), fingerprints = Map<(Text, Text, Text), Fingerprint>()
-  for at, item in items {
-    invariant are_needs_for(needs, items[..at])
+  for item in items {
     invariant every key, known_contents in fingerprints {
       was_in_library(key.0, key.1, key.2, known_contents)
-    }
-
-    invariant every wanted in needs {
-      if wanted.item.content is :file(name) {
-        was_in_library(wanted.item.piece, wanted.item.edition, name, wanted.fingerprint)
-      }
     }
 
     if item.file_name().size > max_name_bytes {

@@ -178,11 +178,6 @@ proof fn seat_is_read(
   require is_current_stand(lines, count, stand)
   require gains_seat(before, after, section(lines, count) == piece, lines[count], stand)
   claim are_seats_of(lines, count + 1, piece, after)
-
-  if section(lines, count) == piece and lines[count] is :player(_, _) {
-    prove is_seat_on(lines, count, after[before.size])
-    prove after == before + [after[before.size]]
-  }
 }
 
 // Once a section has ended, its players are all known.
@@ -190,10 +185,6 @@ proof fn players_are_known(lines: [Line], count: Int, piece: Int, seats: [Seat])
   require 0 <= count <= lines.size, are_seats_of(lines, count, piece, seats)
   require count == lines.size or section(lines, count) > piece
   claim every key: Text { is_seated(seats, key) == has_line_in(lines, piece, key) }
-
-  prove every at in 0..lines.size {
-    if section(lines, at) == piece { at < count }
-  }
 }
 
 proof fn tacet_is_read(
@@ -227,8 +218,6 @@ proof fn piece_begins_empty(lines: [Line], count: Int, draft: Draft) {
   require 0 <= count < lines.size, draft.seats.size == 0, draft.resting.size == 0
   claim are_seats_of(lines, count + 1, section(lines, count) + 1, draft.seats)
   claim are_resting_in(lines, count + 1, section(lines, count) + 1, draft.resting)
-
-  prove every at in 0..count + 1 { section(lines, at) <= section(lines, count) }
 }
 
 proof fn line_is_read(lines: [Line], count: Int, before: Parser, after: Parser) {
@@ -258,18 +247,6 @@ proof fn line_is_read(lines: [Line], count: Int, before: Parser, after: Parser) 
   }
 }
 
-proof fn stays_if_not_away(lines: [Line], number: Int, draft: Draft, player: Str) {
-  require are_seats_of(lines, lines.size, number, draft.seats)
-  require are_resting_in(lines, lines.size, number, draft.resting)
-  claim draft.keeps(player) == stays(lines, number, player)
-
-  players_are_known(lines, lines.size, number, draft.seats)
-  if key_of(player) is some(key) {
-    prove is_seated(draft.seats, key) == has_line_in(lines, number, key)
-    prove draft.resting.has(key) == is_tacet(lines, number, key)
-  }
-}
-
 proof fn seats_combine(lines: [Line], number: Int, usual: [Seat], own: [Seat], seats: [Seat]) {
   require number > 0,
     are_seats_of(lines, lines.size, 0, usual),
@@ -284,32 +261,6 @@ proof fn seats_combine(lines: [Line], number: Int, usual: [Seat], own: [Seat], s
   }
 
   claim is_seated_by(lines, number, seats)
-
-  prove every at in 0..lines.size {
-    if applies_to(lines, at, number) and section(lines, at) == number {
-      any seat in seats { is_seat_on(lines, at, seat) }
-    }
-  }
-
-  prove every at in 0..lines.size {
-    if applies_to(lines, at, number) and section(lines, at) == 0 {
-      any seat in seats { is_seat_on(lines, at, seat) }
-    }
-  }
-
-  prove every seat in own {
-    any at in 0..lines.size {
-      applies_to(lines, at, number) and is_seat_on(lines, at, seat)
-    }
-  }
-
-  prove every seat in usual {
-    if stays(lines, number, seat.player) {
-      any at in 0..lines.size {
-        applies_to(lines, at, number) and is_seat_on(lines, at, seat)
-      }
-    }
-  }
 }
 
 proof fn piece_is_seated(lines: [Line], number: Int, usual: [Seat], draft: Draft, piece: Piece) {
@@ -318,12 +269,6 @@ proof fn piece_is_seated(lines: [Line], number: Int, usual: [Seat], draft: Draft
     are_seats_of(lines, lines.size, number, draft.seats)
   require are_resting_in(lines, lines.size, number, draft.resting)
   claim is_seated_by(lines, number, piece.seats)
-
-  prove every seat in usual {
-    draft.keeps(seat.player) == stays(lines, number, seat.player)
-  } by {
-    stays_if_not_away(lines, number, draft, seat.player)
-  }
 
   seats_combine(lines, number, usual, draft.seats, piece.seats)
 }

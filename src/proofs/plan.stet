@@ -59,23 +59,6 @@ proof fn pairing_is_best(
 
   claim is_best_pairing(planned)
 
-  prove every index in 0..needs.size {
-    every at in 0..held.size {
-      if not matches.has(at) {
-        rank_of(planned[leaving + index]) <= rank(held[at], needs[index])
-      }
-    }
-  }
-
-  prove every index in 0..needs.size {
-    every other in 0..needs.size {
-      if matches[other] is some(at) {
-        min(rank_of(planned[leaving + other]), rank_of(planned[leaving + index]))
-          <= rank(held[at], needs[index])
-      }
-    }
-  }
-
   prove every b in 0..planned.size {
     if need_in(planned[b]) is not none {
       b >= leaving and is_matched(planned[b], needs[b - leaving], held, matches[b - leaving])
@@ -83,7 +66,6 @@ proof fn pairing_is_best(
   }
 }
 
-// One of the two has a match as good as this one, and that can only be the other.
 proof fn right_copy_is_kept(
   planned: [Step],
   needs: [Wanted],
@@ -103,7 +85,7 @@ proof fn right_copy_is_kept(
 
   if planned.first_where(step => copy_in(step) == existing) is some(a)
       and planned.first_where(step => need_in(step) == wanted) is some(b) {
-    prove rank(existing, wanted) == 0
+    // The copy's step or the item's has the best rank, and whichever it is keeps this copy.
     prove rank_of(a) == 0 or rank_of(b) == 0
     prove if rank_of(a) == 0 { a == :keep(existing, wanted) }
     prove if rank_of(b) == 0 { b == :keep(existing, wanted) }
