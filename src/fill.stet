@@ -207,6 +207,10 @@ fn carry_out(top: io.Folder, survey: Survey, stands: [Text], library_folder: Pat
 
 pub fn fill(path: Path, items: [Item], library_folder: Path) -> Filled {
   claim if succeeds { result.survey.provides(items) }
+  claim before carry_out(_, planned, _, _) {
+    last folders.survey(_, _, _) returned surveyed and identical(planned, surveyed)
+  }
+
   claim if succeeds {
     any carry_out(_, carried_out, _, _) returned _ { identical(carried_out, result.survey) }
   }
