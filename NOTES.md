@@ -7,6 +7,8 @@
   part that has no player. Both are reported, and only the first is a shortage.
 - **Do markings belong to the stand or to the player?** They stay on the stand for as long as it needs
   that file, so two players who swap desks in a section don't swap copies.
+- **Is the number in `II - Violin` a chair, a movement or just for sorting?** It could be any, so the
+  file is skipped and reported. So is `3 - Tuba`, but not `03 - Tuba` or `3 - Tuba 1`.
 - **What if the library's file is corrected after a copy was marked?** The marked copy stays on the
   stand, and the librarian is told. A fresh one isn't put beside it.
 
@@ -41,8 +43,13 @@ Choosing files:
 Folders:
 - One set of folders holds one concert. Filling it with another removes the clean copies of the last.
 - A new concert order renames copies. A piece that's played twice has two.
+- A copy that's already in its place comes first. So if a piece that was played twice is now played
+  once, a clean copy at that position stays, and a marked one at the other is set aside.
+- A copy in `Set aside` follows the players who last had it. If it's changed while it's there, it may
+  be taken for those who last had that file on its stand.
 - A clean copy is replaced when the library's file changes. One that was deleted is put back.
-- If the record is lost, every copy counts as marked, and files that aren't needed are left alone.
+- If the record is lost, every copy counts as marked, and files that aren't needed are left alone and
+  listed, even if they're of another edition.
 - A copy that's being written to as it's about to be removed is set aside, and reported.
 - A power cut during a fill can leave a second copy of a marked file in `Set aside`.
 - Links inside the folders aren't followed. The folders and the library can't contain each other.
