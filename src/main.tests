@@ -426,6 +426,22 @@ test "markings that were made in Set aside survive being handed out" with scenar
   })
 }
 
+test "another edition's copy leaves the folder, even if the record was lost" with scenarios {
+  with_library(() => {
+    durand = "stand Left\n Ann: Flute 1\npiece Bolero\nedition Durand"
+    _ = changes_by("fill", durand)
+    write_file("folders/Left/01 Bolero [Kalmus] cuts.txt", "Ann's own notes")
+    remove_file("folders/.stands/record.json")
+
+    _ = changes_by("fill", durand.replace("Durand", "Kalmus"))
+    expect on_stands() == Map.of_pairs([
+      ("Left/01 Bolero [Kalmus] Flute 1.pdf", "Bolero/Kalmus/Flute 1.pdf"),
+      ("Left/01 Bolero [Kalmus] cuts.txt", "Ann's own notes"),
+      ("Left/Set aside/01 Bolero [Durand] Flute 1.pdf", "Bolero/Durand/Flute 1.pdf"),
+    ])
+  })
+}
+
 const quartet = """
   stand A
     Ann: Flute 1
