@@ -442,6 +442,50 @@ test "another edition's copy leaves the folder, even if the record was lost" wit
   })
 }
 
+// Ways in which the folders come to hold copies that the record doesn't know of.
+type Mishap = nothing | lose_record | restore_first_record | carry_to_other_stand
+data Upset { mishap: Mishap, is_kalmus: Bool, is_bolero_first: Bool }
+type Upsets = List<Upset> where it.size <= 5
+
+fn flutes_concert(edition: Str, is_bolero_first: Bool) -> Text {
+  (bolero, egmont) = ("piece Bolero\nedition {edition}\n", "piece Egmont\nedition Henle\n")
+  "stand Left\n Ann: Flute 1\nstand Right\n Hal: Horn 1\n"
+    + if is_bolero_first { bolero + egmont } else { egmont + bolero }
+}
+
+test "whatever the record knows, a folder holds only the chosen edition" (upsets: Upsets)
+    with scenarios {
+  set_time_limit(120s)
+  with_library(() => {
+    record = "folders/.stands/record.json"
+    _ = changes_by("fill", flutes_concert("Durand", false))
+    first_record = read_file(record) else panic("a fill saves it")
+    write_file("folders/Left/02 Bolero [Durand] Flute 1.pdf", "Bolero/Durand/ with Ann's pencil")
+
+    for upset in upsets {
+      match upset.mishap {
+        :nothing => {}
+        :lose_record => remove_file(record)
+        :restore_first_record => write_file(record, first_record)
+        :carry_to_other_stand => for path, text in on_stands() {
+          if stand_of(path) == "Left" {
+            write_file("folders/Right{path.trim_prefix("Left")}", text)
+          }
+        }
+      }
+
+      edition = if upset.is_kalmus { "Kalmus" } else { "Durand" }
+      plan_and_fill(flutes_concert(edition, upset.is_bolero_first))
+      expect on_stands().values().has("Bolero/Durand/ with Ann's pencil")
+      for path, text in on_stands() {
+        if text.starts_with("Bolero/") and not is_set_aside(path) {
+          expect text.starts_with("Bolero/{edition}/")
+        }
+      }
+    }
+  })
+}
+
 const quartet = """
   stand A
     Ann: Flute 1
