@@ -49,7 +49,9 @@ Folders:
   be taken for those who last had that file on its stand.
 - A clean copy is replaced when the library's file changes. One that was deleted is put back.
 - If the record is lost, every copy counts as marked, and files that aren't needed are left alone and
-  listed, even if they're of another edition.
+  listed. The folders of stands that aren't in the concert are then no longer looked at.
+- A file that's named as a copy from another edition of one of the concert's pieces is set aside,
+  whoever put it there.
 - A copy that's being written to as it's about to be removed is set aside, and reported.
 - A power cut during a fill can leave a second copy of a marked file in `Set aside`.
 - Links inside the folders aren't followed. The folders and the library can't contain each other.

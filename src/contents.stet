@@ -27,6 +27,13 @@ pub fn Item.label(self) -> Text {
 
 pub fn Item.file_name(self) -> Text { "{@position} {@label()}" }
 
+// Whether this is the label of a file of the same piece, but not of the same edition.
+pub fn Item.is_other_edition(self, label: Str) -> Bool {
+  label.strip_prefix(@piece) is some(rest)
+    and rest.starts_with(" [")
+    and not rest.starts_with(" [{@edition}] ")
+}
+
 pub fn Item.players(self) -> List<Text> { Set.of(@readers.map(reader => reader.player)).keys() }
 
 pub fn Item.notice_text(self, missing: Part) -> Text {

@@ -117,7 +117,15 @@ spec fn was_examined(held: Held, known: Record) -> Bool {
     }
 }
 
-fn Found.look_in(edit self, folders: io.Folder, known: Record, stand: Str, is_aside: Bool) {
+// Another edition's copy has to leave the folder even if the record doesn't know of it.
+fn Found.look_in(
+  edit self,
+  folders: io.Folder,
+  known: Record,
+  items: [Item],
+  stand: Str,
+  is_aside: Bool,
+) {
   claim every held in @held { (old @held).has(held) or was_examined(held, known) }
 
   folder: Text = if is_aside { aside_folder(stand) } else { stand }
@@ -126,7 +134,7 @@ fn Found.look_in(edit self, folders: io.Folder, known: Record, stand: Str, is_as
     if name.starts_with(".") or (name == aside_name and not is_aside) { continue }
     path = "{folder}/{name}"
     if label_in(name) is some(label)
-        and known.knows(stand, label)
+        and (known.knows(stand, label) or items.any(item => item.is_other_edition(label)))
         and folders.stat(path)?.kind == :file {
       @held.push(known.describe(stand, is_aside, name, label, folders.read(path)))
     } else {
@@ -170,8 +178,8 @@ pub fn survey(folders: io.Folder, items: [Item], library_folder: Path) -> Survey
   for stand in known.stand_names() {
     invariant every held in found.held { was_examined(held, known) }
 
-    found.look_in(folders, known, stand, is_aside: false)
-    found.look_in(folders, known, stand, is_aside: true)
+    found.look_in(folders, known, items, stand, is_aside: false)
+    found.look_in(folders, known, items, stand, is_aside: true)
   }
 
   places = Set.of(needs.map(wanted => place_of(wanted.item)))
