@@ -448,7 +448,7 @@ data Upset { mishap: Mishap, is_kalmus: Bool, is_bolero_first: Bool }
 type Upsets = List<Upset> where it.size <= 5
 
 fn flutes_concert(edition: Str, is_bolero_first: Bool) -> Text {
-  (bolero, egmont) = ("piece Bolero\nedition {edition}\n", "piece Egmont\nedition Henle\n")
+  bolero = "piece Bolero\nedition {edition}\n"
   "stand Left\n Ann: Flute 1\nstand Right\n Hal: Horn 1\n"
     + if is_bolero_first { bolero + egmont } else { egmont + bolero }
 }
@@ -483,6 +483,32 @@ test "whatever the record knows, a folder holds only the chosen edition" (upsets
         }
       }
     }
+  })
+}
+
+const egmont = "piece Egmont\nedition Henle\n"
+
+test "when a piece is played twice, each copy's markings follow its own player" with scenarios {
+  with_library(() => {
+    twice = "{egmont}stand Left\n Ann: Flute 1\n{egmont}stand Left\n Bea: Flute 1\n"
+    _ = changes_by("fill", twice)
+    write_file("folders/Left/01 Egmont [Henle] Flute 1.pdf", "Ann's pencil")
+    write_file("folders/Left/02 Egmont [Henle] Flute 1.pdf", "Bea's pencil")
+
+    _ = changes_by("fill", twice.replace("Left\n Ann", "A\n Ann").replace("Left", "B"))
+    expect on_stands() == Map.of_pairs([
+      ("A/01 Egmont [Henle] Flute 1.pdf", "Ann's pencil"),
+      ("B/02 Egmont [Henle] Flute 1.pdf", "Bea's pencil"),
+    ])
+  })
+}
+
+test "when a piece is played twice, a marked copy goes on being reported as out of date"
+    with scenarios {
+  with_marked_duet(() => {
+    write_file("library/Egmont/Henle/Flute 1.pdf", "corrected")
+    _ = changes_by("fill", "{duet}\n{egmont}")
+    expect changes_by("plan", "{duet}\n{egmont}").contains("the library's file has changed since")
   })
 }
 
