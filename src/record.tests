@@ -1,3 +1,5 @@
+import ./contents { Reader }
+import ./part { Part }
 import ./plan { Wanted }
 
 test "a fingerprint is SHA-256 in hex, so earlier records still apply" {
@@ -45,4 +47,34 @@ test "a record from before copies kept their own history still reads" {
   known = json.decode_saved<Record>(saved)
   expect known.is_clean("A", "Horn", "1")
   expect known.describe("A", true, "01 Horn", "Horn", "pencil").players == ["Hal"]
+}
+
+type Position = first | encore
+type Player = ann | bea
+data Delivery { is_left: Bool, position: Position, player: Player, version: u8, is_fresh: Bool }
+
+test "each copy in a folder is remembered with its own player and original" (
+  deliveries: List<Delivery>,
+) {
+  var known = Record.new(), latest = Map<Text, (Wanted, Player)>()
+  for delivery in deliveries {
+    horn = horn_for(if delivery.is_left { "A" } else { "B" }, "version {delivery.version}")
+    item = Item {
+      ..horn.item,
+      position: (Int(delivery.position) + 1).zero_pad(2),
+      readers: [Reader { player: delivery.player.name, part: Part { instrument: "Horn" } }],
+    }
+
+    wanted = Wanted { ..horn, item }
+    elsewhere = known.describe("C", false, item.file_name(), item.label(), "pencil")
+    arriving = Held { ..elsewhere, original: wanted.fingerprint }
+    known.note(if delivery.is_fresh { :add(wanted) } else { :move(arriving, wanted) })
+    latest["{item.stand}/{item.file_name()}"] = (wanted, delivery.player)
+  }
+
+  for _, (wanted, player) in latest {
+    item = wanted.item
+    found = known.describe(item.stand, false, item.file_name(), item.label(), "more pencil")
+    expect found.players == [player.name] and found.original == wanted.fingerprint
+  }
 }
