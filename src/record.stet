@@ -12,19 +12,26 @@ import ./plan { Fingerprint, Held, Step }
 // Who last read from a copy, and what it was when it was handed out.
 data History { players: List<Text>, original: Fingerprint? }
 
-// `players` and `original` are those of the latest copy in the folder. Each copy that was set aside
-// keeps its own.
+// Each copy has its own history: by its name in the folder, where a piece that's played twice has
+// two, and by its contents once it's set aside. `players` and `original` are those of the latest
+// copy in the folder, and stand in for a copy that has none.
 data Entry {
   handed_out: List<Fingerprint> = [],
   found_marked: List<Fingerprint> = [],
   players: List<Text> = [],
   original: Fingerprint? = none,
   set_aside: Map<Fingerprint, History> = Map(),
+  in_folder: Map<Text, History> = Map(),
 }
 
-fn Entry.history_of(self, contents: Fingerprint, is_aside: Bool) -> History {
-  if is_aside and @set_aside.get(contents) is some(own) { return own }
-  History { players: @players, original: @original }
+fn Entry.history_of(self, name: Str, contents: Fingerprint, is_aside: Bool) -> History {
+  own = if is_aside { @set_aside.get(contents) } else { @in_folder.get(name) }
+  own else History { players: @players, original: @original }
+}
+
+fn Entry.note_in_folder(edit self, item: Item, original: Fingerprint?) {
+  (@players, @original) = (item.players(), original)
+  @in_folder[item.file_name()] = History { players: item.players(), original }
 }
 
 // The entries are by stand, and then by label.
@@ -104,7 +111,7 @@ pub fn Record.describe(
   claim result.is_marked == not @is_clean(stand, label, fingerprint(bytes))
 
   contents = fingerprint(bytes)
-  history = @entry(stand, label)?.history_of(contents, is_aside)
+  history = @entry(stand, label)?.history_of(name, contents, is_aside)
   Held {
     stand,
     is_aside,
@@ -167,11 +174,10 @@ pub fn Record.note(edit self, step: Step) {
     :add(wanted) | :replace(_, wanted) => {
       edit entry = @entry_for(wanted.item.stand, wanted.item.label())
       entry.handed_out.push_unique(wanted.fingerprint)
-      (entry.players, entry.original) = (wanted.item.players(), wanted.fingerprint)
+      entry.note_in_folder(wanted.item, wanted.fingerprint)
     }
     :keep(held, wanted) | :move(held, wanted) => {
-      edit entry = @entry_for(wanted.item.stand, wanted.item.label())
-      (entry.players, entry.original) = (wanted.item.players(), held.original)
+      @entry_for(wanted.item.stand, wanted.item.label()).note_in_folder(wanted.item, held.original)
       if held.is_marked {
         // Which stand it ends up on depends on whether the fill is cut short.
         @note_marked(held.stand, held.label, held.fingerprint)
