@@ -512,6 +512,29 @@ test "when a piece is played twice, a marked copy goes on being reported as out 
   })
 }
 
+test "a copy that has been emptied is set aside, and the player gets their part" with scenarios {
+  with_marked_duet(() => {
+    write_file("folders/{right_horn}", "")
+    expect changes_by("fill", duet) == """
+      Right
+        set aside  01 Egmont [Henle] Horn 1.pdf (empty)
+        add        01 Egmont [Henle] Horn 1.pdf
+
+      Left
+        keep  01 Egmont [Henle] Flute 1.pdf (marked)
+
+      2 changes made.
+      """
+    expect on_stands()[right_horn] == "Egmont/Henle/Horn 1.pdf"
+
+    // It doesn't come back, or follow its player.
+    remove_file("folders/{right_horn}")
+    _ = changes_by("fill", each(duet, duet.replace("Right", "Center")))
+    expect on_stands().values().has("Egmont/Henle/Horn 1.pdf")
+    expect on_stands()["Right/Set aside/01 Egmont [Henle] Horn 1.pdf"] == ""
+  })
+}
+
 const quartet = """
   stand A
     Ann: Flute 1
