@@ -113,7 +113,9 @@ data Found { held: List<Held> = [], strangers: List<Text> = [] }
 spec fn was_examined(held: Held, known: Record) -> Bool {
   held.is_marked == not known.is_clean(held.stand, held.label, held.fingerprint)
     and any io.Folder.read(_, path) returned bytes {
-      path == path_of(held) and fingerprint(bytes) == held.fingerprint
+      path == path_of(held)
+        and fingerprint(bytes) == held.fingerprint
+        and held.is_empty == bytes.is_empty()
     }
 }
 

@@ -17,6 +17,7 @@ pub data Held {
   label: Text,
   fingerprint: Fingerprint,
   is_marked: Bool,
+  is_empty: Bool = false,
   players: List<Text> = [],       // Who last read from it.
   original: Fingerprint? = none,  // What it was when it was handed out, if that's known.
 }
@@ -177,11 +178,13 @@ spec fn loses_markings(step: Step) -> Bool {
 }
 
 // The step leaves the stand with a fresh copy, or with a marked or current copy of the same file.
+// An empty one has no music in it, so it doesn't count.
 spec fn provides(step: Step, wanted: Wanted) -> Bool {
   match step {
     :add(target) | :replace(_, target) => target == wanted
     :keep(existing, target) | :move(existing, target) => target == wanted
       and existing.label == wanted.item.label()
+      and not existing.is_empty
       and (existing.is_marked or existing.fingerprint == wanted.fingerprint)
     :set_aside(_) | :leave_aside(_) | :remove(_) => false
   }

@@ -107,7 +107,7 @@ pub fn Record.describe(
 ) -> Held {
   claim result.stand == stand and result.is_aside == is_aside
   claim result.name == name and result.label == label
-  claim result.fingerprint == fingerprint(bytes)
+  claim result.fingerprint == fingerprint(bytes) and result.is_empty == bytes.is_empty()
   claim result.is_marked == not @is_clean(stand, label, fingerprint(bytes))
 
   contents = fingerprint(bytes)
@@ -119,6 +119,7 @@ pub fn Record.describe(
     label,
     fingerprint: contents,
     is_marked: not @is_clean(stand, label, contents),
+    is_empty: bytes.is_empty(),
     players: history?.players else [],
     original: history?.original,
   }
