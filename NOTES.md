@@ -47,7 +47,8 @@ Folders:
   once, a clean copy at that position stays, and a marked one at the other is set aside.
 - A copy in `Set aside` follows the players who last had it. If it's changed while it's there, it may
   be taken for those who last had that file on its stand.
-- A clean copy is replaced when the library's file changes. One that was deleted is put back.
+- A clean copy is replaced when the library's file changes. One that was deleted is put back. One that
+  has become empty is set aside, in case it's still being saved, and a fresh one is added.
 - If the record is lost, every copy counts as marked, and files that aren't needed are left alone and
   listed. The folders of stands that aren't in the concert are then no longer looked at.
 - A file that's named as a copy from another edition of one of the concert's pieces is set aside,

@@ -47,7 +47,7 @@ fn Held.fits(self, wanted: Wanted, kind: Match) -> Bool {
   claim if rank(self, wanted) == Int(kind) { result }
 
   is_here = @stand == wanted.item.stand
-  @label == wanted.item.label() and match kind {
+  @label == wanted.item.label() and not @is_empty and match kind {
     :in_place => @is_in_place(wanted)
     :marked_on_stand => is_here and not @is_aside and @is_marked
     :clean_on_stand => is_here and not @is_aside and @fingerprint == wanted.fingerprint
@@ -58,7 +58,7 @@ fn Held.fits(self, wanted: Wanted, kind: Match) -> Bool {
 
 // How well a copy suits an item, for the claims. Lower is better.
 spec fn rank(existing: Held, wanted: Wanted) -> Int {
-  if existing.label != wanted.item.label() { return unusable }
+  if existing.label != wanted.item.label() or existing.is_empty { return unusable }
   if is_at_place(existing, wanted) { return 0 }
   is_here = existing.stand == wanted.item.stand
   if is_here and not existing.is_aside and existing.is_marked { return 1 }
@@ -222,6 +222,7 @@ spec fn has_reason(step: Step) -> Bool {
 spec fn can_move(existing: Held, wanted: Wanted) -> Bool {
   is_here = existing.stand == wanted.item.stand
   existing.label == wanted.item.label()
+    and not existing.is_empty
     and if existing.is_marked {
       is_here or was_read_by_its_player(existing, wanted)
     } else {
@@ -270,6 +271,7 @@ spec fn is_best_pairing(planned: [Step]) -> Bool {
 spec fn is_already_right(existing: Held, wanted: Wanted, needs: [Wanted], held: [Held]) -> Bool {
   is_at_place(existing, wanted)
     and existing.label == wanted.item.label()
+    and not existing.is_empty
     and (existing.is_marked or existing.fingerprint == wanted.fingerprint)
     and (every other in held { other == existing or not is_at_place(other, wanted) })
     and every other in needs { other == wanted or not is_at_place(existing, other) }

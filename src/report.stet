@@ -127,7 +127,8 @@ fn step_row(step: Step) -> (Text, List<Text>)? {
     }
     :replace(_, wanted) => (wanted.item.stand, row("replace", wanted.item.file_name()))
     :add(wanted) => (wanted.item.stand, row("add", wanted.item.file_name()))
-    :set_aside(held) => (held.stand, row("set aside", held.name, ["marked"]))
+    :set_aside(held) =>
+      (held.stand, row("set aside", held.name, [if held.is_empty { "empty" } else { "marked" }]))
     :leave_aside(_) => none
     :remove(held) => (held.stand, row("remove", held.name))
   }
