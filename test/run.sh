@@ -52,3 +52,11 @@ mkdir linked
 ln -s ../library/Bolero/Durand linked/Flutes
 expect_exit 2 "$PROGRAM" fill concert library linked
 [ "$(ls library/Bolero/Durand)" = 'Flute 3 and Piccolo.pdf' ]
+
+# A report that can't be written is never taken for one that was, even if it has a shortage.
+if [ -c /dev/full ]; then
+  for seating in reseated concert; do
+    expect_exit 4 sh -c '"$0" preview "$1" library > /dev/full' "$PROGRAM" "$seating"
+    expect_text err "the report couldn't be written"
+  done
+fi
