@@ -37,6 +37,8 @@ claim never uses files except [
 const exit_shortage: u8 = 1
 const exit_bad_input: u8 = 2
 const exit_interrupted: u8 = 3
+const exit_lost_report: u8 = 4
+const exit_closed_pipe: u8 = 141  // As a shell reports for any other command before `| head`.
 
 data Outcome { text: Text, has_shortage: Bool = false }
 
@@ -154,6 +156,10 @@ fn main() -> u8 {
     }
   }
 
-  Console.print(outcome.text.trim_suffix("\n"))
+  io.write_stdout(outcome.text) catch e {
+    if e.reason is :closed { return exit_closed_pipe }
+    return report_error(exit_lost_report, "the report couldn't be written: {e}")
+  }
+
   if outcome.has_shortage { exit_shortage } else { 0 }
 }
