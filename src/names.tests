@@ -62,6 +62,27 @@ test "a number before a dash only sorts a file that can't be taken for another c
     == "Tuba"
 }
 
+test "a word before a dash that may be the instrument's isn't dropped as a title" {
+  name = each(
+    "Alto - Flute",
+    "English - Horn",
+    "Eb - Clarinet",
+    "Wagner - Tuba",
+    "Lower - Viola",
+    "Ravel - 2nd Alto - Flute",
+    "Off-stage - Trumpet 1",
+  )
+
+  expect file_reading("{name}.pdf") == "unreadable"
+}
+
+test "a title that only resembles such a word is still dropped" {
+  title = each("Wagner", "English Suite", "Alto Rhapsody", "Symphony in Eb", "B")
+  expect file_reading("{title} - Flute 1.pdf") == "Flute 1"
+  expect file_reading(each("Wagner - 07 Tuba.pdf", "Wagner - Bolero - Tuba.pdf")) == "Tuba"
+  expect file_reading("French - Horn 1.pdf") == "Horn 1"
+}
+
 test "a chair's number counts however it's typed" {
   expect file_reading("Violin {each("Ⅱ", "ⅱ", "２", "²", "②")}.pdf") == "Violin 2"
   expect file_reading("Violin {each("٢", "२", "❷")}.pdf") == "unreadable"
