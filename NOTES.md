@@ -27,7 +27,8 @@ Names:
   Upper and outside mean a, and lower and inside mean b.
 - A clarinet in E-flat or D is the E-flat Clarinet. Solo, offstage, banda and any unknown word make a
   different instrument.
-- In a file's name, titles before " - " and the piece's own title are ignored.
+- In a file's name, titles before " - " and the piece's own title are ignored, and so is a single
+  letter there. If the last title could belong to the part, as in `Alto - Flute`, the file is skipped.
 - A name that could mean several things, such as `2 Violin`, `II - Violin`, `Harp (2)` or
   `Trombones 1-2 and Bass`, is skipped and reported. So is an empty file. Hidden files are ignored.
 - Numerals such as `Ⅱ` and `２` are read as II and 2. A name with another script's digits is skipped.

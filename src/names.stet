@@ -180,10 +180,15 @@ fn without_sort_number(name: Str) -> Str? {
   if digit_count > 1 or (has_own_number and not is_range) { rest } else { none }
 }
 
+// The words before the first joiner.
+fn leading_words(text: Str) -> List<Text> {
+  all = tokens.read(text) else return []
+  words_in(all[..all.find(:joiner) else all.size])
+}
+
 // Whether this could be the beginning of a part's name, and not a title such as "Violin Concerto".
 fn begins_part(text: Str) -> Bool {
-  all = tokens.read(text) else return false
-  words = words_in(all[..all.find(:joiner) else all.size])
+  words = leading_words(text)
   instruments.find(words) is not none
     or (not words.is_empty() and words.all(word => instruments.is_role(word)))
 }
@@ -195,17 +200,28 @@ fn could_be_chair(text: Str) -> Bool {
   all.any(token => token is :number(_)) and words_in(all).is_empty() and not is_for_sorting
 }
 
+// Whether it could say which instrument, key or division this is, as in "Alto - Flute". A single
+// letter only sorts the files, and nothing reaches past a number that does, as in "Wagner - 07
+// Tuba".
+fn could_begin(text: Str, name: Str) -> Bool {
+  all = tokens.read(text) else return false
+  if text.size == 1 or without_sort_number(name) != name { return false }
+  words = words_in(all)
+  instruments.could_qualify(words, leading_words(name))
+    or (words.is_empty() and all.any(token => token is :key(_) | :division(_)))
+}
+
 // Drops the titles in a name such as "Ravel - Bolero - Flute 1". After the part, only the piece's
 // own title is dropped, since anything else there may say that it's a different part. Also returns
-// whether what came just before the part could be its chair, as in "II - Violin".
-fn without_titles(name: Str, piece: Str) -> (Text, Bool) {
+// what was dropped just before the part, which may not be a title after all.
+fn without_titles(name: Str, piece: Str) -> (Text, Text) {
   sections: List<Text> = name.split_text(" - ").map(text => {
     if unicode.name_key(text) == unicode.name_key(piece) { "" } else { copy text }
   })
 
   start = sections.find_where(text => begins_part(without_sort_number(text) else text)) else 0
   kept = sections[start..].filter(text => not text.is_empty())
-  (kept.join(" - "), start > 0 and could_be_chair(sections[start - 1]))
+  (kept.join(" - "), sections[..start].last() else "")
 }
 
 // Drops the piece's title from a name such as "Bolero_Flute_1".
@@ -227,9 +243,9 @@ fn is_numbered_duplicate(name: Str) -> Bool {
 pub fn read_file_name(file_name: Str, piece: Str) -> List<Part>? {
   title = tokens.with_plain_numerals(piece)
   stem = tokens.with_plain_numerals(without_extension(file_name))
-  (name, follows_number) = without_titles(stem, title)
-  if is_numbered_duplicate(name) { return none }
+  (name, last_title) = without_titles(stem, title)
+  if is_numbered_duplicate(name) or could_begin(last_title, name) { return none }
 
   parts = try read(try without_sort_number(without_leading_title(name, title)))
-  if follows_number and parts[0].number is none { none } else { parts }
+  if could_be_chair(last_title) and parts[0].number is none { none } else { parts }
 }

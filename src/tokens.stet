@@ -116,6 +116,7 @@ fn next_tokens(pieces: [Text], earlier: [Token]) -> (List<Token>, Int)? {
   }
 
   if piece is "div" | "divisi" {
+    if Division.from_name(next) is some(division) { return ([:division(division)], 2) }
     line = next.to_int() else spelled_number(next) else return ([], 1)
     return ([:division(try Division.all.get(line - 1))], 2)
   }
