@@ -83,6 +83,37 @@ test "a title that only resembles such a word is still dropped" {
   expect file_reading("French - Horn 1.pdf") == "Horn 1"
 }
 
+test "a word after a comma that may belong to the instrument isn't a part of its own" {
+  name = each(
+    "Flute, Alto",
+    "Horn, English",
+    "Trumpet 1, offstage",
+    "Trumpets 1, 2 (offstage)",
+    "Horns 1 and 2 (old)",
+    "Trumpet 1 and Piccolo",
+    "Clarinet 2 and E-flat",
+  )
+
+  expect reading(name) == "unreadable"
+}
+
+test "a number or a division after a comma says which part it is" {
+  expect reading(each("Violin, II", "Violin, 2nd")) == "Violin 2"
+  expect reading("Horns, 3 and 4") == "Horn 3, Horn 4"
+  expect reading(each("Violin 1, div. b", "Violin, 1, lower", "Lower, Violin 1")) == "Violin 1b"
+  expect reading("Clarinet 1b in Bb and A") == "Clarinet 1b in Bb, Clarinet 1b in A"
+}
+
+test "a list that only resembles those is still read" {
+  expect reading("Soprano, Alto") == "Soprano, Alto"
+  expect reading("Piano and Harmonium") == "Piano, Harmonium"
+  expect reading("Flauto 3 e Piccolo") == "Flute 3, Piccolo"
+  expect reading("Clarinet 1, Bb") == "Clarinet 1 in Bb"
+  expect reading("Clarinet 3 in Bb and Eb") == "Clarinet 3 in Bb, E-flat Clarinet 3"
+  expect reading("Violin 1 and 1b") == "Violin 1, Violin 1b"
+  expect reading("Violin 1a and 2") == "Violin 1a, Violin 2"
+}
+
 test "a chair's number counts however it's typed" {
   expect file_reading("Violin {each("Ⅱ", "ⅱ", "２", "²", "②")}.pdf") == "Violin 2"
   expect file_reading("Violin {each("٢", "२", "❷")}.pdf") == "unreadable"
