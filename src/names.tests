@@ -162,6 +162,7 @@ table Variant | word: Str   | plain: Str   | bystander: Str {
   piccolo     | "Piccolo"   | "Trumpet"    | "Trumpet 1"
   offstage    | "Offstage"  | "Trumpet 1"  | "Trumpet 1"
   hyphenated  | "Off-stage" | "Horns 1-2"  | "Horn 2"
+  listed      | "Offstage"  | "Horns 1, 2" | "Horn 1"
   solo        | "Solo"      | "Violin"     | "Violin 1"
   ordinal     | "2nd"       | "Violin"     | "Violin 1"
   roman       | "II"        | "Violin"     | "Violin 1"
@@ -176,7 +177,7 @@ fn is_given(file_name: Str, seat: Str) -> Bool {
 
 test "a word that makes it another part counts wherever it stands" {
   variant = each(Variant.all)
-  (title, between) = (each("", "Ravel - ", "07 "), each(" ", "_", "-", " - "))
+  (title, between) = (each("", "Ravel - ", "07 "), each(" ", "_", "-", " - ", ", ", "/"))
   name = each("{variant.word}{between}{variant.plain}", "{variant.plain}{between}{variant.word}")
 
   expect is_given("{title}{variant.plain}.pdf", variant.bystander)
