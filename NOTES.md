@@ -31,6 +31,9 @@ Names:
   letter there. If the last title could belong to the part, as in `Alto - Flute`, the file is skipped.
 - A name that could mean several things, such as `2 Violin`, `II - Violin`, `Harp (2)` or
   `Trombones 1-2 and Bass`, is skipped and reported. So is an empty file. Hidden files are ignored.
+- So is one whose words could be a part of their own or belong to their neighbor, such as
+  `Flute, Alto`, `Trumpets 1, 2 (offstage)`, `Trumpet 1 and Piccolo` or `Clarinet 2 and E-flat`. A
+  player's line like that is refused. `Violin, II` is Violin 2, and `Violin 1, div. b` is Violin 1b.
 - Numerals such as `Ⅱ` and `２` are read as II and 2. A name with another script's digits is skipped.
 
 Choosing files:

@@ -110,20 +110,36 @@ fn each_or_none<T: Copy + Plain>(values: [T]) -> List<T?> {
   if values.is_empty() { [none] } else { values.map(value => some(value)) }
 }
 
+// Whether the next term says more about this one's part, as in "Violin, II" or "Viola, lower".
+fn Term.is_continued_by(self, next: Term) -> Bool {
+  if next.numbers.is_empty() {
+    @divisions.is_empty() and not next.divisions.is_empty()
+  } else {
+    @numbers.is_empty()
+  }
+}
+
 // Returns none if no term names the instrument.
 fn parts_of_group(group: [Term]) -> List<Part>? {
   words = (try group.first_where(term => not term.words.is_empty())).words
-  var parts = List<Part>(), numbers = List<Number>()
+  var parts = List<Part>(), numbers = List<Number>(), divisions = List<Division>()
   for at, term in group {
-    // In "Violin 1a and b" the number carries on, and in "Horns 1 and 2 in F" the key reaches back.
+    // In "Violin 1a and b" the number carries on. A division does until a new number replaces one.
+    if not term.divisions.is_empty() or (not term.numbers.is_empty() and not numbers.is_empty()) {
+      divisions = term.divisions
+    }
+
     if not term.numbers.is_empty() { numbers = term.numbers }
+    if group.get(at + 1) is some(next) and term.is_continued_by(next) { continue }
+
+    // In "Horns 1 and 2 in F" the key reaches back.
     key = group[at..].first_where(later => later.key is not none)?.key
       else group[..at].last_where(earlier => earlier.key is not none)?.key
 
     instrument = instruments.standard_name(words, key)
     is_key_in_name = instrument.ends_with("E-flat Clarinet") and key == "Eb"
     for number in each_or_none(numbers) {
-      for division in each_or_none(term.divisions) {
+      for division in each_or_none(divisions) {
         parts.push(Part {
           instrument,
           number,
@@ -144,13 +160,43 @@ fn has_unclear_bass(terms: [Term]) -> Bool {
     and named.any(term => instruments.find(term.words)?.family != :strings)
 }
 
+// Nor is "Piccolo" alone the small flute in "Trumpet 1 and Piccolo".
+fn has_unclear_piccolo(terms: [Term]) -> Bool {
+  named = terms.filter_map(term => instruments.find(term.words))
+  named.has(:piccolo) and named.has(:trumpet) and not named.has(:flute)
+}
+
+// Whether some words could be a part of their own, or else belong to another term's instrument, as
+// in "Flute, Alto" and "Horns 1 and 2 (old)".
+fn has_stray_words(terms: [Term]) -> Bool {
+  named = terms.filter(term => not term.words.is_empty())
+  for at, term in named {
+    if named.any(other => instruments.could_qualify(term.words, other.words)) { return true }
+    continues_list = at > 0 and term.starts_with_number and not named[at - 1].starts_with_number
+    if continues_list and instruments.find(term.words) is none { return true }
+  }
+
+  false
+}
+
+// "Clarinet 2 and E-flat" could be one clarinet or two.
+fn has_unclear_key(group: [Term]) -> Bool {
+  some(first) = group.first() else return false
+  first.key is none and group.any(term => {
+    term == Term { key: term.key }
+      and instruments.standard_name(first.words, term.key)
+        != instruments.standard_name(first.words, none)
+  })
+}
+
 // The parts that a name such as "Flute 3 and Piccolo" stands for, or none if it can't be read.
 pub fn read(name: Str) -> List<Part>? {
   terms = try read_terms(try tokens.read(name))
-  if has_unclear_bass(terms) { return none }
+  if has_unclear_bass(terms) or has_unclear_piccolo(terms) or has_stray_words(terms) { return none }
 
   var parts = List<Part>()
   for group in group_terms(terms) {
+    if has_unclear_key(group) { return none }
     for part in try parts_of_group(group) { parts.push_unique(part) }
   }
 
@@ -180,17 +226,22 @@ fn without_sort_number(name: Str) -> Str? {
   if digit_count > 1 or (has_own_number and not is_range) { rest } else { none }
 }
 
-// The words before the first joiner.
-fn leading_words(text: Str) -> List<Text> {
+// The words between each joiner and the next, wherever there are any.
+fn phrases_in(text: Str) -> List<List<Text>> {
   all = tokens.read(text) else return []
-  words_in(all[..all.find(:joiner) else all.size])
+  all
+    .split_where(token => token is :joiner)
+    .map(phrase => words_in(phrase))
+    .filter(words => not words.is_empty())
 }
 
 // Whether this could be the beginning of a part's name, and not a title such as "Violin Concerto".
 fn begins_part(text: Str) -> Bool {
-  words = leading_words(text)
+  phrases = phrases_in(text)
+  words = phrases.first() else return false
   instruments.find(words) is not none
-    or (not words.is_empty() and words.all(word => instruments.is_role(word)))
+    or words.all(word => instruments.is_role(word))
+    or (phrases.get(1) is some(next) and instruments.could_qualify(words, next))
 }
 
 // Whether it's just a number, and not one that's only for sorting, such as "07".
@@ -207,7 +258,7 @@ fn could_begin(text: Str, name: Str) -> Bool {
   all = tokens.read(text) else return false
   if text.size == 1 or without_sort_number(name) != name { return false }
   words = words_in(all)
-  instruments.could_qualify(words, leading_words(name))
+  instruments.could_qualify(words, phrases_in(name).first() else [])
     or (words.is_empty() and all.any(token => token is :key(_) | :division(_)))
 }
 

@@ -138,6 +138,7 @@ test "a file's extension, sort number and titles are dropped" {
 
   expect file_reading(name) == "Flute 1"
   expect file_reading("12 Tuba.pdf") == "Tuba"
+  expect file_reading("Ravel - 3rd and 4th Horns.pdf") == "Horn 3, Horn 4"
   expect file_reading("Bolero - Ondes Martenot.pdf") == "Ondes Martenot"
 }
 
@@ -200,6 +201,14 @@ test "parts that are written out read back as themselves" (
   }
 
   if parts.is_empty() { return }
+
+  // Beside a trumpet, a piccolo could be the piccolo trumpet.
+  named = written.map(((instrument, _, _, _)) => instrument)
+  if named.has(:trumpet) and named.has(:piccolo) and not named.has(:flute) {
+    expect read(part.titles(parts)) is none
+    return
+  }
+
   expect read(part.titles(parts)) == parts
   expect read_file_name("{part.titles(parts)}.pdf", "Bolero") == parts
 }
