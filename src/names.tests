@@ -114,6 +114,32 @@ test "a list that only resembles those is still read" {
   expect reading("Violin 1a and 2") == "Violin 1a, Violin 2"
 }
 
+test "numbers after div. are all divisions" {
+  expect reading("Violin I div. {each("1 and 2", "1, 2", "1-2", "I & II")}")
+    == "Violin 1a, Violin 1b"
+  expect reading("Viola div. 1-3") == "Viola a, Viola b, Viola c"
+  expect reading("Violin 1a, b divisi") == "Violin 1a, Violin 1b"
+  expect reading("Violin I div. 2, II div. 1") == "Violin 1b, Violin 2a"
+}
+
+test "a number doesn't go to a neighboring instrument" {
+  expect reading("Piccolo, 1st and 2nd Flutes") == "Piccolo, Flute 1, Flute 2"
+  name = each(
+    "Flute 1, 3rd and 4th Horns",
+    "Flutes 1 (Piccolo) and 2",
+    "Flutes 1 (Piccolo) and 2 (Piccolo)",
+    "Flute 1 - 2nd Piccolo",
+  )
+
+  expect reading(name) == "unreadable"
+}
+
+test "numbers that aren't written alike aren't a range or a list of chairs" {
+  expect reading(each("Violin I-2", "Violin II, 1", "Violin 1 - II")) == "unreadable"
+  expect reading(each("Horn ⅠⅡ", "Horn ①②", "Horn 1²")) == "unreadable"
+  expect reading("Horn １２") == "Horn 12"
+}
+
 test "a chair's number counts however it's typed" {
   expect file_reading("Violin {each("Ⅱ", "ⅱ", "２", "²", "②")}.pdf") == "Violin 2"
   expect file_reading("Violin {each("٢", "२", "❷")}.pdf") == "unreadable"
