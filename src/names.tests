@@ -211,6 +211,36 @@ test "a word that makes it another part counts wherever it stands" {
   expect not is_given("{title}{name}.pdf", variant.bystander)
 }
 
+// One instrument's share of a name, with the parts that its writer means.
+table Phrase    | written: Str                  | meant: Str                     | is_clear: Bool {
+  alone         | "Harp"                        | "Harp"                         | true
+  single        | "Oboe 2"                      | "Oboe 2"                       | true
+  list          | "Horns 1, 3 and 4"            | "Horn 1, Horn 3, Horn 4"       | true
+  range         | "Trombones II-III"            | "Trombone 2, Trombone 3"       | true
+  ordinal       | "2nd Bassoon"                 | "Bassoon 2"                    | true
+  ordinals      | "3rd and 4th Cornets"         | "Cornet 3, Cornet 4"           | true
+  same_family   | "2nd Bass Trombone"           | "Bass Trombone 2"              | true
+  lettered      | "Violin 2a and b"             | "Violin 2a, Violin 2b"         | true
+  divided       | "Violin I div. 2 & 3"         | "Violin 1b, Violin 1c"         | true
+  divided_range | "Viola div. 1-2"              | "Viola a, Viola b"             | true
+  last_doubles  | "Flutes 1 and 2 (Piccolo)"    | "Flute 1, Flute 2, Piccolo"    | true
+  first_doubles | "Flutes 3 (Alto Flute) and 4" | "Flute 3, Alto Flute, Flute 4" | false
+  both_double   | "Oboes 3 (EH), 4 (EH)"        | "Oboe 3, English Horn, Oboe 4" | false
+}
+
+type Phrases = List<Phrase> where 1 <= it.size <= 4
+
+test "a name of several instruments is read as its writer meant, or not at all" (phrases: Phrases) {
+  name = phrases.map(phrase => phrase.written).join(each(", ", " and ", "/"))
+  meant =
+    Set.of(phrases.flat_map(phrase => phrase.meant.split_text(", ").map(title => Text(title))))
+  if read(name) is some(parts) {
+    expect Set.of(parts.map(part => part.title())) == meant
+  } else {
+    expect phrases.any(phrase => not phrase.is_clear)
+  }
+}
+
 type Key = c | f | a
 
 test "parts that are written out read back as themselves" (
