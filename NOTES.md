@@ -34,6 +34,9 @@ Names:
 - So is one whose words could be a part of their own or belong to their neighbor, such as
   `Flute, Alto`, `Trumpets 1, 2 (offstage)`, `Trumpet 1 and Piccolo` or `Clarinet 2 and E-flat`. A
   player's line like that is refused. `Violin, II` is Violin 2, and `Violin 1, div. b` is Violin 1b.
+- So is one whose number could be either instrument's, as in `Flutes 1 (Piccolo) and 2`, or whose
+  numerals aren't alike, as in `Violin I-2`. An ordinal goes with the instrument after it, as in
+  `Piccolo, 1st and 2nd Flutes`, and `Violin I div. 1 and 2` is Violin 1a and 1b.
 - Numerals such as `Ⅱ` and `２` are read as II and 2. A name with another script's digits is skipped.
 
 Choosing files:

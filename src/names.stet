@@ -11,6 +11,12 @@ data Term {
   divisions: List<Division> = [],
   key: Text? = none,
   starts_with_number: Bool = false,
+  is_ordinal: Bool = false,
+}
+
+// Whether a number that's written in this way could be the next in this term's list.
+fn Term.counts_like(self, is_ordinal: Bool) -> Bool {
+  not @numbers.is_empty() and @is_ordinal == is_ordinal
 }
 
 fn words_in(phrase: [Token]) -> List<Text> {
@@ -26,14 +32,16 @@ fn is_doubling(first_words: [Text], second_words: [Text]) -> Bool {
 
 // Finds where a second instrument begins without a joiner, as in "Flute 3 (Piccolo)".
 fn doubling_start(phrase: [Token], earlier: [Term]) -> Size? {
+  number_at = try phrase.find_where(token => token.is_number())
+
   // The first may have been named earlier, as in "Flutes 1 and 2 (Piccolo)". That isn't so in
-  // "1st Flute and 2nd Piccolo".
+  // "1st Flute and 2nd Piccolo", "Flute 1 and 2nd Piccolo" or "Piccolo, 1st and 2nd Flutes".
   var carried = List<Text>()
   if earlier.last_where(term => not term.words.is_empty()) is some(named) {
-    if not named.starts_with_number { carried = named.words }
+    is_in_list = named.counts_like(phrase[number_at] is :ordinal(_))
+    if is_in_list and not named.starts_with_number { carried = named.words }
   }
 
-  number_at = try phrase.find_where(token => token is :number(_))
   for at in number_at + 1..phrase.size {
     if phrase[at] is not :word(_) { continue }
     own = words_in(phrase[..at])
@@ -45,14 +53,27 @@ fn doubling_start(phrase: [Token], earlier: [Term]) -> Size? {
   none
 }
 
+// The number before the dash, if these tokens end in a range. "Flute 1 - 2nd Piccolo" has none.
+fn range_start(phrase: [Token]) -> Number? {
+  match phrase {
+    [.., :number(low), :dash, :number(_)] | [.., :ordinal(low), :dash, :ordinal(_)] => low
+    else => none
+  }
+}
+
 // Returns none if two numbers or divisions have nothing to link them. "Flute 1 (2)" is more likely
 // to be a second download than the second flute.
 fn read_term(phrase: [Token]) -> Term? {
-  var term = Term { starts_with_number: phrase.first() is some(:number(_)) }
+  var term = Term {
+    starts_with_number: phrase.first()?.is_number() == true,
+    is_ordinal: phrase.any(token => token is :ordinal(_)),
+  }
+
   for at, token in phrase {
     match token {
       :word(word) => term.words.push(word)
-      :number(number) => if phrase[..at] is [.., :number(low), :dash] and low < number {
+      :number(number) | :ordinal(number) => if range_start(phrase[..=at]) is some(low)
+          and low < number {
         for between in low + 1..=number { term.numbers.push(between) }
       } else {
         if not term.numbers.is_empty() { return none }
@@ -90,16 +111,32 @@ fn read_terms(all: [Token]) -> List<Term>? {
   terms
 }
 
+// Whether the first of these terms names another instrument than the last group does, or begins
+// another's list. Returns none if its number could be either's.
+fn starts_group(terms: [Term], groups: [List<Term>]) -> Bool? {
+  group = groups.last() else return true
+  named = group.first_where(earlier => not earlier.words.is_empty()) else return false
+  term = terms[0]
+  if not term.words.is_empty() { return true }
+  if not term.starts_with_number { return false }
+  if named.starts_with_number { return true }
+
+  // As in "Piccolo, 1st and 2nd Flutes". But whose is the 3rd in "Flute 1st, 3rd and 4th Horns"?
+  next = terms.first_where(later => not later.words.is_empty())
+  if next is some(later) and later.starts_with_number and later.counts_like(term.is_ordinal) {
+    return if group.any(earlier => earlier.counts_like(term.is_ordinal)) { none } else { true }
+  }
+
+  // And whose is the 2 in "Flutes 1 (Piccolo) and 2"?
+  if groups.size > 1 and group.all(earlier => earlier.numbers.is_empty()) { none } else { false }
+}
+
 // Groups the terms by instrument. One with no words goes with the instrument before it, as in
 // "Horns 1 and 2", unless the numbers come first, as in "1st and 2nd Horns".
-fn group_terms(terms: [Term]) -> List<List<Term>> {
+fn group_terms(terms: [Term]) -> List<List<Term>>? {
   var groups = List<List<Term>>()
-  for term in terms {
-    named = groups.last()?.first_where(earlier => not earlier.words.is_empty())
-    starts_group = groups.is_empty()
-      or (named is some(earlier)
-        and (not term.words.is_empty() or (earlier.starts_with_number and term.starts_with_number)))
-    if starts_group { groups.push([]) }
+  for at, term in terms {
+    if try starts_group(terms[at..], groups) { groups.push([]) }
     groups[groups.size - 1].push(term)
   }
 
@@ -167,13 +204,15 @@ fn has_unclear_piccolo(terms: [Term]) -> Bool {
 }
 
 // Whether some words could be a part of their own, or else belong to another term's instrument, as
-// in "Flute, Alto" and "Horns 1 and 2 (old)".
+// in "Flute, Alto" and "Horns 1 and 2 (old)". In "Flutes 1 (Piccolo), 2 (Piccolo)" a number could.
 fn has_stray_words(terms: [Term]) -> Bool {
   named = terms.filter(term => not term.words.is_empty())
   for at, term in named {
     if named.any(other => instruments.could_qualify(term.words, other.words)) { return true }
     continues_list = at > 0 and term.starts_with_number and not named[at - 1].starts_with_number
-    if continues_list and instruments.find(term.words) is none { return true }
+    if continues_list and (not term.is_ordinal or instruments.find(term.words) is none) {
+      return true
+    }
   }
 
   false
@@ -195,7 +234,7 @@ pub fn read(name: Str) -> List<Part>? {
   if has_unclear_bass(terms) or has_unclear_piccolo(terms) or has_stray_words(terms) { return none }
 
   var parts = List<Part>()
-  for group in group_terms(terms) {
+  for group in try group_terms(terms) {
     if has_unclear_key(group) { return none }
     for part in try parts_of_group(group) { parts.push_unique(part) }
   }
@@ -248,7 +287,7 @@ fn begins_part(text: Str) -> Bool {
 fn could_be_chair(text: Str) -> Bool {
   all = tokens.read(text) else return false
   is_for_sorting = text.size > 1 and text.skip(0, digits) == text.size
-  all.any(token => token is :number(_)) and words_in(all).is_empty() and not is_for_sorting
+  all.any(token => token.is_number()) and words_in(all).is_empty() and not is_for_sorting
 }
 
 // Whether it could say which instrument, key or division this is, as in "Alto - Flute". A single

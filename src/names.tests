@@ -124,8 +124,11 @@ test "numbers after div. are all divisions" {
 
 test "a number doesn't go to a neighboring instrument" {
   expect reading("Piccolo, 1st and 2nd Flutes") == "Piccolo, Flute 1, Flute 2"
+  expect reading("Piccolo and 2nd Flute") == "Piccolo, Flute 2"
+  expect reading("Flute 1, 3rd and 4th Horns") == "Flute 1, Horn 3, Horn 4"
   name = each(
-    "Flute 1, 3rd and 4th Horns",
+    "Flöte 1, 3. und 4. Horn",
+    "Flute 1st, 3rd and 4th Horns",
     "Flutes 1 (Piccolo) and 2",
     "Flutes 1 (Piccolo) and 2 (Piccolo)",
     "Flute 1 - 2nd Piccolo",

@@ -2,7 +2,17 @@
 import unicode
 import ./part { Division, Number }
 
-pub type Token = word(Text) | number(Number) | division(Division) | key(Text) | dash | joiner
+// An ordinal is told from a number, since it usually belongs to the instrument after it.
+pub type Token =
+  | word(Text)
+  | number(Number)
+  | ordinal(Number)
+  | division(Division)
+  | key(Text)
+  | dash
+  | joiner
+
+pub fn Token.is_number(self) -> Bool { self is :number(_) | :ordinal(_) }
 
 type CharKind = letter | digit | sign | space
 
@@ -16,13 +26,17 @@ fn is_unusual_numeral(char: Char) -> Bool {
   not char.is_digit() and unicode.category(char) is :decimal_number | :letter_number | :other_number
 }
 
-// Spells numerals such as Ⅱ and ２ in ASCII, where they have such a form.
+// Spells numerals such as Ⅱ and ２ in ASCII, where they have such a form. Only digits run together,
+// so ⅠⅡ doesn't become III.
 pub fn with_plain_numerals(name: Str) -> Text {
-  name.char_list()
-    .map(char => {
-      if is_unusual_numeral(char) { unicode.nfkc("{char}") } else { "{char}" }
-    })
-    .join("")
+  var plain = "", follows_numeral = false
+  for char in name.chars {
+    if follows_numeral and unicode.category(char) is :letter_number | :other_number { plain += " " }
+    plain += if is_unusual_numeral(char) { unicode.nfkc("{char}") } else { "{char}" }
+    follows_numeral = char.is_digit() or is_unusual_numeral(char)
+  }
+
+  plain
 }
 
 // Runs of letters, runs of digits and single signs, in lower case.
@@ -90,13 +104,51 @@ fn next_key(pieces: [Text], earlier: [Token]) -> (Text, Int)? {
   if pieces[0].size > 1 { return none }
 
   follows_joiner = earlier.last() is none | some(:joiner)
-  precedes_word = pieces.get(1) is some(next) and next.size > 1 and not is_joiner(next)
+  precedes_word =
+    pieces.get(1) is some(next) and next.size > 1 and not is_joiner(next) and not is_divisi(next)
   is_listed = earlier is [.., :key(_), :joiner]
   if follows_joiner and (precedes_word or is_listed) { (key, size) } else { none }
 }
 
 fn is_joiner(piece: Str) -> Bool {
   piece is "," | ";" | "&" | "+" | "/" | "and" | "und" | "et" | "doubling" | "dbl" | "also"
+}
+
+fn is_link(piece: Str) -> Bool { piece is "-" | "–" or is_joiner(piece) }
+fn is_divisi(piece: Str) -> Bool { piece is "div" | "divisi" }
+fn is_ordinal_ending(piece: Str) -> Bool { piece is "st" | "nd" | "rd" | "th" }
+
+// Whether the number at the front is a chair's, even straight after "div. 1 and".
+fn begins_another_part(pieces: [Text]) -> Bool {
+  ordinals.has(pieces[0])
+    or (pieces.get(1) is some(next) and (is_divisi(next) or is_ordinal_ending(next)))
+}
+
+// In "Violin I-2" the second number may be a desk or a division, and not the second violins.
+fn mixes_numerals(pieces: [Text]) -> Bool {
+  [first, link, second, ..] = pieces else return false
+  is_mixed =
+    (romans.has(first) and second[0].is_digit()) or (first[0].is_digit() and romans.has(second))
+  is_mixed and is_link(link) and not begins_another_part(pieces[2..])
+}
+
+fn line_number(piece: Str) -> Int? { piece.to_int() else spelled_number(piece) }
+
+// Reads "div." and the divisions that it numbers, as in "div. 1 and 2".
+fn divisi_tokens(pieces: [Text]) -> (List<Token>, Int)? {
+  next: Str = pieces.get(1) else ""
+  if Division.from_name(next) is some(division) { return ([:division(division)], 2) }
+  first = line_number(next) else return ([], 1)
+
+  var found: List<Token> = [:division(try Division.all.get(first - 1))], size = 2
+  while pieces[size..] is [link, piece, ..] and is_link(link) and line_number(piece) is some(line) {
+    if begins_another_part(pieces[size + 1..]) { break }
+    found.push(if is_joiner(link) { :joiner } else { :dash })
+    found.push(:division(try Division.all.get(line - 1)))
+    size += 2
+  }
+
+  (found, size)
 }
 
 // Reads what comes next, with the number of pieces that spell it. Returns none for a number that
@@ -112,14 +164,10 @@ fn next_tokens(pieces: [Text], earlier: [Token]) -> (List<Token>, Int)? {
   next: Str = pieces.get(1) else ""
   if piece[0].is_digit() {
     number = try Number.of(try piece.to_int())
-    return ([:number(number)], if next is "st" | "nd" | "rd" | "th" { 2 } else { 1 })
+    return if is_ordinal_ending(next) { ([:ordinal(number)], 2) } else { ([:number(number)], 1) }
   }
 
-  if piece is "div" | "divisi" {
-    if Division.from_name(next) is some(division) { return ([:division(division)], 2) }
-    line = next.to_int() else spelled_number(next) else return ([], 1)
-    return ([:division(try Division.all.get(line - 1))], 2)
-  }
+  if is_divisi(piece) { return divisi_tokens(pieces) }
 
   // The Italian for "and" is only a division if nothing follows for it to join.
   if is_joiner(piece) or (piece == "e" and next is not "" | "in" and not is_joiner(next)) {
@@ -134,7 +182,9 @@ fn word_tokens(piece: Str) -> List<Token> {
   if piece is "upper" | "outside" { return [:division(:a)] }
   if piece is "lower" | "inside" { return [:division(:b)] }
   if Division.from_name(piece) is some(division) { return [:division(division)] }
-  if spelled_number(piece) is some(number) { return [:number(number)] }
+  if spelled_number(piece) is some(number) {
+    return [if ordinals.has(piece) { :ordinal(number) } else { :number(number) }]
+  }
 
   // As in Violin IIb.
   for division in Division.all {
@@ -153,6 +203,10 @@ pub fn read(name: Str) -> List<Token>? {
   if plain.chars.any(char => is_unusual_numeral(char)) { return none }
 
   pieces = pieces_of(plain)
+  for start in 0..pieces.size {
+    if mixes_numerals(pieces[start..]) { return none }
+  }
+
   var tokens = List<Token>(), at = 0
   while at < pieces.size {
     (found, size) = try next_tokens(pieces[at..], tokens)

@@ -1,5 +1,6 @@
 test "a number can be written in several ways" {
-  expect read("Horn {each("2", "02", "II", "2nd", "second")}") == [:word("horn"), :number(2)]
+  expect read("Horn {each("2", "02", "II")}") == [:word("horn"), :number(2)]
+  expect read("Horn {each("2nd", "second")}") == [:word("horn"), :ordinal(2)]
   expect read("horn2") == [:word("horn"), :number(2)]
   expect read("Horn {each("0", "1812", "99999999999999999999")}") is none
 }
