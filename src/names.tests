@@ -143,6 +143,10 @@ test "numbers that aren't written alike aren't a range or a list of chairs" {
   expect reading("Horn １２") == "Horn 12"
 }
 
+test "a title that begins with an instrument isn't a part" {
+  expect file_reading("Mozart - Flute and Harp Concerto - Horn 1.pdf") == "Horn 1"
+}
+
 test "a chair's number counts however it's typed" {
   expect file_reading("Violin {each("Ⅱ", "ⅱ", "２", "²", "②")}.pdf") == "Violin 2"
   expect file_reading("Violin {each("٢", "२", "❷")}.pdf") == "unreadable"
