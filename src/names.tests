@@ -235,6 +235,14 @@ table Phrase    | written: Str                  | meant: Str                    
   both_double   | "Oboes 3 (EH), 4 (EH)"        | "Oboe 3, English Horn, Oboe 4" | false
 }
 
+test "no title changes how the part after it is read" {
+  phrase = each(Phrase.all)
+  soloists = each("", "Violin ", "Flute and Harp ", "Alto, Oboe & Cello ", "Oboe/Violin ")
+  title = each("{soloists}Concerto", "Concerto for {soloists}No. 2", "{soloists}Duo in Eb, Op. 2")
+  name = "{each("", "Mozart - ")}{title} - {phrase.written}.pdf"
+  expect read_file_name(name, "K299") == read(phrase.written)
+}
+
 type Phrases = List<Phrase> where 1 <= it.size <= 4
 
 test "a name of several instruments is read as its writer meant, or not at all" (phrases: Phrases) {
