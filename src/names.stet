@@ -265,22 +265,38 @@ fn without_sort_number(name: Str) -> Str? {
   if digit_count > 1 or (has_own_number and not is_range) { rest } else { none }
 }
 
-// The words between each joiner and the next, wherever there are any.
+// The words of each term that has any.
 fn phrases_in(text: Str) -> List<List<Text>> {
-  all = tokens.read(text) else return []
-  all
-    .split_where(token => token is :joiner)
-    .map(phrase => words_in(phrase))
-    .filter(words => not words.is_empty())
+  all = tokens.read(without_sort_number(text) else text) else return []
+  terms = read_terms(all) else return []
+  terms.filter(term => not term.words.is_empty()).map(term => term.words)
+}
+
+fn is_known(words: [Text]) -> Bool {
+  instruments.find(words) is not none or words.all(word => instruments.is_role(word))
 }
 
 // Whether this could be the beginning of a part's name, and not a title such as "Violin Concerto".
-fn begins_part(text: Str) -> Bool {
+// "Flute and Harp Concerto" could be either, and is a title if an instrument comes later.
+fn begins_part(text: Str, later: [Text] = []) -> Bool {
   phrases = phrases_in(text)
   words = phrases.first() else return false
-  instruments.find(words) is not none
-    or words.all(word => instruments.is_role(word))
-    or (phrases.get(1) is some(next) and instruments.could_qualify(words, next))
+  if later.any(
+    section => phrases_in(section) is [first, ..] and instruments.find(first) is not none
+  ) {
+    return phrases.all(phrase => is_known(phrase))
+  }
+
+  is_known(words) or (phrases.get(1) is some(next) and instruments.could_qualify(words, next))
+}
+
+// The position of the first section that isn't a title, or 0 if that's unclear.
+fn part_start(sections: [Text]) -> Size {
+  for at, text in sections {
+    if begins_part(text, sections[at + 1..]) { return at }
+  }
+
+  0
 }
 
 // Whether it's just a number, and not one that's only for sorting, such as "07".
@@ -309,7 +325,7 @@ fn without_titles(name: Str, piece: Str) -> (Text, Text) {
     if unicode.name_key(text) == unicode.name_key(piece) { "" } else { copy text }
   })
 
-  start = sections.find_where(text => begins_part(without_sort_number(text) else text)) else 0
+  start = part_start(sections)
   kept = sections[start..].filter(text => not text.is_empty())
   (kept.join(" - "), sections[..start].last() else "")
 }

@@ -145,6 +145,8 @@ test "numbers that aren't written alike aren't a range or a list of chairs" {
 
 test "a title that begins with an instrument isn't a part" {
   expect file_reading("Mozart - Flute and Harp Concerto - Horn 1.pdf") == "Horn 1"
+  expect file_reading("Ravel - Flute 3 (Piccolo).pdf") == "Flute 3, Piccolo"
+  expect file_reading("Piano and Harmonium - offstage.pdf") == "Piano, Offstage Harmonium"
 }
 
 test "a chair's number counts however it's typed" {
