@@ -6,7 +6,7 @@
 import io
 import ./contents { Item }
 import ./folders { Survey, aside_folder, path_of, place_of, record_path }
-import ./plan { Fingerprint, Held, Step, Wanted }
+import ./plan { Fingerprint, Held, Step, Wanted, copy_in }
 import ./record { Record, finds_marked, fingerprint, hands_out }
 
 const own_folder = ".stands"
@@ -85,6 +85,14 @@ fn take_step(top: io.Folder, step: Step, known: Record, library_folder: Path) ->
   claim before discard(_, discarded, _) {
     step is :remove(held) | :replace(held, _) and held == discarded
   }
+
+  // A step moves nothing but its own copy, and the fresh one that it staged.
+  claim before io.Folder.rename_new(_, from, _) {
+    from == incoming_path or (copy_in(step) is some(held) and from == path_of(held))
+  }
+
+  // Nothing is moved to where the next fresh copy, or the record, will be saved over it.
+  claim before io.Folder.rename_new(_, _, to) { to != incoming_path and to != record_path }
 
   // The stand gets a fresh copy that has the planned bytes, or else the copy that was chosen.
   claim if succeeds and step is :add(wanted) | :replace(_, wanted) {
@@ -185,6 +193,16 @@ fn carry_out(top: io.Folder, survey: Survey, stands: [Text], library_folder: Pat
     }
   }
 
+  // Only a step moves or removes a file.
+  claim never uses files except [
+    files.read,
+    io.Folder.sync_all,
+    io.Folder.make_folders,
+    io.Folder.save,
+    io.Folder.remove_folder_if_empty,
+    take_step,
+  ]
+
   sync_earlier_work(top, survey.record)
 
   known = record_for(survey)
@@ -214,6 +232,8 @@ pub fn fill(path: Path, items: [Item], library_folder: Path) -> Filled {
   claim if succeeds {
     any carry_out(_, carried_out, _, _) returned _ { identical(carried_out, result.survey) }
   }
+
+  claim never uses files except [files.read, io.Folder.open_or_create, io.Folder.lock, carry_out]
 
   top = io.Folder.open_or_create(path)
   _lock = top.lock()

@@ -108,6 +108,7 @@ fn plan(concert_file: Path, library_folder: Path, stand_folders: Path) -> Outcom
 
 fn fill_folders(concert_file: Path, library_folder: Path, stand_folders: Path) -> Outcome {
   claim before fill.fill(_, _, _) { check_apart returned _ }
+  claim never uses files except [files.read, fill.fill]
 
   // The folders are filled with what the concert calls for, and a shortage is reported.
   claim if succeeds {
