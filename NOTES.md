@@ -11,6 +11,22 @@
   file is skipped and reported. So is `3 - Tuba`, but not `03 - Tuba` or `3 - Tuba 1`.
 - **What if the library's file is corrected after a copy was marked?** The marked copy stays on the
   stand, and the librarian is told. A fresh one isn't put beside it.
+- **Is `Wagner - Tuba` the composer's tuba part, or the Wagner tuba's?** It's skipped and reported.
+  `Wagner - 07 Tuba` and `Wagner - Flute 1` are read.
+- **Is the number in `Trumpet/Cornet 2` for both?** It's taken for the last alone, as it must be in
+  `Piccolo/Flute 3`, so Trumpet 1 may be given that file. Such names could be skipped instead.
+- **Can a part be split into a file for each movement?** The spec has one file for a part, so titles
+  are ignored. With `Allegro - Horns 1-2` and `Adagio - Horn 1`, Horn 1 gets only the closer fit, and
+  nothing is reported. Players could instead get the best file under each title.
+- **Should markings displace a copy that's already in its place?** They don't, so as to change less.
+  If a piece that was played twice is now played once, a clean copy at that position stays, and a
+  marked one at the other is set aside. If both move up one, the two copies change performances.
+- **Whose is a copy that's changed while it's in `Set aside`?** It's known there by its bytes, so it's
+  taken for those who last had that file on its stand, and may follow them. It could stay put instead.
+- **Can two players have one name?** They count as one player with two stands, so a piece's line for
+  either replaces both usual seats, with no shortage. A repeated name could be refused instead.
+- **May the library link to other places?** A link that leaves it, or loops, is refused by name, and
+  stops the command even if that file isn't needed. It could be skipped and reported instead.
 
 ## Rules that must always hold
 1. Every seated player gets each assigned part, or an explicit shortage notice.
@@ -50,10 +66,7 @@ Choosing files:
 Folders:
 - One set of folders holds one concert. Filling it with another removes the clean copies of the last.
 - A new concert order renames copies. A piece that's played twice has two.
-- A copy that's already in its place comes first. So if a piece that was played twice is now played
-  once, a clean copy at that position stays, and a marked one at the other is set aside.
-- A copy in `Set aside` follows the players who last had it. If it's changed while it's there, it may
-  be taken for those who last had that file on its stand.
+- A copy in `Set aside` follows the players who last had it.
 - A clean copy is replaced when the library's file changes. One that was deleted is put back. One that
   has become empty is set aside, in case it's still being saved, and a fresh one is added.
 - If the record is lost, every copy counts as marked, and files that aren't needed are left alone and
