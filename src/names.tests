@@ -76,6 +76,11 @@ test "a word before a dash that may be the instrument's isn't dropped as a title
   expect file_reading("{name}.pdf") == "unreadable"
 }
 
+test "a file for players off the stage doesn't go to those on it" {
+  ensemble = each("Offstage Brass", "Stage Band", "Act 2 Banda")
+  expect file_reading("{ensemble} - {each("", "01 ")}Trumpet 1.pdf") == "unreadable"
+}
+
 test "a title that only resembles such a word is still dropped" {
   title = each("Wagner", "English Suite", "Alto Rhapsody", "Symphony in Eb", "B")
   expect file_reading("{title} - Flute 1.pdf") == "Flute 1"
