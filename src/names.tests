@@ -189,26 +189,28 @@ test "words that make it another part are kept" {
 }
 
 // Words that make a file someone else's, and a player of the plain instrument who mustn't get it.
-table Variant | word: Str   | plain: Str   | bystander: Str {
-  alto        | "Alto"      | "Flute"      | "Flute 1"
-  english     | "English"   | "Horn"       | "Horn 1"
-  contra      | "Contra"    | "Bassoon"    | "Bassoon 1"
-  double      | "Double"    | "Bassoon"    | "Bassoon 1"
-  bass        | "Bass"      | "Clarinet"   | "Clarinet 1"
-  numbered    | "Bass"      | "Trombone 3" | "Trombone 3"
-  tenor       | "Tenor"     | "Tuba"       | "Tuba"
-  wagner      | "Wagner"    | "Tuba"       | "Tuba"
-  e_flat      | "E-flat"    | "Clarinet"   | "Clarinet 1"
-  key         | "in A"      | "Clarinet 1" | "Clarinet 1 in Bb"
-  piccolo     | "Piccolo"   | "Trumpet"    | "Trumpet 1"
-  offstage    | "Offstage"  | "Trumpet 1"  | "Trumpet 1"
-  hyphenated  | "Off-stage" | "Horns 1-2"  | "Horn 2"
-  listed      | "Offstage"  | "Horns 1, 2" | "Horn 1"
-  solo        | "Solo"      | "Violin"     | "Violin 1"
-  ordinal     | "2nd"       | "Violin"     | "Violin 1"
-  roman       | "II"        | "Violin"     | "Violin 1"
-  lower       | "Lower"     | "Viola"      | "Viola a"
-  divided     | "div. b"    | "Violin 1"   | "Violin 1a"
+table Variant | word: Str        | plain: Str   | bystander: Str {
+  alto        | "Alto"           | "Flute"      | "Flute 1"
+  english     | "English"        | "Horn"       | "Horn 1"
+  contra      | "Contra"         | "Bassoon"    | "Bassoon 1"
+  double      | "Double"         | "Bassoon"    | "Bassoon 1"
+  bass        | "Bass"           | "Clarinet"   | "Clarinet 1"
+  numbered    | "Bass"           | "Trombone 3" | "Trombone 3"
+  tenor       | "Tenor"          | "Tuba"       | "Tuba"
+  wagner      | "Wagner"         | "Tuba"       | "Tuba"
+  e_flat      | "E-flat"         | "Clarinet"   | "Clarinet 1"
+  key         | "in A"           | "Clarinet 1" | "Clarinet 1 in Bb"
+  piccolo     | "Piccolo"        | "Trumpet"    | "Trumpet 1"
+  offstage    | "Offstage"       | "Trumpet 1"  | "Trumpet 1"
+  hyphenated  | "Off-stage"      | "Horns 1-2"  | "Horn 2"
+  ensemble    | "Offstage Brass" | "Trumpet 1"  | "Trumpet 1"
+  band        | "Stage Band"     | "Horn"       | "Horn 1"
+  listed      | "Offstage"       | "Horns 1, 2" | "Horn 1"
+  solo        | "Solo"           | "Violin"     | "Violin 1"
+  ordinal     | "2nd"            | "Violin"     | "Violin 1"
+  roman       | "II"             | "Violin"     | "Violin 1"
+  lower       | "Lower"          | "Viola"      | "Viola a"
+  divided     | "div. b"         | "Violin 1"   | "Violin 1a"
 }
 
 fn is_given(file_name: Str, seat: Str) -> Bool {
