@@ -44,15 +44,16 @@ Names:
 - A clarinet in E-flat or D is the E-flat Clarinet. Solo, offstage, banda and any unknown word make a
   different instrument.
 - In a file's name, titles before " - " and the piece's own title are ignored, and so is a single
-  letter there. If the last title could belong to the part, as in `Alto - Flute`, the file is skipped.
+  letter there. If the last title could belong to the part, as in `Alto - Flute` or
+  `Offstage Brass - Trumpet 1`, the file is skipped.
 - A name that could mean several things, such as `2 Violin`, `II - Violin`, `Harp (2)` or
   `Trombones 1-2 and Bass`, is skipped and reported. So is an empty file. Hidden files are ignored.
-- So is one whose words could be a part of their own or belong to their neighbor, such as
-  `Flute, Alto`, `Trumpets 1, 2 (offstage)`, `Trumpet 1 and Piccolo` or `Clarinet 2 and E-flat`. A
-  player's line like that is refused. `Violin, II` is Violin 2, and `Violin 1, div. b` is Violin 1b.
-- So is one whose number could be either instrument's, as in `Flutes 1 (Piccolo) and 2`, or whose
-  numerals aren't alike, as in `Violin I-2`. An ordinal goes with the instrument after it, as in
-  `Piccolo, 1st and 2nd Flutes`, and `Violin I div. 1 and 2` is Violin 1a and 1b.
+- A name is also skipped if its words could be a part of their own or belong to their neighbor, as in
+  `Flute, Alto`, `Trumpets 1, 2 (offstage)`, `Trumpet 1 and Piccolo` or `Clarinet 2 and E-flat`, if a
+  number could be either instrument's, as in `Flutes 1 (Piccolo) and 2`, or if its numerals aren't
+  alike, as in `Violin I-2`. A player's line like that is refused.
+- `Violin, II` is Violin 2, `Violin 1, div. b` is Violin 1b, and `Violin I div. 1 and 2` is Violin 1a
+  and 1b. An ordinal goes with the instrument after it, as in `Piccolo, 1st and 2nd Flutes`.
 - Numerals such as `Ⅱ` and `２` are read as II and 2. A name with another script's digits is skipped.
 
 Choosing files:

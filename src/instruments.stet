@@ -103,20 +103,23 @@ pub fn standard_name(words: [Text], key: Text?) -> Text {
   name.join(" ")
 }
 
-// By themselves, these only say which size an instrument is, or where it's played.
+// Whether these words say where something is played, as "Offstage Brass" does.
+pub fn has_place(words: [Text]) -> Bool {
+  words.any(word => word is "offstage" | "onstage" | "stage" | "banda")
+}
+
+// By themselves, these only say which size an instrument is, or which role it has.
 fn is_qualifier(word: Str) -> Bool {
-  is_role(word)
-    or word is "soprano" | "alto" | "tenor" | "baritone" | "contra" | "off" | "stage" | "onstage"
+  is_role(word) or word is "soprano" | "alto" | "tenor" | "baritone" | "contra"
 }
 
 // Whether these words, though they stand apart from an instrument's name, could belong to it and
-// make it another instrument, as "Alto" does for "Flute". A choir's "Soprano, Alto" has no such
-// name.
+// make it another instrument, as "Alto" does for "Flute", but not for "Soprano".
 pub fn could_qualify(words: [Text], name: [Text]) -> Bool {
-  if words.is_empty() or find(words) is not none or name.all(word => is_qualifier(word)) {
-    return false
-  }
+  if words.is_empty() or words == name or find(words) is not none { return false }
+  if name.all(word => is_qualifier(word)) { return false }
 
-  words.all(word => is_qualifier(word))
+  has_place(words)
+    or words.all(word => is_qualifier(word))
     or (find(words + name) is some(joined) and joined != find(name))
 }

@@ -307,12 +307,12 @@ fn could_be_chair(text: Str) -> Bool {
 }
 
 // Whether it could say which instrument, key or division this is, as in "Alto - Flute". A single
-// letter only sorts the files, and nothing reaches past a number that does, as in "Wagner - 07
-// Tuba".
+// letter only sorts the files. After a number that does, as in "Wagner - 07 Tuba", only a place
+// such as offstage still applies.
 fn could_begin(text: Str, name: Str) -> Bool {
   all = tokens.read(text) else return false
-  if text.size == 1 or without_sort_number(name) != name { return false }
   words = words_in(all)
+  if text.size == 1 or without_sort_number(name) != name { return instruments.has_place(words) }
   instruments.could_qualify(words, phrases_in(name).first() else [])
     or (words.is_empty() and all.any(token => token is :key(_) | :division(_)))
 }

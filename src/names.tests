@@ -111,6 +111,7 @@ test "a number or a division after a comma says which part it is" {
 
 test "a list that only resembles those is still read" {
   expect reading("Soprano, Alto") == "Soprano, Alto"
+  expect reading("Offstage Bells") == "Offstage Bell"
   expect reading("Piano and Harmonium") == "Piano, Harmonium"
   expect reading("Flauto 3 e Piccolo") == "Flute 3, Piccolo"
   expect reading("Clarinet 1, Bb") == "Clarinet 1 in Bb"
@@ -151,7 +152,7 @@ test "numbers that aren't written alike aren't a range or a list of chairs" {
 test "a title that begins with an instrument isn't a part" {
   expect file_reading("Mozart - Flute and Harp Concerto - Horn 1.pdf") == "Horn 1"
   expect file_reading("Ravel - Flute 3 (Piccolo).pdf") == "Flute 3, Piccolo"
-  expect file_reading("Piano and Harmonium - offstage.pdf") == "Piano, Offstage Harmonium"
+  expect file_reading("Piano and Harmonium - offstage.pdf") == "unreadable"
 }
 
 test "a chair's number counts however it's typed" {

@@ -26,8 +26,8 @@ fn is_unusual_numeral(char: Char) -> Bool {
   not char.is_digit() and unicode.category(char) is :decimal_number | :letter_number | :other_number
 }
 
-// Spells numerals such as Ⅱ and ２ in ASCII, where they have such a form. Only digits run together,
-// so ⅠⅡ doesn't become III.
+// Spells numerals such as Ⅱ and ２ in ASCII, where they have such a form. Only digits run
+// together, so ⅠⅡ doesn't become III.
 pub fn with_plain_numerals(name: Str) -> Text {
   var plain = "", follows_numeral = false
   for char in name.chars {
