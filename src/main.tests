@@ -163,6 +163,84 @@ test "a file that a closer fit leaves out is reported" with scenarios {
   })
 }
 
+const carmen = "piece Carmen\nedition Peters\n"
+
+fn add_to_carmen(files: [Text]) {
+  for name in files { write_file("library/Carmen/Peters/{name}.pdf", name) }
+}
+
+test "a player gets the best file under each title" with scenarios {
+  with_library(() => {
+    add_to_carmen([
+      "Act 1 - Horns 1-2",
+      "Act 1 - Violin 1",
+      "Act 1 - Violin 1b",
+      "Act 2 - Horn 1",
+      "Act 2 - Horn 2",
+      "Act 2 - Horns 1-2",
+      "Act 2 - Violin 1",
+      "Act 3 - Horn 1",
+    ])
+
+    horns = "stand Horn 1\n  Hal: Horn 1\nstand Horn 2\n  Ida: Horn 2\n"
+    expect preview_of("{horns}stand Violins\n  Cal: Violin 1b\n\n{carmen}") == printed("""
+      Horn 1
+        01 Carmen [Peters] Act 1 - Horns 1-2.pdf  Hal (Horn 1)
+        01 Carmen [Peters] Act 2 - Horn 1.pdf     Hal (Horn 1)
+        01 Carmen [Peters] Act 3 - Horn 1.pdf     Hal (Horn 1)
+
+      Horn 2
+        01 Carmen [Peters] Act 1 - Horns 1-2.pdf  Ida (Horn 2)
+        01 Carmen [Peters] Act 2 - Horn 2.pdf     Ida (Horn 2)
+
+      Violins
+        01 Carmen [Peters] Act 1 - Violin 1b.pdf  Cal (Violin 1b)
+        01 Carmen [Peters] Act 2 - Violin 1.pdf   Cal (Violin 1b)
+
+      Uncovered in the library
+        Carmen [Peters]  Act 1 - Violin 1.pdf   not needed, as other files fit better
+        Carmen [Peters]  Act 2 - Horns 1-2.pdf  not needed, as other files fit better
+
+      Several files fit, so all are given
+        Carmen [Peters]  Horn 1 for Hal: Act 1 - Horns 1-2.pdf, Act 2 - Horn 1.pdf, Act 3 - Horn 1.pdf
+        Carmen [Peters]  Horn 2 for Ida: Act 1 - Horns 1-2.pdf, Act 2 - Horn 2.pdf
+        Carmen [Peters]  Violin 1b for Cal: Act 1 - Violin 1b.pdf, Act 2 - Violin 1.pdf
+
+      No shortages.
+      """)
+  })
+}
+
+test "digits, one letter, the piece's name and case don't make another title" with scenarios {
+  with_library(() => {
+    add_to_carmen([
+      "03 - Horns 1-2",
+      "B - Horns 1-2",
+      "BIZET - 08 Oboes 1-2",
+      "Bizet - Carmen - 07 Oboe 1",
+      "Carmen - Horn 1",
+      "Horns 1-2",
+    ])
+
+    seating = "stand Horns\n  Hal: Horn 1\n  Ida: Horn 2\nstand Oboe\n  Oli: Oboe 1\n"
+    expect preview_of("{seating}\n{carmen}tacet Ida\n") == printed("""
+      Horns
+        01 Carmen [Peters] Carmen - Horn 1.pdf  Hal (Horn 1)
+
+      Oboe
+        01 Carmen [Peters] Bizet - Carmen - 07 Oboe 1.pdf  Oli (Oboe 1)
+
+      Uncovered in the library
+        Carmen [Peters]  03 - Horns 1-2.pdf        nobody plays Horn 2
+        Carmen [Peters]  B - Horns 1-2.pdf         nobody plays Horn 2
+        Carmen [Peters]  BIZET - 08 Oboes 1-2.pdf  nobody plays Oboe 2
+        Carmen [Peters]  Horns 1-2.pdf             nobody plays Horn 2
+
+      No shortages.
+      """)
+  })
+}
+
 test "a concert that can't be followed is refused" with scenarios {
   with_library(() => {
     expect preview_of(gala.replace("Henle", "Peters"))
