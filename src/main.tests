@@ -241,6 +241,55 @@ test "digits, one letter, the piece's name and case don't make another title" wi
   })
 }
 
+// What may stand before a part, and which of Carmen's movements its writer means.
+table Heading | written: Str             | movement: Str {
+  plain       | ""                       | ""
+  sorted      | "03 - "                  | ""
+  lettered    | "É - "                   | ""
+  piece       | "CARMEN - "              | ""
+  first       | "Act 1 - "               | "1"
+  capitals    | "ACT 1 - 05 "            | "1"
+  surrounded  | "7 - Act 1 - Carmen - "  | "1"
+  second      | "Act 2 - "               | "2"
+  first_scene | "Act 1 - Scene 1 - "     | "1.1"
+  later_scene | "Act 2 - b - Scene 1 - " | "2.1"
+  roman       | "III - "                 | "3"
+}
+
+// How well each file suits Horn 1b. Lower is better.
+table Scoring | written: Str  | has_part: Bool | misfit: Int {
+  own         | "Horn 1b"     | true           | 0
+  chair       | "Horn 1"      | true           | 1
+  keyed       | "Horn 1 in F" | true           | 1
+  pair        | "Horns 1-2"   | true           | 2
+  neighbor    | "Horn 2"      | false          | 0
+}
+
+data SplitFile { heading: Heading, scoring: Scoring }
+type SplitFiles = List<SplitFile> where 1 <= it.size <= 8
+
+fn SplitFile.name(self) -> Text { "{@heading.written}{@scoring.written}" }
+
+test "however an edition is split, a player has each movement that they're in" (files: SplitFiles)
+    with scenarios {
+  with_library(() => {
+    add_to_carmen(files.map(file => file.name()))
+    result = preview_of("stand Horns\n  Hal: Horn 1b\n{carmen}")
+    playable = files.filter(file => file.scoring.has_part)
+    expect result.exit_code == if playable.is_empty() { 1 } else { 0 }
+
+    for file in files {
+      is_bettered = playable.any(other => {
+        other.heading.movement == file.heading.movement
+          and other.scoring.misfit < file.scoring.misfit
+      })
+
+      expect result.stdout.contains("01 Carmen [Peters] {file.name()}.pdf")
+        == (file.scoring.has_part and not is_bettered)
+    }
+  })
+}
+
 test "a concert that can't be followed is refused" with scenarios {
   with_library(() => {
     expect preview_of(gala.replace("Henle", "Peters"))
