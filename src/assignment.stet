@@ -35,6 +35,17 @@ pub spec fn is_best(file: PartFile, files: [PartFile], wanted: Part, own: [Part]
   }
 }
 
+// Whichever title has the part, one of the chosen files has the part under that title.
+pub spec fn misses_no_title(chosen: [Text], files: [PartFile], wanted: Part) -> Bool {
+  every offered in files {
+    if has_part(offered, wanted) {
+      any file in files {
+        file.title == offered.title and has_part(file, wanted) and chosen.has(file.name)
+      }
+    }
+  }
+}
+
 spec fn is_same_line(a: Part, b: Part) -> Bool {
   a.instrument == b.instrument and a.number == b.number and a.division == b.division
 }
@@ -43,6 +54,7 @@ spec fn is_same_line(a: Part, b: Part) -> Bool {
 // the player gets them all.
 fn choose(files: [PartFile], wanted: Part, own: [Part]) -> List<Text> {
   claim result.is_empty() == not files.any(file => has_part(file, wanted))
+  claim misses_no_title(result, files, wanted)
   claim every name in result {
     any file in files { file.name == name and is_best(file, files, wanted, own) }
   }
@@ -99,6 +111,7 @@ pub spec fn is_right(assignment: Assignment, files: [PartFile]) -> Bool {
     and every name in assignment.files {
       files.any(file => file.name == name and has_part(file, assignment.part))
     }
+    and misses_no_title(assignment.files, files, assignment.part)
 }
 
 // Each part of each seat has an assignment, and there are no others. A player's files don't depend

@@ -4,7 +4,9 @@ import unicode { name_key }
 import ./names
 import ./part { Part }
 
-pub data PartFile { name: Text, parts: List<Part> }
+// Files with different titles may be different movements.
+pub data PartFile { name: Text, title: Text = "", parts: List<Part> }
+
 pub data SkippedFile { name: Text, reason: SkipReason }
 
 pub table SkipReason | message: Str {
@@ -32,7 +34,10 @@ fn folder_names(folder: Path) -> List<Text> {
 fn read_edition(library: Path, piece: Str, name: Str) -> Edition {
   claim if succeeds { result.piece == piece and result.name == name }
   claim if succeeds {
-    every file in result.files { names.read_file_name(file.name, piece) == file.parts }
+    every file in result.files {
+      names.read_file_name(file.name, piece)
+        == names.FileName { title: file.title, parts: file.parts }
+    }
   }
 
   // Each file in the folder is either offered or reported, and none comes from elsewhere.
@@ -58,8 +63,8 @@ fn read_edition(library: Path, piece: Str, name: Str) -> Edition {
       skipped.push(SkippedFile { name: file, reason: :not_a_file })
     } else if stat?.size == 0 {
       skipped.push(SkippedFile { name: file, reason: :empty })
-    } else if names.read_file_name(file, piece) is some(parts) {
-      files.push(PartFile { name: file, parts })
+    } else if names.read_file_name(file, piece) is some(reading) {
+      files.push(PartFile { name: file, title: reading.title, parts: reading.parts })
     } else {
       skipped.push(SkippedFile { name: file, reason: :unreadable_name })
     }

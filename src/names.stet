@@ -319,15 +319,15 @@ fn could_begin(text: Str, name: Str) -> Bool {
 
 // Drops the titles in a name such as "Ravel - Bolero - Flute 1". After the part, only the piece's
 // own title is dropped, since anything else there may say that it's a different part. Also returns
-// what was dropped just before the part, which may not be a title after all.
-fn without_titles(name: Str, piece: Str) -> (Text, Text) {
+// the sections that were dropped before the part. The last may not be a title after all.
+fn without_titles(name: Str, piece: Str) -> (Text, List<Text>) {
   sections: List<Text> = name.split_text(" - ").map(text => {
     if unicode.name_key(text) == unicode.name_key(piece) { "" } else { copy text }
   })
 
   start = part_start(sections)
   kept = sections[start..].filter(text => not text.is_empty())
-  (kept.join(" - "), sections[..start].last() else "")
+  (kept.join(" - "), copy sections[..start])
 }
 
 // Drops the piece's title from a name such as "Bolero_Flute_1".
@@ -345,13 +345,30 @@ fn is_numbered_duplicate(name: Str) -> Bool {
   inside.strip_suffix(")") is some(number) and number.to_int() is not none
 }
 
-// The parts in a file of this piece, or none if its name can't be read.
-pub fn read_file_name(file_name: Str, piece: Str) -> List<Part>? {
-  title = tokens.with_plain_numerals(piece)
+// Whether a section could tell one movement from another. Digits or one letter only sort the files.
+fn counts_in_title(section: Str) -> Bool {
+  chars = unicode.nfc(unicode.trim(section)).char_list()
+  is_one_letter = chars is [only] and unicode.is_letter(only)
+  not is_one_letter and chars.any(char => unicode.category(char) != :decimal_number)
+}
+
+// The title is only for comparing files. It's empty if the name has none.
+pub data FileName { title: Text, parts: List<Part> }
+
+// What the name of a file of this piece says, or none if it can't be read.
+pub fn read_file_name(file_name: Str, piece: Str) -> FileName? {
+  piece_title = tokens.with_plain_numerals(piece)
   stem = tokens.with_plain_numerals(without_extension(file_name))
-  (name, last_title) = without_titles(stem, title)
+  (name, titles) = without_titles(stem, piece_title)
+  last_title: Str = titles.last() else ""
   if is_numbered_duplicate(name) or could_begin(last_title, name) { return none }
 
-  parts = try read(try without_sort_number(without_leading_title(name, title)))
-  if could_be_chair(last_title) and parts[0].number is none { none } else { parts }
+  part_name = try without_sort_number(without_leading_title(name, piece_title))
+  parts = try read(part_name)
+  if could_be_chair(last_title) and parts[0].number is none { return none }
+
+  // Before an unknown instrument, a section such as "Bolero 02" has only now been dropped.
+  lead = name.trim_suffix(part_name).split_text(" - ").map(text => Text(text))
+  counted = (titles + lead[..lead.size - 1]).filter(section => counts_in_title(section))
+  FileName { title: counted.map(section => unicode.name_key(section)).join(" - "), parts }
 }

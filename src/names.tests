@@ -1,7 +1,7 @@
 fn reading(name: Str) -> Text { part.titles(read(name) else return "unreadable") }
 
 fn file_reading(name: Str) -> Text {
-  part.titles(read_file_name(name, "Bolero") else return "unreadable")
+  part.titles(read_file_name(name, "Bolero")?.parts else return "unreadable")
 }
 
 test "doubling" {
@@ -183,6 +183,23 @@ test "a file's extension, sort number and titles are dropped" {
   expect file_reading("Bolero - Ondes Martenot.pdf") == "Ondes Martenot"
 }
 
+fn title_of(name: Str) -> Text? { read_file_name("{name}.pdf", "Bolero")?.title }
+
+test "a file's title is the sections before its part, whatever their case" {
+  expect title_of(each("Act 1 - Horn 1", "ACT 1  - 07 Horn 1", "03 - Act 1 - b - Bolero - Tuba"))
+    == "act 1"
+  expect title_of("Ravel - Act 1 - Horn 1 - offstage") == "ravel - act 1"
+  expect title_of("{each("II", "Ⅱ")} - Horn 1") == "ii"
+  expect title_of("No. 1 - Horn 1") == "no. 1"
+  expect title_of("Bolero 02 - {each("Tuba", "Ondes Martenot")}") == "bolero 02"
+}
+
+test "digits, one letter and the piece's own title aren't a file's title" {
+  section = each("3", "2024", "０３", "٣", "03 ", "B", "I", "É", "E\u{301}", "BOLERO", "")
+  expect title_of("{section} - Horn 1") == ""
+  expect title_of(each("Horn 1 - Bolero", "Bolero_07_Tuba", "07 - Ondes Martenot")) == ""
+}
+
 test "words that make it another part are kept" {
   expect file_reading(each("Trumpet 1 - offstage.pdf", "Offstage - Trumpet 1.pdf"))
     == "Offstage Trumpet 1"
@@ -216,7 +233,7 @@ table Variant | word: Str        | plain: Str   | bystander: Str {
 
 fn is_given(file_name: Str, seat: Str) -> Bool {
   some([wanted]) = read(seat) else panic("a test's seat has one part")
-  read_file_name(file_name, "Bolero")?.any(offered => offered.serves(wanted)) == true
+  read_file_name(file_name, "Bolero")?.parts.any(offered => offered.serves(wanted)) == true
 }
 
 test "a word that makes it another part counts wherever it stands" {
@@ -250,7 +267,7 @@ test "no title changes how the part after it is read" {
   soloists = each("", "Violin ", "Flute and Harp ", "Alto, Oboe & Cello ", "Oboe/Violin ")
   title = each("{soloists}Concerto", "Concerto for {soloists}No. 2", "{soloists}Duo in Eb, Op. 2")
   name = "{each("", "Mozart - ")}{title} - {phrase.written}.pdf"
-  expect read_file_name(name, "K299") == read(phrase.written)
+  expect read_file_name(name, "K299")?.parts == read(phrase.written)
 }
 
 type Phrases = List<Phrase> where 1 <= it.size <= 4
@@ -291,12 +308,12 @@ test "parts that are written out read back as themselves" (
   }
 
   expect read(part.titles(parts)) == parts
-  expect read_file_name("{part.titles(parts)}.pdf", "Bolero") == parts
+  expect read_file_name("{part.titles(parts)}.pdf", "Bolero")?.parts == parts
 }
 
 test "any name can be read or refused" (name: Text) { _ = read_file_name(name, "Bolero") }
 
 test "a title that could be a part's name is kept" {
-  expect read_file_name("Solo Violin.pdf", "Solo") == read("Solo Violin")
-  expect read_file_name("Flöte 1.pdf", "Air") == read("Flute 1")
+  expect read_file_name("Solo Violin.pdf", "Solo")?.parts == read("Solo Violin")
+  expect read_file_name("Flöte 1.pdf", "Air")?.parts == read("Flute 1")
 }
