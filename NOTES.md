@@ -15,9 +15,6 @@
   `Wagner - 07 Tuba` and `Wagner - Flute 1` are read.
 - **Is the number in `Trumpet/Cornet 2` for both?** It's taken for the last alone, as it must be in
   `Piccolo/Flute 3`, so Trumpet 1 may be given that file. Such names could be skipped instead.
-- **Can a part be split into a file for each movement?** The spec has one file for a part, so titles
-  are ignored. With `Allegro - Horns 1-2` and `Adagio - Horn 1`, Horn 1 gets only the closer fit, and
-  nothing is reported. Players could instead get the best file under each title.
 - **Should markings displace a copy that's already in its place?** They don't, so as to change less.
   If a piece that was played twice is now played once, a clean copy at that position stays, and a
   marked one at the other is set aside. If both move up one, the two copies change performances.
@@ -29,7 +26,8 @@
   stops the command even if that file isn't needed. It could be skipped and reported instead.
 
 ## Rules that must always hold
-1. Every seated player gets each assigned part, or an explicit shortage notice.
+1. Every seated player gets each assigned part, under every title that has it, or an explicit shortage
+   notice.
 2. Nobody is given another chair's music in place of their own.
 3. All the parts for one piece come from the chosen edition.
 4. A copy that a player has marked up is never overwritten or discarded, even if a fill is cut short.
@@ -43,9 +41,12 @@ Names:
   Upper and outside mean a, and lower and inside mean b.
 - A clarinet in E-flat or D is the E-flat Clarinet. Solo, offstage, banda and any unknown word make a
   different instrument.
-- In a file's name, titles before " - " and the piece's own title are ignored, and so is a single
-  letter there. If the last title could belong to the part, as in `Alto - Flute` or
+- In a file's name, titles before " - " and the piece's own title aren't read as the part, and nor is a
+  single letter there. If the last title could belong to the part, as in `Alto - Flute` or
   `Offstage Brass - Trumpet 1`, the file is skipped.
+- Words after the part, as in `Horn 1 - Adagio`, or before an instrument that isn't known, as in
+  `Adagio - Harmonium`, aren't a title. They make another instrument, and the file is listed as one
+  that nobody plays.
 - A name that could mean several things, such as `2 Violin`, `II - Violin`, `Harp (2)` or
   `Trombones 1-2 and Bass`, is skipped and reported. So is an empty file. Hidden files are ignored.
 - A name is also skipped if its words could be a part of their own or belong to their neighbor, as in
@@ -59,8 +60,9 @@ Names:
 Choosing files:
 - A file with no number serves chair 1. A seat with no number or division isn't given a numbered or
   divided file: it's a shortage, which lists what the edition has.
-- The best file spells out the part exactly, then has most of that player's other parts, and then
-  fewest of anyone else's. All files that tie are given. A neighbor's parts play no role.
+- Under each title, the best file spells out the part exactly, then has most of that player's other
+  parts, and then fewest of anyone else's. A neighbor's parts play no role.
+- A part that has several files, by a tie or by its titles, is listed under "Several files fit".
 - A piece or an edition that the library lacks is refused. An empty edition gives shortages.
 - Pieces, editions, stands and players are matched whatever their case.
 

@@ -19,19 +19,23 @@ fn is_exact(offered: Part, wanted: Part) -> Bool {
   offered == wanted or (wanted.key is none and Part { ..offered, key: none } == wanted)
 }
 
+type Misfit = (Bool, Int, Int)
+
 // Lower is better. This looks at nothing but the player's own parts, so that one player's move
 // never changes another's files.
-fn misfit(file: PartFile, wanted: Part, own: [Part]) -> (Bool, Int, Int) {
+fn misfit(file: PartFile, wanted: Part, own: [Part]) -> Misfit {
   is_inexact = not file.parts.any(offered => is_exact(offered, wanted))
   own_left_out = own.count(part => not has_part(file, part))
   others_included = file.parts.count(offered => not own.any(part => offered.serves(part)))
   (is_inexact, own_left_out, others_included)
 }
 
-// The file has the part, and no other file that has it fits better.
+// The file has the part, and no other file that has it under the same title fits better.
 pub spec fn is_best(file: PartFile, files: [PartFile], wanted: Part, own: [Part]) -> Bool {
   has_part(file, wanted) and every other in files {
-    if has_part(other, wanted) { misfit(file, wanted, own) <= misfit(other, wanted, own) }
+    if other.title == file.title and has_part(other, wanted) {
+      misfit(file, wanted, own) <= misfit(other, wanted, own)
+    }
   }
 }
 
@@ -50,8 +54,43 @@ spec fn is_same_line(a: Part, b: Part) -> Bool {
   a.instrument == b.instrument and a.number == b.number and a.division == b.division
 }
 
-// The names of the files that fit best. If several fit equally, as Clarinet 1 in A and in Bb do,
-// the player gets them all.
+// For each title that has the part, how well its best file fits.
+fn best_by_title(files: [PartFile], wanted: Part, own: [Part]) -> Map<Text, Misfit> {
+  claim has_best_fits(result, files, wanted, own)
+
+  var best = Map<Text, Misfit>()
+  for at, file in files {
+    invariant has_best_fits(best, files[..at], wanted, own)
+
+    if not has_part(file, wanted) { continue }
+    score = misfit(file, wanted, own)
+    if best.get(file.title) is some(known) and known <= score { continue }
+    best[file.title] = score
+  }
+
+  best
+}
+
+spec fn has_best_fits(
+  best: Map<Text, Misfit>,
+  files: [PartFile],
+  wanted: Part,
+  own: [Part],
+) -> Bool {
+  (every title, score in best {
+    any file in files {
+      file.title == title and has_part(file, wanted) and misfit(file, wanted, own) == score
+    }
+  })
+    and every file in files {
+      if has_part(file, wanted) {
+        best.get(file.title) is some(score) and score <= misfit(file, wanted, own)
+      }
+    }
+}
+
+// The names of the files that fit best under each title. If several fit equally, as Clarinet 1 in A
+// and in Bb do, the player gets them all.
 fn choose(files: [PartFile], wanted: Part, own: [Part]) -> List<Text> {
   claim result.is_empty() == not files.any(file => has_part(file, wanted))
   claim misses_no_title(result, files, wanted)
@@ -63,49 +102,28 @@ fn choose(files: [PartFile], wanted: Part, own: [Part]) -> List<Text> {
     if is_best(file, files, wanted, own) { result.has(file.name) }
   }
 
-  // A player whose very part is there is never left with the whole section's.
-  claim if files.any(file => file.parts.has(wanted)) {
-    every name in result {
-      any file in files {
-        file.name == name and file.parts.any(offered => is_same_line(offered, wanted))
-      }
+  // A player whose very part is there is never left with the whole section's under that title.
+  claim every name in result {
+    any file in files {
+      file.name == name
+        and if files.any(other => other.title == file.title and other.parts.has(wanted)) {
+          file.parts.any(offered => is_same_line(offered, wanted))
+        }
     }
   }
 
-  var chosen = List<Text>(), best = (false, 0, 0)
-  for at, file in files {
-    invariant every name in chosen {
-      any seen in files[..at] {
-        seen.name == name and has_part(seen, wanted) and misfit(seen, wanted, own) == best
-      }
-    }
-
-    invariant every seen in files[..at] {
-      if has_part(seen, wanted) {
-        not chosen.is_empty()
-          and best <= misfit(seen, wanted, own)
-          and (misfit(seen, wanted, own) != best or chosen.has(seen.name))
-      }
-    }
-
-    if not has_part(file, wanted) { continue }
-    score = misfit(file, wanted, own)
-    if chosen.is_empty() or score < best {
-      chosen = [file.name]
-      best = score
-    } else if score == best {
-      chosen.push(file.name)
-    }
-  }
-
-  chosen
+  best = best_by_title(files, wanted, own)
+  files
+    .filter(file => has_part(file, wanted) and best.get(file.title) == misfit(file, wanted, own))
+    .map(file => copy file.name)
 }
 
 pub spec fn is_for(assignment: Assignment, seat: Seat, part: Part) -> Bool {
   assignment.stand == seat.stand and assignment.player == seat.player and assignment.part == part
 }
 
-// It's a shortage only if the edition lacks the part, and otherwise each file has the part.
+// It's a shortage only if the edition lacks the part, and otherwise each file has the part, and no
+// movement is left out.
 pub spec fn is_right(assignment: Assignment, files: [PartFile]) -> Bool {
   assignment.files.is_empty() == not files.any(file => has_part(file, assignment.part))
     and every name in assignment.files {
