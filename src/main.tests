@@ -487,6 +487,48 @@ test "the folders can't overlap the library" with scenarios {
   })
 }
 
+const two_anns = """
+  stand Flute
+    Ann: Flute 1
+  stand Violin
+    Ann: Violin 1a
+
+  piece Bolero
+  edition Durand
+  stand Flute
+    Ann: Piccolo
+  """
+
+test "two players with one name are refused, and nothing is touched" with scenarios {
+  with_library(() => {
+    write_file("concert", two_anns)
+    before = every_file()
+    expect run_command("fill concert library folders") == refused(
+      "concert, line 4: Ann already has a line in the usual seating. "
+        + "Different players need different names"
+    )
+
+    expect every_file() == before
+    expect not main_host().edit_disk(disk => disk.is_folder("folders"))
+  })
+}
+
+test "within a piece, a player may have two stands" with scenarios {
+  with_library(() => {
+    for name in ["Celesta", "Piano"] { write_file("library/Carmen/Peters/{name}.pdf", name) }
+    piano = "stand Piano\n  Pat: Piano\n"
+    expect preview_of("{piano}\n{carmen}{piano}stand Celesta\n  Pat: Celesta\n") == printed("""
+      Piano
+        01 Carmen [Peters] Piano.pdf  Pat (Piano)
+
+      Celesta
+        01 Carmen [Peters] Celesta.pdf  Pat (Celesta)
+
+      No shortages.
+      """)
+  })
+}
+
 test "markings follow a player who changes stands" with scenarios {
   with_marked_duet(() => {
     swapped = "stand Left\n Hal: Horn 1\nstand Right\n Ann: Flute 1\npiece Egmont\nedition Henle"
