@@ -257,11 +257,31 @@ spec fn is_seated_by(lines: [Line], piece: Int, seats: [Seat]) -> Bool {
     }
 }
 
+// Among the first `count` lines, no name stands for two lines of the usual seating.
+spec fn has_no_namesakes(lines: [Line], count: Int) -> Bool {
+  every at in 0..min(count, lines.size) {
+    every earlier in 0..at {
+      if usual_key(lines, at) is some(key) { usual_key(lines, earlier) != key }
+    }
+  }
+}
+
+spec fn usual_key(lines: [Line], at: Int) -> Text? {
+  if 0 <= at < lines.size and section(lines, at) == 0 and lines[at] is :player(name, _) {
+    key_of(name)
+  } else {
+    none
+  }
+}
+
 fn pieces_in(lines: [Line]) -> List<Piece> {
   claim if succeeds { result.size == section(lines, lines.size) }
   claim if succeeds {
     every index, piece in result { is_seated_by(lines, index + 1, piece.seats) }
   }
+
+  // A name in a piece never takes two people out of their usual seats.
+  claim if succeeds { has_no_namesakes(lines, lines.size) }
 
   claim if succeeds {
     every at, line in lines {

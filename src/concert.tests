@@ -153,3 +153,30 @@ test "each player's line ends up in the right pieces" (
     expect piece.title == "Dance {index}" and piece.edition == "Urtext {index}"
   }
 }
+
+// Each of these is a different person, whatever they're called.
+data Person { name: Player, is_in_capitals: Bool, stand: Stand }
+type People = List<Person> where 2 <= it.size <= 4
+
+test "when one player moves or rests, everyone else keeps their part" (people: People) {
+  names = people.map(person => {
+    if person.is_in_capitals { person.name.name.upper_ascii() } else { copy person.name.name }
+  })
+
+  var text = ""
+  for at, person in people {
+    text += "stand {person.stand}\n  {names[at]}: Horn {at + 1}\n"
+  }
+
+  chosen = each(0..people.size)
+  text += bolero + each("tacet {names[chosen]}", "stand front\n  {names[chosen]}: Tuba")
+
+  pieces = read(text) catch _ {
+    expect Set.of(people.map(person => person.name)).size < people.size
+    return
+  }
+
+  for at in 0..people.size {
+    expect pieces[0].seats.any(seat => seat.parts[0].number == at + 1) == (at != chosen)
+  }
+}
