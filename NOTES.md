@@ -20,8 +20,6 @@
   marked one at the other is set aside. If both move up one, the two copies change performances.
 - **Whose is a copy that's changed while it's in `Set aside`?** It's known there by its bytes, so it's
   taken for those who last had that file on its stand, and may follow them. It could stay put instead.
-- **Can two players have one name?** They count as one player with two stands, so a piece's line for
-  either replaces both usual seats, with no shortage. A repeated name could be refused instead.
 - **May the library link to other places?** A link that leaves it, or loops, is refused by name, and
   stops the command even if that file isn't needed. It could be skipped and reported instead.
 

@@ -75,6 +75,7 @@ data Draft {
 type Parser {
   line: Int = 0,
   usual: List<Seat> = [],
+  usual_keys: Set<Text> = Set(),
   drafts: List<Draft> = [],
   stand: Text? = none,
   stand_spellings: Map<Text, Text> = Map(),
@@ -104,7 +105,15 @@ fn Parser.read_player(edit self, player: Str, assigned: List<Part>?) {
   parts = assigned else fail @mistake("can't tell which parts {player} plays")
 
   seat = Seat { stand, player, parts }
-  if edit @drafts.last() is some(draft) { draft.seats.push(seat) } else { @usual.push(seat) }
+  if edit @drafts.last() is some(draft) {
+    draft.seats.push(seat)
+  } else if @usual_keys.add(name_key(player)) {
+    @usual.push(seat)
+  } else {
+    fail @mistake(
+      "{player} already has a line in the usual seating. Different players need different names"
+    )
+  }
 }
 
 fn Parser.read_edition(edit self, name: Str) {
@@ -147,6 +156,7 @@ fn Parser.read_tacet(edit self, players: Str) {
 
 fn Parser.read_line(edit self, line: Line) {
   claim if succeeds { follows_line(old self, self, line) }
+  claim if succeeds { gains_new_key(old self, self, line) }
 
   match line {
     :blank => {}
@@ -298,11 +308,13 @@ fn pieces_in(lines: [Line]) -> List<Piece> {
   var parser = Parser {}
   for index, line in lines {
     invariant parser.has_read(lines, index)
+    invariant parser.knows_usual_keys(lines, index)
 
     parser.line = index + 1
     spec before = parser
     parser.read_line(line)
     proof line_is_read(lines, index, before, parser)
+    proof key_is_read(lines, index, before, parser)
   }
 
   if parser.drafts.is_empty() {

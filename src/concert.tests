@@ -107,10 +107,21 @@ fn written(lines: [PlayerLine]) -> Text {
   text
 }
 
-test "each player's line ends up in the right pieces" (
-  regular: PlayerLines,
-  pieces: WrittenPieces,
-) {
+test "each player's line ends up in the right pieces" (drawn: PlayerLines, pieces: WrittenPieces) {
+  // A second line for one name is refused, and is then taken out.
+  var regular = List<PlayerLine>()
+  for line in drawn {
+    if regular.any(earlier => earlier.player == line.player) {
+      repeating = written(regular + [line])
+      number =
+        1 + (repeating.lines().find_last_where(text => text.has(':')) else panic("it's there"))
+      expect mistake_in(repeating + bolero)
+        .starts_with("{number}: {line.name()} already has a line")
+    } else {
+      regular.push(line)
+    }
+  }
+
   var text = written(regular), expected = List<Text>()
   for index, piece in pieces {
     resting = Player.all.filter(player => {

@@ -247,6 +247,26 @@ proof fn line_is_read(lines: [Line], count: Int, before: Parser, after: Parser) 
   }
 }
 
+spec fn Parser.knows_usual_keys(self, lines: [Line], count: Int) -> Bool {
+  has_no_namesakes(lines, count) and every at in 0..count {
+    if usual_key(lines, at) is some(key) { @usual_keys.has(key) }
+  }
+}
+
+// A line of the usual seating is only accepted if its name is new.
+spec fn gains_new_key(before: Parser, after: Parser, line: Line) -> Bool {
+  (every key in before.usual_keys { after.usual_keys.has(key) })
+    and if before.drafts.size == 0 and line is :player(name, _) and key_of(name) is some(key) {
+      after.usual_keys.has(key) and not before.usual_keys.has(key)
+    }
+}
+
+proof fn key_is_read(lines: [Line], count: Int, before: Parser, after: Parser) {
+  require 0 <= count < lines.size, before.has_read(lines, count)
+  require before.knows_usual_keys(lines, count), gains_new_key(before, after, lines[count])
+  claim after.knows_usual_keys(lines, count + 1)
+}
+
 proof fn seats_combine(lines: [Line], number: Int, usual: [Seat], own: [Seat], seats: [Seat]) {
   require number > 0,
     are_seats_of(lines, lines.size, 0, usual),
