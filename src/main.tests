@@ -65,6 +65,37 @@ test "parts shows how each file is read" with scenarios {
   })
 }
 
+test "a name whose number may be shared by a wind instrument is skipped" with scenarios {
+  scenarios.run(main, autostart: false, () => {
+    for name in [
+      "Bass Clarinet and Clarinet 3",
+      "Flute and Harp Concerto - Horn 1",
+      "Oboe and Cor anglais",
+      "Piccolo and Flute 3",
+      "Timpani and Percussion 1",
+      "Trumpet 2 and Cornet 2",
+      "Fagotto, Kontrafagott II",
+      "Flute and Piccolo 3",
+      "Trumpet and Cornet 2",
+    ] {
+      write_file("library/Bolero/Durand/{name}.pdf", name)
+    }
+
+    expect run_command("parts library") == printed("""
+      Bolero [Durand]
+        Bass Clarinet and Clarinet 3.pdf      Bass Clarinet, Clarinet 3
+        Flute and Harp Concerto - Horn 1.pdf  Horn 1
+        Oboe and Cor anglais.pdf              Oboe, English Horn
+        Piccolo and Flute 3.pdf               Piccolo, Flute 3
+        Timpani and Percussion 1.pdf          Timpani, Percussion 1
+        Trumpet 2 and Cornet 2.pdf            Trumpet 2, Cornet 2
+        Fagotto, Kontrafagott II.pdf          skipped: its name doesn't say which parts it has
+        Flute and Piccolo 3.pdf               skipped: its name doesn't say which parts it has
+        Trumpet and Cornet 2.pdf              skipped: its name doesn't say which parts it has
+      """)
+  })
+}
+
 test "a library that's missing or has no editions" with scenarios {
   with_library(() => {
     expect run_command("parts nowhere") == refused(`"nowhere": no such file or folder`)
@@ -160,6 +191,14 @@ test "a file that a closer fit leaves out is reported" with scenarios {
   with_library(() => {
     write_file("library/Egmont/Henle/Horns 1-2.pdf", "both")
     expect preview_of(gala).stdout.contains("Horns 1-2.pdf  not needed, as other files fit better")
+  })
+}
+
+test "a player's line whose number may be shared is refused" with scenarios {
+  with_library(() => {
+    for name in ["Cornet 2", "Trumpet"] { write_file("library/Bolero/Durand/{name}.pdf", name) }
+    expect preview_of("stand Trumpet 2\n  Tom: Trumpet/Cornet 2\n\npiece Bolero\nedition Durand\n")
+      == refused("concert, line 2: can't tell which parts Tom plays")
   })
 }
 
