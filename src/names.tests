@@ -245,6 +245,27 @@ test "a word that makes it another part counts wherever it stands" {
   expect not is_given("{title}{name}.pdf", variant.bystander)
 }
 
+const winds: List<Text> = [
+  "Flute", "Oboe", "Clarinet", "Bassoon", "Horn", "Trumpet", "Cornet", "Trombone",
+]
+
+data Spelled { instrument: instruments.Instrument, choice: u8 }
+
+fn Spelled.text(self) -> Text {
+  spellings = "{@instrument.title},{@instrument.spellings}".split(',').map(text => Text(text))
+  spellings[@choice % spellings.size]
+}
+
+type Neighbors = List<Spelled> where 1 <= it.size <= 2
+
+test "a later chair's file never goes to a first wind player" (choice: u8, others: Neighbors) {
+  instrument = each(instruments.Instrument.all.filter(known => winds.has(known.title)))
+  wind = Spelled { instrument, choice }.text() + each("", " in F")
+  shared = ([wind] + others.map(other => other.text())).join(each(" and ", "/", ", "))
+  expect not is_given("{shared} {each("2", "III", "3-4")}.pdf", "{instrument.title} 1")
+  expect is_given("{wind}.pdf", "{instrument.title} 1")
+}
+
 // One instrument's share of a name, with the parts that its writer means.
 table Phrase    | written: Str                  | meant: Str                     | is_clear: Bool {
   alone         | "Harp"                        | "Harp"                         | true
