@@ -13,8 +13,6 @@
   stand, and the librarian is told. A fresh one isn't put beside it.
 - **Is `Wagner - Tuba` the composer's tuba part, or the Wagner tuba's?** It's skipped and reported.
   `Wagner - 07 Tuba` and `Wagner - Flute 1` are read.
-- **Is the number in `Trumpet/Cornet 2` for both?** It's taken for the last alone, as it must be in
-  `Piccolo/Flute 3`, so Trumpet 1 may be given that file. Such names could be skipped instead.
 - **Should markings displace a copy that's already in its place?** They don't, so as to change less.
   If a piece that was played twice is now played once, a clean copy at that position stays, and a
   marked one at the other is set aside. If both move up one, the two copies change performances.
@@ -51,6 +49,9 @@ Names:
   `Flute, Alto`, `Trumpets 1, 2 (offstage)`, `Trumpet 1 and Piccolo` or `Clarinet 2 and E-flat`, if a
   number could be either instrument's, as in `Flutes 1 (Piccolo) and 2`, or if its numerals aren't
   alike, as in `Violin I-2`. A player's line like that is refused.
+- A plain wind instrument with no number can't come before its own name with one either, as in
+  `Flauto/Flute 2`. Its key doesn't matter, unless that makes it the E-flat Clarinet. Any other
+  instrument doesn't share a later number, so `Violin and Viola 2` serves Violin 1.
 - `Violin, II` is Violin 2, `Violin 1, div. b` is Violin 1b, and `Violin I div. 1 and 2` is Violin 1a
   and 1b. An ordinal goes with the instrument after it, as in `Piccolo, 1st and 2nd Flutes`.
 - Numerals such as `Ⅱ` and `２` are read as II and 2. A name with another script's digits is skipped.

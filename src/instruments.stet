@@ -103,6 +103,12 @@ pub fn standard_name(words: [Text], key: Text?) -> Text {
   name.join(" ")
 }
 
+// Whether this standard name is a plain wind instrument's, whose players each have a numbered
+// chair.
+pub fn has_chairs(name: Str) -> Bool {
+  name is "Flute" | "Oboe" | "Clarinet" | "Bassoon" | "Horn" | "Trumpet" | "Cornet" | "Trombone"
+}
+
 // Whether these words say where something is played, as "Offstage Brass" does.
 pub fn has_place(words: [Text]) -> Bool {
   words.any(word => word is "offstage" | "onstage" | "stage" | "banda")

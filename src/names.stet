@@ -228,18 +228,32 @@ fn has_unclear_key(group: [Term]) -> Bool {
   })
 }
 
-// The parts that a name such as "Flute 3 and Piccolo" stands for, or none if it can't be read.
-pub fn read(name: Str) -> List<Part>? {
+// The parts as they're written, with any repeats, and each with only its own number.
+fn listed_parts(name: Str) -> List<Part>? {
   terms = try read_terms(try tokens.read(name))
   if has_unclear_bass(terms) or has_unclear_piccolo(terms) or has_stray_words(terms) { return none }
 
   var parts = List<Part>()
   for group in try group_terms(terms) {
     if has_unclear_key(group) { return none }
-    for part in try parts_of_group(group) { parts.push_unique(part) }
+    parts.append(try parts_of_group(group))
   }
 
   if parts.is_empty() { none } else { parts }
+}
+
+// In "Trumpet and Cornet 2" the number may be the trumpet's too, so that isn't the first chair's.
+fn has_unclear_chair(parts: [Part]) -> Bool {
+  last_numbered = parts.find_last_where(part => part.number is not none) else return false
+  parts[..last_numbered].any(
+    part => part.number is none and instruments.has_chairs(part.instrument)
+  )
+}
+
+// The parts that a name such as "Flute 3 and Piccolo" stands for, or none if it can't be read.
+pub fn read(name: Str) -> List<Part>? {
+  parts = try listed_parts(name)
+  if has_unclear_chair(parts) { none } else { Set.of(parts).keys() }
 }
 
 fn without_extension(file_name: Str) -> Str {
@@ -260,7 +274,7 @@ fn without_sort_number(name: Str) -> Str? {
   is_set_apart = digit_count > 0 and digit_count + rest.size < name.size
   if not is_set_apart { return name }
 
-  has_own_number = read(rest) is some([first, ..]) and first.number is not none
+  has_own_number = listed_parts(rest) is some([first, ..]) and first.number is not none
   is_range = rest.skip(0, digits) > 0 or tokens.read(rest) is some([:joiner, ..])
   if digit_count > 1 or (has_own_number and not is_range) { rest } else { none }
 }

@@ -143,6 +143,32 @@ test "a number doesn't go to a neighboring instrument" {
   expect reading(name) == "unreadable"
 }
 
+test "a plain wind instrument with no number can't come before one that has a number" {
+  name = each(
+    "Flute and 2nd Oboe",
+    "Flute, Piccolo and Alto Flute 3",
+    "Oboe 1, Horns and Harmonium 1",
+    "Clarinet in A and Bass Clarinet 2",
+    "Flauto/Flute 2",
+    "Piccolo 3, Flute and Piccolo 3",
+  )
+
+  expect reading(name) == "unreadable"
+  expect file_reading("{each("Ravel - ", "07 ", "Bolero_")}{name}.pdf") == "unreadable"
+}
+
+test "only a plain wind instrument, and only a later number, makes a chair unclear" {
+  expect reading("Clarinet in Eb and Clarinet 2") == "E-flat Clarinet, Clarinet 2"
+  expect reading("Solo Cornet and Trumpet 2") == "Solo Cornet, Trumpet 2"
+  expect reading("Piccolo 2 and Flute") == "Piccolo 2, Flute"
+  expect reading("Oboe and Viola div. 2") == "Oboe, Viola b"
+  expect file_reading("Flute and Harp Concerto No. 2 - Horn 1.pdf") == "Horn 1"
+}
+
+test "a name whose chair is unclear doesn't become a title" {
+  expect file_reading("{each("Flute", "1 Flute 1, Oboe")} and Horn 2 - Tuba.pdf") == "unreadable"
+}
+
 test "numbers that aren't written alike aren't a range or a list of chairs" {
   expect reading(each("Violin I-2", "Violin II, 1", "Violin 1 - II")) == "unreadable"
   expect reading(each("Horn ⅠⅡ", "Horn ①②", "Horn 1²")) == "unreadable"
@@ -321,9 +347,17 @@ test "parts that are written out read back as themselves" (
 
   if parts.is_empty() { return }
 
+  // A wind instrument with no number could share a later one.
+  var may_share = false
+  for at, early in parts {
+    if winds.has(early.instrument) and early.number is none {
+      may_share = may_share or parts[at..].any(later => later.number is not none)
+    }
+  }
+
   // Beside a trumpet, a piccolo could be the piccolo trumpet.
   named = written.map(((instrument, _, _, _)) => instrument)
-  if named.has(:trumpet) and named.has(:piccolo) and not named.has(:flute) {
+  if may_share or (named.has(:trumpet) and named.has(:piccolo) and not named.has(:flute)) {
     expect read(part.titles(parts)) is none
     return
   }
