@@ -720,6 +720,45 @@ test "when a piece is played twice, a marked copy goes on being reported as out 
   })
 }
 
+const flute_stand = "stand Flute\n  Ann: Flute 1\n"
+const durand_bolero = "piece Bolero\nedition Durand\n"
+const opening_copy = "Flute/01 Bolero [Durand] Flute 1.pdf"
+
+// The program was Bolero, Egmont and Bolero again, and Ann marked the encore's copy.
+fn with_dropped_encore(scene: fn()) {
+  with_library(() => {
+    expect changes_by("fill", flute_stand + durand_bolero + egmont + durand_bolero) == """
+      Flute
+        add  01 Bolero [Durand] Flute 1.pdf
+        add  02 Egmont [Henle] Flute 1.pdf
+        add  03 Bolero [Durand] Flute 1.pdf
+
+      3 changes made.
+      """
+    write_file("folders/Flute/03 Bolero [Durand] Flute 1.pdf", "Ann's pencil")
+    write_file("concert", flute_stand + durand_bolero + egmont)
+    scene()
+  })
+}
+
+const without_encore: Map<Text, Text> = Map.of_pairs([
+  (opening_copy, "Ann's pencil"),
+  ("Flute/02 Egmont [Henle] Flute 1.pdf", "Egmont/Henle/Flute 1.pdf"),
+])
+
+test "when an encore is dropped, its markings take the clean copy's place" with scenarios {
+  with_dropped_encore(() => {
+    expect changes_by("fill", flute_stand + durand_bolero + egmont) == """
+      Flute
+        remove   01 Bolero [Durand] Flute 1.pdf
+        move in  01 Bolero [Durand] Flute 1.pdf (marked; from Flute/03 Bolero [Durand] Flute 1.pdf)
+
+      2 changes made.
+      """
+    expect on_stands() == without_encore
+  })
+}
+
 test "a copy that has been emptied is set aside, and the player gets their part" with scenarios {
   with_marked_duet(() => {
     write_file("folders/{right_horn}", "")
