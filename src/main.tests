@@ -1265,3 +1265,73 @@ test "markings stay when two players swap desks, and then follow their new reade
     starts_marked: true,
   )
 }
+
+data Performance { work: Work, is_marked: Bool }
+type Performances = List<Performance> where 1 <= it.size <= 5
+type Works = List<Work> where 1 <= it.size <= 4
+
+fn Work.edition(self) -> Text {
+  if self == :egmont { "Henle" } else { "Durand" }
+}
+
+fn Work.copy_at(self, index: Int) -> Text {
+  "Flute/0{index + 1} {@title} [{@edition()}] Flute 1.pdf"
+}
+
+fn program_of(works: [Work]) -> Text {
+  flute_stand + works.map(work => "piece {work.title}\nedition {work.edition()}\n").join("")
+}
+
+test "however the program changes, no markings leave a folder that keeps a clean copy" (
+  before: Performances,
+  after: Works,
+  is_corrected: Bool,
+) with scenarios {
+  set_time_limit(120s)
+  with_library(() => {
+    _ = changes_by("fill", program_of(before.map(performance => performance.work)))
+    for at, performance in before {
+      if performance.is_marked {
+        write_file("folders/{performance.work.copy_at(at)}", "pencil {at}")
+      }
+    }
+
+    if is_corrected { write_file("library/Bolero/Durand/Flute 1.pdf", "corrected") }
+    plan_and_fill(program_of(after))
+
+    found = on_stands()
+    for work in Work.all {
+      var markings = List<Text>(), moving = 0
+      for at, performance in before {
+        if performance != Performance { work, is_marked: true } { continue }
+        markings.push("pencil {at}")
+        expect found.count((_, text) => text == "pencil {at}") == 1
+        if after.get(at) == work {
+          expect found[work.copy_at(at)] == "pencil {at}"
+        } else {
+          moving += 1
+        }
+      }
+
+      // Those that have to move take the places that have no copy, and then the earliest clean
+      // ones'.
+      var vacant = List<Text>(), clean = List<Text>()
+      for at, played in after {
+        if played != work { continue }
+        if before.get(at)?.work != work {
+          vacant.push(work.copy_at(at))
+        } else if not before[at].is_marked {
+          clean.push(work.copy_at(at))
+        }
+      }
+
+      for taken, path in vacant + clean {
+        if taken < moving {
+          expect markings.has(found[path])
+        } else {
+          expect found[path] == read_file("library/{work.title}/{work.edition()}/Flute 1.pdf")
+        }
+      }
+    }
+  })
+}

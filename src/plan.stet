@@ -267,6 +267,24 @@ spec fn is_best_pairing(planned: [Step]) -> Bool {
   }
 }
 
+// If a copy that has music is set aside, each one of that file that its stand ends up with is
+// marked.
+spec fn sets_aside_only_spares(planned: [Step]) -> Bool {
+  every a in planned {
+    every b in planned {
+      if a is :set_aside(existing) and need_in(b) is some(wanted) and can_stay(existing, wanted) {
+        b is :keep(other, _) | :move(other, _) and other.is_marked
+      }
+    }
+  }
+}
+
+spec fn can_stay(existing: Held, wanted: Wanted) -> Bool {
+  existing.stand == wanted.item.stand
+    and existing.label == wanted.item.label()
+    and not existing.is_empty
+}
+
 // The copy is marked or current, and nothing else has or needs its place.
 spec fn is_already_right(existing: Held, wanted: Wanted, needs: [Wanted], held: [Held]) -> Bool {
   is_at_place(existing, wanted)
@@ -299,6 +317,9 @@ pub fn steps(needs: [Wanted], held: [Held]) -> List<Step> {
       if is_already_right(existing, wanted, needs, held) { result.has(:keep(existing, wanted)) }
     }
   }
+
+  // No markings leave a folder that ends up with a clean copy of the same file.
+  claim sets_aside_only_spares(result)
 
   // No copy is taken away while a fresh one is added where it could have gone.
   claim every step in result {
