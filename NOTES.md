@@ -13,9 +13,6 @@
   stand, and the librarian is told. A fresh one isn't put beside it.
 - **Is `Wagner - Tuba` the composer's tuba part, or the Wagner tuba's?** It's skipped and reported.
   `Wagner - 07 Tuba` and `Wagner - Flute 1` are read.
-- **Should markings displace a copy that's already in its place?** They don't, so as to change less.
-  If a piece that was played twice is now played once, a clean copy at that position stays, and a
-  marked one at the other is set aside. If both move up one, the two copies change performances.
 - **Whose is a copy that's changed while it's in `Set aside`?** It's known there by its bytes, so it's
   taken for those who last had that file on its stand, and may follow them. It could stay put instead.
 - **May the library link to other places?** A link that leaves it, or loops, is refused by name, and
@@ -27,7 +24,8 @@
 2. Nobody is given another chair's music in place of their own.
 3. All the parts for one piece come from the chosen edition.
 4. A copy that a player has marked up is never overwritten or discarded, even if a fill is cut short.
-5. After a seating change, only the copies that have to change are touched.
+5. After a seating change, only the copies that have to change are touched. A clean copy that gives way
+   to a marked one counts as having to.
 6. Previewing and planning change nothing, and nothing ever changes the library.
 
 ## Other rules
@@ -67,7 +65,11 @@ Choosing files:
 
 Folders:
 - One set of folders holds one concert. Filling it with another removes the clean copies of the last.
-- A new concert order renames copies. A piece that's played twice has two.
+- A new concert order renames copies. A piece that's played twice has two. They aren't tied to their
+  performances: one that's at a place where the piece is still played stays there, so if both
+  performances move up one, the two copies can change over.
+- A marked copy displaces a clean one even if that's newer, or was another player's. One that's empty,
+  already in `Set aside` or on another stand displaces nothing.
 - A copy in `Set aside` follows the players who last had it.
 - A clean copy is replaced when the library's file changes. One that was deleted is put back. One that
   has become empty is set aside, in case it's still being saved, and a fresh one is added.
@@ -76,5 +78,6 @@ Folders:
 - A file that's named as a copy from another edition of one of the concert's pieces is set aside,
   whoever put it there.
 - A copy that's being written to as it's about to be removed is set aside, and reported.
-- A power cut during a fill can leave a second copy of a marked file in `Set aside`.
+- A power cut during a fill can leave a second copy of a marked file, in `Set aside` or at another
+  performance of its piece.
 - Links inside the folders aren't followed. The folders and the library can't contain each other.

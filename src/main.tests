@@ -874,6 +874,22 @@ test "two commands at once act as if one ran after the other" with scenarios {
   })
 }
 
+test "markings that displace a copy survive a fill that's cut short" with scenarios {
+  set_time_limit(120s)
+  with_dropped_encore(() => {
+    first = simulate(() => run_command("fill concert library folders"))
+    expect on_stands().values().has("Ann's pencil")
+    if first.exit_code == 0 { expect on_stands() == without_encore }
+
+    expect run_command("fill concert library folders").exit_code == 0
+
+    // A power cut during the move can leave a twin, which is set aside.
+    var found = on_stands()
+    found.retain((path, text) => not (is_set_aside(path) and text == "Ann's pencil"))
+    expect found == without_encore
+  })
+}
+
 const last_operation = 250
 
 test "markings that are saved at any moment of a fill are kept" with scenarios {
@@ -891,6 +907,27 @@ test "markings that are saved at any moment of a fill are kept" with scenarios {
     if operation == last_operation { expect saved is none }  // So no moment was left out.
     expect run_command(reseat).exit_code == 1
     expect on_stands().values().has("just now") == (saved is not none)
+  })
+}
+
+test "markings that are saved on a copy as it's being displaced are kept too" with scenarios {
+  set_time_limit(120s)
+  with_dropped_encore(() => {
+    operation = each(1..=last_operation)
+    (_, saved) = sim.pause_at_file_operation(
+      operation,
+      1m,
+      () => run_command("fill concert library folders"),
+      _ => {
+        earlier = read_file("folders/{opening_copy}") else ""
+        write_file("folders/{opening_copy}", "{earlier}, just now")
+      },
+    )
+
+    if operation == last_operation { expect saved is none }  // So no moment was left out.
+    expect run_command("fill concert library folders").exit_code == 0
+    expect on_stands().values().any(text => text.starts_with("Ann's pencil"))
+    expect on_stands().values().any(text => text.ends_with("just now")) == (saved is not none)
   })
 }
 

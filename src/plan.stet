@@ -93,38 +93,50 @@ spec fn is_settled(needs: [Wanted], held: [Held], matches: [Size?], index: Int, 
   }
 }
 
-// For each item, the position in `held` of the copy to use. No copy is used twice.
-fn match_copies(needs: [Wanted], held: [Held]) -> List<Size?> {
-  claim result.size == needs.size
-  claim every index in 0..needs.size {
-    if result[index] is some(at) { at < held.size and rank(held[at], needs[index]) < unusable }
-  }
-
-  claim every i in 0..needs.size {
-    every j in 0..needs.size {
-      if i != j and result[i] is not none { result[i] != result[j] }
-    }
-  }
-
-  claim every index in 0..needs.size {
+spec fn is_all_settled(needs: [Wanted], held: [Held], matches: [Size?]) -> Bool {
+  opaque
+  every index in 0..needs.size {
     every at in 0..held.size {
-      if rank(held[at], needs[index]) < unusable { is_settled(needs, held, result, index, at) }
+      if rank(held[at], needs[index]) < unusable { is_settled(needs, held, matches, index, at) }
     }
   }
+}
 
+// Each item has a copy of its own that it can use, or none.
+spec fn is_matching(needs: [Wanted], held: [Held], matches: [Size?]) -> Bool {
+  matches.size == needs.size and is_one_to_one(matches) and every index in 0..needs.size {
+    if matches[index] is some(at) { at < held.size and rank(held[at], needs[index]) < unusable }
+  }
+}
+
+// The positions in `held` of the copies that no item uses, by label.
+fn unmatched(held: [Held], matches: [Size?]) -> Map<Text, List<Size>> {
+  claim if is_one_to_one(matches) { tracks(result, held, matches) }
+
+  used = Set.of(matches.filter_map(at => at))
+  prove every at in 0..held.size { used.has(at) == matches.has(at) }
   var unused = Map<Text, List<Size>>()
   for at, existing in held {
     invariant every label, candidates in unused {
-      candidates.all_distinct(free => free)
-        and every free in candidates { free < at and held[free].label == label }
+      candidates.all_distinct(free => free) and every free in candidates {
+        free < at and held[free].label == label and not matches.has(free)
+      }
     }
 
-    invariant every done in 0..at { is_free(unused, held[done].label, done) }
+    invariant every done in 0..at { is_free(unused, held[done].label, done) or matches.has(done) }
 
-    unused.get_or_insert(existing.label, []).push(at)
+    if not used.has(at) { unused.get_or_insert(existing.label, []).push(at) }
   }
 
-  var matches: List<Size?> = List.filled(needs.size, none)
+  unused
+}
+
+// For each item, the position in `held` of the copy to use. No copy is used twice.
+fn match_copies(needs: [Wanted], held: [Held]) -> List<Size?> {
+  claim is_matching(needs, held, result)
+  claim is_all_settled(needs, held, result)
+
+  var matches: List<Size?> = List.filled(needs.size, none), unused = unmatched(held, matches)
   for round, kind in Match.all {
     invariant matches.size == needs.size
     invariant tracks(unused, held, matches)
@@ -158,6 +170,29 @@ fn match_copies(needs: [Wanted], held: [Held]) -> List<Size?> {
       found = candidates.find_where(at => held[at].fits(wanted, kind)) else continue
       matches[index] = candidates.remove(found)
     }
+  }
+
+  matches
+}
+
+// A marked copy that's left over in a folder takes the place of the earliest clean copy of its file
+// there. This comes last, since a copy that can follow its player isn't left over.
+fn displace_clean(needs: [Wanted], held: [Held], first: [Size?]) -> List<Size?> {
+  proved require is_matching(needs, held, first)
+  claim is_matching(needs, held, result)
+  claim has_displaced(needs, held, first, result, needs.size)
+
+  var matches = copy first, unused = unmatched(held, first)
+  for index, wanted in needs {
+    invariant is_matching(needs, held, matches)
+    invariant tracks_left_overs(unused, held, first, matches)
+    invariant has_displaced(needs, held, first, matches, index)
+
+    clean = first[index] else continue
+    if held[clean].is_marked { continue }
+    edit candidates = unused.get(wanted.item.label()) else continue
+    found = candidates.find_where(at => held[at].fits(wanted, :marked_on_stand)) else continue
+    matches[index] = candidates.remove(found)
   }
 
   matches
@@ -256,12 +291,19 @@ spec fn uses_no_copy_twice(planned: [Step]) -> Bool {
   }
 }
 
-// No other pairing of a copy and an item would be better for both.
+// The step puts a marked copy from the same folder in the place of a clean one that's removed.
+spec fn displaces(step: Step, planned: [Step]) -> Bool {
+  need_in(step) is some(wanted)
+    and rank_of(step) == 1
+    and any other in planned { other is :remove(clean) and rank(clean, wanted) == 0 }
+}
+
+// No other pairing of a copy and an item would be better for both, unless markings displace a copy.
 spec fn is_best_pairing(planned: [Step]) -> Bool {
   every a in planned {
     every b in planned {
       if copy_in(a) is some(existing) and need_in(b) is some(wanted) {
-        min(rank_of(a), rank_of(b)) <= rank(existing, wanted)
+        min(rank_of(a), rank_of(b)) <= rank(existing, wanted) or displaces(b, planned)
       }
     }
   }
@@ -285,14 +327,33 @@ spec fn can_stay(existing: Held, wanted: Wanted) -> Bool {
     and not existing.is_empty
 }
 
-// The copy is marked or current, and nothing else has or needs its place.
-spec fn is_already_right(existing: Held, wanted: Wanted, needs: [Wanted], held: [Held]) -> Bool {
+// The copy is in the item's place, and nothing else has or needs that place.
+spec fn is_alone_in_place(existing: Held, wanted: Wanted, needs: [Wanted], held: [Held]) -> Bool {
   is_at_place(existing, wanted)
     and existing.label == wanted.item.label()
     and not existing.is_empty
-    and (existing.is_marked or existing.fingerprint == wanted.fingerprint)
     and (every other in held { other == existing or not is_at_place(other, wanted) })
     and every other in needs { other == wanted or not is_at_place(existing, other) }
+}
+
+// Each item that could use this copy has a marked one from its own folder, or one that's as good.
+spec fn is_left_over(existing: Held, planned: [Step]) -> Bool {
+  every step in planned {
+    if need_in(step) is some(wanted) { rank_of(step) <= max(rank(existing, wanted), 1) }
+  }
+}
+
+// The copy is kept, or replaced if it's outdated. A clean one may give way to markings that are
+// left over.
+spec fn keeps_place(existing: Held, wanted: Wanted, planned: [Step]) -> Bool {
+  any step in planned {
+    need_in(step) == wanted and match step {
+      :keep(own, _) | :replace(own, _) => own == existing
+      :move(other, _) =>
+        not existing.is_marked and rank_of(step) == 1 and is_left_over(other, planned)
+      else => false
+    }
+  }
 }
 
 // The copies that leave come first, and then there's a step for each item, in order.
@@ -311,10 +372,10 @@ pub fn steps(needs: [Wanted], held: [Held]) -> List<Step> {
   claim if held.all_distinct(existing => existing) { uses_no_copy_twice(result) }
   claim is_best_pairing(result)
 
-  // A copy that's already right isn't touched.
+  // A copy that's already right isn't touched, except to keep markings on the stand.
   claim every existing in held {
     every wanted in needs {
-      if is_already_right(existing, wanted, needs, held) { result.has(:keep(existing, wanted)) }
+      if is_alone_in_place(existing, wanted, needs, held) { keeps_place(existing, wanted, result) }
     }
   }
 
@@ -330,7 +391,8 @@ pub fn steps(needs: [Wanted], held: [Held]) -> List<Step> {
     }
   }
 
-  matches = match_copies(needs, held)
+  first = match_copies(needs, held)
+  matches = displace_clean(needs, held, first)
   used = Set.of(matches.filter_map(at => at))
   prove every at in 0..held.size { used.has(at) == matches.has(at) }
   var planned = List<Step>()
@@ -365,12 +427,15 @@ pub fn steps(needs: [Wanted], held: [Held]) -> List<Step> {
     planned.push(if matches[index] is some(at) { step_for(wanted, held[at]) } else { :add(wanted) })
   }
 
-  proof pairing_is_best(planned, leaving.size, needs, held, matches)
+  prove every step in planned { has_reason(step) and not loses_markings(step) }
+  spec work = Work { needs, held, first, matches, planned, leaving: leaving.size }
+  prove work.is_done()
+  proof pairing_is_best(work)
+  proof markings_stay(work)
   prove every step in planned {
     if need_in(step) is some(target) { needs.has(target) }
   }
 
-  prove every step in planned { has_reason(step) and not loses_markings(step) }
   prove deals_with(planned, held)
   prove every wanted in needs {
     any step in planned { need_in(step) == wanted }
@@ -378,10 +443,10 @@ pub fn steps(needs: [Wanted], held: [Held]) -> List<Step> {
 
   prove every existing in held {
     every wanted in needs {
-      if is_already_right(existing, wanted, needs, held) { planned.has(:keep(existing, wanted)) }
+      if is_alone_in_place(existing, wanted, needs, held) { keeps_place(existing, wanted, planned) }
     }
   } by {
-    right_copy_is_kept(planned, needs, held, existing, wanted)
+    place_is_kept(work, existing, wanted)
   }
 
   planned

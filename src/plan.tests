@@ -89,3 +89,41 @@ test "a player's own markings come before those that were set aside at the new s
   expect steps([moved], [aside(marked(moved)), anns(marked(first))])
     == [:leave_aside(aside(marked(moved))), :move(anns(marked(first)), moved)]
 }
+
+const middle = need("A", "Flute 1", position: "03")
+
+test "a marked copy that would be set aside takes the earliest clean copy's place" {
+  opening = Held { ..clean(first), fingerprint: each("fresh", "outdated") }
+  expect steps([first, middle], [opening, clean(middle), marked(encore)])
+    == [:remove(opening), :move(marked(encore), first), :keep(clean(middle), middle)]
+}
+
+test "a marked copy never displaces another" {
+  expect steps([first], [marked(first), marked(encore)])
+    == [:set_aside(marked(encore)), :keep(marked(first), first)]
+  expect steps([first, middle], [marked(first), clean(middle), marked(encore)])
+    == [:remove(clean(middle)), :keep(marked(first), first), :move(marked(encore), middle)]
+}
+
+test "a copy displaces nothing if it's empty, or from another stand or file" {
+  existing = each(
+    Held { ..marked(encore), is_empty: true },
+    anns(marked(need("B", "Flute 1"))),
+    marked(second),
+  )
+
+  expect steps([first], [clean(first), existing])
+    == [:set_aside(existing), :keep(clean(first), first)]
+}
+
+test "a copy that's already set aside displaces nothing" {
+  existing = anns(aside(marked(encore)))
+  expect steps([first], [clean(first), existing])
+    == [:leave_aside(existing), :keep(clean(first), first)]
+}
+
+test "a marked copy that can follow its player, or fill a gap, displaces nothing" {
+  (existing, target) = (anns(marked(encore)), each(need("B", "Flute 1"), middle))
+  expect steps([first, target], [clean(first), existing])
+    == [:keep(clean(first), first), :move(existing, target)]
+}

@@ -13,11 +13,15 @@ spec fn tracks(unused: Map<Text, List<Size>>, held: [Held], matches: [Size?]) ->
     }
   })
     and (every at in 0..held.size { is_free(unused, held[at].label, at) or matches.has(at) })
-    and every i in 0..matches.size {
-      every j in 0..matches.size {
-        if i != j and matches[i] is not none { matches[i] != matches[j] }
-      }
+    and is_one_to_one(matches)
+}
+
+spec fn is_one_to_one(matches: [Size?]) -> Bool {
+  every i in 0..matches.size {
+    every j in 0..matches.size {
+      if i != j and matches[i] is not none { matches[i] != matches[j] }
     }
+  }
 }
 
 // The step takes away a copy that comes before this position, and wasn't matched.
@@ -35,59 +39,245 @@ spec fn is_matched(step: Step, wanted: Wanted, held: [Held], match_at: Size?) ->
     }
 }
 
-proof fn pairing_is_best(
-  planned: [Step],
-  leaving: Size,
+// Like `tracks`, but a copy that was displaced isn't listed again.
+spec fn tracks_left_overs(
+  unused: Map<Text, List<Size>>,
+  held: [Held],
+  first: [Size?],
+  matches: [Size?],
+) -> Bool {
+  (every label, candidates in unused {
+    candidates.all_distinct(free => free) and every free in candidates {
+      free < held.size
+        and held[free].label == label
+        and not first.has(free)
+        and not matches.has(free)
+    }
+  })
+    and every at in 0..held.size {
+      is_free(unused, held[at].label, at) or first.has(at) or matches.has(at)
+    }
+}
+
+spec fn could_displace(existing: Held, wanted: Wanted) -> Bool {
+  existing.is_marked and rank(existing, wanted) <= 1
+}
+
+// Among the first `count` items, a clean copy has given way just where a marked one was left over.
+spec fn has_displaced(
   needs: [Wanted],
   held: [Held],
+  first: [Size?],
   matches: [Size?],
-) {
-  require matches.size == needs.size, planned.size == leaving + needs.size
-  require every i in 0..leaving { is_leaving(planned[i], held, matches, held.size) }
-  require every i in 0..needs.size { is_matched(planned[leaving + i], needs[i], held, matches[i]) }
-  require every i in 0..needs.size {
-    every j in 0..needs.size {
-      if i != j and matches[i] is not none { matches[i] != matches[j] }
+  count: Int,
+) -> Bool {
+  opaque
+  first.size == needs.size
+    and matches.size == needs.size
+    and (every i in 0..needs.size {
+      matches[i] == first[i]
+        or (i < count
+          and first[i] is some(clean)
+          and clean < held.size
+          and not held[clean].is_marked
+          and matches[i] is some(at)
+          and at < held.size
+          and could_displace(held[at], needs[i])
+          and not first.has(at))
+    })
+    and every i in 0..min(count, needs.size) {
+      every at in 0..held.size {
+        if matches[i] is some(used)
+            and used < held.size
+            and not held[used].is_marked
+            and could_displace(held[at], needs[i]) {
+          first.has(at) or matches.has(at)
+        }
+      }
     }
-  }
+}
 
-  require every index in 0..needs.size {
-    every at in 0..held.size {
-      if rank(held[at], needs[index]) < unusable { is_settled(needs, held, matches, index, at) }
+// What `steps` has worked out: the first matches, those after displacing, and the plan.
+spec data Work {
+  needs: List<Wanted>,
+  held: List<Held>,
+  first: List<Size?>,
+  matches: List<Size?>,
+  planned: List<Step>,
+  leaving: Size,
+}
+
+// The first `leaving` steps take away the copies that weren't matched, and the rest are the
+// matches.
+spec fn Work.is_done(self) -> Bool {
+  opaque
+  is_matching(@needs, @held, @first)
+    and is_all_settled(@needs, @held, @first)
+    and is_matching(@needs, @held, @matches)
+    and has_displaced(@needs, @held, @first, @matches, @needs.size)
+    and @planned.size == @leaving + @needs.size
+    and (every step in @planned { has_reason(step) and not loses_markings(step) })
+    and (every i in 0..@leaving { is_leaving(@planned[i], @held, @matches, @held.size) })
+    and (every at in 0..@held.size {
+      @matches.has(at) or any i in 0..@leaving { copy_in(@planned[i]) == @held[at] }
+    })
+    and every i in 0..@needs.size {
+      is_matched(@planned[@leaving + i], @needs[i], @held, @matches[i])
     }
-  }
+}
 
-  claim is_best_pairing(planned)
-
-  prove every b in 0..planned.size {
-    if need_in(planned[b]) is not none {
-      b >= leaving and is_matched(planned[b], needs[b - leaving], held, matches[b - leaving])
+proof fn steps_follow_matches(work: Work) {
+  require work.is_done()
+  claim every b in 0..work.planned.size {
+    if need_in(work.planned[b]) is not none {
+      b >= work.leaving
+        and is_matched(
+          work.planned[b],
+          work.needs[b - work.leaving],
+          work.held,
+          work.matches[b - work.leaving],
+        )
     }
   }
 }
 
-proof fn right_copy_is_kept(
-  planned: [Step],
-  needs: [Wanted],
-  held: [Held],
-  existing: Held,
-  wanted: Wanted,
-) {
-  require held.has(existing), is_already_right(existing, wanted, needs, held)
-  require any step in planned { need_in(step) == wanted }
-  require every step in planned {
-    if need_in(step) is some(target) { needs.has(target) }
+proof fn first_match_is_settled(work: Work, index: Int, at: Int) {
+  require work.is_done(), 0 <= index < work.needs.size, 0 <= at < work.held.size
+  claim if rank(work.held[at], work.needs[index]) < unusable {
+    is_settled(work.needs, work.held, work.first, index, at)
+  }
+}
+
+proof fn unmatched_copy_is_left_over(work: Work, at: Int) {
+  require work.is_done(), 0 <= at < work.held.size, not work.first.has(at)
+  claim is_left_over(work.held[at], work.planned)
+
+  steps_follow_matches(work)
+  prove every i in 0..work.needs.size {
+    rank_of(work.planned[work.leaving + i]) <= max(rank(work.held[at], work.needs[i]), 1)
+  } by {
+    prove is_matched(work.planned[work.leaving + i], work.needs[i], work.held, work.matches[i])
+    prove if rank(work.held[at], work.needs[i]) < unusable {
+      is_settled(work.needs, work.held, work.first, i, at)
+    }
+  }
+}
+
+// Only a copy that's in its place is displaced, since the marked one would have come before any
+// other.
+proof fn displaced_copy_is_removed(work: Work, index: Int) {
+  require work.is_done(), 0 <= index < work.needs.size, work.matches[index] != work.first[index]
+  claim work.first[index] is some(clean)
+    and rank(work.held[clean], work.needs[index]) == 0
+    and any step in work.planned { step is :remove(gone) and gone == work.held[clean] }
+
+  if work.first[index] is some(clean) and work.matches[index] is some(at) {
+    prove is_settled(work.needs, work.held, work.first, index, at)
+    prove rank(work.held[clean], work.needs[index]) == 0
+    prove not work.matches.has(clean)
+    prove any i in 0..work.leaving {
+      copy_in(work.planned[i]) == work.held[clean]
+        and is_leaving(work.planned[i], work.held, work.matches, work.held.size)
+    }
+  }
+}
+
+proof fn pair_is_no_better(work: Work, index: Int, at: Int) {
+  require work.is_done(), 0 <= index < work.needs.size, 0 <= at < work.held.size
+  claim if rank(work.held[at], work.needs[index]) < unusable {
+    is_settled(work.needs, work.held, work.matches, index, at)
+      or displaces(work.planned[work.leaving + index], work.planned)
   }
 
-  require every step in planned { has_reason(step) and not loses_markings(step) }
-  require deals_with(planned, held), is_best_pairing(planned)
-  claim planned.has(:keep(existing, wanted))
+  prove is_matched(
+    work.planned[work.leaving + index],
+    work.needs[index],
+    work.held,
+    work.matches[index],
+  )
 
-  if planned.first_where(step => copy_in(step) == existing) is some(a)
-      and planned.first_where(step => need_in(step) == wanted) is some(b) {
-    // The copy's step or the item's has the best rank, and whichever it is keeps this copy.
-    prove rank_of(a) == 0 or rank_of(b) == 0
-    prove if rank_of(a) == 0 { a == :keep(existing, wanted) }
-    prove if rank_of(b) == 0 { b == :keep(existing, wanted) }
+  if rank(work.held[at], work.needs[index]) < unusable {
+    first_match_is_settled(work, index, at)
+    if work.matches[index] != work.first[index] {
+      displaced_copy_is_removed(work, index)
+    } else if work.first.find_where(used => used == at) is some(other)
+        and work.matches[other] != work.first[other]
+        and work.matches[other] is some(marked) {
+      displaced_copy_is_removed(work, other)
+      prove could_displace(work.held[marked], work.needs[index])
+      unmatched_copy_is_left_over(work, marked)
+      prove rank_of(work.planned[work.leaving + index]) <= 1
+    }
+  }
+}
+
+proof fn pairing_is_best(work: Work) {
+  require work.is_done()
+  claim is_best_pairing(work.planned)
+
+  prove every index in 0..work.needs.size {
+    every at in 0..work.held.size {
+      if rank(work.held[at], work.needs[index]) < unusable {
+        is_settled(work.needs, work.held, work.matches, index, at)
+          or displaces(work.planned[work.leaving + index], work.planned)
+      }
+    }
+  } by {
+    pair_is_no_better(work, index, at)
+  }
+
+  steps_follow_matches(work)
+}
+
+proof fn markings_stay(work: Work) {
+  require work.is_done()
+  claim sets_aside_only_spares(work.planned)
+
+  prove every at in 0..work.held.size {
+    if work.held[at].is_marked and work.first.has(at) { work.matches.has(at) }
+  }
+
+  prove every index in 0..work.needs.size {
+    every at in 0..work.held.size {
+      if could_displace(work.held[at], work.needs[index]) and not work.matches.has(at) {
+        work.planned[work.leaving + index] is :keep(other, _) | :move(other, _) and other.is_marked
+      }
+    }
+  } by {
+    prove is_settled(work.needs, work.held, work.first, index, at)
+      or not could_displace(work.held[at], work.needs[index])
+    prove is_matched(
+      work.planned[work.leaving + index],
+      work.needs[index],
+      work.held,
+      work.matches[index],
+    )
+  }
+
+  steps_follow_matches(work)
+}
+
+proof fn place_is_kept(work: Work, existing: Held, wanted: Wanted) {
+  require work.is_done(), work.held.has(existing), work.needs.has(wanted)
+  require is_alone_in_place(existing, wanted, work.needs, work.held)
+  claim keeps_place(existing, wanted, work.planned)
+
+  if work.needs.find(wanted) is some(own) and work.held.find(existing) is some(at) {
+    // This item's first match or this copy's has the best rank, and whichever it is pairs the two.
+    prove is_settled(work.needs, work.held, work.first, own, at)
+    is_own = work.first[own] is some(used) and work.held[used] == existing
+    index = if is_own { own } else { work.first.find_where(used => used == at) else own }
+    prove work.needs[index] == wanted
+      and work.first[index] is some(used)
+      and work.held[used] == existing
+
+    step = work.planned[work.leaving + index]
+    prove is_matched(step, wanted, work.held, work.matches[index]) and has_reason(step)
+    if work.matches[index] != work.first[index] and work.matches[index] is some(marked) {
+      unmatched_copy_is_left_over(work, marked)
+      prove rank_of(step) == 1 and step is :move(other, _) and other == work.held[marked]
+    } else {
+      prove step is :keep(kept, _) | :replace(kept, _) and kept == existing
+    }
   }
 }
