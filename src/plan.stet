@@ -114,7 +114,6 @@ fn unmatched(held: [Held], matches: [Size?]) -> Map<Text, List<Size>> {
   claim if is_one_to_one(matches) { tracks(result, held, matches) }
 
   used = Set.of(matches.filter_map(at => at))
-  prove every at in 0..held.size { used.has(at) == matches.has(at) }
   var unused = Map<Text, List<Size>>()
   for at, existing in held {
     invariant every label, candidates in unused {

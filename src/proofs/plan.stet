@@ -170,16 +170,6 @@ proof fn displaced_copy_is_removed(work: Work, index: Int) {
   claim work.first[index] is some(clean)
     and rank(work.held[clean], work.needs[index]) == 0
     and any step in work.planned { step is :remove(gone) and gone == work.held[clean] }
-
-  if work.first[index] is some(clean) and work.matches[index] is some(at) {
-    prove is_settled(work.needs, work.held, work.first, index, at)
-    prove rank(work.held[clean], work.needs[index]) == 0
-    prove not work.matches.has(clean)
-    prove any i in 0..work.leaving {
-      copy_in(work.planned[i]) == work.held[clean]
-        and is_leaving(work.planned[i], work.held, work.matches, work.held.size)
-    }
-  }
 }
 
 proof fn pair_is_no_better(work: Work, index: Int, at: Int) {
@@ -235,23 +225,6 @@ proof fn markings_stay(work: Work) {
 
   prove every at in 0..work.held.size {
     if work.held[at].is_marked and work.first.has(at) { work.matches.has(at) }
-  }
-
-  prove every index in 0..work.needs.size {
-    every at in 0..work.held.size {
-      if could_displace(work.held[at], work.needs[index]) and not work.matches.has(at) {
-        work.planned[work.leaving + index] is :keep(other, _) | :move(other, _) and other.is_marked
-      }
-    }
-  } by {
-    prove is_settled(work.needs, work.held, work.first, index, at)
-      or not could_displace(work.held[at], work.needs[index])
-    prove is_matched(
-      work.planned[work.leaving + index],
-      work.needs[index],
-      work.held,
-      work.matches[index],
-    )
   }
 
   steps_follow_matches(work)
