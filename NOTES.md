@@ -1,22 +1,8 @@
 # Notes
 
 ## Open questions
-- **How is a marking recognized?** The spec doesn't say. A copy counts as marked if its bytes aren't
-  those that were put on that stand. Markings that an app keeps in its own database can't be seen.
-- **What is an uncovered part?** It could be a seated player's part that has no file, or a file's
-  part that has no player. Both are reported, and only the first is a shortage.
-- **Do markings belong to the stand or to the player?** They stay on the stand for as long as it needs
-  that file, so two players who swap desks in a section don't swap copies.
-- **Is the number in `II - Violin` a chair, a movement or just for sorting?** It could be any, so the
-  file is skipped and reported. So is `3 - Tuba`, but not `03 - Tuba` or `3 - Tuba 1`.
-- **What if the library's file is corrected after a copy was marked?** The marked copy stays on the
-  stand, and the librarian is told. A fresh one isn't put beside it.
-- **Is `Wagner - Tuba` the composer's tuba part, or the Wagner tuba's?** It's skipped and reported.
-  `Wagner - 07 Tuba` and `Wagner - Flute 1` are read.
-- **Whose is a copy that's changed while it's in `Set aside`?** It's known there by its bytes, so it's
-  taken for those who last had that file on its stand, and may follow them. It could stay put instead.
-- **May the library link to other places?** A link that leaves it, or loops, is refused by name, and
-  stops the command even if that file isn't needed. It could be skipped and reported instead.
+- **Is the second name in `Flauto/Flute 2` or `Horn in F and Horn 2` "another instrument"?** It's taken
+  for one, so the name can't be read. Otherwise the first chair could be handed the second's music.
 
 ## Rules that must always hold
 1. Every seated player gets each assigned part, under every title that has it, or an explicit shortage
@@ -38,6 +24,10 @@ Names:
 - In a file's name, titles before " - " and the piece's own title aren't read as the part, and nor is a
   single letter there. If the last title could belong to the part, as in `Alto - Flute` or
   `Offstage Brass - Trumpet 1`, the file is skipped.
+- `Wagner - Tuba` could be the Wagner tuba's, and is skipped. `Wagner - 07 Tuba` and `Wagner - Flute 1`
+  are read.
+- The number in `II - Violin` or `3 - Tuba` could be a chair, a movement or just for sorting, so the
+  file is skipped. `03 - Tuba` and `3 - Tuba 1` are read.
 - Words after the part, as in `Horn 1 - Adagio`, or before an instrument that isn't known, as in
   `Adagio - Harmonium`, aren't a title. They make another instrument, and the file is listed as one
   that nobody plays.
@@ -47,9 +37,8 @@ Names:
   `Flute, Alto`, `Trumpets 1, 2 (offstage)`, `Trumpet 1 and Piccolo` or `Clarinet 2 and E-flat`, if a
   number could be either instrument's, as in `Flutes 1 (Piccolo) and 2`, or if its numerals aren't
   alike, as in `Violin I-2`. A player's line like that is refused.
-- A plain wind instrument with no number can't come before its own name with one either, as in
-  `Flauto/Flute 2`. Its key doesn't matter, unless that makes it the E-flat Clarinet. Any other
-  instrument doesn't share a later number, so `Violin and Viola 2` serves Violin 1.
+- A wind instrument is still plain if it has a key, unless that makes it the E-flat Clarinet. Other
+  instruments never share a later number, so `Violin and Viola 2` serves Violin 1.
 - `Violin, II` is Violin 2, `Violin 1, div. b` is Violin 1b, and `Violin I div. 1 and 2` is Violin 1a
   and 1b. An ordinal goes with the instrument after it, as in `Piccolo, 1st and 2nd Flutes`.
 - Numerals such as `Ⅱ` and `２` are read as II and 2. A name with another script's digits is skipped.
@@ -60,6 +49,10 @@ Choosing files:
 - Under each title, the best file spells out the part exactly, then has most of that player's other
   parts, and then fewest of anyone else's. A neighbor's parts play no role.
 - A part that has several files, by a tie or by its titles, is listed under "Several files fit".
+- Two kinds of uncovered part are reported: a seated player's that has no file, and a file's that has
+  no player. Only the first is a shortage.
+- A link that leaves the library, or loops, is refused by name, and stops the command even if that file
+  isn't needed.
 - A piece or an edition that the library lacks is refused. An empty edition gives shortages.
 - Pieces, editions, stands and players are matched whatever their case.
 
@@ -70,7 +63,14 @@ Folders:
   performances move up one, the two copies can change over.
 - A marked copy displaces a clean one even if that's newer, or was another player's. One that's empty,
   already in `Set aside` or on another stand displaces nothing.
-- A copy in `Set aside` follows the players who last had it.
+- A copy counts as marked if its bytes aren't those that were put on that stand. Markings that an app
+  keeps in its own database can't be seen.
+- Markings stay on a stand for as long as it needs that file, so two players who swap desks in a
+  section don't swap copies.
+- A copy in `Set aside` follows the players who last had it. One that's changed while it's there is
+  taken for those who last had that file on its stand, and may follow them.
+- If the library's file is corrected after a copy was marked, the marked copy stays on the stand, and
+  the librarian is told. A fresh one isn't put beside it.
 - A clean copy is replaced when the library's file changes. One that was deleted is put back. One that
   has become empty is set aside, in case it's still being saved, and a fresh one is added.
 - If the record is lost, every copy counts as marked, and files that aren't needed are left alone and
