@@ -103,8 +103,7 @@ pub fn standard_name(words: [Text], key: Text?) -> Text {
   name.join(" ")
 }
 
-// Whether this standard name is a plain wind instrument's, whose players each have a numbered
-// chair.
+// Whether this is the standard name of a plain wind instrument, whose players have numbered chairs.
 pub fn has_chairs(name: Str) -> Bool {
   name is "Flute" | "Oboe" | "Clarinet" | "Bassoon" | "Horn" | "Trumpet" | "Cornet" | "Trombone"
 }

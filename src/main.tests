@@ -1350,8 +1350,7 @@ test "however the program changes, no markings leave a folder that keeps a clean
         }
       }
 
-      // Those that have to move take the places that have no copy, and then the earliest clean
-      // ones'.
+      // Those that have to move fill the gaps, and then displace the earliest clean copies.
       var vacant = List<Text>(), clean = List<Text>()
       for at, played in after {
         if played != work { continue }

@@ -308,8 +308,7 @@ spec fn is_best_pairing(planned: [Step]) -> Bool {
   }
 }
 
-// If a copy that has music is set aside, each one of that file that its stand ends up with is
-// marked.
+// If a copy with music in it is set aside, its stand ends up with only marked copies of that file.
 spec fn sets_aside_only_spares(planned: [Step]) -> Bool {
   every a in planned {
     every b in planned {
@@ -342,8 +341,7 @@ spec fn is_left_over(existing: Held, planned: [Step]) -> Bool {
   }
 }
 
-// The copy is kept, or replaced if it's outdated. A clean one may give way to markings that are
-// left over.
+// The copy is kept, or replaced if it's outdated. A clean one may give way to left-over markings.
 spec fn keeps_place(existing: Held, wanted: Wanted, planned: [Step]) -> Bool {
   any step in planned {
     need_in(step) == wanted and match step {

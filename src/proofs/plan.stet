@@ -107,8 +107,7 @@ spec data Work {
   leaving: Size,
 }
 
-// The first `leaving` steps take away the copies that weren't matched, and the rest are the
-// matches.
+// The first `leaving` steps take away the unmatched copies, and the rest follow the matches.
 spec fn Work.is_done(self) -> Bool {
   opaque
   is_matching(@needs, @held, @first)
@@ -163,8 +162,7 @@ proof fn unmatched_copy_is_left_over(work: Work, at: Int) {
   }
 }
 
-// Only a copy that's in its place is displaced, since the marked one would have come before any
-// other.
+// A displaced copy was in its place, or else the marked one would have been matched first.
 proof fn displaced_copy_is_removed(work: Work, index: Int) {
   require work.is_done(), 0 <= index < work.needs.size, work.matches[index] != work.first[index]
   claim work.first[index] is some(clean)
