@@ -1,8 +1,9 @@
 # Notes
 
 ## Open questions
-- **Is the second name in `Flauto/Flute 2` or `Horn in F and Horn 2` "another instrument"?** It's taken
-  for one, so the name can't be read. Otherwise the first chair could be handed the second's music.
+- **If a piece is played twice, and another section has the stand the second time, do both read the file
+  "there"?** They're taken to. So both of that stand's copies have the bowings, or neither has, and
+  bowings that are taken from it go to both sections.
 
 ## Rules that must always hold
 1. Every seated player gets each assigned part, under every title that has it, or an explicit shortage
@@ -13,6 +14,9 @@
 5. After a seating change, only the copies that have to change are touched. A clean copy that gives way
    to a marked one counts as having to.
 6. Previewing and planning change nothing, and nothing ever changes the library.
+7. A fresh copy is exactly the bowings last taken for its own section, file and edition, or else the
+   library's file.
+8. A command that's cut short leaves each file's old or new bowings whole.
 
 ## Other rules
 Names:
@@ -37,6 +41,7 @@ Names:
   `Flute, Alto`, `Trumpets 1, 2 (offstage)`, `Trumpet 1 and Piccolo` or `Clarinet 2 and E-flat`, if a
   number could be either instrument's, as in `Flutes 1 (Piccolo) and 2`, or if its numerals aren't
   alike, as in `Violin I-2`. A player's line like that is refused.
+- `Flauto/Flute 2` and `Horn in F and Horn 2` can't be read: the second name counts as another instrument.
 - A wind instrument is still plain if it has a key, unless that makes it the E-flat Clarinet. Other
   instruments never share a later number, so `Violin and Viola 2` serves Violin 1.
 - `Violin, II` is Violin 2, `Violin 1, div. b` is Violin 1b, and `Violin I div. 1 and 2` is Violin 1a
@@ -70,14 +75,31 @@ Folders:
 - A copy in `Set aside` follows the players who last had it. One that's changed while it's there is
   taken for those who last had that file on its stand, and may follow them.
 - If the library's file is corrected after a copy was marked, the marked copy stays on the stand, and
-  the librarian is told. A fresh one isn't put beside it.
-- A clean copy is replaced when the library's file changes. One that was deleted is put back. One that
-  has become empty is set aside, in case it's still being saved, and a fresh one is added.
+  the librarian is told, unless bowings are due there. A fresh one isn't put beside it.
+- A clean copy is replaced when what's due changes, whether that's the library's file or bowings. One
+  that was deleted is put back. One that has become empty is set aside, in case it's still being saved,
+  and a fresh one is added.
 - If the record is lost, every copy counts as marked, and files that aren't needed are left alone and
-  listed. The folders of stands that aren't in the concert are then no longer looked at.
+  listed. The folders of stands that aren't in the concert are then no longer looked at, and bowings
+  have to be taken again.
 - A file that's named as a copy from another edition of one of the concert's pieces is set aside,
   whoever put it there.
 - A copy that's being written to as it's about to be removed is set aside, and reported.
 - A power cut during a fill can leave a second copy of a marked file, in `Set aside` or at another
   performance of its piece.
 - Links inside the folders aren't followed. The folders and the library can't contain each other.
+
+Bowings:
+- A player's section comes from their own line in the concert, and not from the file's name.
+- The earliest marked copy is the one with the lowest number in front, wherever the piece is now.
+- A stand where nobody is seated for any piece is one that the concert lacks. A stand that has no file
+  in the chosen pieces has no table.
+- A row says "taken" if any of its sections had other bowings or none, or if they were lost or damaged.
+  It says "dropped" if any of them had bowings. "not marked" leaves earlier bowings as they are.
+- Bowings were made on the library's file that the leader's copy goes back to, even through earlier
+  bowings. If the record doesn't know it, it's the library's file as it is when they're taken.
+- On a stand that holds a marked copy with the very bytes of the bowings, even in `Set aside`, a fresh
+  copy of them counts as marked too, since the two can't be told apart. So does one that the leader gets
+  on her own stand, for an encore or because she lost hers.
+- A copy that's marked between a fill that was cut short and the next one is taken to have begun as
+  what that fill was to put there.
