@@ -7,6 +7,10 @@ pub type Content = file(name: Text) | notice(missing: Part)
 
 pub data Reader { player: Text, part: Part }
 
+pub data LibraryFile { piece: Text, edition: Text, name: Text }
+
+pub fn LibraryFile.label(self) -> Text { "{@piece} [{@edition}] {@name}" }
+
 // One file that a stand needs. Players who share a stand and a file share the copy.
 pub data Item {
   stand: Text,
@@ -20,9 +24,15 @@ pub data Item {
 // Says what a copy is, whichever stand it's on and wherever its piece comes in the concert.
 pub fn Item.label(self) -> Text {
   match @content {
-    :file(name) => "{@piece} [{@edition}] {name}"
+    :file(name) => LibraryFile { piece: @piece, edition: @edition, name }.label()
     :notice(missing) => "{@piece} - MISSING {missing.title()}.txt"
   }
+}
+
+// This is none for a notice.
+pub fn Item.file(self) -> LibraryFile? {
+  :file(name) = @content else return none
+  LibraryFile { piece: @piece, edition: @edition, name }
 }
 
 pub fn Item.file_name(self) -> Text { "{@position} {@label()}" }

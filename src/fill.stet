@@ -1,4 +1,4 @@
-// Carries out a plan. This is the only module that writes.
+// Carries out a plan. This is the only module that touches the copies.
 //
 // Each step leaves the folders in a state that the next survey understands, so a fill that's cut
 // short is finished by running it again. A file only arrives in a stand's folder by a rename that

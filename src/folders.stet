@@ -3,7 +3,7 @@ import io
 import json
 import unicode { name_key }
 import ./concert { max_name_bytes }
-import ./contents { Item }
+import ./contents { Item, LibraryFile }
 import ./library
 import ./plan { Fingerprint, Held, Step, Wanted, copy_in, need_in }
 import ./record { Record, fingerprint }
@@ -24,6 +24,8 @@ pub fn path_of(held: Held) -> Text {
 }
 
 pub fn place_of(item: Item) -> Text { "{item.stand}/{item.file_name()}" }
+
+pub fn bowings_path(contents: Fingerprint) -> Text { ".stands/bowings-{contents}" }
 
 pub fn bytes_of(item: Item, library_folder: Path) -> List<u8> {
   claim if succeeds and item.content is :file(name) {
@@ -91,7 +93,7 @@ fn needs_of(items: [Item], library_folder: Path, known: Record) -> List<Wanted> 
   needs
 }
 
-fn read_record(folders: io.Folder) -> Record {
+pub fn read_record(folders: io.Folder) -> Record {
   saved = folders.read(record_path) catch io.Error { reason: :missing, .. } { return Record.new() }
   json.decode_saved<Record>(saved) catch e {
     fail Obstacle {
@@ -119,14 +121,13 @@ spec fn was_examined(held: Held, known: Record) -> Bool {
     }
 }
 
-// Another edition's copy has to leave the folder even if the record doesn't know of it.
 fn Found.look_in(
   edit self,
   folders: io.Folder,
   known: Record,
-  items: [Item],
   stand: Str,
   is_aside: Bool,
+  is_copy: fn(Str) -> Bool,
 ) {
   claim every held in @held { (old @held).has(held) or was_examined(held, known) }
 
@@ -135,14 +136,30 @@ fn Found.look_in(
   for name in folders.list_names(folder) {
     if name.starts_with(".") or (name == aside_name and not is_aside) { continue }
     path = "{folder}/{name}"
-    if label_in(name) is some(label)
-        and (known.knows(stand, label) or items.any(item => item.is_other_edition(label)))
-        and folders.stat(path)?.kind == :file {
+    if label_in(name) is some(label) and is_copy(label) and folders.stat(path)?.kind == :file {
       @held.push(known.describe(stand, is_aside, name, label, folders.read(path)))
     } else {
       @strangers.push(path)
     }
   }
+}
+
+// The copies of these files that are in the stand's folder, and not set aside.
+pub fn copies_on(
+  folders: io.Folder,
+  known: Record,
+  stand: Str,
+  files: [LibraryFile],
+) -> List<Held> {
+  labels = Set.of(files.map(file => file.label()))
+  var found = Found {}
+  found.look_in(folders, known, stand, false, label => labels.has(label))
+  found.held
+}
+
+// Another edition's copy has to leave the folder even if the record doesn't know of it.
+fn is_ours(known: Record, items: [Item], stand: Str, label: Str) -> Bool {
+  known.knows(stand, label) or items.any(item => item.is_other_edition(label))
 }
 
 // The steps provide each of the items, and nothing else.
@@ -180,8 +197,8 @@ pub fn survey(folders: io.Folder, items: [Item], library_folder: Path) -> Survey
   for stand in known.stand_names() {
     invariant every held in found.held { was_examined(held, known) }
 
-    found.look_in(folders, known, items, stand, is_aside: false)
-    found.look_in(folders, known, items, stand, is_aside: true)
+    found.look_in(folders, known, stand, false, label => is_ours(known, items, stand, label))
+    found.look_in(folders, known, stand, true, label => is_ours(known, items, stand, label))
   }
 
   places = Set.of(needs.map(wanted => place_of(wanted.item)))

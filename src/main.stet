@@ -7,7 +7,9 @@ import ./concert { Piece }
 import ./contents
 import ./fill
 import ./folders
+import ./leader
 import ./library
+import ./record
 import ./report
 
 // Fills each music stand's concert folder with the parts that its players need.
@@ -16,15 +18,28 @@ type Command =
   | preview(concert: cli.File, library: cli.File)  // show each folder, and the uncovered parts
   | plan(concert: cli.File, library: cli.File, folders: cli.File)  // show what fill would change
   | fill(concert: cli.File, library: cli.File, folders: cli.File)  // make those changes
+  // take the bowings from a leader's stand, for the next fill to pass to her section
+  | bowings(concert: cli.File, library: cli.File, folders: cli.File, stand: Text, BowingOptions)
+
+data BowingOptions {
+  piece: Text?,  // only this piece
+}
 
 Command is cli.Cli
+BowingOptions is cli.Cli { piece as "--piece TITLE" }
 
-// Nothing is overwritten but the program's own two files, and only `discard` removes a file.
-claim before io.Folder.save(_, path) { path == folders.record_path or path == fill.incoming_path }
+// Nothing is overwritten but the program's own files, and only `discard` removes a file. Bowings
+// are only saved under their own fingerprint, so new ones never take the place of old ones.
+claim before io.Folder.save(_, path, saved) {
+  path == folders.record_path
+    or path == fill.incoming_path
+    or path == folders.bowings_path(record.fingerprint(saved))
+}
 
 claim never uses files except [
   files.read,
   io.Folder.open_or_create,
+  io.Folder.open_to_edit,
   io.Folder.lock,
   io.Folder.make_folders,
   io.Folder.save,
@@ -125,10 +140,28 @@ fn fill_folders(concert_file: Path, library_folder: Path, stand_folders: Path) -
   Outcome { text, has_shortage: has_shortage(program) }
 }
 
+fn pass_bowings(
+  concert_file: Path,
+  library_folder: Path,
+  stand_folders: Path,
+  stand: Str,
+  options: BowingOptions,
+) -> Outcome {
+  // It changes no copy, and nothing in the library.
+  claim before io.Folder.save(_, path) { path != fill.incoming_path and check_apart returned _ }
+  claim never uses files except [files.read, io.Folder.open_to_edit, io.Folder.lock, io.Folder.save]
+
+  check_apart(library_folder, stand_folders)
+  items = contents.items_of(read_program(concert_file, library_folder))
+  desk = leader.find_desk(items, stand, options.piece)
+  Outcome { text: report.bowings(leader.take_bowings(stand_folders, desk)) }
+}
+
 fn run(command: Command) -> Outcome {
   // The other commands only read.
   claim if command is not :fill(_, _, _) { fill_folders never called }
-  claim never uses files except [files.read, io.Folder.lock, fill_folders]
+  claim if command is not :bowings(_, _, _, _, _) { pass_bowings never called }
+  claim never uses files except [files.read, io.Folder.lock, fill_folders, pass_bowings]
 
   match command {
     :parts(folder) => Outcome { text: report.catalog(library.all_editions(folder.path())) }
@@ -137,6 +170,8 @@ fn run(command: Command) -> Outcome {
       plan(concert_file.path(), library_folder.path(), stand_folders.path())
     :fill(concert_file, library_folder, stand_folders) =>
       fill_folders(concert_file.path(), library_folder.path(), stand_folders.path())
+    :bowings(concert_file, library_folder, stand_folders, stand, options) =>
+      pass_bowings(concert_file.path(), library_folder.path(), stand_folders.path(), stand, options)
   }
 }
 
@@ -153,6 +188,9 @@ fn main() -> u8 {
       folders.Obstacle(e) => report_error(exit_bad_input, e.message)
       fill.Interrupted(e) =>
         report_error(exit_interrupted, "{e.reason}. The folders aren't ready: run fill again")
+      leader.NotInConcert(e) => report_error(exit_bad_input, e.message)
+      leader.Unsaved(e) =>
+        report_error(exit_interrupted, "{e.reason}. The bowings may not be saved: run this again")
       io.Error(e) => report_error(exit_bad_input, "{e}")
     }
   }

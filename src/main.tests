@@ -1371,3 +1371,122 @@ test "however the program changes, no markings leave a folder that keeps a clean
     }
   })
 }
+
+const string_files: List<Text> = [
+  "Bolero/Durand/Cello and Bass.pdf",
+  "Bolero/Durand/Violin 1.pdf",
+  "Bolero/Kalmus/Cello and Bass.pdf",
+  "Bolero/Kalmus/Violin 1.pdf",
+  "Egmont/Henle/Cello and Bass.pdf",
+  "Egmont/Henle/Violin 1.pdf",
+]
+
+const string_desks = """
+  stand Violin desk 1
+    Bea: Violin 1a
+  stand Violin desk 2
+    Cal: Violin 1b
+  stand Violin desk 3
+    Dan: Violin 1a
+  stand Cello desk 1
+    Fay: Cello
+  stand Cello desk 2
+    Gus: Cello
+  stand Basses
+    Hal: Double Bass\n
+  """
+
+const strings = string_desks + egmont + durand_bolero
+const egmont_violin = "Egmont [Henle] Violin 1.pdf"
+const egmont_cello = "Egmont [Henle] Cello and Bass.pdf"
+const beas_copy = "folders/Violin desk 1/01 {egmont_violin}"
+const cals_copy = "folders/Violin desk 2/01 {egmont_violin}"
+
+// Starts with this concert's folders filled from a library of string parts.
+fn with_strings(text: Str, scene: fn()) {
+  scenarios.run(main, autostart: false, () => {
+    for path in string_files { write_file("library/{path}", path) }
+    _ = changes_by("fill", text)
+    scene()
+  })
+}
+
+fn bowings(arguments: Str) -> CommandResult {
+  run_command("bowings concert library folders {arguments}")
+}
+
+const beas_egmont = "'Violin desk 1' --piece Egmont"
+
+// The report on Bea's Egmont.
+fn verdict(word: Str, is_change: Bool) -> CommandResult {
+  ending = if is_change { "Run fill to update the desks." } else { "Nothing changed." }
+  printed("Violin desk 1\n  {word}  {egmont_violin}\n\n{ending}")
+}
+
+test "bowings are taken from marked copies, and no copy changes" with scenarios {
+  with_strings(strings, () => {
+    write_file(beas_copy, "bowed")
+    before = on_stands()
+    expect bowings("'VIOLIN desk 1'") == printed("""
+      Violin desk 1
+        taken       Egmont [Henle] Violin 1.pdf
+        not marked  Bolero [Durand] Violin 1.pdf
+
+      Run fill to update the desks.
+      """)
+    expect on_stands() == before
+    expect bowings("--piece EGMONT 'Violin desk 1'") == verdict("unchanged", false)
+
+    write_file(beas_copy, "bowed again")
+    expect bowings(beas_egmont) == verdict("taken", true)
+  })
+}
+
+test "bowings aren't taken from a copy that's empty, set aside or under another name"
+    with scenarios {
+  with_strings(strings, () => {
+    write_file(beas_copy, "")
+    write_file("folders/Violin desk 1/Set aside/01 {egmont_violin}", "last year's")
+    write_file("folders/Violin desk 1/{egmont_violin}", "her own download")
+    expect bowings(beas_egmont) == verdict("not marked", false)
+  })
+}
+
+test "a file has one row, and its earliest marked copy counts" with scenarios {
+  with_strings(string_desks + egmont + egmont, () => {
+    write_file("folders/Violin desk 1/02 {egmont_violin}", "")
+    write_file("folders/Violin desk 1/100 {egmont_violin}", "later")
+    write_file("folders/Violin desk 1/99 {egmont_violin}", "earlier")
+    expect bowings("'Violin desk 1'") == verdict("taken", true)
+    write_file(beas_copy, "earlier")
+    expect bowings("'Violin desk 1'") == verdict("unchanged", false)
+  })
+}
+
+test "a notice has no row, and a shortage doesn't change the exit code" with scenarios {
+  with_strings(strings.replace("Bea: Violin 1a", "Bea: Violin 1a\n  Vi: Viola"), () => {
+    write_file("folders/Violin desk 1/01 Egmont - MISSING Viola.txt", "seen")
+    expect bowings(beas_egmont) == verdict("not marked", false)
+    write_file("concert", "{string_desks}{egmont}tacet Bea\n{durand_bolero}")
+    expect bowings(beas_egmont) == printed("Nothing changed.")
+  })
+}
+
+test "bowings refuses what the concert lacks, and folders that have no record" with scenarios {
+  with_strings(strings, () => {
+    write_file(beas_copy, "bowed")
+    remove_file("folders/.stands/record.json")
+    before = every_file()
+    expect bowings("'Viola desk 1'") == refused("the concert has no stand called Viola desk 1")
+    expect bowings("Basses --piece Carmen") == refused("the concert has no piece called Carmen")
+    for name in ["folders", "nowhere"] {
+      expect run_command("bowings concert library {name} Basses")
+        == refused("{name} has no record of what was handed out. Run fill first")
+    }
+
+    expect run_command("bowings concert library library Basses")
+      == refused("the library and the folders can't be inside one another")
+    expect every_file() == before
+    expect not main_host().edit_disk(disk => disk.is_folder("nowhere"))
+  })
+}

@@ -12,6 +12,11 @@ pub data Part {
   key: Text? = none,
 }
 
+// The players who share one set of bowings, whatever their division or key.
+pub data Section { instrument: Text, chair: Number }
+
+pub fn Part.section(self) -> Section { Section { instrument: @instrument, chair: @number else 1 } }
+
 pub fn Part.title(self) -> Text {
   var title = copy @instrument
   if @number is not none or @division is not none { title += " " }

@@ -28,3 +28,10 @@ test "a key only matters if both name one" {
   expect horn(1).serves(horn(1, "F"))
   expect not horn(1, "Eb").serves(horn(1, "F"))
 }
+
+test "a section is an instrument and its chair, whatever the division or key" {
+  expect horn(none).section() == horn(1, "F").section()
+  expect viola(:a).section() == viola(:b).section()
+  expect horn(1).section() != horn(2).section()
+  expect horn(none).section() != viola(none).section()
+}

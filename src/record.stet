@@ -6,6 +6,7 @@ import codec
 import json { Json }
 import sha256
 import unicode { name_key }
+import ./bowings { Bowings, Owner, Taken }
 import ./contents { Item }
 import ./plan { Fingerprint, Held, Step }
 
@@ -35,7 +36,8 @@ fn Entry.note_in_folder(edit self, item: Item, original: Fingerprint?) {
 }
 
 // The entries are by stand, and then by label.
-pub type Record { stands: Map<Text, Map<Text, Entry>> = Map() }
+pub type Record { stands: Map<Text, Map<Text, Entry>> = Map(), pub readonly bowings: Taken = Map() }
+
 pub Record is Json { is_saved = true }
 
 pub fn Record.new() -> Record { Record {} }
@@ -195,4 +197,8 @@ pub fn Record.note(edit self, step: Step) {
     }
     :remove(_) => {}
   }
+}
+
+pub fn Record.set_bowings(edit self, owners: [Owner], latest: Bowings) {
+  for owner in owners { @bowings[owner] = latest }
 }

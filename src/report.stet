@@ -4,6 +4,7 @@ import unicode
 import ./assignment { AssignedPiece, Assignment }
 import ./contents { Item }
 import ./folders { Survey }
+import ./leader { Verdicts }
 import ./library { Edition }
 import ./part
 import ./plan { Held, Step, Wanted }
@@ -158,5 +159,16 @@ pub fn filled(program: [AssignedPiece], survey: Survey, rescued: [Text]) -> Text
     changes(survey, "made"),
     section("Being marked during the fill, so set aside after all", rescued.map(path => [path])),
     coverage(program),
+  ])
+}
+
+pub fn bowings(verdicts: Verdicts) -> Text {
+  is_changed = verdicts.by_file.any((_, verdict) => verdict.is_change)
+  join_sections([
+    section(
+      verdicts.stand,
+      verdicts.by_file.map((file, verdict) => row(verdict.word, file.label())),
+    ),
+    if is_changed { "Run fill to update the desks.\n" } else { "Nothing changed.\n" },
   ])
 }

@@ -1,0 +1,110 @@
+// Takes the bowings from a leader's stand. No copy changes here.
+//
+// Bowings are kept under their own fingerprint, and only count once the record names them. So
+// saving the record changes all the old ones for the new at once.
+import io
+import unicode { name_key }
+import ./bowings { Bowings, owner }
+import ./contents { Item, LibraryFile, Reader }
+import ./folders { Obstacle, bowings_path, path_of, record_path }
+import ./plan { Held }
+import ./record { Record, fingerprint }
+
+// The leader's files in concert order, and who reads each of them on her stand.
+pub data Desk { stand: Text, files: Map<LibraryFile, List<Reader>> }
+
+pub table Verdict | word: Str    | is_change: Bool {
+  taken           | "taken"      | true
+  unchanged       | "unchanged"  | false
+  not_marked      | "not marked" | false
+}
+
+pub data Verdicts { stand: Text, by_file: Map<LibraryFile, Verdict> }
+
+pub data NotInConcert { message: Text }
+
+// The command failed after it may have changed the bowings.
+pub data Unsaved { reason: Text }
+
+pub fn find_desk(items: [Item], typed: Str, title: Text?) -> Desk {
+  stand = items.first_where(item => name_key(item.stand) == name_key(typed))?.stand
+    else fail NotInConcert { message: "the concert has no stand called {typed}" }
+  chosen = items.filter(item => name_key(item.piece) == name_key(title else item.piece))
+  if title is some(lacking) and chosen.is_empty() {
+    fail NotInConcert { message: "the concert has no piece called {lacking}" }
+  }
+
+  readers = bowings.readers_of(chosen.filter(item => item.stand == stand))
+  Desk { stand, files: Map.of_pairs(readers.map(((_, file), sharing) => (file, sharing))) }
+}
+
+fn never_filled(name: Str) -> Obstacle {
+  Obstacle { message: "{name} has no record of what was handed out. Run fill first" }
+}
+
+fn open(path: Path) -> io.Folder {
+  io.Folder.open_to_edit(path) catch io.Error { reason: :missing, .. } {
+    fail never_filled("{path}")
+  }
+}
+
+fn record_in(top: io.Folder) -> Record {
+  if not top.exists(record_path) { fail never_filled(top.name) }
+  folders.read_record(top)
+}
+
+// Sorts names by the number in front, however many digits it has.
+fn position_key(name: Str) -> (Int, Text) {
+  digits = name.cut(' ').0
+  number = digits[digits.skip(0, "0")..]
+  (number.size, number)
+}
+
+fn earliest_marked(held: [Held], label: Str) -> Held? {
+  held
+    .filter(existing => existing.label == label and existing.is_marked and not existing.is_empty)
+    .min_by(existing => position_key(existing.name))
+}
+
+fn keep(top: io.Folder, held: Held) {
+  bytes = top.read(path_of(held))
+  if fingerprint(bytes) != held.fingerprint {
+    fail Unsaved { reason: "{path_of(held)} was being marked" }
+  }
+
+  top.save(bowings_path(held.fingerprint), bytes)
+}
+
+fn save(top: io.Folder, sources: [Held], known: Record) {
+  {
+    for held in sources { keep(top, held) }
+    top.save(record_path, known.encoded())
+  } catch io.Error(e) {
+    fail Unsaved { reason: "{e}" }
+  }
+}
+
+pub fn take_bowings(path: Path, desk: Desk) -> Verdicts {
+  top = open(path)
+  _lock = top.lock()
+  var known = record_in(top)
+  stand = known.folder_name(desk.stand)
+  in_folder = folders.copies_on(top, known, stand, desk.files.keys())
+
+  var by_file = Map<LibraryFile, Verdict>(), sources = List<Held>()
+  for file, readers in desk.files {
+    held = earliest_marked(in_folder, file.label()) else {
+      by_file[file] = :not_marked
+      continue
+    }
+
+    owners = readers.map(reader => owner(file, reader))
+    is_same = owners.all(each => known.bowings.get(each)?.fingerprint == held.fingerprint)
+    by_file[file] = if is_same { :unchanged } else { :taken }
+    known.set_bowings(owners, Bowings { fingerprint: held.fingerprint })
+    sources.push(held)
+  }
+
+  save(top, sources, known)
+  Verdicts { stand, by_file }
+}
