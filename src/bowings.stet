@@ -1,7 +1,7 @@
-// Says whose a leader's bowings are.
+// Says whose a leader's bowings are, and which stands are due them.
 import ./contents { Item, LibraryFile, Reader }
 import ./part { Section }
-import ./plan { Fingerprint }
+import ./plan { Fingerprint, Wanted }
 
 // Bowings belong to one file of one edition, for one section.
 pub data Owner { file: LibraryFile, section: Section }
@@ -24,4 +24,22 @@ pub fn readers_of(items: [Item]) -> Map<(Text, LibraryFile), List<Reader>> {
   }
 
   readers
+}
+
+// The bowings that all of these readers' sections have for the file, if they have the same ones.
+fn common_to(readers: [Reader], file: LibraryFile, taken: Taken) -> Bowings? {
+  first = try taken.get(owner(file, try readers.first()))
+  is_common =
+    readers.all(reader => taken.get(owner(file, reader))?.fingerprint == first.fingerprint)
+  if is_common { first } else { none }
+}
+
+// Puts bowings in the place of the library's file wherever they're due.
+pub fn apply(needs: [Wanted], taken: Taken) -> List<Wanted> {
+  readers = readers_of(needs.map(plain => plain.item))
+  needs.map(plain => {
+    file = plain.item.file() else return plain
+    due = common_to(readers[(plain.item.stand, file)], file, taken) else return plain
+    Wanted { item: plain.item, fingerprint: due.fingerprint, has_bowings: true }
+  })
 }

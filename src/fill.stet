@@ -68,9 +68,15 @@ fn stage(top: io.Folder, wanted: Wanted, library_folder: Path) {
       and fingerprint(staged) == wanted.fingerprint
   }
 
-  bytes = folders.bytes_of(wanted.item, library_folder)
+  bytes = if wanted.has_bowings {
+    top.read(folders.bowings_path(wanted.fingerprint))
+  } else {
+    folders.bytes_of(wanted.item, library_folder)
+  }
+
   if fingerprint(bytes) != wanted.fingerprint {
-    fail Interrupted { reason: "{wanted.item.label()} changed in the library" }
+    mishap = if wanted.has_bowings { "has damaged bowings" } else { "changed in the library" }
+    fail Interrupted { reason: "{wanted.item.label()} {mishap}" }
   }
 
   top.save(incoming_path, bytes)

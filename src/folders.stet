@@ -2,6 +2,7 @@
 import io
 import json
 import unicode { name_key }
+import ./bowings
 import ./concert { max_name_bytes }
 import ./contents { Item, LibraryFile }
 import ./library
@@ -93,12 +94,31 @@ fn needs_of(items: [Item], library_folder: Path, known: Record) -> List<Wanted> 
   needs
 }
 
+// Bowings that can't be read are as good as lost, whatever the reason.
+pub fn has_whole_bowings(folders: io.Folder, contents: Fingerprint) -> Bool {
+  bytes = folders.read(bowings_path(contents)) catch _ { return false }
+  fingerprint(bytes) == contents
+}
+
+// The library's file never stands in for bowings that are due.
+fn check_bowings(folders: io.Folder, needs: [Wanted]) {
+  bowed = needs.filter(wanted => wanted.has_bowings)
+  due = Set.of(bowed.map(wanted => (wanted.item.label(), wanted.fingerprint))).keys()
+  lost = due.filter(((_, contents)) => not has_whole_bowings(folders, contents))
+  if lost.is_empty() { return }
+
+  labels = Set.of(lost.map(((label, _)) => label)).keys().join(", ")
+  fail Obstacle {
+    message: "the bowings for {labels} are lost or damaged. Take them again, or drop them",
+  }
+}
+
 pub fn read_record(folders: io.Folder) -> Record {
   saved = folders.read(record_path) catch io.Error { reason: :missing, .. } { return Record.new() }
   json.decode_saved<Record>(saved) catch e {
     fail Obstacle {
       message: "{folders.name_of(record_path)} can't be read ({e}). Restore it, or remove it to "
-        + "treat every copy as marked",
+        + "treat every copy as marked and forget any bowings",
     }
   }
 }
@@ -192,7 +212,8 @@ pub fn survey(folders: io.Folder, items: [Item], library_folder: Path) -> Survey
   }
 
   var known = read_record(folders), found = Found {}
-  needs = needs_of(items, library_folder, known)
+  needs = bowings.apply(needs_of(items, library_folder, known), known.bowings)
+  check_bowings(folders, needs)
   for wanted in needs { known.introduce(wanted.item) }
   for stand in known.stand_names() {
     invariant every held in found.held { was_examined(held, known) }

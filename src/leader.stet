@@ -100,6 +100,7 @@ pub fn take_bowings(path: Path, desk: Desk) -> Verdicts {
 
     owners = readers.map(reader => owner(file, reader))
     is_same = owners.all(each => known.bowings.get(each)?.fingerprint == held.fingerprint)
+      and folders.has_whole_bowings(top, held.fingerprint)
     by_file[file] = if is_same { :unchanged } else { :taken }
     known.set_bowings(owners, Bowings { fingerprint: held.fingerprint })
     sources.push(held)

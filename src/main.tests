@@ -1490,3 +1490,108 @@ test "bowings refuses what the concert lacks, and folders that have no record" w
     expect not main_host().edit_disk(disk => disk.is_folder("nowhere"))
   })
 }
+
+// Starts with the folders filled, and Bea's bowings for Egmont taken since.
+fn with_beas_bowings(text: Str, scene: fn()) {
+  with_strings(text, () => {
+    write_file(beas_copy, "bowed")
+    expect bowings(beas_egmont) == verdict("taken", true)
+    scene()
+  })
+}
+
+const clean_violin = "Egmont/Henle/Violin 1.pdf"
+const clean_cello = "Egmont/Henle/Cello and Bass.pdf"
+
+test "a fill hands bowings to the section, and later ones replace them" with scenarios {
+  with_beas_bowings(string_desks + egmont, () => {
+    for bowed in ["bowed", "bowed again"] {
+      write_file(beas_copy, bowed)
+      _ = bowings(beas_egmont)
+      expect changes_by("fill", string_desks + egmont) == """
+        Violin desk 2
+          replace  01 Egmont [Henle] Violin 1.pdf (with bowings)
+
+        Violin desk 3
+          replace  01 Egmont [Henle] Violin 1.pdf (with bowings)
+
+        2 changes made.
+        """
+      expect read_file(cals_copy) == bowed
+      expect read_file("library/{clean_violin}") == clean_violin
+    }
+  })
+}
+
+test "bowings outlast the leader's copy and another concert, and reach a new desk" with scenarios {
+  with_beas_bowings(strings, () => {
+    remove_file(beas_copy)
+    _ = changes_by("fill", string_desks + durand_bolero)
+    expect changes_by("fill", "stand Extra\n Eve: Violin\n Ivo: Violin 1\n{egmont}")
+      .contains("add  01 {egmont_violin} (with bowings)")
+    expect read_file("folders/Extra/01 {egmont_violin}") == "bowed"
+  })
+}
+
+const mixed_desk = "stand Mixed\n Ida: Cello\n Jo: Double Bass\n"
+
+test "a stand that two sections share only gets bowings that both have" with scenarios {
+  concert = string_desks + mixed_desk + egmont
+  with_strings(concert, () => {
+    for (stand, bowed, due) in [
+      ("Cello desk 1", "Fay's", ["Fay's", clean_cello]),
+      ("Basses", "Hal's", ["Fay's", clean_cello]),
+      ("Basses", "Fay's", ["Fay's", "Fay's"]),
+      ("Mixed", "Ida's", ["Ida's", "Ida's"]),
+    ] {
+      write_file("folders/{stand}/01 {egmont_cello}", bowed)
+      expect bowings("'{stand}'").stdout.contains("taken")
+      plan_and_fill(concert)
+      expect read_file("folders/Cello desk 2/01 {egmont_cello}") == due[0]
+      expect read_file("folders/Mixed/01 {egmont_cello}") == due[1]
+    }
+
+    plan_and_fill("{string_desks}stand More basses\n Kit: Double Bass\n{egmont}")
+    expect read_file("folders/More basses/01 {egmont_cello}") == "Ida's"
+  })
+}
+
+test "a section that has the stand for another performance reads the file there too"
+    with scenarios {
+  concert = "{string_desks}{egmont}{egmont}stand Cello desk 2\n Gus: Double Bass\n"
+  with_strings(concert, () => {
+    write_file("folders/Cello desk 1/01 {egmont_cello}", "Fay's")
+    _ = bowings("'Cello desk 1'")
+    _ = changes_by("fill", concert)
+    expect read_file("folders/Cello desk 2/{each("01", "02")} {egmont_cello}") == clean_cello
+  })
+}
+
+fn kept_bowings() -> List<Text> {
+  every_file().keys().filter(path => path.starts_with("folders/.stands/bowings-"))
+}
+
+const lost_bowings =
+  "the bowings for {egmont_violin} are lost or damaged. " + "Take them again, or drop them"
+
+test "bowings that are lost or damaged stop a fill until they're taken again" with scenarios {
+  with_beas_bowings(strings, () => {
+    if each(false, true) { _ = changes_by("fill", strings) }
+    for path in kept_bowings() {
+      if each(false, true) { remove_file(path) } else { write_file(path, "bowel") }
+    }
+
+    before = every_file()
+    for command in ["plan", "fill"] {
+      expect run_command("{command} concert library folders") == refused(lost_bowings)
+    }
+
+    expect every_file() == before
+    _ = changes_by("plan", string_desks + durand_bolero)  // They aren't due in this one.
+
+    write_file("concert", strings)
+    expect bowings(beas_egmont) == verdict("taken", true)
+    _ = changes_by("fill", strings)
+    expect read_file(cals_copy) == "bowed"
+  })
+}

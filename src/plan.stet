@@ -7,7 +7,8 @@ part proofs/plan
 // A hash of a file's bytes.
 pub type Fingerprint = Text
 
-pub data Wanted { item: Item, fingerprint: Fingerprint }
+// `fingerprint` is that of a fresh copy: the bowings' if any are due, or else the library's file's.
+pub data Wanted { item: Item, fingerprint: Fingerprint, has_bowings: Bool = false }
 
 // A file that's in a stand's folder now, or set aside there.
 pub data Held {

@@ -114,6 +114,11 @@ fn row(action: Str, name: Str, notes: [Text] = []) -> List<Text> {
   if notes.is_empty() { [action, name] } else { [action, "{name} ({notes.join("; ")})"] }
 }
 
+fn fresh_row(action: Str, wanted: Wanted) -> List<Text> {
+  notes: List<Text> = if wanted.has_bowings { ["with bowings"] } else { [] }
+  row(action, wanted.item.file_name(), notes)
+}
+
 // The stand that a step is listed under, and its line. A clean copy that's kept doesn't have one,
 // and nor does a copy that stays aside.
 fn step_row(step: Step) -> (Text, List<Text>)? {
@@ -126,8 +131,8 @@ fn step_row(step: Step) -> (Text, List<Text>)? {
       notes = marking_note(held, wanted) + ["from {folders.path_of(held)}"]
       (wanted.item.stand, row("move in", wanted.item.file_name(), notes))
     }
-    :replace(_, wanted) => (wanted.item.stand, row("replace", wanted.item.file_name()))
-    :add(wanted) => (wanted.item.stand, row("add", wanted.item.file_name()))
+    :replace(_, wanted) => (wanted.item.stand, fresh_row("replace", wanted))
+    :add(wanted) => (wanted.item.stand, fresh_row("add", wanted))
     :set_aside(held) =>
       (held.stand, row("set aside", held.name, [if held.is_empty { "empty" } else { "marked" }]))
     :leave_aside(_) => none
