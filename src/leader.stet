@@ -4,7 +4,7 @@
 // saving the record changes all the old ones for the new at once.
 import io
 import unicode { name_key }
-import ./bowings { Bowings, owner }
+import ./bowings { owner }
 import ./contents { Item, LibraryFile, Reader }
 import ./folders { Obstacle, bowings_path, path_of, record_path }
 import ./plan { Held }
@@ -102,7 +102,7 @@ pub fn take_bowings(path: Path, desk: Desk) -> Verdicts {
     is_same = owners.all(each => known.bowings.get(each)?.fingerprint == held.fingerprint)
       and folders.has_whole_bowings(top, held.fingerprint)
     by_file[file] = if is_same { :unchanged } else { :taken }
-    known.set_bowings(owners, Bowings { fingerprint: held.fingerprint })
+    known.take_bowings(held, owners)
     sources.push(held)
   }
 

@@ -1595,3 +1595,58 @@ test "bowings that are lost or damaged stop a fill until they're taken again" wi
     expect read_file(cals_copy) == "bowed"
   })
 }
+
+// What a fill says in brackets about a marked copy of Egmont's violin part that ends up on a stand.
+fn note_on(stand: Str, changes: Str) -> Text {
+  found = changes.split_text("\n\n").first_where(text => text.starts_with("{stand}\n"))
+  rows = found else return ""
+  note = rows.cut_text("{egmont_violin} (").1 else return ""
+  note.cut(')').0.cut_text("; from").0
+}
+
+const lacking = "marked; lacks the latest bowings"
+
+test "a marked copy lacks the latest bowings unless it began as them or gave them" with scenarios {
+  with_beas_bowings(strings, () => {
+    write_file("folders/Violin desk 3/01 {egmont_violin}", "Dan's cues")
+    _ = changes_by("fill", strings)
+    write_file(beas_copy, "bowed, with fingerings")
+    write_file(cals_copy, "bowed, with Cal's cues")
+    write_file("library/{clean_violin}", "corrected")
+
+    // Each copy's past goes with it.
+    var concert = strings
+    match each("stays", "is renamed", "follows", "is set aside") {
+      "is renamed" => concert = string_desks + durand_bolero + egmont
+      "follows" => _ = changes_by("fill", strings.replace("Violin desk", "Desk"))
+      "is set aside" => _ = changes_by("fill", string_desks + durand_bolero)
+      else => {}
+    }
+
+    changes = changes_by("fill", concert)
+    expect [1, 2, 3].map(desk => note_on("Violin desk {desk}", changes))
+      == ["marked", "marked", lacking]
+
+    _ = bowings("'Violin desk 3'")
+    write_file("folders/Violin desk 3/0{Int(concert != strings) + 1} {egmont_violin}", "more cues")
+    later = changes_by("fill", concert)
+    expect [1, 2, 3].map(desk => note_on("Violin desk {desk}", later))
+      == [lacking, lacking, "marked"]
+  })
+}
+
+test "a copy that began as bowings which were put in the library doesn't lack them" with scenarios {
+  with_beas_bowings(strings, () => {
+    write_file(beas_copy, "rebowed")
+    write_file("library/{clean_violin}", "rebowed")
+    remove_file("folders/.stands/record.json")
+    remove_file(cals_copy)
+    _ = changes_by("fill", strings)
+    write_file(cals_copy, "rebowed, with Cal's cues")
+
+    expect bowings(beas_egmont) == verdict("taken", true)
+    changes = changes_by("fill", strings)
+    expect note_on("Violin desk 2", changes) == "marked"
+    expect note_on("Violin desk 3", changes) == lacking
+  })
+}

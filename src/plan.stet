@@ -19,8 +19,9 @@ pub data Held {
   fingerprint: Fingerprint,
   is_marked: Bool,
   is_empty: Bool = false,
-  players: List<Text> = [],       // Who last read from it.
-  original: Fingerprint? = none,  // What it was when it was handed out, if that's known.
+  players: List<Text> = [],         // Who last read from it.
+  original: Fingerprint? = none,    // What it was when it was handed out, if that's known.
+  bowings: List<Fingerprint> = [],  // Those that it began as, or that were taken from it.
 }
 
 pub type Step =

@@ -8,31 +8,41 @@ import sha256
 import unicode { name_key }
 import ./bowings { Bowings, Owner, Taken }
 import ./contents { Item }
-import ./plan { Fingerprint, Held, Step }
+import ./plan { Fingerprint, Held, Step, Wanted }
 
-// Who last read from a copy, and what it was when it was handed out.
-data History { players: List<Text>, original: Fingerprint? }
+// What's known of a copy's past. The fields mean what `Held`'s do.
+data History { players: List<Text>, original: Fingerprint?, bowings: List<Fingerprint> = [] }
+
+fn past_of(held: Held) -> History {
+  History { players: held.players, original: held.original, bowings: held.bowings }
+}
+
+fn fresh_history(wanted: Wanted) -> History {
+  bowings: List<Fingerprint> = if wanted.has_bowings { [wanted.fingerprint] } else { [] }
+  History { players: wanted.item.players(), original: wanted.fingerprint, bowings }
+}
 
 // Each copy has its own history: by its name in the folder, where a piece that's played twice has
-// two, and by its contents once it's set aside. `players` and `original` are those of the latest
-// copy in the folder, and stand in for a copy that has none.
+// two, and by its contents once it's set aside. `players`, `original` and `bowings` are those of
+// the latest copy in the folder, and stand in for a copy that has none.
 data Entry {
   handed_out: List<Fingerprint> = [],
   found_marked: List<Fingerprint> = [],
   players: List<Text> = [],
   original: Fingerprint? = none,
+  bowings: List<Fingerprint> = [],
   set_aside: Map<Fingerprint, History> = Map(),
   in_folder: Map<Text, History> = Map(),
 }
 
 fn Entry.history_of(self, name: Str, contents: Fingerprint, is_aside: Bool) -> History {
   own = if is_aside { @set_aside.get(contents) } else { @in_folder.get(name) }
-  own else History { players: @players, original: @original }
+  own else History { players: @players, original: @original, bowings: @bowings }
 }
 
-fn Entry.note_in_folder(edit self, item: Item, original: Fingerprint?) {
-  (@players, @original) = (item.players(), original)
-  @in_folder[item.file_name()] = History { players: item.players(), original }
+fn Entry.note_in_folder(edit self, name: Str, history: History) {
+  (@players, @original, @bowings) = (history.players, history.original, history.bowings)
+  @in_folder[name] = history
 }
 
 // The entries are by stand, and then by label.
@@ -124,6 +134,7 @@ pub fn Record.describe(
     is_empty: bytes.is_empty(),
     players: history?.players else [],
     original: history?.original,
+    bowings: history?.bowings else [],
   }
 }
 
@@ -177,10 +188,18 @@ pub fn Record.note(edit self, step: Step) {
     :add(wanted) | :replace(_, wanted) => {
       edit entry = @entry_for(wanted.item.stand, wanted.item.label())
       entry.handed_out.push_unique(wanted.fingerprint)
-      entry.note_in_folder(wanted.item, wanted.fingerprint)
+      entry.note_in_folder(wanted.item.file_name(), fresh_history(wanted))
     }
     :keep(held, wanted) | :move(held, wanted) => {
-      @entry_for(wanted.item.stand, wanted.item.label()).note_in_folder(wanted.item, held.original)
+      // A clean copy is the same as a fresh one, whatever an unfinished fill recorded for it.
+      history = if held.is_marked {
+        History { ..past_of(held), players: wanted.item.players() }
+      } else {
+        fresh_history(wanted)
+      }
+
+      @entry_for(wanted.item.stand, wanted.item.label())
+        .note_in_folder(wanted.item.file_name(), history)
       if held.is_marked {
         // Which stand it ends up on depends on whether the fill is cut short.
         @note_marked(held.stand, held.label, held.fingerprint)
@@ -188,17 +207,21 @@ pub fn Record.note(edit self, step: Step) {
       }
     }
     :set_aside(held) | :leave_aside(held) => {
-      @entry_for(held.stand, held.label).set_aside[held.fingerprint] = History {
-        players: held.players,
-        original: held.original,
-      }
-
+      @entry_for(held.stand, held.label).set_aside[held.fingerprint] = past_of(held)
       @note_marked(held.stand, held.label, held.fingerprint)
     }
     :remove(_) => {}
   }
 }
 
-pub fn Record.set_bowings(edit self, owners: [Owner], latest: Bowings) {
-  for owner in owners { @bowings[owner] = latest }
+// The marked copy's present bytes become these owners' bowings.
+pub fn Record.take_bowings(edit self, source: Held, owners: [Owner]) {
+  for owner in owners {
+    @bowings[owner] = Bowings { fingerprint: source.fingerprint }
+  }
+
+  var history = past_of(source)
+  history.bowings.push_unique(source.fingerprint)
+  @entry_for(source.stand, source.label).note_in_folder(source.name, history)
+  @note_marked(source.stand, source.label, source.fingerprint)
 }

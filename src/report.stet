@@ -101,9 +101,14 @@ pub fn preview(program: [AssignedPiece], items: [Item]) -> Text {
   join_sections(stands + [coverage(program)])
 }
 
-// A copy that's the same as the library's file may count as marked, but it would be odd to say so.
+// A copy that's the same as a fresh one may count as marked, but it would be odd to say so.
 fn marking_note(held: Held, wanted: Wanted) -> List<Text> {
   if held.fingerprint == wanted.fingerprint { return [] }
+  if wanted.has_bowings {
+    has_latest = held.bowings.has(wanted.fingerprint) or held.original == wanted.fingerprint
+    return if has_latest { ["marked"] } else { ["marked", "lacks the latest bowings"] }
+  }
+
   is_outdated = wanted.item.content is :file(_)
     and held.original is some(original)
     and original != wanted.fingerprint
