@@ -1,12 +1,13 @@
 // Says whose a leader's bowings are, and which stands are due them.
 import ./contents { Item, LibraryFile, Reader }
 import ./part { Section }
-import ./plan { Fingerprint, Wanted }
+import ./plan { Bowed, Fingerprint, Wanted }
 
 // Bowings belong to one file of one edition, for one section.
 pub data Owner { file: LibraryFile, section: Section }
 
-pub data Bowings { fingerprint: Fingerprint }
+// `made_on` is the fingerprint of the library's file that the leader's copy went back to.
+pub data Bowings { fingerprint: Fingerprint, made_on: Fingerprint }
 
 // The bowings that were last taken, and haven't been dropped.
 pub type Taken = Map<Owner, Bowings>
@@ -40,6 +41,7 @@ pub fn apply(needs: [Wanted], taken: Taken) -> List<Wanted> {
   needs.map(plain => {
     file = plain.item.file() else return plain
     due = common_to(readers[(plain.item.stand, file)], file, taken) else return plain
-    Wanted { item: plain.item, fingerprint: due.fingerprint, has_bowings: true }
+    bowed = Bowed { made_on: due.made_on, is_outdated: due.made_on != plain.fingerprint }
+    Wanted { item: plain.item, fingerprint: due.fingerprint, bowed }
   })
 }

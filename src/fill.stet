@@ -68,14 +68,14 @@ fn stage(top: io.Folder, wanted: Wanted, library_folder: Path) {
       and fingerprint(staged) == wanted.fingerprint
   }
 
-  bytes = if wanted.has_bowings {
+  bytes = if wanted.has_bowings() {
     top.read(folders.bowings_path(wanted.fingerprint))
   } else {
     folders.bytes_of(wanted.item, library_folder)
   }
 
   if fingerprint(bytes) != wanted.fingerprint {
-    mishap = if wanted.has_bowings { "has damaged bowings" } else { "changed in the library" }
+    mishap = if wanted.has_bowings() { "has damaged bowings" } else { "changed in the library" }
     fail Interrupted { reason: "{wanted.item.label()} {mishap}" }
   }
 

@@ -102,7 +102,7 @@ pub fn has_whole_bowings(folders: io.Folder, contents: Fingerprint) -> Bool {
 
 // The library's file never stands in for bowings that are due.
 fn check_bowings(folders: io.Folder, needs: [Wanted]) {
-  bowed = needs.filter(wanted => wanted.has_bowings)
+  bowed = needs.filter(wanted => wanted.has_bowings())
   due = Set.of(bowed.map(wanted => (wanted.item.label(), wanted.fingerprint))).keys()
   lost = due.filter(((_, contents)) => not has_whole_bowings(folders, contents))
   if lost.is_empty() { return }

@@ -4,10 +4,11 @@
 // saving the record changes all the old ones for the new at once.
 import io
 import unicode { name_key }
-import ./bowings { owner }
+import ./bowings { Bowings, owner }
 import ./contents { Item, LibraryFile, Reader }
 import ./folders { Obstacle, bowings_path, path_of, record_path }
-import ./plan { Held }
+import ./library
+import ./plan { Fingerprint, Held }
 import ./record { Record, fingerprint }
 
 // The leader's files in concert order, and who reads each of them on her stand.
@@ -66,6 +67,19 @@ fn earliest_marked(held: [Held], label: Str) -> Held? {
     .min_by(existing => position_key(existing.name))
 }
 
+// The library's file that these markings were made on. Taking the same ones again doesn't change
+// it.
+fn origin_of(held: Held, file: LibraryFile, known: Record, library_folder: Path) -> Fingerprint {
+  for earlier_owner, earlier in known.bowings {
+    if earlier_owner.file == file and earlier.fingerprint == held.fingerprint {
+      return earlier.made_on
+    }
+  }
+
+  held.original
+    else fingerprint(library.read_file(library_folder, file.piece, file.edition, file.name))
+}
+
 fn keep(top: io.Folder, held: Held) {
   bytes = top.read(path_of(held))
   if fingerprint(bytes) != held.fingerprint {
@@ -84,7 +98,7 @@ fn save(top: io.Folder, sources: [Held], known: Record) {
   }
 }
 
-pub fn take_bowings(path: Path, desk: Desk) -> Verdicts {
+pub fn take_bowings(path: Path, desk: Desk, library_folder: Path) -> Verdicts {
   top = open(path)
   _lock = top.lock()
   var known = record_in(top)
@@ -102,7 +116,8 @@ pub fn take_bowings(path: Path, desk: Desk) -> Verdicts {
     is_same = owners.all(each => known.bowings.get(each)?.fingerprint == held.fingerprint)
       and folders.has_whole_bowings(top, held.fingerprint)
     by_file[file] = if is_same { :unchanged } else { :taken }
-    known.take_bowings(held, owners)
+    made_on = origin_of(held, file, known, library_folder)
+    known.take_bowings(owners, Bowings { fingerprint: held.fingerprint, made_on }, held)
     sources.push(held)
   }
 

@@ -154,7 +154,7 @@ fn pass_bowings(
   check_apart(library_folder, stand_folders)
   items = contents.items_of(read_program(concert_file, library_folder))
   desk = leader.find_desk(items, stand, options.piece)
-  Outcome { text: report.bowings(leader.take_bowings(stand_folders, desk)) }
+  Outcome { text: report.bowings(leader.take_bowings(stand_folders, desk, library_folder)) }
 }
 
 fn run(command: Command) -> Outcome {

@@ -1650,3 +1650,45 @@ test "a copy that began as bowings which were put in the library doesn't lack th
     expect note_on("Violin desk 3", changes) == lacking
   })
 }
+
+const outdated = "Bowings made before the library's file changed\n  {egmont_violin}"
+
+test "bowings stay in use after a correction, and are listed once while they're due"
+    with scenarios {
+  with_strings(strings, () => {
+    write_file(beas_copy, "bowed")
+    is_taken_first = each(true, false)
+    if is_taken_first { _ = bowings(beas_egmont) }
+    write_file("library/{clean_violin}", "corrected")
+    _ = bowings(beas_egmont)
+
+    expect changes_by("fill", strings + egmont).ends_with("8 changes made.\n\n{outdated}")
+    expect read_file(cals_copy) == "bowed"
+    expect changes_by("plan", strings + egmont) == "The folders are up to date.\n\n{outdated}"
+    expect not changes_by("plan", string_desks + durand_bolero).contains("Bowings")
+
+    // Bowings that are added to these were made on the old file too.
+    write_file(cals_copy, "bowed, and revised by Cal")
+    _ = bowings("'Violin desk 2'")
+    expect changes_by("fill", strings).ends_with(outdated)
+
+    write_file("library/{clean_violin}", clean_violin)
+    expect not changes_by("plan", strings).contains("changed")
+  })
+}
+
+test "bowings from a copy whose past was lost count as made on the library's file of that day"
+    with scenarios {
+  with_strings(strings, () => {
+    write_file(beas_copy, "bowed")
+    remove_file("folders/.stands/record.json")
+    _ = changes_by("fill", strings)
+    _ = bowings(beas_egmont)
+    expect not changes_by("plan", strings).contains("changed")
+
+    write_file("library/{clean_violin}", "corrected")
+    write_file(beas_copy, each("bowed", "bowed again"))
+    _ = bowings(beas_egmont)
+    expect changes_by("plan", strings).ends_with(outdated)
+  })
+}

@@ -8,7 +8,15 @@ part proofs/plan
 pub type Fingerprint = Text
 
 // `fingerprint` is that of a fresh copy: the bowings' if any are due, or else the library's file's.
-pub data Wanted { item: Item, fingerprint: Fingerprint, has_bowings: Bool = false }
+pub data Wanted { item: Item, fingerprint: Fingerprint, bowed: Bowed? = none }
+
+// What a plan has to know of the bowings that are due.
+pub data Bowed {
+  made_on: Fingerprint,
+  is_outdated: Bool,  // The library's file is no longer that one.
+}
+
+pub fn Wanted.has_bowings(self) -> Bool { @bowed is not none }
 
 // A file that's in a stand's folder now, or set aside there.
 pub data Held {
@@ -20,7 +28,7 @@ pub data Held {
   is_marked: Bool,
   is_empty: Bool = false,
   players: List<Text> = [],         // Who last read from it.
-  original: Fingerprint? = none,    // What it was when it was handed out, if that's known.
+  original: Fingerprint? = none,    // The library's file that it goes back to, if that's known.
   bowings: List<Fingerprint> = [],  // Those that it began as, or that were taken from it.
 }
 

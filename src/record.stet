@@ -18,8 +18,9 @@ fn past_of(held: Held) -> History {
 }
 
 fn fresh_history(wanted: Wanted) -> History {
-  bowings: List<Fingerprint> = if wanted.has_bowings { [wanted.fingerprint] } else { [] }
-  History { players: wanted.item.players(), original: wanted.fingerprint, bowings }
+  bowings: List<Fingerprint> = if wanted.has_bowings() { [wanted.fingerprint] } else { [] }
+  original = wanted.bowed?.made_on else wanted.fingerprint
+  History { players: wanted.item.players(), original, bowings }
 }
 
 // Each copy has its own history: by its name in the folder, where a piece that's played twice has
@@ -214,14 +215,12 @@ pub fn Record.note(edit self, step: Step) {
   }
 }
 
-// The marked copy's present bytes become these owners' bowings.
-pub fn Record.take_bowings(edit self, source: Held, owners: [Owner]) {
-  for owner in owners {
-    @bowings[owner] = Bowings { fingerprint: source.fingerprint }
-  }
+// Makes these the owners' bowings, and remembers the marked copy that they were taken from.
+pub fn Record.take_bowings(edit self, owners: [Owner], latest: Bowings, source: Held) {
+  for owner in owners { @bowings[owner] = latest }
 
-  var history = past_of(source)
-  history.bowings.push_unique(source.fingerprint)
+  var history = History { ..past_of(source), original: source.original else latest.made_on }
+  history.bowings.push_unique(latest.fingerprint)
   @entry_for(source.stand, source.label).note_in_folder(source.name, history)
   @note_marked(source.stand, source.label, source.fingerprint)
 }

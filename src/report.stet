@@ -104,7 +104,7 @@ pub fn preview(program: [AssignedPiece], items: [Item]) -> Text {
 // A copy that's the same as a fresh one may count as marked, but it would be odd to say so.
 fn marking_note(held: Held, wanted: Wanted) -> List<Text> {
   if held.fingerprint == wanted.fingerprint { return [] }
-  if wanted.has_bowings {
+  if wanted.has_bowings() {
     has_latest = held.bowings.has(wanted.fingerprint) or held.original == wanted.fingerprint
     return if has_latest { ["marked"] } else { ["marked", "lacks the latest bowings"] }
   }
@@ -120,7 +120,7 @@ fn row(action: Str, name: Str, notes: [Text] = []) -> List<Text> {
 }
 
 fn fresh_row(action: Str, wanted: Wanted) -> List<Text> {
-  notes: List<Text> = if wanted.has_bowings { ["with bowings"] } else { [] }
+  notes: List<Text> = if wanted.has_bowings() { ["with bowings"] } else { [] }
   row(action, wanted.item.file_name(), notes)
 }
 
@@ -145,6 +145,23 @@ fn step_row(step: Step) -> (Text, List<Text>)? {
   }
 }
 
+fn outdated_bowings(steps: [Step]) -> Text {
+  labels = steps.filter_map(step => match step {
+    :keep(_, wanted)
+      | :move(_, wanted)
+      | :replace(_, wanted)
+      | :add(wanted) => if wanted.bowed?.is_outdated == true {
+        some(wanted.item.label())
+      } else {
+        none
+      }
+    :set_aside(_) | :leave_aside(_) | :remove(_) => none
+  })
+
+  files = Set.of(labels).keys()
+  section("Bowings made before the library's file changed", files.map(label => [label]))
+}
+
 fn changes(survey: Survey, state: Str) -> Text {
   stands = survey.steps.filter_map(step => step_row(step)).group_by(((stand, _)) => copy stand)
   count = survey.steps.count(step => step is not :keep(_, _) | :leave_aside(_))
@@ -157,6 +174,7 @@ fn changes(survey: Survey, state: Str) -> Text {
   join_sections(
     stands.map((stand, rows) => section(stand, rows.map(((_, cells)) => cells)))
       + [section("Other files, left alone", survey.strangers.map(path => [path])), "{summary}\n"]
+      + [outdated_bowings(survey.steps)]
   )
 }
 
