@@ -1,4 +1,4 @@
-// Takes the bowings from a leader's stand. No copy changes here.
+// Takes or drops the bowings of a leader's stand. No copy changes here.
 //
 // Bowings are kept under their own fingerprint, and only count once the record names them. So
 // saving the record changes all the old ones for the new at once.
@@ -18,6 +18,8 @@ pub table Verdict | word: Str    | is_change: Bool {
   taken           | "taken"      | true
   unchanged       | "unchanged"  | false
   not_marked      | "not marked" | false
+  dropped         | "dropped"    | true
+  none_to_drop    | "none"       | false
 }
 
 pub data Verdicts { stand: Text, by_file: Map<LibraryFile, Verdict> }
@@ -113,7 +115,7 @@ pub fn take_bowings(path: Path, desk: Desk, library_folder: Path) -> Verdicts {
     }
 
     owners = readers.map(reader => owner(file, reader))
-    is_same = owners.all(each => known.bowings.get(each)?.fingerprint == held.fingerprint)
+    is_same = owners.all(one => known.bowings.get(one)?.fingerprint == held.fingerprint)
       and folders.has_whole_bowings(top, held.fingerprint)
     by_file[file] = if is_same { :unchanged } else { :taken }
     made_on = origin_of(held, file, known, library_folder)
@@ -123,4 +125,18 @@ pub fn take_bowings(path: Path, desk: Desk, library_folder: Path) -> Verdicts {
 
   save(top, sources, known)
   Verdicts { stand, by_file }
+}
+
+pub fn drop_bowings(path: Path, desk: Desk) -> Verdicts {
+  top = open(path)
+  _lock = top.lock()
+  var known = record_in(top), by_file = Map<LibraryFile, Verdict>()
+  for file, readers in desk.files {
+    owners = readers.map(reader => owner(file, reader))
+    by_file[file] = if owners.any(one => known.bowings.has(one)) { :dropped } else { :none_to_drop }
+    known.drop_bowings(owners)
+  }
+
+  save(top, [], known)
+  Verdicts { stand: known.folder_name(desk.stand), by_file }
 }

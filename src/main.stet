@@ -23,6 +23,7 @@ type Command =
 
 data BowingOptions {
   piece: Text?,  // only this piece
+  drop: Bool,    // withdraw the bowings instead
 }
 
 Command is cli.Cli
@@ -154,7 +155,13 @@ fn pass_bowings(
   check_apart(library_folder, stand_folders)
   items = contents.items_of(read_program(concert_file, library_folder))
   desk = leader.find_desk(items, stand, options.piece)
-  Outcome { text: report.bowings(leader.take_bowings(stand_folders, desk, library_folder)) }
+  verdicts = if options.drop {
+    leader.drop_bowings(stand_folders, desk)
+  } else {
+    leader.take_bowings(stand_folders, desk, library_folder)
+  }
+
+  Outcome { text: report.bowings(verdicts) }
 }
 
 fn run(command: Command) -> Outcome {

@@ -1574,7 +1574,8 @@ fn kept_bowings() -> List<Text> {
 const lost_bowings =
   "the bowings for {egmont_violin} are lost or damaged. " + "Take them again, or drop them"
 
-test "bowings that are lost or damaged stop a fill until they're taken again" with scenarios {
+test "bowings that are lost or damaged stop a fill until they're taken again or dropped"
+    with scenarios {
   with_beas_bowings(strings, () => {
     if each(false, true) { _ = changes_by("fill", strings) }
     for path in kept_bowings() {
@@ -1590,9 +1591,10 @@ test "bowings that are lost or damaged stop a fill until they're taken again" wi
     _ = changes_by("plan", string_desks + durand_bolero)  // They aren't due in this one.
 
     write_file("concert", strings)
-    expect bowings(beas_egmont) == verdict("taken", true)
+    (option, word, due) = each(("", "taken", "bowed"), ("--drop", "dropped", clean_violin))
+    expect bowings("{beas_egmont} {option}") == verdict(word, true)
     _ = changes_by("fill", strings)
-    expect read_file(cals_copy) == "bowed"
+    expect read_file(cals_copy) == due
   })
 }
 
@@ -1690,5 +1692,156 @@ test "bowings from a copy whose past was lost count as made on the library's fil
     write_file(beas_copy, each("bowed", "bowed again"))
     _ = bowings(beas_egmont)
     expect changes_by("plan", strings).ends_with(outdated)
+  })
+}
+
+test "dropping bowings leaves other sections', and isn't taken for a correction" with scenarios {
+  with_beas_bowings(strings, () => {
+    for stand in ["Cello desk 1", "Basses"] {
+      write_file("folders/{stand}/01 {egmont_cello}", "bowed at {stand}")
+      _ = bowings("'{stand}'")
+    }
+
+    _ = changes_by("fill", strings)
+    write_file(cals_copy, "bowed, with Cal's cues")
+    expect bowings("{beas_egmont} --drop") == verdict("dropped", true)
+    expect bowings("{beas_egmont} --drop") == verdict("none", false)
+    _ = bowings("--drop Basses")
+
+    changes = changes_by("fill", strings)
+    expect note_on("Violin desk 1", changes) == "marked"
+    expect note_on("Violin desk 2", changes) == "marked"
+    expect read_file("folders/Violin desk 3/01 {egmont_violin}") == clean_violin
+    expect read_file("folders/Cello desk 2/01 {egmont_cello}") == "bowed at Cello desk 1"
+  })
+}
+
+test "a week of bowings, corrections and changes of edition" with scenarios {
+  with_strings(strings, () => {
+    fill_command = "fill concert library folders"
+    write_file(beas_copy, "Egmont, bowed by Bea")
+    write_file("folders/Violin desk 1/02 Bolero [Durand] Violin 1.pdf", "Bolero, half bowed by Bea")
+    expect bowings("'violin desk 1' --piece egmont") == verdict("taken", true)
+
+    write_file("folders/Cello desk 1/02 Bolero [Durand] Cello and Bass.pdf", "Bolero, bowed by Fay")
+    expect bowings("'Cello desk 1'") == printed("""
+      Cello desk 1
+        not marked  Egmont [Henle] Cello and Bass.pdf
+        taken       Bolero [Durand] Cello and Bass.pdf
+
+      Run fill to update the desks.
+      """)
+
+    write_file(beas_copy, "Egmont, bowed by Bea, with her fingerings")
+    write_file("folders/Violin desk 3/01 {egmont_violin}", "Egmont, with Dan's cues")
+    expect run_command(fill_command) == printed("""
+      Violin desk 1
+        keep  01 Egmont [Henle] Violin 1.pdf (marked)
+        keep  02 Bolero [Durand] Violin 1.pdf (marked)
+
+      Violin desk 2
+        replace  01 Egmont [Henle] Violin 1.pdf (with bowings)
+
+      Violin desk 3
+        keep  01 Egmont [Henle] Violin 1.pdf (marked; lacks the latest bowings)
+
+      Cello desk 2
+        replace  02 Bolero [Durand] Cello and Bass.pdf (with bowings)
+
+      2 changes made.
+
+      No shortages.
+      """)
+    expect read_file(cals_copy) == "Egmont, bowed by Bea"
+
+    larger =
+      strings.replace("Dan: Violin 1a", "Dan: Violin 1a\nstand Violin desk 4\n Eve: Violin 1")
+    write_file("concert", larger.replace("Durand", "Kalmus"))
+    write_file("library/{clean_violin}", "Egmont, corrected")
+    expect run_command(fill_command) == printed("""
+      Violin desk 1
+        set aside  02 Bolero [Durand] Violin 1.pdf (marked)
+        keep       01 Egmont [Henle] Violin 1.pdf (marked)
+        add        02 Bolero [Kalmus] Violin 1.pdf
+
+      Violin desk 2
+        remove  02 Bolero [Durand] Violin 1.pdf
+        add     02 Bolero [Kalmus] Violin 1.pdf
+
+      Violin desk 3
+        remove  02 Bolero [Durand] Violin 1.pdf
+        keep    01 Egmont [Henle] Violin 1.pdf (marked; lacks the latest bowings)
+        add     02 Bolero [Kalmus] Violin 1.pdf
+
+      Cello desk 1
+        set aside  02 Bolero [Durand] Cello and Bass.pdf (marked)
+        add        02 Bolero [Kalmus] Cello and Bass.pdf
+
+      Cello desk 2
+        remove  02 Bolero [Durand] Cello and Bass.pdf
+        add     02 Bolero [Kalmus] Cello and Bass.pdf
+
+      Basses
+        remove  02 Bolero [Durand] Cello and Bass.pdf
+        add     02 Bolero [Kalmus] Cello and Bass.pdf
+
+      Violin desk 4
+        add  01 Egmont [Henle] Violin 1.pdf (with bowings)
+        add  02 Bolero [Kalmus] Violin 1.pdf
+
+      14 changes made.
+
+      Bowings made before the library's file changed
+        Egmont [Henle] Violin 1.pdf
+
+      No shortages.
+      """)
+
+    expect bowings("'Violin desk 1' --drop") == printed("""
+      Violin desk 1
+        dropped  Egmont [Henle] Violin 1.pdf
+        none     Bolero [Kalmus] Violin 1.pdf
+
+      Run fill to update the desks.
+      """)
+
+    write_file("concert", larger)
+    expect run_command(fill_command) == printed("""
+      Violin desk 1
+        remove   02 Bolero [Kalmus] Violin 1.pdf
+        keep     01 Egmont [Henle] Violin 1.pdf (marked; the library's file has changed since)
+        move in  02 Bolero [Durand] Violin 1.pdf (marked; from Violin desk 1/Set aside/02 Bolero [Durand] Violin 1.pdf)
+
+      Violin desk 2
+        remove   02 Bolero [Kalmus] Violin 1.pdf
+        replace  01 Egmont [Henle] Violin 1.pdf
+        add      02 Bolero [Durand] Violin 1.pdf
+
+      Violin desk 3
+        remove  02 Bolero [Kalmus] Violin 1.pdf
+        keep    01 Egmont [Henle] Violin 1.pdf (marked; the library's file has changed since)
+        add     02 Bolero [Durand] Violin 1.pdf
+
+      Cello desk 1
+        remove   02 Bolero [Kalmus] Cello and Bass.pdf
+        move in  02 Bolero [Durand] Cello and Bass.pdf (from Cello desk 1/Set aside/02 Bolero [Durand] Cello and Bass.pdf)
+
+      Cello desk 2
+        remove  02 Bolero [Kalmus] Cello and Bass.pdf
+        add     02 Bolero [Durand] Cello and Bass.pdf (with bowings)
+
+      Basses
+        remove  02 Bolero [Kalmus] Cello and Bass.pdf
+        add     02 Bolero [Durand] Cello and Bass.pdf
+
+      Violin desk 4
+        remove   02 Bolero [Kalmus] Violin 1.pdf
+        replace  01 Egmont [Henle] Violin 1.pdf
+        add      02 Bolero [Durand] Violin 1.pdf
+
+      16 changes made.
+
+      No shortages.
+      """)
   })
 }

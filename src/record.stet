@@ -224,3 +224,7 @@ pub fn Record.take_bowings(edit self, owners: [Owner], latest: Bowings, source: 
   @entry_for(source.stand, source.label).note_in_folder(source.name, history)
   @note_marked(source.stand, source.label, source.fingerprint)
 }
+
+pub fn Record.drop_bowings(edit self, owners: [Owner]) {
+  for owner in owners { _ = @bowings.swap_remove(owner) }
+}
