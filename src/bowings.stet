@@ -6,8 +6,9 @@ import ./plan { Bowed, Fingerprint, Wanted }
 // Bowings belong to one file of one edition, for one section.
 pub data Owner { file: LibraryFile, section: Section }
 
-// `made_on` is the fingerprint of the library's file that the leader's copy went back to.
-pub data Bowings { fingerprint: Fingerprint, made_on: Fingerprint }
+// `made_on` is the fingerprint of the library's file that the leader's copy went back to, and
+// `leaders` are the players who read from that copy.
+pub data Bowings { fingerprint: Fingerprint, made_on: Fingerprint, leaders: List<Text> }
 
 // The bowings that were last taken, and haven't been dropped.
 pub type Taken = Map<Owner, Bowings>
@@ -41,7 +42,12 @@ pub fn apply(needs: [Wanted], taken: Taken) -> List<Wanted> {
   needs.map(plain => {
     file = plain.item.file() else return plain
     due = common_to(readers[(plain.item.stand, file)], file, taken) else return plain
-    bowed = Bowed { made_on: due.made_on, is_outdated: due.made_on != plain.fingerprint }
+    bowed = Bowed {
+      made_on: due.made_on,
+      is_outdated: due.made_on != plain.fingerprint,
+      is_for_leader: plain.is_read_by(due.leaders),
+    }
+
     Wanted { item: plain.item, fingerprint: due.fingerprint, bowed }
   })
 }

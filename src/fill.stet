@@ -7,7 +7,7 @@ import io
 import ./contents { Item }
 import ./folders { Survey, aside_folder, path_of, place_of, record_path }
 import ./plan { Fingerprint, Held, Step, Wanted, copy_in }
-import ./record { Record, finds_marked, fingerprint, hands_out }
+import ./record { Record, finds_marked, fingerprint, hands_out, passes_on }
 
 const own_folder = ".stands"
 pub const incoming_path = ".stands/incoming"
@@ -149,6 +149,17 @@ fn sync_earlier_work(top: io.Folder, known: Record) {
   top.sync_all(possible.filter(folder => top.exists(folder)))
 }
 
+spec fn stays_marked(
+  known: Record,
+  steps: [Step],
+  stand: Text,
+  label: Text,
+  contents: Fingerprint,
+) -> Bool {
+  known.was_found_marked(stand, label, contents)
+    and every step in steps { not passes_on(step, stand, label, contents) }
+}
+
 // The record as it has to be saved before these steps are taken.
 fn record_for(survey: Survey) -> Record {
   claim every stand: Text, label: Text, contents: Fingerprint {
@@ -159,11 +170,30 @@ fn record_for(survey: Survey) -> Record {
 
   claim every stand: Text, label: Text, contents: Fingerprint {
     result.was_found_marked(stand, label, contents)
-      == (survey.record.was_found_marked(stand, label, contents)
+      == (stays_marked(survey.record, survey.steps, stand, label, contents)
         or any step in survey.steps { finds_marked(step, stand, label, contents) })
   }
 
+  // No marked copy comes to count as clean, whether or not its step is taken.
+  claim every step in survey.steps {
+    if step is :keep(held, _) | :move(held, _) | :set_aside(held) | :leave_aside(held)
+        and held.is_marked {
+      result.was_found_marked(held.stand, held.label, held.fingerprint)
+    }
+  }
+
   var known = copy survey.record
+  for at, step in survey.steps {
+    invariant every stand: Text, label: Text, contents: Fingerprint {
+      known.was_handed_out(stand, label, contents)
+          == survey.record.was_handed_out(stand, label, contents)
+        and known.was_found_marked(stand, label, contents)
+          == stays_marked(survey.record, survey.steps[..at], stand, label, contents)
+    }
+
+    known.clear_for_bowings(step)
+  }
+
   for at, step in survey.steps {
     invariant every stand: Text, label: Text, contents: Fingerprint {
       known.was_handed_out(stand, label, contents)
@@ -173,7 +203,7 @@ fn record_for(survey: Survey) -> Record {
 
     invariant every stand: Text, label: Text, contents: Fingerprint {
       known.was_found_marked(stand, label, contents)
-        == (survey.record.was_found_marked(stand, label, contents)
+        == (stays_marked(survey.record, survey.steps, stand, label, contents)
           or any done in survey.steps[..at] { finds_marked(done, stand, label, contents) })
     }
 

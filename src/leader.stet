@@ -119,7 +119,8 @@ pub fn take_bowings(path: Path, desk: Desk, library_folder: Path) -> Verdicts {
       and folders.has_whole_bowings(top, held.fingerprint)
     by_file[file] = if is_same { :unchanged } else { :taken }
     made_on = origin_of(held, file, known, library_folder)
-    known.take_bowings(owners, Bowings { fingerprint: held.fingerprint, made_on }, held)
+    leaders = Set.of(readers.map(reader => reader.player)).keys()
+    known.take_bowings(owners, Bowings { fingerprint: held.fingerprint, made_on, leaders }, held)
     sources.push(held)
   }
 

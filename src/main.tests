@@ -1845,3 +1845,41 @@ test "a week of bowings, corrections and changes of edition" with scenarios {
       """)
   })
 }
+
+test "fresh bowings are clean on a desk that once had a marked copy with their bytes"
+    with scenarios {
+  with_beas_bowings(strings, () => {
+    var concert = strings, leader = "Violin desk 1", desk = cals_copy
+    if each("copied by hand", "left with the leader") == "copied by hand" {
+      write_file(cals_copy, "bowed")
+      _ = changes_by("fill", concert)
+      remove_file(cals_copy)
+    } else {
+      concert = strings.replace("Violin desk 1", "Leader")
+      _ = changes_by("fill", concert)
+      (concert, leader, desk) = ("stand {leader}\n Eve: Violin 1\n{concert}", "Leader", beas_copy)
+    }
+
+    _ = changes_by("fill", concert)
+    expect read_file(desk) == "bowed"
+
+    write_file("folders/{leader}/01 {egmont_violin}", "bowed again")
+    _ = bowings("'{leader}'")
+    _ = changes_by("fill", concert)
+    expect read_file(desk) == "bowed again"
+  })
+}
+
+test "a marked copy that's identical to the bowings outlasts them" with scenarios {
+  with_beas_bowings(strings, () => {
+    write_file(cals_copy, "bowed")
+    write_file("folders/Violin desk 3/Set aside/01 {egmont_violin}", "bowed")
+    remove_file(beas_copy)  // Her own bowings are still her markings when she's given them back.
+    _ = changes_by("fill", strings)
+
+    _ = bowings("{beas_egmont} --drop")
+    _ = changes_by("fill", strings)
+    expect read_file(beas_copy) == "bowed" and read_file(cals_copy) == "bowed"
+    expect on_stands()["Violin desk 3/Set aside/01 {egmont_violin}"] == "bowed"
+  })
+}

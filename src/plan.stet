@@ -13,7 +13,8 @@ pub data Wanted { item: Item, fingerprint: Fingerprint, bowed: Bowed? = none }
 // What a plan has to know of the bowings that are due.
 pub data Bowed {
   made_on: Fingerprint,
-  is_outdated: Bool,  // The library's file is no longer that one.
+  is_outdated: Bool,    // The library's file is no longer that one.
+  is_for_leader: Bool,  // They were taken from one of this copy's readers.
 }
 
 pub fn Wanted.has_bowings(self) -> Bool { @bowed is not none }
@@ -45,8 +46,8 @@ fn Held.is_in_place(self, wanted: Wanted) -> Bool {
   not @is_aside and @stand == wanted.item.stand and @name == wanted.item.file_name()
 }
 
-fn Held.shares_player(self, wanted: Wanted) -> Bool {
-  wanted.item.readers.any(reader => @players.any(last => name_key(last) == name_key(reader.player)))
+pub fn Wanted.is_read_by(self, players: [Text]) -> Bool {
+  @item.readers.any(reader => players.any(last => name_key(last) == name_key(reader.player)))
 }
 
 // Why a copy that's held would be used for an item, best first.
@@ -61,7 +62,7 @@ fn Held.fits(self, wanted: Wanted, kind: Match) -> Bool {
     :in_place => @is_in_place(wanted)
     :marked_on_stand => is_here and not @is_aside and @is_marked
     :clean_on_stand => is_here and not @is_aside and @fingerprint == wanted.fingerprint
-    :marked_by_player => @is_marked and @shares_player(wanted)
+    :marked_by_player => @is_marked and wanted.is_read_by(@players)
     :marked_aside => is_here and @is_marked
   }
 }

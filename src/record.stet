@@ -1,7 +1,7 @@
 // Remembers what was put on each stand, which is how a marked copy is told from a clean one.
 //
-// It's saved before the steps that it describes, and no fingerprint is ever dropped from it. So
-// it's right about every copy, wherever a fill was cut short.
+// It's saved before the steps that it describes, and keeps the fingerprint of every copy that's
+// still on a stand. So it's right about every copy, wherever a fill was cut short.
 import codec
 import json { Json }
 import sha256
@@ -157,6 +157,30 @@ pub spec fn finds_marked(step: Step, stand: Text, label: Text, contents: Fingerp
     :set_aside(held) | :leave_aside(held) =>
       held.fingerprint == contents and held.stand == stand and held.label == label
     :add(_) | :replace(_, _) | :remove(_) => false
+  }
+}
+
+// The step puts bowings with these contents on this stand, for players other than their leader.
+pub spec fn passes_on(step: Step, stand: Text, label: Text, contents: Fingerprint) -> Bool {
+  hands_out(step, stand, label, contents)
+    and step is :add(wanted) | :replace(_, wanted)
+    and wanted.bowed is some(bowed)
+    and not bowed.is_for_leader
+}
+
+// Bowings start out clean on a desk, even if a marked copy with their bytes was once there. Call
+// this before any step is noted, so that one that's there still is found marked again.
+pub fn Record.clear_for_bowings(edit self, step: Step) {
+  claim every stand: Text, label: Text, contents: Fingerprint {
+    @was_handed_out(stand, label, contents) == (old self).was_handed_out(stand, label, contents)
+      and @was_found_marked(stand, label, contents)
+        == ((old self).was_found_marked(stand, label, contents)
+          and not passes_on(step, stand, label, contents))
+  }
+
+  if step is :add(wanted) | :replace(_, wanted) and wanted.bowed?.is_for_leader == false {
+    @entry_for(wanted.item.stand, wanted.item.label()).found_marked
+      .retain(found => found != wanted.fingerprint)
   }
 }
 
