@@ -1883,3 +1883,102 @@ test "a marked copy that's identical to the bowings outlasts them" with scenario
     expect on_stands()["Violin desk 3/Set aside/01 {egmont_violin}"] == "bowed"
   })
 }
+
+const two_desks = "stand Violin desk 1\n Bea: Violin 1\nstand Violin desk 2\n Cal: Violin 1\n"
+
+test "taking or dropping bowings that's cut short leaves the old or the new ones whole"
+    with scenarios {
+  set_time_limit(120s)
+  with_beas_bowings(two_desks + egmont, () => {
+    write_file(beas_copy, "bowed again")
+    (option, intended) = each(("", "bowed again"), ("--drop", clean_violin))
+    first = simulate(() => bowings("{beas_egmont} {option}"))
+    expect read_file(beas_copy) == "bowed again" and read_file(cals_copy) == clean_violin
+
+    _ = changes_by("fill", two_desks + egmont)
+    expect read_file(cals_copy) == intended
+      or (first.exit_code != 0 and read_file(cals_copy) == "bowed")
+
+    expect bowings("{beas_egmont} {option}").exit_code == 0
+    _ = changes_by("fill", two_desks + egmont)
+    expect read_file(cals_copy) == intended
+  })
+}
+
+test "a fill that's cut short as it hands out bowings loses no markings" with scenarios {
+  set_time_limit(120s)
+  concert = "{two_desks}stand Violin desk 3\n Dan: Violin 1\n{egmont}"
+  with_beas_bowings(concert, () => {
+    dans_copy = "folders/Violin desk 3/01 {egmont_violin}"
+    write_file(dans_copy, "bowed")
+    first = simulate(() => run_command("fill concert library folders"))
+    if first.exit_code == 0 { expect read_file(cals_copy) == "bowed" }
+
+    // Only Cal's copy is clean, whether or not it has the bowings yet.
+    _ = bowings("{beas_egmont} --drop")
+    _ = changes_by("fill", concert)
+    expect on_stands().values() == ["bowed", clean_violin, "bowed"]
+  })
+}
+
+test "a full disk stops the taking of bowings with exit code 3" with scenarios {
+  with_strings(strings, () => {
+    write_file(beas_copy, "bowed")
+    main_host().edit_disk(disk => disk.free_bytes = 0)
+    stopped = bowings(beas_egmont)
+    expect stopped.exit_code == 3 and stopped.stdout == ""
+    expect stopped.stderr.ends_with("The bowings may not be saved: run this again\n")
+  })
+}
+
+test "bowings and another command at once act as if one ran after the other" with scenarios {
+  set_time_limit(120s)
+  with_beas_bowings(two_desks + egmont, () => {
+    write_file(beas_copy, "bowed again")
+    taking = "bowings concert library folders {beas_egmont}"
+    check_concurrent(taking, each("fill concert library folders", "{taking} --drop"))
+  })
+}
+
+test "a leader who saves at any moment has one version or the other taken" with scenarios {
+  set_time_limit(120s)
+  with_beas_bowings(two_desks + egmont, () => {
+    write_file(beas_copy, "bowed again")
+    operation = each(1..=100)
+    (first, saved) = sim.pause_at_file_operation(
+      operation,
+      1m,
+      () => bowings(beas_egmont),
+      _ => write_file(beas_copy, "just now"),
+    )
+
+    if operation == 100 { expect saved is none }  // So no moment was left out.
+    if saved is none { return }
+    _ = changes_by("fill", two_desks + egmont)
+    if first.stderr.contains("was being marked") {
+      expect first.exit_code == 3 and read_file(cals_copy) == "bowed"
+    } else {
+      expect first.exit_code == 0 and read_file(cals_copy) is some("bowed again" | "just now")
+    }
+  })
+}
+
+test "bowings that are damaged at any moment of a fill aren't handed out" with scenarios {
+  set_time_limit(120s)
+  with_beas_bowings(two_desks + egmont, () => {
+    [kept] = kept_bowings() else panic("one file's were taken")
+    operation = each(1..=last_operation)
+    (first, damaged) = sim.pause_at_file_operation(
+      operation,
+      1m,
+      () => run_command("fill concert library folders"),
+      _ => write_file(kept, "bowel"),
+    )
+
+    if operation == last_operation { expect damaged is none }  // So no moment was left out.
+    expect read_file(cals_copy) == if first.exit_code == 0 { "bowed" } else { clean_violin }
+    if first.exit_code != 0 and first != refused(lost_bowings) {
+      expect first.exit_code == 3 and first.stderr.contains("{egmont_violin} has damaged bowings")
+    }
+  })
+}

@@ -45,7 +45,7 @@ test "a marked copy that's about to move is still marked if the fill stops first
 test "a record from before copies kept their own history still reads" {
   saved = `{"stands":{"A":{"Horn":{"handed_out":["1"],"found_marked":[],"players":["Hal"]}}}}`
   known = json.decode_saved<Record>(saved)
-  expect known.is_clean("A", "Horn", "1")
+  expect known.is_clean("A", "Horn", "1") and known.bowings.is_empty()
   expect known.describe("A", true, "01 Horn", "Horn", "pencil").players == ["Hal"]
 }
 
