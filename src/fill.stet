@@ -174,6 +174,8 @@ fn record_for(survey: Survey) -> Record {
         or any step in survey.steps { finds_marked(step, stand, label, contents) })
   }
 
+  claim identical(result.bowings, survey.record.bowings)
+
   // No marked copy comes to count as clean, whether or not its step is taken.
   claim every step in survey.steps {
     if step is :keep(held, _) | :move(held, _) | :set_aside(held) | :leave_aside(held)

@@ -2,7 +2,7 @@
 import io
 import json
 import unicode { name_key }
-import ./bowings
+import ./bowings { Taken }
 import ./concert { max_name_bytes }
 import ./contents { Item, LibraryFile }
 import ./library
@@ -61,6 +61,10 @@ spec fn was_in_library(piece: Text, edition: Text, name: Text, contents: Fingerp
 // This reads every file that's needed, so one that can't be read is found before anything changes.
 fn needs_of(items: [Item], library_folder: Path, known: Record) -> List<Wanted> {
   claim if succeeds { are_needs_for(result, items) }
+  claim if succeeds {
+    every wanted in result { wanted.bowed is none }
+  }
+
   claim if succeeds {
     every wanted in result {
       if wanted.item.content is :file(name) {
@@ -187,6 +191,30 @@ pub spec fn Survey.provides(self, items: [Item]) -> Bool {
   are_needs_for(@steps.filter_map(step => need_in(step)), items)
 }
 
+// Nobody is given another section's, file's or edition's bowings, or any that have been superseded.
+spec fn is_true_copy(wanted: Wanted, taken: Taken) -> Bool {
+  item = wanted.item
+  if wanted.bowed is not none {
+    every reader in item.readers { bowings.are_own(wanted.fingerprint, item, reader, taken) }
+  } else if item.content is :file(name) {
+    was_in_library(item.piece, item.edition, name, wanted.fingerprint)
+  } else {
+    true
+  }
+}
+
+// What the stands need, with bowings wherever they're due.
+fn due_now(folders: io.Folder, items: [Item], library_folder: Path, known: Record) -> List<Wanted> {
+  claim if succeeds { are_needs_for(result, items) }
+  claim if succeeds {
+    every wanted in result { is_true_copy(wanted, known.bowings) }
+  }
+
+  needs = bowings.apply(needs_of(items, library_folder, known), known.bowings)
+  check_bowings(folders, needs)
+  needs
+}
+
 pub fn survey(folders: io.Folder, items: [Item], library_folder: Path) -> Survey {
   claim if succeeds {
     any plan.steps(_, _) returned planned { planned == result.steps }
@@ -196,6 +224,12 @@ pub fn survey(folders: io.Folder, items: [Item], library_folder: Path) -> Survey
   claim if succeeds {
     every step in result.steps {
       if copy_in(step) is some(held) { was_examined(held, result.record) }
+    }
+  }
+
+  claim if succeeds {
+    every step in result.steps {
+      if need_in(step) is some(wanted) { is_true_copy(wanted, result.record.bowings) }
     }
   }
 
@@ -212,8 +246,7 @@ pub fn survey(folders: io.Folder, items: [Item], library_folder: Path) -> Survey
   }
 
   var known = read_record(folders), found = Found {}
-  needs = bowings.apply(needs_of(items, library_folder, known), known.bowings)
-  check_bowings(folders, needs)
+  needs = due_now(folders, items, library_folder, known)
   for wanted in needs { known.introduce(wanted.item) }
   for stand in known.stand_names() {
     invariant every held in found.held { was_examined(held, known) }

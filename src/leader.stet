@@ -4,7 +4,7 @@
 // saving the record changes all the old ones for the new at once.
 import io
 import unicode { name_key }
-import ./bowings { Bowings, owner }
+import ./bowings { Bowings, Owner, Taken, owner }
 import ./contents { Item, LibraryFile, Reader }
 import ./folders { Obstacle, bowings_path, path_of, record_path }
 import ./library
@@ -83,6 +83,12 @@ fn origin_of(held: Held, file: LibraryFile, known: Record, library_folder: Path)
 }
 
 fn keep(top: io.Folder, held: Held) {
+  claim if succeeds {
+    last io.Folder.save(_, path, saved) returned _
+      and path == bowings_path(held.fingerprint)
+      and fingerprint(saved) == held.fingerprint
+  }
+
   bytes = top.read(path_of(held))
   if fingerprint(bytes) != held.fingerprint {
     fail Unsaved { reason: "{path_of(held)} was being marked" }
@@ -91,16 +97,49 @@ fn keep(top: io.Folder, held: Held) {
   top.save(bowings_path(held.fingerprint), bytes)
 }
 
+fn save_record(top: io.Folder, known: Record) { top.save(record_path, known.encoded()) }
+
 fn save(top: io.Folder, sources: [Held], known: Record) {
+  // The record never names bowings that haven't been saved yet.
+  claim before save_record(_, _) {
+    every held in sources {
+      any keep(_, kept) returned _ { kept == held }
+    }
+  }
+
   {
     for held in sources { keep(top, held) }
-    top.save(record_path, known.encoded())
+    save_record(top, known)
   } catch io.Error(e) {
     fail Unsaved { reason: "{e}" }
   }
 }
 
+// The file is one of the desk's, and someone of this section reads it there.
+spec fn is_at(desk: Desk, one: Owner) -> Bool {
+  desk.files.get(one.file) is some(readers)
+    and any reader in readers { reader.part.section() == one.section }
+}
+
+// Whoever's bowings have changed is at this desk, and now has those of a marked copy of their file.
+spec fn are_taken_from(now: Taken, before: Taken, desk: Desk, sources: [Held]) -> Bool {
+  every one: Owner {
+    now.get(one) == before.get(one)
+      or (is_at(desk, one) and now.get(one) is some(latest) and any held in sources {
+        held.fingerprint == latest.fingerprint
+          and held.label == one.file.label()
+          and held.is_marked
+          and not held.is_empty
+      })
+  }
+}
+
 pub fn take_bowings(path: Path, desk: Desk, library_folder: Path) -> Verdicts {
+  claim before save(_, copies, saved) {
+    last record_in(_) returned before
+      and are_taken_from(saved.bowings, before.bowings, desk, copies)
+  }
+
   top = open(path)
   _lock = top.lock()
   var known = record_in(top)
@@ -108,7 +147,10 @@ pub fn take_bowings(path: Path, desk: Desk, library_folder: Path) -> Verdicts {
   in_folder = folders.copies_on(top, known, stand, desk.files.keys())
 
   var by_file = Map<LibraryFile, Verdict>(), sources = List<Held>()
+  spec earlier = known.bowings
   for file, readers in desk.files {
+    invariant are_taken_from(known.bowings, earlier, desk, sources)
+
     held = earliest_marked(in_folder, file.label()) else {
       by_file[file] = :not_marked
       continue
@@ -129,10 +171,22 @@ pub fn take_bowings(path: Path, desk: Desk, library_folder: Path) -> Verdicts {
 }
 
 pub fn drop_bowings(path: Path, desk: Desk) -> Verdicts {
+  claim before save(_, _, saved) {
+    last record_in(_) returned before and every one: Owner {
+      saved.bowings.get(one) == if is_at(desk, one) { none } else { before.bowings.get(one) }
+    }
+  }
+
   top = open(path)
   _lock = top.lock()
   var known = record_in(top), by_file = Map<LibraryFile, Verdict>()
+  spec earlier = known.bowings
   for file, readers in desk.files {
+    invariant every one: Owner {
+      known.bowings.get(one)
+        == if is_at(desk, one) and not _rest.has(one.file) { none } else { earlier.get(one) }
+    }
+
     owners = readers.map(reader => owner(file, reader))
     by_file[file] = if owners.any(one => known.bowings.has(one)) { :dropped } else { :none_to_drop }
     known.drop_bowings(owners)

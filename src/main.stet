@@ -125,6 +125,7 @@ fn plan(concert_file: Path, library_folder: Path, stand_folders: Path) -> Outcom
 fn fill_folders(concert_file: Path, library_folder: Path, stand_folders: Path) -> Outcome {
   claim before fill.fill(_, _, _) { check_apart returned _ }
   claim never uses files except [files.read, fill.fill]
+  claim before io.Folder.save(_, path) { path == folders.record_path or path == fill.incoming_path }
 
   // The folders are filled with what the concert calls for, and a shortage is reported.
   claim if succeeds {

@@ -241,6 +241,10 @@ pub fn Record.note(edit self, step: Step) {
 
 // Makes these the owners' bowings, and remembers the marked copy that they were taken from.
 pub fn Record.take_bowings(edit self, owners: [Owner], latest: Bowings, source: Held) {
+  claim every one: Owner {
+    @bowings.get(one) == if owners.has(one) { some(latest) } else { (old @bowings).get(one) }
+  }
+
   for owner in owners { @bowings[owner] = latest }
 
   var history = History { ..past_of(source), original: source.original else latest.made_on }
@@ -250,5 +254,9 @@ pub fn Record.take_bowings(edit self, owners: [Owner], latest: Bowings, source: 
 }
 
 pub fn Record.drop_bowings(edit self, owners: [Owner]) {
+  claim every one: Owner {
+    @bowings.get(one) == if owners.has(one) { none } else { (old @bowings).get(one) }
+  }
+
   for owner in owners { _ = @bowings.swap_remove(owner) }
 }
