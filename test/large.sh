@@ -1,5 +1,5 @@
 #!/bin/sh
-# Fills a full orchestra's folders for a long program, and then moves one player.
+# Fills a full orchestra's folders for a long program, moves one player, and passes on bowings.
 # PIECES and KILOBYTES make it larger.
 set -eu
 pieces=${PIECES:-20}
@@ -54,3 +54,17 @@ sed 's/: Horn 4/: Horn 1/' concert > reseated
 expect_changes $((2 * pieces))
 others | cmp - before
 tail -c 7 'folders/Horn 4/Set aside/'* | grep -qx pencil
+
+# A leader bows every piece. Her seven other desks get the bowings, until they're dropped.
+leader='Cello desk 1'
+for copy in "folders/$leader"/*; do echo 'down bow' >> "$copy"; done
+"$PROGRAM" bowings reseated library folders "$leader" > out
+[ "$(grep -c '^  taken  ' out)" = "$pieces" ]
+"$PROGRAM" fill reseated library folders > out
+expect_changes $((7 * pieces))
+diff -r "folders/$leader" 'folders/Cello desk 8'
+
+"$PROGRAM" bowings reseated library folders "$leader" --drop > out
+"$PROGRAM" fill reseated library folders > out
+expect_changes $((7 * pieces))
+cmp 'library/Dance 1/Urtext/Cello.pdf' 'folders/Cello desk 8/'*'1 Dance 1 [Urtext] Cello.pdf'
