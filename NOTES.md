@@ -90,6 +90,7 @@ Folders:
 - Links inside the folders aren't followed. The folders and the library can't contain each other.
 
 Bowings:
+- If the leader's copy changes while it's being taken, the command stops with 3, and the old bowings stay.
 - A player's section comes from their own line in the concert, and not from the file's name.
 - The earliest marked copy is the one with the lowest number in front, wherever the piece is now.
 - A stand where nobody is seated for any piece is one that the concert lacks. A stand that has no file
@@ -100,6 +101,7 @@ Bowings:
   bowings. If the record doesn't know it, it's the library's file as it is when they're taken.
 - On a stand that holds a marked copy with the very bytes of the bowings, even in `Set aside`, a fresh
   copy of them counts as marked too, since the two can't be told apart. So does one that the leader gets
-  on her own stand, for an encore or because she lost hers.
+  on her own stand, for an encore or because she lost hers. If that copy is her earliest, it's the one
+  that later bowings are taken from.
 - A copy that's marked between a fill that was cut short and the next one is taken to have begun as
   what that fill was to put there.
