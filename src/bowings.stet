@@ -136,6 +136,8 @@ pub fn apply(needs: [Wanted], taken: Taken) -> List<Wanted> {
   var applied = List<Wanted>()
   for at, plain in needs {
     invariant applied.size == at
+
+    // The prover can find this by itself, but it's what the loop is for.
     invariant every done in 0..at { is_applied(applied[done], needs[done], needs, taken) }
 
     file = plain.item.file() else {

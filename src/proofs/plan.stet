@@ -224,8 +224,6 @@ proof fn markings_stay(work: Work) {
   prove every at in 0..work.held.size {
     if work.held[at].is_marked and work.first.has(at) { work.matches.has(at) }
   }
-
-  steps_follow_matches(work)
 }
 
 proof fn place_is_kept(work: Work, existing: Held, wanted: Wanted) {
