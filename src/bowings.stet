@@ -49,8 +49,7 @@ pub fn readers_of(items: [Item]) -> Map<(Text, LibraryFile), List<Reader>> {
   readers
 }
 
-// These are the bowings for the item's very file and edition, and this reader's instrument and
-// chair.
+// These are the bowings for the item's file and edition, and the reader's instrument and chair.
 pub spec fn are_own(contents: Fingerprint, item: Item, reader: Reader, taken: Taken) -> Bool {
   section = Section { instrument: reader.part.instrument, chair: reader.part.number else 1 }
   item.content is :file(name)

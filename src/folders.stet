@@ -210,6 +210,12 @@ fn due_now(folders: io.Folder, items: [Item], library_folder: Path, known: Recor
     every wanted in result { is_true_copy(wanted, known.bowings) }
   }
 
+  claim if succeeds {
+    any bowings.apply(_, taken) returned applied {
+      identical(taken, known.bowings) and applied == result
+    }
+  }
+
   needs = bowings.apply(needs_of(items, library_folder, known), known.bowings)
   check_bowings(folders, needs)
   needs
@@ -230,6 +236,14 @@ pub fn survey(folders: io.Folder, items: [Item], library_folder: Path) -> Survey
   claim if succeeds {
     every step in result.steps {
       if need_in(step) is some(wanted) { is_true_copy(wanted, result.record.bowings) }
+    }
+  }
+
+  // No bowings that are due are left out of the plan.
+  claim if succeeds {
+    any due_now(_, _, _, read_from) returned due {
+      identical(read_from.bowings, result.record.bowings)
+        and result.steps.filter_map(step => need_in(step)) == due
     }
   }
 

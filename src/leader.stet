@@ -69,8 +69,7 @@ fn earliest_marked(held: [Held], label: Str) -> Held? {
     .min_by(existing => position_key(existing.name))
 }
 
-// The library's file that these markings were made on. Taking the same ones again doesn't change
-// it.
+// The library's file that these markings were made on. Retaking them doesn't change it.
 fn origin_of(held: Held, file: LibraryFile, known: Record, library_folder: Path) -> Fingerprint {
   for earlier_owner, earlier in known.bowings {
     if earlier_owner.file == file and earlier.fingerprint == held.fingerprint {

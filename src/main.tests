@@ -1438,6 +1438,9 @@ test "bowings are taken from marked copies, and no copy changes" with scenarios 
     expect bowings("--piece EGMONT 'Violin desk 1'") == verdict("unchanged", false)
 
     write_file(beas_copy, "bowed again")
+
+    // It keeps its folder.
+    write_file("concert", strings.replace("Violin desk 1", "VIOLIN DESK 1"))
     expect bowings(beas_egmont) == verdict("taken", true)
   })
 }
@@ -2087,8 +2090,7 @@ fn Strings.provide(edit self, stand: Stand, needed: Needed) -> Text? {
   if due is none { none } else { "with bowings" }
 }
 
-// What the report has in brackets after the copy that ends up at this path, apart from where it
-// was.
+// The report's note on the copy that ends up at this path, apart from where it came from.
 fn remark_on(path: Str, changes: Str) -> Text? {
   (stand, name) = (stand_of(path), path.cut('/').1 else "")
   rows = try changes.split_text("\n\n").first_where(text => text.starts_with("{stand}\n"))
