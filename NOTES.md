@@ -1,9 +1,10 @@
 # Notes
 
 ## Open questions
-- **If a piece is played twice, and another section has the stand the second time, do both read the file
-  "there"?** They're taken to. So both of that stand's copies have the bowings, or neither has, and
-  bowings that are taken from it go to both sections.
+- **Should `prefer pdf` take away a movement that has no PDF?** The ticket says that if any of a part's
+  files is a PDF, the player gets only the PDFs. Then `Act 1 - Horn 1.pdf` would cost her
+  `Act 2 - Horn 1.tif`, with no notice, against rule 1. So the line chooses under each title, and she gets
+  both. The price is that `Bizet - Horn 1.sib` stays beside `Horn 1.pdf`, since their titles differ too.
 
 ## Rules that must always hold
 1. Every seated player gets each assigned part, under every title that has it, or an explicit shortage
@@ -17,6 +18,8 @@
 7. A fresh copy is exactly the bowings last taken for its own section, file and edition, or else the
    library's file.
 8. A command that's cut short leaves each file's old or new bowings whole.
+9. A `prefer` line never gives a player a file that they wouldn't get without it.
+10. A concert with no `prefer` line gets all the files that fit best, whatever their types.
 
 ## Other rules
 Names:
@@ -53,7 +56,11 @@ Choosing files:
   divided file: it's a shortage, which lists what the edition has.
 - Under each title, the best file spells out the part exactly, then has most of that player's other
   parts, and then fewest of anyone else's. A neighbor's parts play no role.
-- A part that has several files, by a tie or by its titles, is listed under "Several files fit".
+- `prefer` only chooses among the best files under one title. Any tie counts, so `Clarinet 1 in A.pdf`
+  keeps `Clarinet 1 in Bb.tif` from a player whose line has no key. A name with no dot has no type.
+- A file that nobody gets because of `prefer` is listed as not needed, even if it also has a part that
+  nobody plays. That part is then only reported for the other files that have it.
+- A part that's given several files, by a tie or by its titles, is listed under "Several files fit".
 - Two kinds of uncovered part are reported: a seated player's that has no file, and a file's that has
   no player. Only the first is a shortage.
 - A link that leaves the library, or loops, is refused by name, and stops the command even if that file
@@ -92,6 +99,8 @@ Folders:
 Bowings:
 - If the leader's copy changes while it's being taken, the command stops with 3, and the old bowings stay.
 - A player's section comes from their own line in the concert, and not from the file's name.
+- A stand's readers of a file are those of every performance of its piece. So all of that stand's copies
+  are due the bowings or none is, and bowings that are taken from it go to all of those readers' sections.
 - The earliest marked copy is the one with the lowest number in front, wherever the piece is now.
 - A stand where nobody is seated for any piece is one that the concert lacks. A stand that has no file
   in the chosen pieces has no table.
