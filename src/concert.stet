@@ -1,5 +1,7 @@
 // Reads a concert file, which has the usual seating and then the pieces in concert order.
 //
+//     prefer pdf
+//
 //     stand Flutes
 //       Ann: Flute 1
 //       Dee: Flute 2
@@ -20,6 +22,9 @@ pub data Seat { stand: Text, player: Text, parts: List<Part> }
 // `seats` is the whole seating for this piece, including what it takes from the usual seating.
 pub data Piece { title: Text, edition: Text, seats: List<Seat> }
 
+// The type of file is in lower case, and has no dot.
+pub data Concert { preferred_type: Text?, pieces: List<Piece> }
+
 pub data Mistake { line: Int, message: Text }
 
 // The longest name that common disks allow for a file or a folder.
@@ -28,6 +33,7 @@ pub const max_name_bytes = 255
 // What one line says by itself.
 type Line =
   | blank
+  | prefer(file_type: Text)
   | piece(title: Text)
   | edition(name: Text)
   | stand(name: Text)
@@ -45,6 +51,15 @@ fn player_line(text: Str) -> Line {
   }
 }
 
+fn prefer_line(value: Str) -> Line {
+  file_type = value.trim_prefix(".")
+  if file_type.is_empty() or not file_type.bytes.all(byte => byte.is_letter() or byte.is_digit()) {
+    return :malformed("prefer needs one type of file after it, such as pdf")
+  }
+
+  :prefer(file_type.lower_ascii())
+}
+
 fn line_of(text: Str) -> Line {
   content = unicode.trim(text)
   if content.is_empty() or content.starts_with("#") { return :blank }
@@ -55,6 +70,7 @@ fn line_of(text: Str) -> Line {
   match keyword.lower_ascii() {
     "piece" | "edition" | "stand" | "tacet" if value.is_empty() =>
       :malformed("{keyword} needs a name after it")
+    "prefer" => prefer_line(value)
     "piece" => :piece(value)
     "edition" => :edition(value)
     "stand" => :stand(value)
@@ -74,6 +90,7 @@ data Draft {
 
 type Parser {
   line: Int = 0,
+  preferred_type: Text? = none,
   usual: List<Seat> = [],
   usual_keys: Set<Text> = Set(),
   drafts: List<Draft> = [],
@@ -82,6 +99,15 @@ type Parser {
 }
 
 fn Parser.mistake(self, message: Str) -> Mistake { Mistake { line: @line, message } }
+
+fn Parser.read_prefer(edit self, file_type: Str) {
+  if @preferred_type is not none { fail @mistake("a concert has only one prefer line") }
+  if @stand is not none or not @drafts.is_empty() {
+    fail @mistake("prefer has to come before any stand or piece line")
+  }
+
+  @preferred_type = file_type
+}
 
 fn is_folder_name(name: Str) -> Bool {
   name.size <= max_name_bytes
@@ -160,6 +186,7 @@ fn Parser.read_line(edit self, line: Line) {
 
   match line {
     :blank => {}
+    :prefer(file_type) => @read_prefer(file_type)
     :piece(title) => {
       @drafts.push(Draft { line: @line, title })
       @stand = none
@@ -284,10 +311,10 @@ spec fn usual_key(lines: [Line], at: Int) -> Text? {
   }
 }
 
-fn pieces_in(lines: [Line]) -> List<Piece> {
-  claim if succeeds { result.size == section(lines, lines.size) }
+fn concert_in(lines: [Line]) -> Concert {
+  claim if succeeds { result.pieces.size == section(lines, lines.size) }
   claim if succeeds {
-    every index, piece in result { is_seated_by(lines, index + 1, piece.seats) }
+    every index, piece in result.pieces { is_seated_by(lines, index + 1, piece.seats) }
   }
 
   // A name in a piece never takes two people out of their usual seats.
@@ -295,13 +322,13 @@ fn pieces_in(lines: [Line]) -> List<Piece> {
 
   claim if succeeds {
     every at, line in lines {
-      if line is :piece(title) { result.get(section(lines, at))?.title == title }
+      if line is :piece(title) { result.pieces.get(section(lines, at))?.title == title }
     }
   }
 
   claim if succeeds {
     every at, line in lines {
-      if line is :edition(name) { result.get(section(lines, at) - 1)?.edition == name }
+      if line is :edition(name) { result.pieces.get(section(lines, at) - 1)?.edition == name }
     }
   }
 
@@ -327,10 +354,10 @@ fn pieces_in(lines: [Line]) -> List<Piece> {
     piece_is_seated(lines, index + 1, parser.usual, parser.drafts[index], piece)
   }
 
-  pieces
+  Concert { preferred_type: parser.preferred_type, pieces }
 }
 
-// Returns the pieces in concert order.
-pub fn read(text: Str) -> List<Piece> {
-  pieces_in(text.trim_prefix("\u{feff}").lines().map(line => line_of(line)))
+// The pieces are in concert order.
+pub fn read(text: Str) -> Concert {
+  concert_in(text.trim_prefix("\u{feff}").lines().map(line => line_of(line)))
 }

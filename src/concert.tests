@@ -3,7 +3,7 @@ const bolero = "piece Bolero\nedition Durand\n"
 
 // The seating of each piece, on a line.
 fn seating(text: Str) -> List<Text> {
-  read(text).map(piece => {
+  read(text).pieces.map(piece => {
     piece.seats.map(seat => "{seat.stand}/{seat.player}/{part.titles(seat.parts)}").join("; ")
   })
 }
@@ -14,7 +14,7 @@ fn mistake_in(text: Str) -> Text {
 }
 
 test "pieces come in the order that they're written" {
-  pieces = read("{usual}piece Symphony: Adagio\nedition Henle\n\n# interval\n{bolero}")
+  pieces = read("{usual}piece Symphony: Adagio\nedition Henle\n\n# interval\n{bolero}").pieces
   expect pieces.map(piece => "{piece.title} [{piece.edition}]")
     == ["Symphony: Adagio [Henle]", "Bolero [Durand]"]
 }
@@ -64,6 +64,30 @@ test "a mistake is reported with its line" {
   expect mistake_in("stand") == "1: stand needs a name after it"
   expect mistake_in("Hal: Harp")
     == "1: expected piece, edition, stand or tacet, or an indented PLAYER: PARTS"
+}
+
+test "a prefer line gives one type, in any case and with or without a dot" {
+  line = each("prefer mp3", "prefer .MP3", "\u{feff}Prefer\tMp3 \r", "# Spring\n\nprefer mp3")
+  concert = read("{line}\n{usual}{bolero}")
+  plain = read("{usual}{bolero}")
+  expect concert.preferred_type == "mp3" and plain.preferred_type is none
+  expect concert.pieces == plain.pieces
+}
+
+test "a prefer line with anything but one type is refused" {
+  value = each("", ".", "..pdf", "pdf.", "pdf, tif", "pdf tif", ". pdf", "tar.gz", "*.pdf", "pdé")
+  expect mistake_in("# Spring\n\nprefer {value}\n{usual}{bolero}")
+    == "3: prefer needs one type of file after it, such as pdf"
+}
+
+test "a prefer line that's repeated, late or indented is refused" {
+  expect mistake_in("prefer pdf\nprefer {each("pdf", "tif")}\n{usual}{bolero}")
+    == "2: a concert has only one prefer line"
+
+  late = "prefer has to come before any stand or piece line"
+  expect mistake_in("{each("stand Harp", "piece Bolero")}\nprefer pdf") == "2: {late}"
+  expect mistake_in("{usual}{bolero}prefer pdf") == "6: {late}"
+  expect mistake_in("  prefer pdf\n{usual}{bolero}") == "1: expected PLAYER: PARTS"
 }
 
 test "a stand can't be named so that it leaves the folders or hides among them" {
@@ -160,7 +184,7 @@ test "each player's line ends up in the right pieces" (drawn: PlayerLines, piece
   }
 
   expect seating(text) == expected
-  for index, piece in read(text) {
+  for index, piece in read(text).pieces {
     expect piece.title == "Dance {index}" and piece.edition == "Urtext {index}"
   }
 }
@@ -182,12 +206,12 @@ test "when one player moves or rests, everyone else keeps their part" (people: P
   chosen = each(0..people.size)
   text += bolero + each("tacet {names[chosen]}", "stand front\n  {names[chosen]}: Tuba")
 
-  pieces = read(text) catch _ {
+  concert = read(text) catch _ {
     expect Set.of(people.map(person => person.name)).size < people.size
     return
   }
 
   for at in 0..people.size {
-    expect pieces[0].seats.any(seat => seat.parts[0].number == at + 1) == (at != chosen)
+    expect concert.pieces[0].seats.any(seat => seat.parts[0].number == at + 1) == (at != chosen)
   }
 }

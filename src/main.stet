@@ -71,10 +71,10 @@ spec fn follows_concert(program: [AssignedPiece], pieces: [Piece]) -> Bool {
 
 fn read_program(concert_file: Path, library_folder: Path) -> List<AssignedPiece> {
   claim if succeeds {
-    any concert.read(_) returned written { follows_concert(result, written) }
+    any concert.read(_) returned written { follows_concert(result, written.pieces) }
   }
 
-  pieces = concert.read(io.read_text(concert_file))
+  pieces = concert.read(io.read_text(concert_file)).pieces
   var program = List<AssignedPiece>()
   for at, piece in pieces {
     invariant follows_concert(program, pieces[..at])
