@@ -89,9 +89,22 @@ spec fn has_best_fits(
     }
 }
 
-// The names of the files that fit best under each title. If several fit equally, as Clarinet 1 in A
-// and in Bb do, the player gets them all.
-fn choose(files: [PartFile], wanted: Part, own: [Part]) -> List<Text> {
+// The files that fit best under each title. Several may fit equally, as Clarinet 1 in A and in Bb
+// do.
+fn best_files(files: [PartFile], wanted: Part, own: [Part]) -> List<PartFile> {
+  best = best_by_title(files, wanted, own)
+  files.filter(file => has_part(file, wanted) and best.get(file.title) == misfit(file, wanted, own))
+}
+
+fn has_type(name: Str, file_type: Text?) -> Bool {
+  file_type is some(preferred)
+    and name.cut_last('.').1 is some(ending)
+    and ending.equals_no_case_ascii(preferred)
+}
+
+// The names of the best files, or of just those of the preferred type under a title that has any.
+// One title's file never stands in for another's, which may be a different movement.
+fn choose(files: [PartFile], wanted: Part, own: [Part], preferred_type: Text?) -> List<Text> {
   claim result.is_empty() == not files.any(file => has_part(file, wanted))
   claim misses_no_title(result, files, wanted)
   claim every name in result {
@@ -99,7 +112,7 @@ fn choose(files: [PartFile], wanted: Part, own: [Part]) -> List<Text> {
   }
 
   claim every file in files {
-    if is_best(file, files, wanted, own) { result.has(file.name) }
+    if preferred_type is none and is_best(file, files, wanted, own) { result.has(file.name) }
   }
 
   // A player whose very part is there is never left with the whole section's under that title.
@@ -112,9 +125,11 @@ fn choose(files: [PartFile], wanted: Part, own: [Part]) -> List<Text> {
     }
   }
 
-  best = best_by_title(files, wanted, own)
-  files
-    .filter(file => has_part(file, wanted) and best.get(file.title) == misfit(file, wanted, own))
+  best = best_files(files, wanted, own)
+  preferred = best.filter(file => has_type(file.name, preferred_type))
+  covered_titles = Set.of(preferred.map(file => file.title))
+  best
+    .filter(file => has_type(file.name, preferred_type) or not covered_titles.has(file.title))
     .map(file => copy file.name)
 }
 
@@ -134,7 +149,7 @@ pub spec fn is_right(assignment: Assignment, files: [PartFile]) -> Bool {
 
 // Each part of each seat has an assignment, and there are no others. A player's files don't depend
 // on who else is seated.
-pub spec fn follows_seating(piece: AssignedPiece, seats: [Seat]) -> Bool {
+pub spec fn follows_seating(piece: AssignedPiece, seats: [Seat], preferred_type: Text?) -> Bool {
   (every seat in seats {
     every part in seat.parts {
       any given in piece.assignments { is_for(given, seat, part) }
@@ -144,19 +159,19 @@ pub spec fn follows_seating(piece: AssignedPiece, seats: [Seat]) -> Bool {
       is_right(given, piece.edition.files) and any seat in seats {
         seat.parts.has(given.part)
           and is_for(given, seat, given.part)
-          and given.files == choose(piece.edition.files, given.part, seat.parts)
+          and given.files == choose(piece.edition.files, given.part, seat.parts, preferred_type)
       }
     }
 }
 
-pub fn assign(seats: [Seat], take edition: Edition) -> AssignedPiece {
+pub fn assign(seats: [Seat], take edition: Edition, preferred_type: Text? = none) -> AssignedPiece {
   claim result.edition == old edition
-  claim follows_seating(result, seats)
+  claim follows_seating(result, seats, preferred_type)
 
   var assignments = List<Assignment>()
   for seat in seats {
     for part in seat.parts {
-      files = choose(edition.files, part, seat.parts)
+      files = choose(edition.files, part, seat.parts, preferred_type)
       assignments.push(Assignment { stand: seat.stand, player: seat.player, part, files })
     }
   }

@@ -54,3 +54,9 @@ test "parts that nobody plays are found" {
   expect piece.edition.files.map(file => piece.unplayed(file)) == [parts("Horn 2"), parts("Tuba")]
   expect piece.edition.files.map(file => piece.hands_out(file)) == [true, false]
 }
+
+test "a file's type follows its last dot, whatever the case" {
+  expect has_type(each("Harp.pdf", "Harp.PDF", "No. 1 - Harp.Pdf"), "pdf")
+  expect not has_type(each("pdf", "Harp pdf", "Harp.xpdf", "Harp.pdfa", "Harp.pdf.bak"), "pdf")
+  expect not has_type(each("Harp", "Harp.", "Harp.pdf"), none)
+}

@@ -3,7 +3,7 @@ import io
 import system
 import unicode { name_key }
 import ./assignment { AssignedPiece }
-import ./concert { Piece }
+import ./concert { Concert, Piece }
 import ./contents
 import ./fill
 import ./folders
@@ -60,27 +60,29 @@ data Outcome { text: Text, has_shortage: Bool = false }
 
 spec fn is_same_name(a: Text, b: Text) -> Bool { a == b or name_key(a) == name_key(b) }
 
-// Each piece has its own seating, and the edition that was chosen for it.
-spec fn follows_concert(program: [AssignedPiece], pieces: [Piece]) -> Bool {
+// Each piece has its own seating, and the edition that was chosen for it. All prefer the same type.
+spec fn follows_concert(program: [AssignedPiece], pieces: [Piece], preferred_type: Text?) -> Bool {
   program.size == pieces.size and every at, piece in pieces {
     is_same_name(program[at].edition.piece, piece.title)
       and is_same_name(program[at].edition.name, piece.edition)
-      and assignment.follows_seating(program[at], piece.seats)
+      and assignment.follows_seating(program[at], piece.seats, preferred_type)
   }
 }
 
 fn read_program(concert_file: Path, library_folder: Path) -> List<AssignedPiece> {
   claim if succeeds {
-    any concert.read(_) returned written { follows_concert(result, written.pieces) }
+    any concert.read(_) returned written {
+      follows_concert(result, written.pieces, written.preferred_type)
+    }
   }
 
-  pieces = concert.read(io.read_text(concert_file)).pieces
+  Concert { preferred_type, pieces } = concert.read(io.read_text(concert_file))
   var program = List<AssignedPiece>()
   for at, piece in pieces {
-    invariant follows_concert(program, pieces[..at])
+    invariant follows_concert(program, pieces[..at], preferred_type)
 
     edition = library.find_edition(library_folder, piece.title, piece.edition)
-    program.push(assignment.assign(piece.seats, edition))
+    program.push(assignment.assign(piece.seats, edition, preferred_type))
   }
 
   program

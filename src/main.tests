@@ -2191,3 +2191,155 @@ test "a season of bowings matches the model" (benches: [Bench; 3], weeks: Bowing
     }
   })
 }
+
+fn add_to_suite(files: [Text]) {
+  for name in files { write_file("library/Suite/House/{name}", name) }
+}
+
+const suite = "piece Suite\nedition House\n"
+
+test "a player gets only the preferred type, if any of their files is of it" with scenarios {
+  with_library(() => {
+    add_to_suite([
+      "Clarinet 1 in A.pdf",
+      "Clarinet 1 in A.sib",
+      "Clarinet 1 in Bb.pdf",
+      "Flute 1.pdf",
+      "Flute 1.sib",
+      "Harp.sib",
+      "Harp.tif",
+      "Oboe 1.PDF",
+      "Oboe 1.mscz",
+    ])
+
+    winds = "stand Winds\n  Ann: Flute 1\n  Bea: Oboe 1\n  Cal: Clarinet 1\n"
+    concert = "# Spring concert\nprefer pdf\n\n{winds}stand Harp\n  Dee: Harp\n{suite}"
+    expect preview_of(concert) == printed("""
+      Winds
+        01 Suite [House] Flute 1.pdf           Ann (Flute 1)
+        01 Suite [House] Oboe 1.PDF            Bea (Oboe 1)
+        01 Suite [House] Clarinet 1 in A.pdf   Cal (Clarinet 1)
+        01 Suite [House] Clarinet 1 in Bb.pdf  Cal (Clarinet 1)
+
+      Harp
+        01 Suite [House] Harp.sib  Dee (Harp)
+        01 Suite [House] Harp.tif  Dee (Harp)
+
+      Uncovered in the library
+        Suite [House]  Clarinet 1 in A.sib  not needed, as other files fit better
+        Suite [House]  Flute 1.sib          not needed, as other files fit better
+        Suite [House]  Oboe 1.mscz          not needed, as other files fit better
+
+      Several files fit, so all are given
+        Suite [House]  Clarinet 1 for Cal: Clarinet 1 in A.pdf, Clarinet 1 in Bb.pdf
+        Suite [House]  Harp for Dee: Harp.sib, Harp.tif
+
+      No shortages.
+      """)
+  })
+}
+
+test "a better fit, or another part, needn't be of the preferred type" with scenarios {
+  with_library(() => {
+    add_to_suite([
+      "Flute 3.pdf", "Flute 3.sib", "Piccolo.tif", "Violin 1.pdf", "Violin 1.sib", "Violin 1b.tif",
+    ])
+
+    seating = "stand Flute 3\n  Ann: Flute 3 and Piccolo\n"
+      + "stand Violins\n  Bea: Violin 1a\n  Cal: Violin 1b\nstand Tuba\n  Dee: Tuba\n"
+    expect preview_of("prefer .PDF\n{seating}{suite}") == printed(
+      """
+        Flute 3
+          01 Suite [House] Flute 3.pdf  Ann (Flute 3)
+          01 Suite [House] Piccolo.tif  Ann (Piccolo)
+
+        Violins
+          01 Suite [House] Violin 1.pdf   Bea (Violin 1a)
+          01 Suite [House] Violin 1b.tif  Cal (Violin 1b)
+
+        Tuba
+          01 Suite - MISSING Tuba.txt  Dee (Tuba)
+
+        Uncovered in the library
+          Suite [House]  Flute 3.sib   not needed, as other files fit better
+          Suite [House]  Violin 1.sib  not needed, as other files fit better
+
+        SHORTAGES
+          Suite [House]  no Tuba for Dee at Tuba
+        """,
+      exit_code: 1,
+    )
+  })
+}
+
+test "a movement that has no file of the preferred type is still given" with scenarios {
+  with_library(() => {
+    add_to_suite([
+      "Act 1 - Horn 1.pdf", "Act 1 - Horn 1.sib", "Act 2 - Horn 1.sib", "Act 2 - Horn 1.tif",
+    ])
+
+    expect preview_of("prefer pdf\nstand Horn\n  Hal: Horn 1\n{suite}") == printed("""
+      Horn
+        01 Suite [House] Act 1 - Horn 1.pdf  Hal (Horn 1)
+        01 Suite [House] Act 2 - Horn 1.sib  Hal (Horn 1)
+        01 Suite [House] Act 2 - Horn 1.tif  Hal (Horn 1)
+
+      Uncovered in the library
+        Suite [House]  Act 1 - Horn 1.sib  not needed, as other files fit better
+
+      Several files fit, so all are given
+        Suite [House]  Horn 1 for Hal: Act 1 - Horn 1.pdf, Act 2 - Horn 1.sib, Act 2 - Horn 1.tif
+
+      No shortages.
+      """)
+  })
+}
+
+table Ending | written: Str | is_pdf: Bool {
+  pdf        | ".pdf"       | true
+  capitals   | ".PDF"       | true
+  engraving  | ".sib"       | false
+  longer     | ".xpdf"      | false
+  absent     | ""           | false
+}
+
+data TypedFile { split: SplitFile, ending: Ending }
+type TypedFiles = List<TypedFile> where 1 <= it.size <= 10
+
+fn TypedFile.name(self) -> Text { "{@split.name()}{@ending.written}" }
+
+test "a prefer line only takes away files whose movement the player has as a PDF" (
+  files: TypedFiles,
+) with scenarios {
+  with_library(() => {
+    for file in files { write_file("library/Carmen/Peters/{file.name()}", "music") }
+    concert = "stand Horns\n  Hal: Horn 1b\n{carmen}"
+    before = preview_of(concert)
+    after = preview_of("prefer pdf\n{concert}")
+    expect after.exit_code == before.exit_code
+
+    given = files.filter(file => before.stdout.contains("01 Carmen [Peters] {file.name()}  "))
+    for file in files {
+      gives_way = not file.ending.is_pdf and given.any(other => {
+        other.ending.is_pdf and other.split.heading.movement == file.split.heading.movement
+      })
+
+      expect after.stdout.contains("01 Carmen [Peters] {file.name()}  ")
+        == (given.has(file) and not gives_way)
+    }
+  })
+}
+
+const cellos = "stand Desk 1\n  Ann: Cello\nstand Desk 2\n  Bea: Cello\n{suite}"
+
+test "a prefer line that's repeated, late or has two types is refused" with scenarios {
+  with_library(() => {
+    add_to_suite(["Cello.pdf", "Cello.sib"])
+    expect preview_of("prefer pdf\nprefer tif\n{cellos}")
+      == refused("concert, line 2: a concert has only one prefer line")
+    expect preview_of("{cellos}prefer pdf\n")
+      == refused("concert, line 7: prefer has to come before any stand or piece line")
+    expect preview_of("# Spring concert\n\nprefer pdf, tif\n{cellos}")
+      == refused("concert, line 3: prefer needs one type of file after it, such as pdf")
+  })
+}
