@@ -4,7 +4,13 @@ import ./library { Edition, PartFile }
 import ./part { Part }
 
 // One part of one player. With no files, it's a shortage.
-pub data Assignment { stand: Text, player: Text, part: Part, files: List<Text> }
+pub data Assignment {
+  stand: Text,
+  player: Text,
+  part: Part,
+  files: List<Text>,
+  passed_over: List<Text>,  // These fit as well, but aren't of the preferred type.
+}
 
 pub data AssignedPiece { edition: Edition, assignments: List<Assignment> }
 
@@ -102,21 +108,27 @@ fn has_type(name: Str, file_type: Text?) -> Bool {
     and ending.equals_no_case_ascii(preferred)
 }
 
-// The names of the best files, or of just those of the preferred type under a title that has any.
+fn is_kept(file: PartFile, preferred_type: Text?, covered_titles: Set<Text>) -> Bool {
+  has_type(file.name, preferred_type) or not covered_titles.has(file.title)
+}
+
+data Choice { given: List<Text>, passed_over: List<Text> }
+
+// Gives the best files, or just those of the preferred type under a title that has any.
 // One title's file never stands in for another's, which may be a different movement.
-fn choose(files: [PartFile], wanted: Part, own: [Part], preferred_type: Text?) -> List<Text> {
-  claim result.is_empty() == not files.any(file => has_part(file, wanted))
-  claim misses_no_title(result, files, wanted)
-  claim every name in result {
+fn choose(files: [PartFile], wanted: Part, own: [Part], preferred_type: Text?) -> Choice {
+  claim result.given.is_empty() == not files.any(file => has_part(file, wanted))
+  claim misses_no_title(result.given, files, wanted)
+  claim every name in result.given {
     any file in files { file.name == name and is_best(file, files, wanted, own) }
   }
 
   claim every file in files {
-    if preferred_type is none and is_best(file, files, wanted, own) { result.has(file.name) }
+    if preferred_type is none and is_best(file, files, wanted, own) { result.given.has(file.name) }
   }
 
   // A player whose very part is there is never left with the whole section's under that title.
-  claim every name in result {
+  claim every name in result.given {
     any file in files {
       file.name == name
         and if files.any(other => other.title == file.title and other.parts.has(wanted)) {
@@ -128,9 +140,12 @@ fn choose(files: [PartFile], wanted: Part, own: [Part], preferred_type: Text?) -
   best = best_files(files, wanted, own)
   preferred = best.filter(file => has_type(file.name, preferred_type))
   covered_titles = Set.of(preferred.map(file => file.title))
-  best
-    .filter(file => has_type(file.name, preferred_type) or not covered_titles.has(file.title))
-    .map(file => copy file.name)
+  kept = best.filter(file => is_kept(file, preferred_type, covered_titles))
+  dropped = best.filter(file => not is_kept(file, preferred_type, covered_titles))
+  Choice {
+    given: kept.map(file => copy file.name),
+    passed_over: dropped.map(file => copy file.name),
+  }
 }
 
 pub spec fn is_for(assignment: Assignment, seat: Seat, part: Part) -> Bool {
@@ -159,7 +174,8 @@ pub spec fn follows_seating(piece: AssignedPiece, seats: [Seat], preferred_type:
       is_right(given, piece.edition.files) and any seat in seats {
         seat.parts.has(given.part)
           and is_for(given, seat, given.part)
-          and given.files == choose(piece.edition.files, given.part, seat.parts, preferred_type)
+          and given.files
+            == choose(piece.edition.files, given.part, seat.parts, preferred_type).given
       }
     }
 }
@@ -171,8 +187,14 @@ pub fn assign(seats: [Seat], take edition: Edition, preferred_type: Text? = none
   var assignments = List<Assignment>()
   for seat in seats {
     for part in seat.parts {
-      files = choose(edition.files, part, seat.parts, preferred_type)
-      assignments.push(Assignment { stand: seat.stand, player: seat.player, part, files })
+      Choice { given, passed_over } = choose(edition.files, part, seat.parts, preferred_type)
+      assignments.push(Assignment {
+        stand: seat.stand,
+        player: seat.player,
+        part,
+        files: given,
+        passed_over,
+      })
     }
   }
 
@@ -190,4 +212,9 @@ pub fn AssignedPiece.unplayed(self, file: PartFile) -> List<Part> {
 
 pub fn AssignedPiece.hands_out(self, file: PartFile) -> Bool {
   @assignments.any(assignment => assignment.files.has(file.name))
+}
+
+// Whether nobody gets this file, though someone would if no type were preferred.
+pub fn AssignedPiece.passes_over(self, file: PartFile) -> Bool {
+  @assignments.any(assignment => assignment.passed_over.has(file.name)) and not @hands_out(file)
 }

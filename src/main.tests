@@ -2295,6 +2295,44 @@ test "a movement that has no file of the preferred type is still given" with sce
   })
 }
 
+test "a file that nobody gets for its type isn't needed, even if it has a part that nobody plays"
+    with scenarios {
+  with_library(() => {
+    add_to_suite([
+      "Horns 1-2.pdf", "Horns 1-2.sib", "Horns 1-4.sib", "Oboes 1-2.pdf", "Oboes 1, 3.tif",
+      "Tuba.sib",
+    ])
+
+    seating = "stand Horn\n  Hal: Horn 1\nstand Oboes\n  Oli: Oboe 1\n  Pam: Oboe 3\n"
+    expect preview_of("prefer pdf\n{seating}{suite}") == printed("""
+      Horn
+        01 Suite [House] Horns 1-2.pdf  Hal (Horn 1)
+
+      Oboes
+        01 Suite [House] Oboes 1-2.pdf   Oli (Oboe 1)
+        01 Suite [House] Oboes 1, 3.tif  Pam (Oboe 3)
+
+      Uncovered in the library
+        Suite [House]  Horns 1-2.pdf  nobody plays Horn 2
+        Suite [House]  Horns 1-2.sib  not needed, as other files fit better
+        Suite [House]  Horns 1-4.sib  nobody plays Horn 2, Horn 3, Horn 4
+        Suite [House]  Oboes 1-2.pdf  nobody plays Oboe 2
+        Suite [House]  Tuba.sib       nobody plays Tuba
+
+      No shortages.
+      """)
+  })
+}
+
+test "a file that only some players pass over still has its unplayed parts listed" with scenarios {
+  with_library(() => {
+    add_to_suite(["Horns 1-3.pdf", "Horns 3-5.sib"])
+    result = preview_of("prefer pdf\nstand Horns\n  Hal: Horn 3\n  Ida: Horn 4\n{suite}")
+    expect result.stdout.contains("Horns 3-5.sib  Ida (Horn 4)\n")
+    expect result.stdout.contains("Horns 3-5.sib  nobody plays Horn 5\n")
+  })
+}
+
 table Ending | written: Str | is_pdf: Bool {
   pdf        | ".pdf"       | true
   capitals   | ".PDF"       | true

@@ -61,7 +61,7 @@ fn leftover_rows(piece: AssignedPiece) -> List<List<Text>> {
   var rows = List<List<Text>>()
   for file in piece.edition.files {
     unplayed = piece.unplayed(file)
-    if not unplayed.is_empty() {
+    if not unplayed.is_empty() and not piece.passes_over(file) {
       rows.push([title, file.name, "nobody plays {part.titles(unplayed)}"])
     } else if not piece.hands_out(file) {
       rows.push([title, file.name, "not needed, as other files fit better"])
