@@ -2381,3 +2381,75 @@ test "a prefer line that's repeated, late or has two types is refused" with scen
       == refused("concert, line 3: prefer needs one type of file after it, such as pdf")
   })
 }
+
+test "a new prefer line clears the other types from filled folders, and bowings follow it"
+    with scenarios {
+  with_library(() => {
+    add_to_suite(["Cello.pdf", "Cello.sib"])
+    write_file("concert", cellos)
+    expect run_command("fill concert library folders") == printed("""
+      Desk 1
+        add  01 Suite [House] Cello.pdf
+        add  01 Suite [House] Cello.sib
+
+      Desk 2
+        add  01 Suite [House] Cello.pdf
+        add  01 Suite [House] Cello.sib
+
+      4 changes made.
+
+      Several files fit, so all are given
+        Suite [House]  Cello for Ann: Cello.pdf, Cello.sib
+        Suite [House]  Cello for Bea: Cello.pdf, Cello.sib
+
+      No shortages.
+      """)
+
+    write_file("concert", "prefer pdf\n{cellos}")
+    write_file("folders/Desk 1/01 Suite [House] Cello.pdf", "Ann's bowings")
+    expect bowings("'Desk 1'")
+      == printed("Desk 1\n  taken  Suite [House] Cello.pdf\n\nRun fill to update the desks.")
+
+    report = """
+      Desk 1
+        remove  01 Suite [House] Cello.sib
+
+      Desk 2
+        remove   01 Suite [House] Cello.sib
+        replace  01 Suite [House] Cello.pdf (with bowings)
+
+      3 changes made.
+
+      Uncovered in the library
+        Suite [House]  Cello.sib  not needed, as other files fit better
+
+      No shortages.
+      """
+    expect run_command("plan concert library folders") == printed(report.replace("made", "to make"))
+    expect run_command("fill concert library folders") == printed(report)
+    expect on_stands() == Map.of_pairs([
+      ("Desk 1/01 Suite [House] Cello.pdf", "Ann's bowings"),
+      ("Desk 2/01 Suite [House] Cello.pdf", "Ann's bowings"),
+    ])
+  })
+}
+
+test "a marked copy of another type is set aside, and comes back when the line goes"
+    with scenarios {
+  with_library(() => {
+    add_to_suite(["Cello.pdf", "Cello.sib"])
+    _ = changes_by("fill", cellos)
+    write_file("folders/Desk 1/01 Suite [House] Cello.sib", "Ann's pencil")
+    before = on_stands()
+
+    _ = changes_by("fill", "prefer pdf\n{cellos}")
+    expect on_stands() == Map.of_pairs([
+      ("Desk 1/01 Suite [House] Cello.pdf", "Cello.pdf"),
+      ("Desk 1/Set aside/01 Suite [House] Cello.sib", "Ann's pencil"),
+      ("Desk 2/01 Suite [House] Cello.pdf", "Cello.pdf"),
+    ])
+
+    _ = changes_by("fill", cellos)
+    expect on_stands() == before
+  })
+}

@@ -1,6 +1,6 @@
 #!/bin/sh
-# Fills a full orchestra's folders for a long program, moves one player, and passes on bowings.
-# PIECES and KILOBYTES make it larger.
+# Fills a full orchestra's folders for a long program, moves one player, passes on bowings and
+# prefers a type. PIECES and KILOBYTES make it larger.
 set -eu
 pieces=${PIECES:-20}
 kilobytes=${KILOBYTES:-64}
@@ -68,3 +68,16 @@ diff -r "folders/$leader" 'folders/Cello desk 8'
 "$PROGRAM" fill reseated library folders > out
 expect_changes $((7 * pieces))
 cmp 'library/Dance 1/Urtext/Cello.pdf' 'folders/Cello desk 8/'*'1 Dance 1 [Urtext] Cello.pdf'
+
+# The engraver's files arrive. They reach the stands only while no type is preferred.
+for file in library/*/Urtext/*.pdf; do echo engraving > "${file%.pdf}.sib"; done
+{ echo 'prefer pdf'; cat reseated; } > preferring
+"$PROGRAM" plan preferring library folders > out
+grep -qx 'The folders are up to date.' out
+[ "$(grep -c '\.sib  *not needed, as other files fit better$' out)" = $((21 * pieces)) ]
+
+"$PROGRAM" fill reseated library folders > out
+expect_changes $((72 * pieces))
+"$PROGRAM" fill preferring library folders > out
+expect_changes $((72 * pieces))
+[ "$(ls folders/*/ | grep -c '\.sib$')" = 0 ]
