@@ -98,21 +98,97 @@ spec fn has_best_fits(
 // The files that fit best under each title. Several may fit equally, as Clarinet 1 in A and in Bb
 // do.
 fn best_files(files: [PartFile], wanted: Part, own: [Part]) -> List<PartFile> {
+  claim every file in result { files.has(file) and is_best(file, files, wanted, own) }
+  claim every file in files {
+    if is_best(file, files, wanted, own) { result.has(file) }
+  }
+
+  claim every offered in files {
+    if has_part(offered, wanted) {
+      any file in result { file.title == offered.title }
+    }
+  }
+
   best = best_by_title(files, wanted, own)
   files.filter(file => has_part(file, wanted) and best.get(file.title) == misfit(file, wanted, own))
 }
 
+spec fn is_of_type(name: Str, file_type: Text?) -> Bool {
+  opaque
+  file_type is some(preferred) and any dot in 0..name.size {
+    name.bytes[dot] == '.'
+      and not name.bytes[dot + 1..].has('.')
+      and name.bytes[dot + 1..].equals_no_case_ascii(preferred)
+  }
+}
+
 fn has_type(name: Str, file_type: Text?) -> Bool {
+  claim result == is_of_type(name, file_type)
+
   file_type is some(preferred)
     and name.cut_last('.').1 is some(ending)
     and ending.equals_no_case_ascii(preferred)
+}
+
+fn titles_with_type(files: [PartFile], file_type: Text?) -> Set<Text> {
+  claim every title: Text {
+    result.has(title)
+      == any file in files { file.title == title and is_of_type(file.name, file_type) }
+  }
+
+  Set.of(files.filter(file => has_type(file.name, file_type)).map(file => file.title))
 }
 
 fn is_kept(file: PartFile, preferred_type: Text?, covered_titles: Set<Text>) -> Bool {
   has_type(file.name, preferred_type) or not covered_titles.has(file.title)
 }
 
+spec fn has_preferred_rival(file: PartFile, best: [PartFile], preferred_type: Text?) -> Bool {
+  not is_of_type(file.name, preferred_type) and any other in best {
+    other.title == file.title and is_of_type(other.name, preferred_type)
+  }
+}
+
 data Choice { given: List<Text>, passed_over: List<Text> }
+
+fn choose_by_type(best: [PartFile], preferred_type: Text?) -> Choice {
+  claim every name in result.given {
+    any file in best {
+      file.name == name and not has_preferred_rival(file, best, preferred_type)
+    }
+  }
+
+  claim every file in best {
+    has_preferred_rival(file, best, preferred_type) or result.given.has(file.name)
+  }
+
+  claim every file in best {
+    any other in best { other.title == file.title and result.given.has(other.name) }
+  }
+
+  covered_titles = titles_with_type(best, preferred_type)
+  kept = best.filter(file => is_kept(file, preferred_type, covered_titles))
+  dropped = best.filter(file => not is_kept(file, preferred_type, covered_titles))
+  Choice {
+    given: kept.map(file => copy file.name),
+    passed_over: dropped.map(file => copy file.name),
+  }
+}
+
+// The file isn't of the preferred type, and one of the best under its title is.
+spec fn gives_way(
+  file: PartFile,
+  files: [PartFile],
+  wanted: Part,
+  own: [Part],
+  preferred_type: Text?,
+) -> Bool {
+  preferred_type is not none and not is_of_type(file.name, preferred_type) and any other in files {
+    other.title == file.title
+      and is_best(other, files, wanted, own)
+      and is_of_type(other.name, preferred_type)
+  }
+}
 
 // Gives the best files, or just those of the preferred type under a title that has any.
 // One title's file never stands in for another's, which may be a different movement.
@@ -120,11 +196,18 @@ fn choose(files: [PartFile], wanted: Part, own: [Part], preferred_type: Text?) -
   claim result.given.is_empty() == not files.any(file => has_part(file, wanted))
   claim misses_no_title(result.given, files, wanted)
   claim every name in result.given {
-    any file in files { file.name == name and is_best(file, files, wanted, own) }
+    any file in files {
+      file.name == name
+        and is_best(file, files, wanted, own)
+        and not gives_way(file, files, wanted, own, preferred_type)
+    }
   }
 
   claim every file in files {
-    if preferred_type is none and is_best(file, files, wanted, own) { result.given.has(file.name) }
+    if is_best(file, files, wanted, own)
+        and not gives_way(file, files, wanted, own, preferred_type) {
+      result.given.has(file.name)
+    }
   }
 
   // A player whose very part is there is never left with the whole section's under that title.
@@ -138,14 +221,27 @@ fn choose(files: [PartFile], wanted: Part, own: [Part], preferred_type: Text?) -
   }
 
   best = best_files(files, wanted, own)
-  preferred = best.filter(file => has_type(file.name, preferred_type))
-  covered_titles = Set.of(preferred.map(file => file.title))
-  kept = best.filter(file => is_kept(file, preferred_type, covered_titles))
-  dropped = best.filter(file => not is_kept(file, preferred_type, covered_titles))
-  Choice {
-    given: kept.map(file => copy file.name),
-    passed_over: dropped.map(file => copy file.name),
+  prove every file in best {
+    has_preferred_rival(file, best, preferred_type)
+      == gives_way(file, files, wanted, own, preferred_type)
   }
+
+  choose_by_type(best, preferred_type)
+}
+
+// Preferring a type never gives a player a file that they wouldn't get otherwise, or a shortage.
+pub proof fn preferring_only_narrows(
+  files: [PartFile],
+  wanted: Part,
+  own: [Part],
+  file_type: Text,
+) {
+  claim every name in choose(files, wanted, own, file_type).given {
+    choose(files, wanted, own, none).given.has(name)
+  }
+
+  claim choose(files, wanted, own, file_type).given.is_empty()
+    == choose(files, wanted, own, none).given.is_empty()
 }
 
 pub spec fn is_for(assignment: Assignment, seat: Seat, part: Part) -> Bool {

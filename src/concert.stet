@@ -183,6 +183,7 @@ fn Parser.read_tacet(edit self, players: Str) {
 fn Parser.read_line(edit self, line: Line) {
   claim if succeeds { follows_line(old self, self, line) }
   claim if succeeds { gains_new_key(old self, self, line) }
+  claim if succeeds { gains_preference(old @preferred_type, @preferred_type, line) }
 
   match line {
     :blank => {}
@@ -311,6 +312,13 @@ spec fn usual_key(lines: [Line], at: Int) -> Text? {
   }
 }
 
+// Among the first `count` lines, a prefer line gives this type. With no such line, there's none.
+spec fn is_preferred_by(lines: [Line], count: Int, preferred_type: Text?) -> Bool {
+  (every at in 0..min(count, lines.size) {
+    if lines[at] is :prefer(file_type) { preferred_type == file_type }
+  }) and (preferred_type is none or any at in 0..min(count, lines.size) { lines[at] is :prefer(_) })
+}
+
 fn concert_in(lines: [Line]) -> Concert {
   claim if succeeds { result.pieces.size == section(lines, lines.size) }
   claim if succeeds {
@@ -332,10 +340,13 @@ fn concert_in(lines: [Line]) -> Concert {
     }
   }
 
+  claim if succeeds { is_preferred_by(lines, lines.size, result.preferred_type) }
+
   var parser = Parser {}
   for index, line in lines {
     invariant parser.has_read(lines, index)
     invariant parser.knows_usual_keys(lines, index)
+    invariant is_preferred_by(lines, index, parser.preferred_type)
 
     parser.line = index + 1
     spec before = parser

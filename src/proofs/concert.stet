@@ -267,6 +267,10 @@ proof fn key_is_read(lines: [Line], count: Int, before: Parser, after: Parser) {
   claim after.knows_usual_keys(lines, count + 1)
 }
 
+spec fn gains_preference(before: Text?, after: Text?, line: Line) -> Bool {
+  if line is :prefer(file_type) { before is none and after == file_type } else { after == before }
+}
+
 proof fn seats_combine(lines: [Line], number: Int, usual: [Seat], own: [Seat], seats: [Seat]) {
   require number > 0,
     are_seats_of(lines, lines.size, 0, usual),
