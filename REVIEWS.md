@@ -66,3 +66,70 @@ README.md or NOTES.md allows each of these. Each was tried, and could hurt a pla
 - **Markings that are kept outside the copy don't protect it.** A copy was removed as clean, and its
   `Cello.pdf.xopp` was left behind.
 - **A copy that's cut short counts as marked.** One of 3 bytes was kept, with "No shortages."
+
+## 2027-01-07, a second look, at 20026ec
+The code is the same, so the five bugs above are still open. Tried on the built program: about 130 more
+names by hand, 5,695 lists of parts that were built from a known answer, odd paths, options and stand
+names, things in the way of a folder, concert files in other encodings, a copy that's held open through
+two fills, and folders that three earlier versions had filled. None of it lost a marking. Nothing was
+slow: 1 GB of copies, 14,400 players' own files and a record of 83 MB each took under 5 s.
+
+### Bugs, worst first
+The files are in `library/Egmont/H/` unless another piece is named, and each player has a stand. In each
+case the command says "No shortages." and exits with 0, unless a notice is mentioned.
+
+6. **An instrument in a work's title is read as a part.** Each of these players has no file, and should
+   get a notice (rules 1 and 2). NOTES.md says that such a name is "listed as one that nobody plays".
+   - The piece is `K299`, with `Oboe 1 - Concerto for Flute and Harp.pdf` and
+     `Viola - Concerto for Flute and Harp.pdf`. The harp got both.
+   - The piece is `BWV 1060`, with `Violin and Oboe Concerto - Harpsichord.pdf`. Violin 1 got it. She also
+     got it beside her own `Concerto for Violin and Oboe - Violin 1.pdf`.
+   - The piece is `Serenade`, with `Serenade for Tenor, Horn and Strings - Full Score.pdf`. The horn got it.
+7. **A doubling is lost or changed when two instruments share a word.** The player should get both parts,
+   or the line should be refused, as NOTES.md says of `Clarinet 2 and E-flat` (rules 1 and 2).
+   - The edition has `E-flat Clarinet.pdf` and `Bass Clarinet.pdf`, and the line is
+     `Eve: E-flat and Bass Clarinet`. She got only the bass clarinet's. `Eb and Bass Clarinet` is the same.
+   - It has `Bass Clarinet.pdf`, `Contrabass Clarinet.pdf` and `Double Bass.pdf`, and the line is
+     `Cal: Bass Clarinet and Contrabass`. He got `Double Bass.pdf` in place of the contrabass clarinet's.
+   - It has only `Clarinet, contrabass.pdf`, which should be skipped as `Flute, Alto` is. Clarinet 1 and the
+     double basses both got it. `Oboe, d'amore.pdf` went to Oboe 1 likewise.
+8. **"Offstage", "solo" or a division reaches only one part of a list.** These words could belong to their
+   neighbor too. So by NOTES.md the file should be skipped, or the line refused, unless they apply to both.
+   - `Offstage Trumpets 1-2 and Trombones 1-2.pdf` went to the orchestra's Trombone 1, who had no file and
+     should get a notice (rule 2). Offstage Trombone 1 got a notice, though it's there.
+   - `Solo Violin and Viola.pdf` went to the section's violas, and `Violins 1 and 2 upper.pdf` to Violin 1b.
+   - The line `Tom: Offstage Trumpet 1 and Horn 1` got `Horn 1.pdf`, and not `Offstage Horn 1.pdf`.
+9. **A range of divisions that begins at e loses its start.** NOTES.md allows a to h, and `1c-d` works.
+   - The edition has `Violin 1.pdf`, `Violin 1c-d.pdf` and `Violin 1e-f.pdf`. Violin 1e should get the last,
+     and got `Violin 1.pdf`. Without that file she got a notice. `parts` reads `Violin 1 e-h` as 1h alone.
+   - It has `Violin 1e.pdf` and `Violin 1f.pdf`, and the line is `Eve: Violin 1e-f`. She got only 1f (rule 1).
+10. **A sorting number in two pieces is read as a chair.** This is like bug 2, but before the part.
+    `01-02 Oboe.pdf` could be the second file or Oboes 1-2, so it should be skipped, as `1-2 Horns.pdf` is.
+    It went to Oboe 2 alone, and Oboe 1 got a notice. `01-03 Flute.pdf` went to Flute 3, and
+    `2026-02 Oboe.pdf` to Oboe 2. `parts` reads `03 & 04 Horns.pdf` as Horn 4 alone.
+
+### For the owner to decide
+README.md or NOTES.md allows each of these, or doesn't rule it out. Each was tried.
+- **A new concert order can take a section back to older bowings.** Egmont is played twice. The leader
+  bows copy 01, and `bowings` and `fill` are run. She bows it further, and they're run again. Then a piece
+  is put in front. `bowings` now says "taken" for the encore's copy, which she never touched, and `fill`
+  replaces the section's latest bowings with her first ones.
+- **A new concert order can give one player's markings to another.** Ann plays Egmont at D1, and Bob the
+  encore, and he marks his copy. A piece is put in front, and later each gets a new stand. His markings
+  followed Ann, and he got a clean copy.
+- **A fresh copy can count as marked from the start, so corrections don't replace it.** Lose the record
+  and fill. Move the copy out to get a fresh one, as README.md says, and fill. When the library's file is
+  corrected, the untouched copy is kept as "marked; the library's file has changed since". `bowings` takes
+  such a copy too. The same happens to a stand that was given a corrected file by hand.
+- **Renaming a stand's folder along with its line stops corrections.** Its untouched copies all count as
+  marked. After a correction, fill says "keep (marked)", and not that the file has changed.
+- **Changing only the case of an edition's folder** sets its marked copies aside, and the desks lose their
+  bowings, though the concert file still matches it.
+- **More names hide a shortage.** With no other file, Flute 1 gets `Flute in G.pdf`, which is the alto
+  flute's. Trumpet 1 gets `Backstage - Trumpet 1.pdf`, and Violin 1 `Solo Parts - Violin.pdf`.
+- **A movement's number after the part is a chair.** `Horn 1 - 3.pdf` goes to Horn 2, and `Cello - II.pdf`
+  to Cello 2.
+- **A key can attach to the wrong instrument.** The line `Clarinet 2 (Bb Bass Clarinet)` gets
+  `Clarinet 2 in Bb.pdf`, and not `Clarinet 2 in A.pdf` as well.
+- **A player's line that begins with `#` is a comment**, even when indented. `#1: Cello` seats nobody.
+- **Movements are in the order of their names**, so `No. 10 - Tuba.pdf` is listed before `No. 2 - Tuba.pdf`.
