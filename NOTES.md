@@ -1,10 +1,7 @@
 # Notes
 
 ## Open questions
-- **Should `prefer pdf` take away a movement that has no PDF?** The ticket says that if any of a part's
-  files is a PDF, the player gets only the PDFs. Then `Act 1 - Horn 1.pdf` would cost her
-  `Act 2 - Horn 1.tif`, with no notice, against rule 1. So the line chooses under each title, and she gets
-  both. The price is that `Bizet - Horn 1.sib` stays beside `Horn 1.pdf`, since their titles differ too.
+None.
 
 ## Rules that must always hold
 1. Every seated player gets each assigned part, under every title that has it, or an explicit shortage
@@ -58,6 +55,7 @@ Choosing files:
   parts, and then fewest of anyone else's. A neighbor's parts play no role.
 - `prefer` only chooses among the best files under one title. Any tie counts, so `Clarinet 1 in A.pdf`
   keeps `Clarinet 1 in Bb.tif` from a player whose line has no key. A name with no dot has no type.
+- `Bizet - Horn 1.sib` stays beside `Horn 1.pdf` under `prefer pdf`, since their titles differ.
 - A file that nobody gets because of `prefer` is listed as not needed, even if it also has a part that
   nobody plays. That part is then only reported for the other files that have it.
 - A part that's given several files, by a tie or by its titles, is listed under "Several files fit".

@@ -53,7 +53,7 @@ README.md or NOTES.md allows each of these. Each was tried, and could hurt a pla
     line says Violin 1. The tuba doesn't get `Tuba - Adagio.pdf` beside `Tuba.pdf`.
 - **A doubtful name hides a shortage.** `02 Violin.pdf` and `Violin and Viola 2.pdf` go to Violin 1, and
   `Chorus - Bass.pdf` to the double basses.
-- **`prefer pdf` leaves `Bizet - Oboe 1.sib` beside `Oboe 1.pdf`**, which is NOTES.md's open question. If the
+- **`prefer pdf` leaves `Bizet - Oboe 1.sib` beside `Oboe 1.pdf`**, which the owner has since accepted. If the
   piece is called `Beethoven - Egmont`, its own title in front of a name has the same effect.
 - **A leader who bows the encore's copy can only pass it on once.** After `bowings` and `fill`, she marks
   it further. `bowings` then says "unchanged", and the section keeps the old bowings.
