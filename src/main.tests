@@ -202,6 +202,47 @@ test "a player's line whose number may be shared is refused" with scenarios {
   })
 }
 
+const egmont_h = "piece Egmont\nedition H\n"
+
+fn with_egmont_h(files: [Text], scene: fn()) {
+  scenarios.run(main, autostart: false, () => {
+    for name in files { write_file("library/Egmont/H/{name}", name) }
+    scene()
+  })
+}
+
+test "an abbreviated instrument's file doesn't go to the plain one's player" with scenarios {
+  with_egmont_h(["B. Clarinet.pdf", "E. Horn.pdf", "C.P.E. Bach - Viola.pdf"], () => {
+    seating = "stand Winds\n  Cal: Clarinet 1\n  Hal: Horn 1\nstand Strings\n  Jo: Viola\n"
+    expect preview_of(seating + egmont_h) == printed(
+      """
+        Winds
+          01 Egmont - MISSING Clarinet 1.txt  Cal (Clarinet 1)
+          01 Egmont - MISSING Horn 1.txt      Hal (Horn 1)
+
+        Strings
+          01 Egmont [H] C.P.E. Bach - Viola.pdf  Jo (Viola)
+
+        Uncovered in the library
+          Egmont [H]  B. Clarinet.pdf  skipped: its name doesn't say which parts it has
+          Egmont [H]  E. Horn.pdf      skipped: its name doesn't say which parts it has
+
+        SHORTAGES
+          Egmont [H]  no Clarinet 1 for Cal at Winds
+          Egmont [H]  no Horn 1 for Hal at Winds
+        """,
+      exit_code: 1,
+    )
+  })
+}
+
+test "a player's line with an abbreviated doubling is refused" with scenarios {
+  with_egmont_h(["Oboe 2.pdf", "English Horn.pdf"], () => {
+    expect preview_of("stand Oboe 2\n  Oli: Oboe 2 and E.H.\n{egmont_h}")
+      == refused("concert, line 2: can't tell which parts Oli plays")
+  })
+}
+
 const carmen = "piece Carmen\nedition Peters\n"
 
 fn add_to_carmen(files: [Text]) {
