@@ -292,6 +292,28 @@ test "a later chair's file never goes to a first wind player" (choice: u8, other
   expect is_given("{wind}.pdf", "{instrument.title} 1")
 }
 
+fn is_known_title(name: Str) -> Bool {
+  instruments.Instrument.all.any(known => known.title == name)
+}
+
+test "an instrument with a word cut to its initial is never lost, or taken for another" {
+  instrument = each(instruments.Instrument.all)
+  spelling = each("{instrument.title},{instrument.spellings}".split(',').map(text => Text(text)))
+  (first, some(second)) = spelling.cut(' ') else return
+  (start, end) = ("{first.first_bytes(1)}.", "{second.first_bytes(1)}.")
+  short = each("{start} {second}", "{start}{second}", "{first} {end}", "{start}{end}")
+
+  name = each("{short}", "{short} 2", "Harp and {short}", "{short}/Harp")
+  parts = each(read(name), read_file_name("{each("", "Ravel - 07 ")}{name}.pdf", "Bolero")?.parts)
+    else return
+  expect parts.size == 1 + Int(name.contains("Harp"))
+  for found in parts {
+    expect found.instrument == instrument.title
+      or found.instrument == "Harp"
+      or not is_known_title(found.instrument)
+  }
+}
+
 // One instrument's share of a name, with the parts that its writer means.
 table Phrase    | written: Str                  | meant: Str                     | is_clear: Bool {
   alone         | "Harp"                        | "Harp"                         | true
