@@ -23,6 +23,7 @@ Names:
 - `Horns 1-3` is a range, and `Horns 1, 3` a list. A chair's number is from 1 to 99.
 - A letter from a to h after the instrument is a division, so a key needs "in", as in `Clarinet 1 in A`.
   Upper and outside mean a, and lower and inside mean b.
+- "Div" and "divisi" count as "div.", so `Viola divisi b.` is read in spite of its dot.
 - A clarinet in E-flat or D is the E-flat Clarinet. Solo, offstage, banda and any unknown word make a
   different instrument.
 - In a file's name, titles before " - " and the piece's own title aren't read as the part, and nor is a

@@ -302,6 +302,7 @@ test "an instrument with a word cut to its initial is never lost, or taken for a
   (first, some(second)) = spelling.cut(' ') else return
   (start, end) = ("{first.first_bytes(1)}.", "{second.first_bytes(1)}.")
   short = each("{start} {second}", "{start}{second}", "{first} {end}", "{start}{end}")
+  if short == "corno i." { return }  // That's how the first horn is written.
 
   name = each("{short}", "{short} 2", "Harp and {short}", "{short}/Harp")
   parts = each(read(name), read_file_name("{each("", "Ravel - 07 ")}{name}.pdf", "Bolero")?.parts)
@@ -312,6 +313,39 @@ test "an instrument with a word cut to its initial is never lost, or taken for a
       or found.instrument == "Harp"
       or not is_known_title(found.instrument)
   }
+}
+
+test "a lone letter from A to H can't have a dot after it" {
+  letter = each("abcdefghABCDEFGH".char_list())
+  name = each(
+    "{letter}. Clarinet",
+    "{letter}.Tbn",
+    "Viola {letter}.",
+    "Violin {letter}.",
+    "Violin 1_{letter}.",
+    "Oboe 2 ({letter}.)",
+    "Horn in F, {letter}. Tuba",
+    "Clarinet in Bb and {letter}.",
+  )
+
+  expect reading(name) == "unreadable"
+  expect file_reading("{each("", "Ravel - 07 ", "Bolero_")}{name}.pdf") == "unreadable"
+}
+
+test "other letters and dots are still read" {
+  expect reading(each("Cl. in A. 1", "Cl.1 (IN a.)")) == "Clarinet 1 in A"
+  expect reading("Viola {each("div. b.", "div.b.", "Divisi B.")}") == "Viola b"
+  expect reading("Vln. {each("1a.", "Ia.", "Ⅰa.", "１a.")}") == "Violin 1a"
+  expect reading(each("Vln. I.", "Violine.1")) == "Violin 1"
+  expect reading("Bb. Clarinet") == "Clarinet in Bb"
+  expect reading("B Clarinet") == "Clarinet in B"
+  expect reading("Marimbe\u{301}e. 2") == "Marimbée 2"
+  expect file_reading(each("Viola b.pdf", "C.P.E. Bach - Viola b.pdf")) == "Viola b"
+  expect read_file_name("Mass in B. Oboe 1.pdf", "Mass in B")?.parts == read("Oboe 1")
+}
+
+test "a name with an initial doesn't become a title" {
+  expect file_reading("{each("B. Clarinet", "1 B. Clarinet 2")} - Tuba.pdf") == "unreadable"
 }
 
 // One instrument's share of a name, with the parts that its writer means.

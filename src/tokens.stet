@@ -196,6 +196,27 @@ fn word_tokens(piece: Str) -> List<Token> {
   [:word(piece)]
 }
 
+fn ends_with_lone_letter(text: Str) -> Bool {
+  chars = unicode.nfc(text).char_list()
+  is_attached = chars is [.., previous, _] and kind_of(previous) is :letter | :digit
+  chars.last() is some('a'..='h' | 'A'..='H') and not is_attached
+}
+
+// Whether a letter that would pass for a key or a division may be short for a word, as it is in
+// "B. Clarinet".
+pub fn has_initial(name: Str) -> Bool {
+  plain = with_plain_numerals(name)
+  stretches = plain.split('.').list()
+  var pieces = List<Text>()
+  for before_dot in stretches[..stretches.size - 1] {
+    pieces.append(pieces_of(before_dot))
+    is_announced = pieces is [.., lead, _] and (lead == "in" or is_divisi(lead))
+    if ends_with_lone_letter(before_dot) and not is_announced { return true }
+  }
+
+  false
+}
+
 // Returns none if the name has a number that can't be a part's, such as a year, or one that
 // can't be read. Without its number, any chair's file would pass for the first chair's.
 pub fn read(name: Str) -> List<Token>? {
