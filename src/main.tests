@@ -211,25 +211,44 @@ fn with_egmont_h(files: [Text], scene: fn()) {
   })
 }
 
-test "an abbreviated instrument's file doesn't go to the plain one's player" with scenarios {
-  with_egmont_h(["B. Clarinet.pdf", "E. Horn.pdf", "C.P.E. Bach - Viola.pdf"], () => {
-    seating = "stand Winds\n  Cal: Clarinet 1\n  Hal: Horn 1\nstand Strings\n  Jo: Viola\n"
-    expect preview_of(seating + egmont_h) == printed(
+test "an abbreviation, a page number or a date doesn't send a file to another player"
+    with scenarios {
+  files: List<Text> = [
+    "B. Clarinet.pdf",
+    "E. Horn.pdf",
+    "Flute 1_0001.tif",
+    "Flute 1_0002.tif",
+    "Violin 1 - 12.03.26.pdf",
+    "C.P.E. Bach - Viola.pdf",
+  ]
+
+  with_egmont_h(files, () => {
+    winds = "stand Winds\n  Ann: Flute 1\n  Bea: Flute 2\n  Cal: Clarinet 1\n  Hal: Horn 1\n"
+    expect preview_of("{winds}stand Strings\n  Ida: Violin 2\n  Jo: Viola\n{egmont_h}") == printed(
       """
         Winds
+          01 Egmont - MISSING Flute 1.txt     Ann (Flute 1)
+          01 Egmont - MISSING Flute 2.txt     Bea (Flute 2)
           01 Egmont - MISSING Clarinet 1.txt  Cal (Clarinet 1)
           01 Egmont - MISSING Horn 1.txt      Hal (Horn 1)
 
         Strings
+          01 Egmont - MISSING Violin 2.txt       Ida (Violin 2)
           01 Egmont [H] C.P.E. Bach - Viola.pdf  Jo (Viola)
 
         Uncovered in the library
-          Egmont [H]  B. Clarinet.pdf  skipped: its name doesn't say which parts it has
-          Egmont [H]  E. Horn.pdf      skipped: its name doesn't say which parts it has
+          Egmont [H]  B. Clarinet.pdf          skipped: its name doesn't say which parts it has
+          Egmont [H]  E. Horn.pdf              skipped: its name doesn't say which parts it has
+          Egmont [H]  Flute 1_0001.tif         skipped: its name doesn't say which parts it has
+          Egmont [H]  Flute 1_0002.tif         skipped: its name doesn't say which parts it has
+          Egmont [H]  Violin 1 - 12.03.26.pdf  skipped: its name doesn't say which parts it has
 
         SHORTAGES
+          Egmont [H]  no Flute 1 for Ann at Winds
+          Egmont [H]  no Flute 2 for Bea at Winds
           Egmont [H]  no Clarinet 1 for Cal at Winds
           Egmont [H]  no Horn 1 for Hal at Winds
+          Egmont [H]  no Violin 2 for Ida at Strings
         """,
       exit_code: 1,
     )
