@@ -373,6 +373,30 @@ test "no title changes how the part after it is read" {
   expect read_file_name(name, "K299")?.parts == read(phrase.written)
 }
 
+type Day = Int where 1 <= it <= 31
+type Month = Int where 1 <= it <= 12
+type Year = Int where 10 <= it <= 99
+
+test "a scanner's page number or a date never adds a chair" (
+  page: Number,
+  day: Day,
+  month: Month,
+  year: Year,
+) {
+  phrase = each(Phrase.all)
+  stamp = each(
+    page.zero_pad(3),
+    page.zero_pad(4),
+    "{day}.{month}.{year}",
+    "{day.zero_pad(2)}.{month.zero_pad(2)}",
+    "{year}_{month.zero_pad(2)}_{day.zero_pad(2)}",
+  )
+
+  name = "{phrase.written}{each("_", ".", " ", "-", " - ", ", ")}{stamp}.tif"
+  parts = read_file_name(name, "Bolero")?.parts
+  expect parts is none or parts == read(phrase.written)
+}
+
 type Phrases = List<Phrase> where 1 <= it.size <= 4
 
 test "a name of several instruments is read as its writer meant, or not at all" (phrases: Phrases) {
