@@ -253,7 +253,7 @@ fn has_unclear_chair(parts: [Part]) -> Bool {
 // The parts that a name such as "Flute 3 and Piccolo" stands for, or none if it can't be read.
 pub fn read(name: Str) -> List<Part>? {
   // These don't belong in `listed_parts`, which also helps to tell titles from parts.
-  if tokens.has_initial(name) { return none }
+  if tokens.has_initial(name) or tokens.has_page_or_date(name) { return none }
 
   parts = try listed_parts(name)
   if has_unclear_chair(parts) { none } else { Set.of(parts).keys() }

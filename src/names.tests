@@ -397,6 +397,26 @@ test "a scanner's page number or a date never adds a chair" (
   expect parts is none or parts == read(phrase.written)
 }
 
+test "a chair has one or two digits, and only one beside a dot or an underscore that joins two" {
+  (first, second) = (each("1", "01", "10", "001", "０１"), each("2", "02", "12", "002", "０２"))
+  (joint, sizes) = (each("_", ".", ", ", " & "), [first.char_count(), second.char_count()])
+  most = if joint is "_" | "." { 1 } else { 2 }
+  name = "Horns {first}{joint}{second}"
+  expect (read(name) is not none) == sizes.all(size => size <= most)
+  expect read_file_name(
+    "{each("", "0007_", "12.03.26 - ", "Op. 104 - ")}{name}.pdf",
+    "Bolero",
+  )?.parts == read(name)
+}
+
+test "a page number can come before the part, and a short one is still a chair" {
+  expect file_reading(each("Page 1 - Flute 1.tif", "02_Flute_01.pdf", "Fl.01.pdf")) == "Flute 1"
+  expect read_file_name("K299_Flute_1.pdf", "K299")?.parts == read("Flute 1")
+  expect file_reading("0002 Tuba.pdf") == "Tuba"
+  expect reading(each("Flute 1_2", "Flute 1-02")) == "Flute 1, Flute 2"
+  expect file_reading(each("Viola div. 002.pdf", "Flute 1_0001 - Tuba.pdf")) == "unreadable"
+}
+
 type Phrases = List<Phrase> where 1 <= it.size <= 4
 
 test "a name of several instruments is read as its writer meant, or not at all" (phrases: Phrases) {

@@ -217,6 +217,17 @@ pub fn has_initial(name: Str) -> Bool {
   false
 }
 
+// Whether numbers that would pass for chairs are written as pages and dates are, as in
+// "Flute 1_0002" and "12.03.26".
+pub fn has_page_or_date(name: Str) -> Bool {
+  var shape = ""
+  for byte in with_plain_numerals(name).bytes {
+    shape += if byte.is_digit() { "0" } else if byte is '.' | '_' { "." } else { " " }
+  }
+
+  ["000", "00.0", "0.00"].any(pattern => shape.contains(pattern))
+}
+
 // Returns none if the name has a number that can't be a part's, such as a year, or one that
 // can't be read. Without its number, any chair's file would pass for the first chair's.
 pub fn read(name: Str) -> List<Token>? {
