@@ -262,6 +262,53 @@ test "a player's line with an abbreviated doubling is refused" with scenarios {
   })
 }
 
+test "a player's line that names half of an instrument is refused" with scenarios {
+  with_egmont_h(["E-flat Clarinet.pdf", "Bass Clarinet.pdf", "Double Bass.pdf"], () => {
+    doubling = each("E-flat and Bass Clarinet", "Bass Clarinet and Contrabass")
+    expect preview_of("stand Clarinet 3\n  Eve: {doubling}\n{egmont_h}")
+      == refused("concert, line 2: can't tell which parts Eve plays")
+  })
+}
+
+test "parts skips initials, pages and half-named instruments, and reads names that resemble them"
+    with scenarios {
+  listing = """
+    Egmont [H]
+      0002 Tuba.pdf                          Tuba
+      02_Flute_1.pdf                         Flute 1
+      12.03.26 - Violin 1.pdf                Violin 1
+      B Clarinet.pdf                         Clarinet in B
+      Bass Clarinet in Bb and A.pdf          Bass Clarinet in Bb, Bass Clarinet in A
+      Cello and Contrabass.pdf               Cello, Double Bass
+      Cl. in A. 1.pdf                        Clarinet 1 in A
+      E-flat Clarinet and Bass Clarinet.pdf  E-flat Clarinet, Bass Clarinet
+      Eb & Bb Clarinet.pdf                   E-flat Clarinet, Clarinet in Bb
+      Horn 01.pdf                            Horn 1
+      Horns_1_2.pdf                          Horn 1, Horn 2
+      Oboe 2 and Oboe d'amore.pdf            Oboe 2, Oboe D'amore
+      Page 1 - Flute 1.tif                   Flute 1
+      Viola b.pdf                            Viola b
+      Violins 9-10.pdf                       Violin 9, Violin 10
+      Vln. 1a..pdf                           Violin 1a
+      A and Bass Clarinet.pdf                skipped: its name doesn't say which parts it has
+      B.Tbn.pdf                              skipped: its name doesn't say which parts it has
+      Bass Clarinet and Contrabass.pdf       skipped: its name doesn't say which parts it has
+      Bass Clarinet and E-flat.pdf           skipped: its name doesn't say which parts it has
+      C. Bsn.pdf                             skipped: its name doesn't say which parts it has
+      Clarinet, contrabass.pdf               skipped: its name doesn't say which parts it has
+      Eb and Bass Clarinet.pdf               skipped: its name doesn't say which parts it has
+      Flute 1_12.tif                         skipped: its name doesn't say which parts it has
+      Oboe 2 and E.H..pdf                    skipped: its name doesn't say which parts it has
+      Oboe, d'amore.pdf                      skipped: its name doesn't say which parts it has
+      Ravel - 07 A. Fl.pdf                   skipped: its name doesn't say which parts it has
+      Tuba, Contrabass.pdf                   skipped: its name doesn't say which parts it has
+      Tuba_0002.tif                          skipped: its name doesn't say which parts it has
+      Viola 1.2.26.pdf                       skipped: its name doesn't say which parts it has
+    """
+  files = listing.lines()[1..].map(row => Text(row.trim().cut_text("  ").0))
+  with_egmont_h(files, () => { expect run_command("parts library") == printed(listing) })
+}
+
 const carmen = "piece Carmen\nedition Peters\n"
 
 fn add_to_carmen(files: [Text]) {
