@@ -249,6 +249,8 @@ table Variant | word: Str        | plain: Str   | bystander: Str {
   hyphenated  | "Off-stage"      | "Horns 1-2"  | "Horn 2"
   ensemble    | "Offstage Brass" | "Trumpet 1"  | "Trumpet 1"
   band        | "Stage Band"     | "Horn"       | "Horn 1"
+  lowest      | "Contrabass"     | "Clarinet"   | "Clarinet 1"
+  low_brass   | "Contrabass"     | "Trombone"   | "Trombone 1"
   listed      | "Offstage"       | "Horns 1, 2" | "Horn 1"
   solo        | "Solo"           | "Violin"     | "Violin 1"
   ordinal     | "2nd"            | "Violin"     | "Violin 1"
@@ -371,6 +373,31 @@ test "no title changes how the part after it is read" {
   title = each("{soloists}Concerto", "Concerto for {soloists}No. 2", "{soloists}Duo in Eb, Op. 2")
   name = "{each("", "Mozart - ")}{title} - {phrase.written}.pdf"
   expect read_file_name(name, "K299")?.parts == read(phrase.written)
+}
+
+// Two sizes of one instrument, which a writer may name with the instrument's word only once.
+table Sizes      | noun: Str  | one: Str     | other: Str {
+  small_and_bass | "Clarinet" | "E-flat"     | "Bass"
+  short_key      | "Cl."      | "Eb"         | "Bass"
+  small_and_alto | "Clarinet" | "E♭"         | "Alto"
+  a_and_bass     | "Clarinet" | "A"          | "Bass"
+  a_and_small    | "Clarinet" | "A"          | "E-flat"
+  two_flats      | "Clarinet" | "Bb"         | "Eb"
+  low_clarinets  | "Clarinet" | "Bass"       | "Contrabass"
+  key_and_lowest | "Clarinet" | "B-flat"     | "Contrabass"
+  trombones      | "Trombone" | "Bass"       | "Contrabass"
+  tubas          | "Tuba"     | "Bass"       | "Contrabass"
+  flutes         | "Flute"    | "Alto"       | "Bass"
+}
+
+fn parts_in(name: Str) -> Set<Part>? { Set.of(try read(name)) }
+
+test "a doubling that shares a word is read as if it were written in full, or not at all" {
+  sizes = each(Sizes.all)
+  (one, other) = each((sizes.one, sizes.other), (sizes.other, sizes.one))
+  (noun, joiner) = (sizes.noun, each(" and ", "/", ", ", " & "))
+  found = parts_in(each("{one}{joiner}{other} {noun}", "{one} {noun}{joiner}{other}"))
+  expect found is none or found == parts_in("{one} {noun} and {other} {noun}")
 }
 
 type Day = Int where 1 <= it <= 31
