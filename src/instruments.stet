@@ -108,6 +108,23 @@ pub fn has_chairs(name: Str) -> Bool {
   name is "Flute" | "Oboe" | "Clarinet" | "Bassoon" | "Horn" | "Trumpet" | "Cornet" | "Trombone"
 }
 
+// Whether one of the words ends in one of these nouns, once it's spelled out. So this finds
+// instruments that aren't known too, such as "Alto Cl." and "Bassposaune".
+fn has_noun(words: [Text], nouns: [Str]) -> Bool {
+  words.any(word => {
+    spelled_out = standard_name([word], none).lower_ascii()
+    nouns.any(noun => spelled_out.ends_with(noun))
+  })
+}
+
+// Whether these words name a clarinet of any size.
+pub fn is_clarinet(words: [Text]) -> Bool { has_noun(words, ["clarinet", "klarinette"]) }
+
+// Whether they name a clarinet, a trombone or a tuba, beside which "Contrabass" may be a size.
+pub fn comes_in_contrabass(words: [Text]) -> Bool {
+  is_clarinet(words) or has_noun(words, ["trombone", "posaune", "tuba"])
+}
+
 // Whether these words say where something is played, as "Offstage Brass" does.
 pub fn has_place(words: [Text]) -> Bool {
   words.any(word => word is "offstage" | "onstage" | "stage" | "banda")

@@ -12,6 +12,8 @@ data Term {
   key: Text? = none,
   starts_with_number: Bool = false,
   is_ordinal: Bool = false,
+  has_in: Bool = false,
+  is_bare_key: Bool = false,  // It's just a key with no "in", or just a letter.
 }
 
 // Whether a number that's written in this way could be the next in this term's list.
@@ -67,6 +69,8 @@ fn read_term(phrase: [Token]) -> Term? {
   var term = Term {
     starts_with_number: phrase.first()?.is_number() == true,
     is_ordinal: phrase.any(token => token is :ordinal(_)),
+    has_in: phrase.any(token => token is :in_key(_)),
+    is_bare_key: phrase.filter(token => token is not :dash) is [:key(_) | :letter(_)],
   }
 
   for at, token in phrase {
@@ -79,14 +83,15 @@ fn read_term(phrase: [Token]) -> Term? {
         if not term.numbers.is_empty() { return none }
         term.numbers.push(number)
       }
-      :division(division) => if phrase[..at] is [.., :division(low), :dash] {
+      :division(division) | :letter(division) => if phrase[..at]
+          is [.., :division(low) | :letter(low), :dash] {
         if Int(low) >= Int(division) { return none }
         term.divisions.extend(Division.all[Int(low) + 1..Int(division) + 1])
       } else {
         if not term.divisions.is_empty() { return none }
         term.divisions.push(division)
       }
-      :key(key) => {
+      :key(key) | :in_key(key) => {
         if term.key is not none { return none }
         term.key = key
       }
@@ -156,6 +161,12 @@ fn Term.is_continued_by(self, next: Term) -> Bool {
   }
 }
 
+// The key of the term at this position. In "Horns 1 and 2 in F" it reaches back.
+fn key_at(group: [Term], at: Int) -> Text? {
+  group[at..].first_where(later => later.key is not none)?.key
+    else group[..at].last_where(earlier => earlier.key is not none)?.key
+}
+
 // Returns none if no term names the instrument.
 fn parts_of_group(group: [Term]) -> List<Part>? {
   words = (try group.first_where(term => not term.words.is_empty())).words
@@ -169,10 +180,7 @@ fn parts_of_group(group: [Term]) -> List<Part>? {
     if not term.numbers.is_empty() { numbers = term.numbers }
     if group.get(at + 1) is some(next) and term.is_continued_by(next) { continue }
 
-    // In "Horns 1 and 2 in F" the key reaches back.
-    key = group[at..].first_where(later => later.key is not none)?.key
-      else group[..at].last_where(earlier => earlier.key is not none)?.key
-
+    key = key_at(group, at)
     instrument = instruments.standard_name(words, key)
     is_key_in_name = instrument.ends_with("E-flat Clarinet") and key == "Eb"
     for number in each_or_none(numbers) {
@@ -222,15 +230,16 @@ fn has_stray_words(terms: [Term]) -> Bool {
 fn has_unclear_key(group: [Term]) -> Bool {
   some(first) = group.first() else return false
   first.key is none and group.any(term => {
-    term == Term { key: term.key }
+    term == Term { key: term.key, has_in: term.has_in, is_bare_key: term.is_bare_key }
       and instruments.standard_name(first.words, term.key)
         != instruments.standard_name(first.words, none)
   })
 }
 
+fn terms_in(name: Str) -> List<Term>? { read_terms(try tokens.read(name)) }
+
 // The parts as they're written, with any repeats, and each with only its own number.
-fn listed_parts(name: Str) -> List<Part>? {
-  terms = try read_terms(try tokens.read(name))
+fn listed_parts(terms: [Term]) -> List<Part>? {
   if has_unclear_bass(terms) or has_unclear_piccolo(terms) or has_stray_words(terms) { return none }
 
   var parts = List<Part>()
@@ -250,12 +259,45 @@ fn has_unclear_chair(parts: [Part]) -> Bool {
   )
 }
 
+// In "E-flat and Bass Clarinet" the key names a clarinet of its own, and isn't the bass's.
+fn has_key_for_clarinet(group: [Term]) -> Bool {
+  words = group.first_where(term => not term.words.is_empty())?.words else return false
+  if not instruments.is_clarinet(words) { return false }
+
+  for at, term in group {
+    if term.has_in { break }
+    is_letter = term.key is none
+    is_division = is_letter and group[..at].any(earlier => not earlier.divisions.is_empty())
+    if not term.is_bare_key or is_division { continue }
+
+    // A letter takes its neighbor's key, which makes "A and D Clarinet" the E-flat Clarinet.
+    name = instruments.standard_name(words, if is_letter { key_at(group, at) } else { none })
+    if name != "Clarinet" { return true }
+  }
+
+  false
+}
+
+// Whether a term is half of an instrument's name, and relies on another term for the rest, as in
+// "Bass Clarinet and Contrabass".
+fn has_half_name(terms: [Term]) -> Bool {
+  groups = group_terms(terms) else return false
+  has_contrabass = terms.has(Term { words: ["contrabass"] })
+  groups.any(group => has_key_for_clarinet(group))
+    or (has_contrabass and terms.any(term => instruments.comes_in_contrabass(term.words)))
+    or ["d'amore", "d’amore"].any(word => terms.has(Term { words: [word] }))
+}
+
 // The parts that a name such as "Flute 3 and Piccolo" stands for, or none if it can't be read.
 pub fn read(name: Str) -> List<Part>? {
-  // These don't belong in `listed_parts`, which also helps to tell titles from parts.
-  if tokens.has_initial(name) or tokens.has_page_or_date(name) { return none }
+  terms = try terms_in(name)
 
-  parts = try listed_parts(name)
+  // These don't belong in `listed_parts`, which also helps to tell titles from parts.
+  if tokens.has_initial(name) or tokens.has_page_or_date(name) or has_half_name(terms) {
+    return none
+  }
+
+  parts = try listed_parts(terms)
   if has_unclear_chair(parts) { none } else { Set.of(parts).keys() }
 }
 
@@ -277,15 +319,16 @@ fn without_sort_number(name: Str) -> Str? {
   is_set_apart = digit_count > 0 and digit_count + rest.size < name.size
   if not is_set_apart { return name }
 
-  has_own_number = listed_parts(rest) is some([first, ..]) and first.number is not none
+  has_own_number = terms_in(rest) is some(terms)
+    and listed_parts(terms) is some([first, ..])
+    and first.number is not none
   is_range = rest.skip(0, digits) > 0 or tokens.read(rest) is some([:joiner, ..])
   if digit_count > 1 or (has_own_number and not is_range) { rest } else { none }
 }
 
 // The words of each term that has any.
 fn phrases_in(text: Str) -> List<List<Text>> {
-  all = tokens.read(without_sort_number(text) else text) else return []
-  terms = read_terms(all) else return []
+  terms = terms_in(without_sort_number(text) else text) else return []
   terms.filter(term => not term.words.is_empty()).map(term => term.words)
 }
 
@@ -331,7 +374,8 @@ fn could_begin(text: Str, name: Str) -> Bool {
   words = words_in(all)
   if text.size == 1 or without_sort_number(name) != name { return instruments.has_place(words) }
   instruments.could_qualify(words, phrases_in(name).first() else [])
-    or (words.is_empty() and all.any(token => token is :key(_) | :division(_)))
+    or (words.is_empty()
+      and all.any(token => token is :key(_) | :in_key(_) | :division(_) | :letter(_)))
 }
 
 // Drops the titles in a name such as "Ravel - Bolero - Flute 1". After the part, only the piece's

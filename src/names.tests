@@ -376,18 +376,18 @@ test "no title changes how the part after it is read" {
 }
 
 // Two sizes of one instrument, which a writer may name with the instrument's word only once.
-table Sizes      | noun: Str  | one: Str     | other: Str {
-  small_and_bass | "Clarinet" | "E-flat"     | "Bass"
-  short_key      | "Cl."      | "Eb"         | "Bass"
-  small_and_alto | "Clarinet" | "E♭"         | "Alto"
-  a_and_bass     | "Clarinet" | "A"          | "Bass"
-  a_and_small    | "Clarinet" | "A"          | "E-flat"
-  two_flats      | "Clarinet" | "Bb"         | "Eb"
-  low_clarinets  | "Clarinet" | "Bass"       | "Contrabass"
-  key_and_lowest | "Clarinet" | "B-flat"     | "Contrabass"
-  trombones      | "Trombone" | "Bass"       | "Contrabass"
-  tubas          | "Tuba"     | "Bass"       | "Contrabass"
-  flutes         | "Flute"    | "Alto"       | "Bass"
+table Sizes      | noun: Str  | one: Str | other: Str {
+  small_and_bass | "Clarinet" | "E-flat" | "Bass"
+  short_key      | "Cl."      | "Eb"     | "Bass"
+  small_and_alto | "Clarinet" | "E♭"     | "Alto"
+  a_and_bass     | "Clarinet" | "A"      | "Bass"
+  a_and_small    | "Clarinet" | "A"      | "E-flat"
+  two_flats      | "Clarinet" | "Bb"     | "Eb"
+  low_clarinets  | "Clarinet" | "Bass"   | "Contrabass"
+  key_and_lowest | "Clarinet" | "B-flat" | "Contrabass"
+  trombones      | "Trombone" | "Bass"   | "Contrabass"
+  tubas          | "Tuba"     | "Bass"   | "Contrabass"
+  flutes         | "Flute"    | "Alto"   | "Bass"
 }
 
 fn parts_in(name: Str) -> Set<Part>? { Set.of(try read(name)) }
@@ -398,6 +398,58 @@ test "a doubling that shares a word is read as if it were written in full, or no
   (noun, joiner) = (sizes.noun, each(" and ", "/", ", ", " & "))
   found = parts_in(each("{one}{joiner}{other} {noun}", "{one} {noun}{joiner}{other}"))
   expect found is none or found == parts_in("{one} {noun} and {other} {noun}")
+}
+
+test "a key by itself can't go to a clarinet other than the plain one" {
+  key = each("A", "c", "E", "Bb", "E♭", "E-flat", "B flat", "A-")
+  clarinet = each(
+    "Bass Clarinet",
+    "Bcl 2",
+    "Clarinetto basso",
+    "E-flat Clarinet",
+    "Alto Cl.",
+    "Contrabass Clarinets",
+    "Bassklarinette",
+    "Solo Clarinet",
+  )
+
+  name = each("{key} and {clarinet}", "{clarinet}, {key}", "Horn in F, {clarinet}/{key}")
+  expect reading(name) == "unreadable"
+  expect file_reading("Bolero - 07 {name}.pdf") == "unreadable"
+}
+
+test "such a key is read if its own clarinet has an in before it" {
+  expect reading(each("Bass Clarinet Bb and A", "Eb and Bass Clarinet in Bb", "A and Eb Cl."))
+    == "unreadable"
+  expect reading("Bass Clarinet{each(" in Bb/A", ", in Bb and A", " in Bb and in A")}")
+    == "Bass Clarinet in Bb, Bass Clarinet in A"
+  expect reading(each("Bb Bass Clarinet", "Bass Clarinet (Bb)")) == "Bass Clarinet in Bb"
+}
+
+test "a division, or another instrument's key, is still read" {
+  expect reading("Bass Clarinet 1a and b") == "Bass Clarinet 1a, Bass Clarinet 1b"
+  expect reading("Bass Clarinet, {each("div. b", "lower")}") == "Bass Clarinet b"
+  expect reading("Bass Clarinet and Alto Sax, Eb") == "Bass Clarinet, Alto Saxophone in Eb"
+  expect reading("Clarinet, Bb and Bass Clarinet") == "Clarinet in Bb, Bass Clarinet"
+}
+
+test "Contrabass by itself is the double bass, unless there's a clarinet, trombone or tuba" {
+  wind = each("Cl. 3", "Bcl", "Alto Clarinet", "Tenor Trombones", "Bassposaune", "Wagner Tuba")
+  expect reading(each("{wind} and CONTRABASS", "Contrabass, Cello, {wind}")) == "unreadable"
+  expect reading("{wind} and Double Bass").ends_with(", Double Bass")
+  other = each("Cello", "Vcl.", "Bassoon", "Tubular Bells")
+  expect reading("{other} and Contrabass").ends_with(", Double Bass")
+  expect file_reading("Tuba Concerto - Contrabass.pdf") == "Double Bass"
+}
+
+test "d'amore needs its instrument" {
+  amore = each("d'amore", "D’Amore")
+  expect reading(each("{amore}", "Viola/{amore}", "Oboe 2 and {amore}")) == "unreadable"
+  expect read("Viola {amore}")?.size == 1
+}
+
+test "a name with half of an instrument doesn't become a title" {
+  expect file_reading("1 Bass Clarinet 2, Eb, Oboe 1 - Tuba.pdf") == "unreadable"
 }
 
 type Day = Int where 1 <= it <= 31

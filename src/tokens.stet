@@ -8,7 +8,9 @@ pub type Token =
   | number(Number)
   | ordinal(Number)
   | division(Division)
+  | letter(Division)  // It's read as a division, but may be meant as a key.
   | key(Text)
+  | in_key(Text)  // As in "Horn in F", and not "F Horn".
   | dash
   | joiner
 
@@ -106,7 +108,7 @@ fn next_key(pieces: [Text], earlier: [Token]) -> (Text, Int)? {
   follows_joiner = earlier.last() is none | some(:joiner)
   precedes_word =
     pieces.get(1) is some(next) and next.size > 1 and not is_joiner(next) and not is_divisi(next)
-  is_listed = earlier is [.., :key(_), :joiner]
+  is_listed = earlier is [.., :key(_) | :in_key(_), :joiner]
   if follows_joiner and (precedes_word or is_listed) { (key, size) } else { none }
 }
 
@@ -157,7 +159,7 @@ fn next_tokens(pieces: [Text], earlier: [Token]) -> (List<Token>, Int)? {
   if next_key(pieces, earlier) is some((key, size)) {
     // This one is part of the instrument's name, as in "E-flat Clarinet in D".
     if key == "Eb" and pieces.get(size) == "clarinet" { return ([:word("e-flat")], size) }
-    return ([:key(key)], size)
+    return ([if pieces[0] == "in" { :in_key(key) } else { :key(key) }], size)
   }
 
   piece = pieces[0]
@@ -181,7 +183,7 @@ fn word_tokens(piece: Str) -> List<Token> {
   if piece is "-" | "–" { return [:dash] }
   if piece is "upper" | "outside" { return [:division(:a)] }
   if piece is "lower" | "inside" { return [:division(:b)] }
-  if Division.from_name(piece) is some(division) { return [:division(division)] }
+  if Division.from_name(piece) is some(division) { return [:letter(division)] }
   if spelled_number(piece) is some(number) {
     return [if ordinals.has(piece) { :ordinal(number) } else { :number(number) }]
   }
