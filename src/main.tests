@@ -1410,6 +1410,33 @@ test "markings stay when two players swap desks, and then follow their new reade
   )
 }
 
+const cello = "01 Egmont [H] Cello.pdf"
+const bolero_h = "piece Bolero\nedition H\n"
+
+fn ann_at(stand: Str) -> Text { "stand {stand}\n  Ann: Cello\n" }
+
+// Ann gave up her "old" markings at D1 when she moved to D2, where she has made "new" ones.
+fn with_old_and_new_markings(scene: fn()) {
+  with_egmont_h(["Cello.pdf"], () => {
+    write_file("library/Bolero/H/Cello.pdf", "Bolero")
+    plan_and_fill("{ann_at("D1")}stand D2\n  Bob: Cello\n{egmont_h}")
+    write_file("folders/D1/{cello}", "old")
+    plan_and_fill(ann_at("D2") + egmont_h)
+    write_file("folders/D2/{cello}", "new")
+    scene()
+  })
+}
+
+test "a player's latest markings follow her, and not those that she gave up" with scenarios {
+  with_old_and_new_markings(() => {
+    if each("stays", "is dropped") == "is dropped" { plan_and_fill(ann_at("D2") + bolero_h) }
+    stand = each("D3", "D2", "D1")
+    plan_and_fill(ann_at(stand) + egmont_h)
+    expect on_stands()
+      == Map.of_pairs([("{stand}/{cello}", "new"), ("D1/Set aside/{cello}", "old")])
+  })
+}
+
 data Performance { work: Work, is_marked: Bool }
 type Performances = List<Performance> where 1 <= it.size <= 5
 type Works = List<Work> where 1 <= it.size <= 4
