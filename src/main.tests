@@ -1155,7 +1155,12 @@ fn Season.expected(self) -> Map<Text, Due> {
 }
 
 // A marked copy, with the players who last had it in their folder. No two have the same text.
-data Marking { text: Text, path: Text, source: Text, players: Set<Player> }
+data Marking { text: Text, path: Text, source: Text, players: Set<Player>, weeks_aside: Int = 0 }
+
+// Of the markings that could follow a player to this path, the lowest has the first call.
+fn Marking.turn_at(self, path: Str) -> (Int, Bool) {
+  (@weeks_aside, stand_of(@path) != stand_of(path))
+}
 
 fn is_set_aside(path: Str) -> Bool { path.contains("/Set aside/") }
 fn stand_of(path: Str) -> Str { path.cut('/').0 }
@@ -1202,12 +1207,15 @@ fn Rehearsal.check_marking(
   vacancies.retain((path, _) => @lacks(before, path, marking.source))
   if vacancies.get(now)?.players.has_any(marking.players) == true { return }
 
-  // It didn't follow a player, so each of them who lacked the file has other markings of theirs.
+  // It didn't follow a player, so each of them who lacked the file has other markings of theirs,
+  // which were in a folder at least as recently.
   for path, due in vacancies {
     if due.players.has_any(marking.players) {
-      expect @markings.any(
-        other => other.text == after[path] and other.players.has_any(due.players)
-      )
+      expect @markings.any(other => {
+        other.text == after[path]
+          and other.players.has_any(due.players)
+          and other.turn_at(path) <= marking.turn_at(path)
+      })
     }
   }
 
@@ -1281,6 +1289,7 @@ fn Rehearsal.fill_and_check(edit self) {
       ..marking,
       path: paths[0],
       players: expected.get(paths[0])?.players else marking.players,
+      weeks_aside: if is_set_aside(paths[0]) { marking.weeks_aside + 1 } else { 0 },
     }
   })
 
@@ -1362,6 +1371,34 @@ fn check_season(weeks: [Week], starts_marked: Bool) {
 test "a season of changes matches the model" (weeks: Weeks, starts_marked: Bool) with scenarios {
   set_time_limit(120s)
   check_season(weeks, starts_marked)
+}
+
+// One player's desk after a reseating. Whoever is away plays the horn there, and not the flute.
+data Move { player: Player, stand: Stand, is_away: Bool }
+type Moves = List<Move> where it.size <= 5
+
+test "a player who has left markings at every desk matches the model" (moves: Moves)
+    with scenarios {
+  set_time_limit(120s)
+  flute_at = Stand.all.map(stand => Place { stand, chair: :flute })
+  var weeks: List<Week> = [Player.all.map(player => Event.seat(player, flute_at[Int(player)]))]
+
+  // Ann takes over each of the others' desks and copies in turn, and gives up her own.
+  for player in each([Player.bea, Player.cal], [Player.cal, Player.bea]) {
+    place = flute_at[Int(player)]
+    weeks.push([
+      :mark_all,
+      :seat(:ann, place),
+      :seat(player, Place { ..place, chair: :first_horn }),
+    ])
+  }
+
+  for move in moves {
+    place = Place { stand: move.stand, chair: if move.is_away { :first_horn } else { :flute } }
+    weeks.push([:mark_all, :seat(move.player, place)])
+  }
+
+  check_season(weeks, starts_marked: false)
 }
 
 test "markings that were set aside follow their own player, whoever has had the stand since"
