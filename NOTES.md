@@ -84,6 +84,11 @@ Folders:
   section don't swap copies.
 - A copy in `Set aside` follows the players who last had it. One that's changed while it's there is
   taken for those who last had that file on its stand, and may follow them.
+- Copies that are in folders now tie as the most recent, and so do those that one fill set aside. If none
+  is the stand's own, the one on the stand that was first filled wins. Stands choose in concert order.
+- A copy that's changed in `Set aside` is no more recent for that. One that's put or renamed there by hand
+  counts as leaving when that stand last had the file. Markings that follow nobody come back in the order
+  of their names.
 - If the library's file is corrected after a copy was marked, the marked copy stays on the stand, and
   the librarian is told, unless bowings are due there. A fresh one isn't put beside it.
 - A clean copy is replaced when what's due changes, whether that's the library's file or bowings. One

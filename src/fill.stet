@@ -212,6 +212,7 @@ fn record_for(survey: Survey) -> Record {
     known.note(step)
   }
 
+  known.note_times(survey.steps)
   known
 }
 

@@ -31,6 +31,7 @@ pub data Held {
   players: List<Text> = [],         // Who last read from it.
   original: Fingerprint? = none,    // The library's file that it goes back to, if that's known.
   bowings: List<Fingerprint> = [],  // Those that it began as, or that were taken from it.
+  left_at: Int = 0,                 // If it's set aside, when it was last in the folder.
 }
 
 pub type Step =
@@ -141,6 +142,19 @@ fn unmatched(held: [Held], matches: [Size?]) -> Map<Text, List<Size>> {
   unused
 }
 
+// The position in `candidates` of the copy to use. Of those that could follow a player, it's the
+// one that was in a folder last, and then the stand's own. Any other tie goes to the first.
+fn choose(candidates: [Size], held: [Held], wanted: Wanted, kind: Match) -> Int? {
+  first = try candidates.find_where(at => held[at].fits(wanted, kind))
+  if kind != :marked_by_player { return first }
+
+  candidates.find_max_by(at => {
+    existing = held[at]
+    is_own = existing.stand == wanted.item.stand
+    (existing.fits(wanted, kind), not existing.is_aside, existing.left_at, is_own)
+  })
+}
+
 // For each item, the position in `held` of the copy to use. No copy is used twice.
 fn match_copies(needs: [Wanted], held: [Held]) -> List<Size?> {
   claim is_matching(needs, held, result)
@@ -177,7 +191,7 @@ fn match_copies(needs: [Wanted], held: [Held]) -> List<Size?> {
 
       if matches[index] is not none { continue }
       edit candidates = unused.get(wanted.item.label()) else continue
-      found = candidates.find_where(at => held[at].fits(wanted, kind)) else continue
+      found = choose(candidates, held, wanted, kind) else continue
       matches[index] = candidates.remove(found)
     }
   }

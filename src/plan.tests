@@ -90,6 +90,31 @@ test "a player's own markings come before those that were set aside at the new s
     == [:leave_aside(aside(marked(moved))), :move(anns(marked(first)), moved)]
 }
 
+test "of a player's marked copies, the one that was in a folder last follows her" {
+  target = need("C", "Flute 1")
+  earlier = Held { ..anns(aside(marked(each(first, target)))), left_at: 1 }
+  later = anns(marked(need("B", "Flute 1")))
+  latest = each(later, Held { ..aside(later), left_at: 3 })
+  expect steps([target], each([earlier, latest], [latest, earlier]))
+    == [:leave_aside(earlier), :move(latest, target)]
+}
+
+test "on a tie, the stand's own copy follows her, or else the first" {
+  target = need("C", "Flute 1")
+  [one, other, own] = [first, need("B", "Flute 1"), target].map(at => anns(aside(marked(at))))
+    else panic("there are three")
+  expect steps([target], [one, own]) == [:leave_aside(one), :move(own, target)]
+  expect steps([target], [one, other]) == [:leave_aside(other), :move(one, target)]
+}
+
+test "a later copy doesn't follow anyone else, or leave a stand that needs it" {
+  (target, successor) = (need("C", "Flute 1"), need("B", "Flute 1", player: "Bea"))
+  (earlier, later) = (anns(aside(marked(first))), marked(successor))
+  expect steps([target], [earlier, later]) == [:set_aside(later), :move(earlier, target)]
+  expect steps([target, successor], [earlier, anns(later)])
+    == [:move(earlier, target), :keep(anns(later), successor)]
+}
+
 const middle = need("A", "Flute 1", position: "03")
 
 test "a marked copy that would be set aside takes the earliest clean copy's place" {

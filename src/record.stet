@@ -9,6 +9,7 @@ import unicode { name_key }
 import ./bowings { Bowings, Owner, Taken }
 import ./contents { Item }
 import ./plan { Fingerprint, Held, Step, Wanted }
+import ./timeline { Timeline }
 
 // What's known of a copy's past. The fields mean what `Held`'s do.
 data History { players: List<Text>, original: Fingerprint?, bowings: List<Fingerprint> = [] }
@@ -47,7 +48,11 @@ fn Entry.note_in_folder(edit self, name: Str, history: History) {
 }
 
 // The entries are by stand, and then by label.
-pub type Record { stands: Map<Text, Map<Text, Entry>> = Map(), pub readonly bowings: Taken = Map() }
+pub type Record {
+  stands: Map<Text, Map<Text, Entry>> = Map(),
+  pub readonly bowings: Taken = Map(),
+  timeline: Timeline = Timeline {},
+}
 
 pub Record is Json { is_saved = true }
 
@@ -136,6 +141,7 @@ pub fn Record.describe(
     players: history?.players else [],
     original: history?.original,
     bowings: history?.bowings else [],
+    left_at: if is_aside { @timeline.left_at(stand, name, label) } else { 0 },
   }
 }
 
@@ -238,6 +244,9 @@ pub fn Record.note(edit self, step: Step) {
     :remove(_) => {}
   }
 }
+
+// Call this once for each fill.
+pub fn Record.note_times(edit self, steps: [Step]) { @timeline.note_fill(steps) }
 
 // Makes these the owners' bowings, and remembers the marked copy that they were taken from.
 pub fn Record.take_bowings(edit self, owners: [Owner], latest: Bowings, source: Held) {
