@@ -2120,6 +2120,73 @@ test "a marked copy that's identical to the bowings outlasts them" with scenario
   })
 }
 
+const violas = "stand A\n  Cy: Viola\nstand B\n  Dee: Viola\n"
+const cy_beside_dee = "stand B\n  Cy: Viola\n  Dee: Viola\n"
+
+fn fill_with(text: Str) -> CommandResult {
+  write_file("concert", text)
+  run_command("fill concert library folders")
+}
+
+test "a clean copy is removed as planned, though a marked one with its bytes moves in"
+    with scenarios {
+  with_egmont_h(["Cello.pdf", "Viola.pdf"], () => {
+    for name in ["Cello.pdf", "Viola.pdf"] { write_file("library/Bolero/H/{name}", "Bolero") }
+    expect fill_with("{violas}{ann_at("D1")}stand D2\n  Bob: Cello\n{egmont_h}") == printed("""
+      A
+        add  01 Egmont [H] Viola.pdf
+
+      B
+        add  01 Egmont [H] Viola.pdf
+
+      D1
+        add  01 Egmont [H] Cello.pdf
+
+      D2
+        add  01 Egmont [H] Cello.pdf
+
+      4 changes made.
+
+      No shortages.
+      """)
+
+    write_file("folders/A/01 Egmont [H] Viola.pdf", "Cy's bowings")
+    expect bowings("A")
+      == printed("A\n  taken  Egmont [H] Viola.pdf\n\nRun fill to update the desks.")
+    write_file("folders/D1/{cello}", "old")
+    expect fill_with(violas + ann_at("D2") + egmont_h) == printed("""
+      D1
+        set aside  01 Egmont [H] Cello.pdf (marked)
+
+      B
+        replace  01 Egmont [H] Viola.pdf (with bowings)
+
+      2 changes made.
+
+      No shortages.
+      """)
+
+    expect bowings("A --drop")
+      == printed("A\n  dropped  Egmont [H] Viola.pdf\n\nRun fill to update the desks.")
+    write_file("folders/D2/{cello}", "new")
+    expect fill_with(cy_beside_dee + ann_at("D3") + bolero_h + egmont_h) == printed("""
+      B
+        remove   01 Egmont [H] Viola.pdf
+        add      01 Bolero [H] Viola.pdf
+        move in  02 Egmont [H] Viola.pdf (marked; from A/01 Egmont [H] Viola.pdf)
+
+      D3
+        add      01 Bolero [H] Cello.pdf
+        move in  02 Egmont [H] Cello.pdf (marked; from D2/01 Egmont [H] Cello.pdf)
+
+      5 changes made.
+
+      No shortages.
+      """)
+    expect on_stands().keys().filter(path => is_set_aside(path)) == ["D1/Set aside/{cello}"]
+  })
+}
+
 const two_desks = "stand Violin desk 1\n Bea: Violin 1\nstand Violin desk 2\n Cal: Violin 1\n"
 
 test "taking or dropping bowings that's cut short leaves the old or the new ones whole"
