@@ -47,6 +47,18 @@ fn discard(top: io.Folder, held: Held, known: Record) -> Text? {
       and known.is_clean(held.stand, held.label, fingerprint(bytes))
   }
 
+  // It's only kept if someone is writing to it, or has changed it since the survey.
+  claim if succeeds and result is some(kept) {
+    (any io.Folder.is_open_for_writing(_, asked) returned is_open {
+      asked == kept and is_open == true
+    })
+      or any io.Folder.read(_, checked) returned bytes {
+        checked == kept and fingerprint(bytes) != held.fingerprint
+      }
+  }
+
+  claim if succeeds and result is none { io.Folder.remove returned _ }
+
   claim never uses files except [
     files.read,
     io.Folder.make_folders,
