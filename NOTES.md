@@ -17,6 +17,7 @@ None.
 8. A command that's cut short leaves each file's old or new bowings whole.
 9. A `prefer` line never gives a player a file that they wouldn't get without it.
 10. A concert with no `prefer` line gets all the files that fit best, whatever their types.
+11. If nobody touches a file meanwhile, a fill does just what its plan said.
 
 ## Other rules
 Names:
@@ -99,7 +100,10 @@ Folders:
   have to be taken again.
 - A file that's named as a copy from another edition of one of the concert's pieces is set aside,
   whoever put it there.
-- A copy that's being written to as it's about to be removed is set aside, and reported.
+- A copy that has changed since the plan, or is being written to, as it's about to be removed is set aside,
+  and reported.
+- If a fill is cut short before it removes a clean copy, and a marked one with the same bytes was to move
+  to that stand, both count as marked from then on.
 - A power cut during a fill can leave a second copy of a marked file, in `Set aside` or at another
   performance of its piece.
 - Links inside the folders aren't followed. The folders and the library can't contain each other.

@@ -39,12 +39,13 @@ fn set_aside(top: io.Folder, held: Held) -> Text {
 }
 
 // A player may have marked the copy since the survey. So it's first moved from where their app
-// would save it, and then checked again. Returns its new path if it has to be kept.
-fn discard(top: io.Folder, held: Held, known: Record) -> Text? {
+// would save it, and then compared with what the survey found. The saved record can't judge it,
+// since a marked copy with the same bytes may be moving in. Returns its new path if it's kept.
+fn discard(top: io.Folder, held: Held) -> Text? {
   claim before io.Folder.remove(_, removed) {
     last io.Folder.read(_, checked) returned bytes
       and checked == removed
-      and known.is_clean(held.stand, held.label, fingerprint(bytes))
+      and fingerprint(bytes) == held.fingerprint
   }
 
   // It's only kept if someone is writing to it, or has changed it since the survey.
@@ -68,7 +69,7 @@ fn discard(top: io.Folder, held: Held, known: Record) -> Text? {
 
   path = set_aside(top, held)
   if top.is_open_for_writing(path) == true { return path }
-  if not known.is_clean(held.stand, held.label, fingerprint(top.read(path))) { return path }
+  if fingerprint(top.read(path)) != held.fingerprint { return path }
   top.remove(path)
   none
 }
@@ -95,12 +96,12 @@ fn stage(top: io.Folder, wanted: Wanted, library_folder: Path) {
 }
 
 // Returns the path of a copy that was rescued.
-fn take_step(top: io.Folder, step: Step, known: Record, library_folder: Path) -> Text? {
+fn take_step(top: io.Folder, step: Step, library_folder: Path) -> Text? {
   claim if step is :keep(_, _) | :leave_aside(_) {
     io.Folder.rename_new never called and io.Folder.save never called
   }
 
-  claim before discard(_, discarded, _) {
+  claim before discard(_, discarded) {
     step is :remove(held) | :replace(held, _) and held == discarded
   }
 
@@ -141,7 +142,7 @@ fn take_step(top: io.Folder, step: Step, known: Record, library_folder: Path) ->
     :move(held, wanted) => top.rename_new(path_of(held), place_of(wanted.item))
     :replace(held, wanted) => {
       stage(top, wanted, library_folder)
-      rescued = discard(top, held, known)
+      rescued = discard(top, held)
       top.rename_new(incoming_path, place_of(wanted.item))
     }
     :add(wanted) => {
@@ -149,7 +150,7 @@ fn take_step(top: io.Folder, step: Step, known: Record, library_folder: Path) ->
       top.rename_new(incoming_path, place_of(wanted.item))
     }
     :set_aside(held) => _ = set_aside(top, held)
-    :remove(held) => rescued = discard(top, held, known)
+    :remove(held) => rescued = discard(top, held)
   }
 
   rescued
@@ -230,17 +231,21 @@ fn record_for(survey: Survey) -> Record {
 
 fn carry_out(top: io.Folder, survey: Survey, stands: [Text], library_folder: Path) -> List<Text> {
   // Only planned steps are taken, and not until the record that describes them is saved.
-  claim before take_step(_, step, used, _) {
-    survey.steps.has(step)
-      and identical(used, record_for(survey))
-      and any io.Folder.save(_, path, saved) returned _ {
-        path == record_path and saved == used.encoded()
-      }
+  claim before take_step(_, step, _) {
+    survey.steps.has(step) and any io.Folder.save(_, path, saved) returned _ {
+      path == record_path and saved == record_for(survey).encoded()
+    }
   }
 
   claim if succeeds {
     every step in survey.steps {
-      any take_step(_, taken, _, _) returned _ { taken == step }
+      any take_step(_, taken, _) returned _ { taken == step }
+    }
+  }
+
+  claim before discard(_, held) {
+    if survey.discards_only_clean() {
+      survey.record.is_clean(held.stand, held.label, held.fingerprint)
     }
   }
 
@@ -263,7 +268,7 @@ fn carry_out(top: io.Folder, survey: Survey, stands: [Text], library_folder: Pat
   for stand in stands { top.make_folders(known.folder_name(stand)) }
   var rescued = List<Text>()
   for step in survey.steps {
-    if take_step(top, step, known, library_folder) is some(path) { rescued.push(path) }
+    if take_step(top, step, library_folder) is some(path) { rescued.push(path) }
   }
 
   for stand in known.stand_names() {
@@ -282,6 +287,12 @@ pub fn fill(path: Path, items: [Item], library_folder: Path) -> Filled {
 
   claim if succeeds {
     any carry_out(_, carried_out, _, _) returned _ { identical(carried_out, result.survey) }
+  }
+
+  // Only a copy that the survey found clean is discarded.
+  claim before discard(_, held) {
+    last folders.survey(_, _, _) returned surveyed
+      and surveyed.record.is_clean(held.stand, held.label, held.fingerprint)
   }
 
   claim never uses files except [files.read, io.Folder.open_or_create, io.Folder.lock, carry_out]

@@ -135,14 +135,17 @@ fn label_in(name: Str) -> Str? {
 
 data Found { held: List<Held> = [], strangers: List<Text> = [] }
 
+spec fn is_judged_by(held: Held, known: Record) -> Bool {
+  held.is_marked == not known.is_clean(held.stand, held.label, held.fingerprint)
+}
+
 // The copy's file was read, and it only counts as clean if those bytes were handed out there.
 spec fn was_examined(held: Held, known: Record) -> Bool {
-  held.is_marked == not known.is_clean(held.stand, held.label, held.fingerprint)
-    and any io.Folder.read(_, path) returned bytes {
-      path == path_of(held)
-        and fingerprint(bytes) == held.fingerprint
-        and held.is_empty == bytes.is_empty()
-    }
+  is_judged_by(held, known) and any io.Folder.read(_, path) returned bytes {
+    path == path_of(held)
+      and fingerprint(bytes) == held.fingerprint
+      and held.is_empty == bytes.is_empty()
+  }
 }
 
 fn Found.look_in(
@@ -154,6 +157,9 @@ fn Found.look_in(
   is_copy: fn(Str) -> Bool,
 ) {
   claim every held in @held { (old @held).has(held) or was_examined(held, known) }
+
+  // A claim that names no call can be passed on to `fill`.
+  claim every held in @held { (old @held).has(held) or is_judged_by(held, known) }
 
   folder: Text = if is_aside { aside_folder(stand) } else { stand }
   if folders.stat(folder) is none { return }
@@ -189,6 +195,15 @@ fn is_ours(known: Record, items: [Item], stand: Str, label: Str) -> Bool {
 // The steps provide each of the items, and nothing else.
 pub spec fn Survey.provides(self, items: [Item]) -> Bool {
   are_needs_for(@steps.filter_map(step => need_in(step)), items)
+}
+
+pub spec fn Survey.discards_only_clean(self) -> Bool {
+  opaque
+  every step in @steps {
+    if step is :remove(held) | :replace(held, _) {
+      @record.is_clean(held.stand, held.label, held.fingerprint)
+    }
+  }
 }
 
 // Nobody is given another section's, file's or edition's bowings, or any that have been superseded.
@@ -259,11 +274,14 @@ pub fn survey(folders: io.Folder, items: [Item], library_folder: Path) -> Survey
     }
   }
 
+  claim if succeeds { result.discards_only_clean() }
+
   var known = read_record(folders), found = Found {}
   needs = due_now(folders, items, library_folder, known)
   for wanted in needs { known.introduce(wanted.item) }
   for stand in known.stand_names() {
     invariant every held in found.held { was_examined(held, known) }
+    invariant every held in found.held { is_judged_by(held, known) }
 
     found.look_in(folders, known, stand, false, label => is_ours(known, items, stand, label))
     found.look_in(folders, known, stand, true, label => is_ours(known, items, stand, label))

@@ -2187,6 +2187,44 @@ test "a clean copy is removed as planned, though a marked one with its bytes mov
   })
 }
 
+// Dee's clean copy at B has the bytes of Cy's marked one at A, whose bowings have been dropped.
+fn with_twin_violas(scene: fn()) {
+  with_egmont_h(["Viola.pdf"], () => {
+    write_file("library/Bolero/H/Viola.pdf", "Bolero")
+    plan_and_fill(violas + egmont_h)
+    write_file("folders/A/01 Egmont [H] Viola.pdf", "Cy's bowings")
+    _ = bowings("A")
+    plan_and_fill(violas + egmont_h)
+    _ = bowings("A --drop")
+    scene()
+  })
+}
+
+test "a fill does what was planned for twin copies, whatever the seating and program"
+    with scenarios {
+  with_twin_violas(() => {
+    seating =
+      each(cy_beside_dee, "stand B\n Cy: Viola\nstand A\n Dee: Viola\n", "stand C\n Cy: Viola\n")
+    program = each(egmont_h, bolero_h + egmont_h, egmont_h + egmont_h, bolero_h)
+    plan_and_fill(seating + program)
+    expect on_stands().count((_, text) => text == "Cy's bowings") == 1
+  })
+}
+
+test "a fill that's cut short between twin copies keeps the markings" with scenarios {
+  set_time_limit(120s)
+  with_twin_violas(() => {
+    write_file("concert", cy_beside_dee + bolero_h + egmont_h)
+    _ = simulate(() => run_command("fill concert library folders"))
+    expect on_stands().values().has("Cy's bowings")
+
+    plan_and_fill(cy_beside_dee + bolero_h + egmont_h)
+    expect on_stands()["B/02 Egmont [H] Viola.pdf"] == "Cy's bowings"
+    plan_and_fill(cy_beside_dee + bolero_h)
+    expect on_stands()["B/Set aside/02 Egmont [H] Viola.pdf"] == "Cy's bowings"
+  })
+}
+
 const two_desks = "stand Violin desk 1\n Bea: Violin 1\nstand Violin desk 2\n Cal: Violin 1\n"
 
 test "taking or dropping bowings that's cut short leaves the old or the new ones whole"
