@@ -93,6 +93,20 @@ spec fn was_read_by_its_player(existing: Held, wanted: Wanted) -> Bool {
   }
 }
 
+// The copy was in a folder more recently than its rival, or just as recently and on this stand.
+spec fn has_first_call(existing: Held, rival: Held, wanted: Wanted) -> Bool {
+  if existing.is_aside != rival.is_aside { return rival.is_aside }
+  if existing.left_at != rival.left_at { return existing.left_at > rival.left_at }
+  existing.stand == wanted.item.stand and rival.stand != wanted.item.stand
+}
+
+// Both copies could follow a player to this item, and the wrong one does.
+spec fn is_passed_over(existing: Held, chosen: Held, wanted: Wanted) -> Bool {
+  rank(existing, wanted) == 3
+    and rank(chosen, wanted) == 3
+    and has_first_call(existing, chosen, wanted)
+}
+
 // If this item and this copy aren't put together, one of them has a match that's as good.
 spec fn is_settled(needs: [Wanted], held: [Held], matches: [Size?], index: Int, at: Int) -> Bool {
   any other in 0..min(needs.size, matches.size) {
@@ -145,6 +159,18 @@ fn unmatched(held: [Held], matches: [Size?]) -> Map<Text, List<Size>> {
 // The position in `candidates` of the copy to use. Of those that could follow a player, it's the
 // one that was in a folder last, and then the stand's own. Any other tie goes to the first.
 fn choose(candidates: [Size], held: [Held], wanted: Wanted, kind: Match) -> Int? {
+  proved require every at in candidates { at < held.size }
+  claim (result is none) == every at in candidates { not held[at].fits(wanted, kind) }
+  claim if result is some(found) {
+    0 <= found < candidates.size and held[candidates[found]].fits(wanted, kind)
+  }
+
+  claim if result is some(found) and kind == :marked_by_player {
+    every at in candidates {
+      not is_passed_over(held[at], held[candidates[found]], wanted)
+    }
+  }
+
   first = try candidates.find_where(at => held[at].fits(wanted, kind))
   if kind != :marked_by_player { return first }
 
@@ -159,11 +185,13 @@ fn choose(candidates: [Size], held: [Held], wanted: Wanted, kind: Match) -> Int?
 fn match_copies(needs: [Wanted], held: [Held]) -> List<Size?> {
   claim is_matching(needs, held, result)
   claim is_all_settled(needs, held, result)
+  claim passes_over_none(needs, held, result)
 
   var matches: List<Size?> = List.filled(needs.size, none), unused = unmatched(held, matches)
   for round, kind in Match.all {
     invariant matches.size == needs.size
     invariant tracks(unused, held, matches)
+    invariant passes_over_none(needs, held, matches)
     invariant every i in 0..needs.size {
       if matches[i] is some(at) { at < held.size and rank(held[at], needs[i]) < round }
     }
@@ -177,6 +205,7 @@ fn match_copies(needs: [Wanted], held: [Held]) -> List<Size?> {
     for index, wanted in needs {
       invariant matches.size == needs.size
       invariant tracks(unused, held, matches)
+      invariant passes_over_none(needs, held, matches)
       invariant every i in 0..needs.size {
         if matches[i] is some(at) { at < held.size and rank(held[at], needs[i]) <= round }
       }
@@ -344,6 +373,19 @@ spec fn sets_aside_only_spares(planned: [Step]) -> Bool {
   }
 }
 
+// One step leaves a copy aside that had first call on the place which the other gives to a rival.
+spec fn passes_over(one: Step, other: Step) -> Bool {
+  one is :set_aside(existing) | :leave_aside(existing)
+    and other is :move(chosen, wanted)
+    and is_passed_over(existing, chosen, wanted)
+}
+
+spec fn follows_with_latest(planned: [Step]) -> Bool {
+  every a in planned {
+    every b in planned { not passes_over(a, b) }
+  }
+}
+
 spec fn can_stay(existing: Held, wanted: Wanted) -> Bool {
   existing.stand == wanted.item.stand
     and existing.label == wanted.item.label()
@@ -404,6 +446,9 @@ pub fn steps(needs: [Wanted], held: [Held]) -> List<Step> {
   // No markings leave a folder that ends up with a clean copy of the same file.
   claim sets_aside_only_spares(result)
 
+  // No player is handed markings while later ones of hers are set aside, or left there.
+  claim follows_with_latest(result)
+
   // No copy is taken away while a fresh one is added where it could have gone.
   claim every step in result {
     if need_in(step) is none and copy_in(step) is some(existing) {
@@ -454,6 +499,7 @@ pub fn steps(needs: [Wanted], held: [Held]) -> List<Step> {
   prove work.is_done()
   proof pairing_is_best(work)
   proof markings_stay(work)
+  proof latest_markings_follow(work)
   prove every step in planned {
     if need_in(step) is some(target) { needs.has(target) }
   }

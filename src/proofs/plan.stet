@@ -24,6 +24,18 @@ spec fn is_one_to_one(matches: [Size?]) -> Bool {
   }
 }
 
+// No copy that's unmatched was passed over for one that's matched.
+spec fn passes_over_none(needs: [Wanted], held: [Held], matches: [Size?]) -> Bool {
+  opaque
+  every i in 0..min(needs.size, matches.size) {
+    every at in 0..held.size {
+      if matches[i] is some(used) and used < held.size and not matches.has(at) {
+        not is_passed_over(held[at], held[used], needs[i])
+      }
+    }
+  }
+}
+
 // The step takes away a copy that comes before this position, and wasn't matched.
 spec fn is_leaving(step: Step, held: [Held], matches: [Size?], before: Int) -> Bool {
   need_in(step) is none
@@ -223,6 +235,41 @@ proof fn markings_stay(work: Work) {
 
   prove every at in 0..work.held.size {
     if work.held[at].is_marked and work.first.has(at) { work.matches.has(at) }
+  }
+}
+
+// Displacing frees no marked copy, and moves none to follow a player.
+proof fn displacing_passes_over_none(work: Work) {
+  require work.is_done(), passes_over_none(work.needs, work.held, work.first)
+  claim passes_over_none(work.needs, work.held, work.matches)
+
+  prove every at in 0..work.held.size {
+    if work.held[at].is_marked and work.first.has(at) { work.matches.has(at) }
+  }
+}
+
+proof fn spare_is_no_later(work: Work, a: Int, b: Int) {
+  require work.is_done(), passes_over_none(work.needs, work.held, work.matches)
+  require 0 <= a < work.planned.size, 0 <= b < work.planned.size
+  claim not passes_over(work.planned[a], work.planned[b])
+
+  if need_in(work.planned[a]) is none and need_in(work.planned[b]) is not none {
+    prove a < work.leaving and b >= work.leaving
+    index = b - work.leaving
+    prove is_leaving(work.planned[a], work.held, work.matches, work.held.size)
+    prove is_matched(work.planned[b], work.needs[index], work.held, work.matches[index])
+  }
+}
+
+proof fn latest_markings_follow(work: Work) {
+  require work.is_done(), passes_over_none(work.needs, work.held, work.first)
+  claim follows_with_latest(work.planned)
+
+  displacing_passes_over_none(work)
+  prove every a in 0..work.planned.size {
+    every b in 0..work.planned.size { not passes_over(work.planned[a], work.planned[b]) }
+  } by {
+    spare_is_no_later(work, a, b)
   }
 }
 
