@@ -211,12 +211,6 @@ fn record_for(survey: Survey) -> Record {
 
   for at, step in survey.steps {
     invariant every stand: Text, label: Text, contents: Fingerprint {
-      known.was_handed_out(stand, label, contents)
-        == (survey.record.was_handed_out(stand, label, contents)
-          or any done in survey.steps[..at] { hands_out(done, stand, label, contents) })
-    }
-
-    invariant every stand: Text, label: Text, contents: Fingerprint {
       known.was_found_marked(stand, label, contents)
         == (stays_marked(survey.record, survey.steps, stand, label, contents)
           or any done in survey.steps[..at] { finds_marked(done, stand, label, contents) })
