@@ -1,4 +1,5 @@
 # Reviews
+Bugs 1, 2, 4 and 7 have since been fixed. Bugs 3, 5, 6, 8, 9 and 10 are open.
 
 ## 2027-01-07, at ff701b3
 Tried on the built program: about 100 file names, 14 `prefer` lines, `prefer` on filled and bowed
