@@ -2218,7 +2218,7 @@ test "a fill that's cut short between twin copies keeps the markings" with scena
     _ = simulate(() => run_command("fill concert library folders"))
     expect on_stands().values().has("Cy's bowings")
 
-    plan_and_fill(cy_beside_dee + bolero_h + egmont_h)
+    expect run_command("fill concert library folders").exit_code == 0
     expect on_stands()["B/02 Egmont [H] Viola.pdf"] == "Cy's bowings"
     plan_and_fill(cy_beside_dee + bolero_h)
     expect on_stands()["B/Set aside/02 Egmont [H] Viola.pdf"] == "Cy's bowings"
