@@ -48,9 +48,10 @@ Names:
   `Flute, Alto`, `Trumpets 1, 2 (offstage)`, `Trumpet 1 and Piccolo` or `Clarinet 2 and E-flat`, if a
   number could be either instrument's, as in `Flutes 1 (Piccolo) and 2`, or if its numerals aren't
   alike, as in `Violin I-2`. A player's line like that is refused.
-- A key follows "in" if its own instrument has one before it, so `Horn in F, Bass Clarinet and Eb` can't
-  be read. A letter by itself counts as a key there, unless it goes on from a division, as in
-  `Bass Clarinet 1a and b`. A solo or offstage clarinet isn't the plain one.
+- A key that's an item of a list only follows "in" if its own instrument has an "in" before it. So
+  `Horn in F, Bass Clarinet and Eb` can't be read.
+- Beside a clarinet other than the plain one, an item that's one letter counts as a key, unless it goes on
+  from a division, as in `Bass Clarinet 1a and b`. A solo or offstage clarinet isn't the plain one.
 - Any size counts as a clarinet, a trombone or a tuba, even in one word, as in `Bassposaune`.
 - `Flauto/Flute 2` and `Horn in F and Horn 2` can't be read: the second name counts as another instrument.
 - A wind instrument is still plain if it has a key, unless that makes it the E-flat Clarinet. Other
