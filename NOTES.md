@@ -1,13 +1,5 @@
 # Notes
 
-## Open questions
-- **Should the rule against half of a doubling reach further?** It's built as the ticket words it, since
-  other names have to be read as before. So these still lose or change a part, and may give no notice:
-  - `Flute, E-flat and Bass Clarinet`, where the key goes to the flute;
-  - `A and Bb Clarinet`, where the A is taken for a division of the plain clarinet;
-  - `Bass Clarinet and Contrabass in Bb` and `Tuba and Kontrabass`, which get the double bass's part;
-  - `d'amore - Oboe.pdf`, where "d'amore" is taken for a title.
-
 ## Rules that must always hold
 1. Every seated player gets each assigned part, under every title that has it, or an explicit shortage
    notice.
