@@ -5,7 +5,7 @@ import server/scenarios {
   CommandResult, check_concurrent, main_host, read_file, remove_file, run_command, write_file,
 }
 
-const library_files: List<Text> = [
+const sample_library: List<Text> = [
   "Bolero/Durand/Flute 1.pdf",
   "Bolero/Durand/Flute 3 and Piccolo.pdf",
   "Bolero/Durand/Horns 1-2.pdf",
@@ -19,14 +19,6 @@ const library_files: List<Text> = [
   "Egmont/Henle/Violin 1.pdf",
 ]
 
-// Each file in the library holds its own path, so a copy shows where it came from.
-fn with_library(scene: fn()) {
-  scenarios.run(main, autostart: false, () => {
-    for path in library_files { write_file("library/{path}", path) }
-    scene()
-  })
-}
-
 fn printed(text: Str, exit_code: Int = 0) -> CommandResult {
   CommandResult { exit_code, stdout: "{text}\n" }
 }
@@ -35,8 +27,20 @@ fn refused(message: Str) -> CommandResult {
   CommandResult { exit_code: 2, stderr: "stands: {message}\n" }
 }
 
+// Runs a scene on a machine whose library has these files. Each holds its own path, so a copy shows
+// where it came from.
+fn with_library(paths: [Text], scene: fn()) {
+  scenarios.run(main, autostart: false, () => {
+    for path in paths { write_file("library/{path}", path) }
+    scene()
+  })
+}
+
+// The paths in the library of an edition's files, such as those of "Egmont/Henle".
+fn files_in(edition: Str, names: [Text]) -> List<Text> { names.map(name => "{edition}/{name}") }
+
 test "parts shows how each file is read" with scenarios {
-  with_library(() => {
+  with_library(sample_library, () => {
     write_file("library/Bolero/Kalmus/.DS_Store", "hidden")
     write_file("library/Bolero/Kalmus/Flute 1 (2).pdf", "downloaded twice")
     write_file("library/Bolero/Kalmus/Oboe 2.pdf", "")
@@ -66,21 +70,19 @@ test "parts shows how each file is read" with scenarios {
 }
 
 test "a name whose number may be shared by a wind instrument is skipped" with scenarios {
-  scenarios.run(main, autostart: false, () => {
-    for name in [
-      "Bass Clarinet and Clarinet 3",
-      "Flute and Harp Concerto - Horn 1",
-      "Oboe and Cor anglais",
-      "Piccolo and Flute 3",
-      "Timpani and Percussion 1",
-      "Trumpet 2 and Cornet 2",
-      "Fagotto, Kontrafagott II",
-      "Flute and Piccolo 3",
-      "Trumpet and Cornet 2",
-    ] {
-      write_file("library/Bolero/Durand/{name}.pdf", name)
-    }
+  files = files_in("Bolero/Durand", [
+    "Bass Clarinet and Clarinet 3.pdf",
+    "Flute and Harp Concerto - Horn 1.pdf",
+    "Oboe and Cor anglais.pdf",
+    "Piccolo and Flute 3.pdf",
+    "Timpani and Percussion 1.pdf",
+    "Trumpet 2 and Cornet 2.pdf",
+    "Fagotto, Kontrafagott II.pdf",
+    "Flute and Piccolo 3.pdf",
+    "Trumpet and Cornet 2.pdf",
+  ])
 
+  with_library(files, () => {
     expect run_command("parts library") == printed("""
       Bolero [Durand]
         Bass Clarinet and Clarinet 3.pdf      Bass Clarinet, Clarinet 3
@@ -97,7 +99,7 @@ test "a name whose number may be shared by a wind instrument is skipped" with sc
 }
 
 test "a library that's missing or has no editions" with scenarios {
-  with_library(() => {
+  with_library(sample_library, () => {
     expect run_command("parts nowhere") == refused(`"nowhere": no such file or folder`)
     expect run_command("parts library/Egmont")
       == printed("No editions found. Files belong in LIBRARY/PIECE/EDITION/.")
@@ -129,7 +131,7 @@ fn preview_of(text: Str) -> CommandResult {
 }
 
 test "preview lists each folder in concert order" with scenarios {
-  with_library(() => {
+  with_library(sample_library, () => {
     expect preview_of(gala) == printed("""
       Flutes
         01 Egmont [Henle] Flute 1.pdf   Ann (Flute 1)
@@ -154,7 +156,7 @@ test "preview lists each folder in concert order" with scenarios {
 }
 
 test "a part that only another edition has is a shortage" with scenarios {
-  with_library(() => {
+  with_library(sample_library, () => {
     write_file("library/Bolero/Durand/Flute 1.musicxml", "the same part")
     write_file("library/Bolero/Durand/Horn 1.pdf", "a closer fit")
     write_file("library/Bolero/Durand/Oboe 1.pdf", "")
@@ -188,15 +190,14 @@ test "a part that only another edition has is a shortage" with scenarios {
 }
 
 test "a file that a closer fit leaves out is reported" with scenarios {
-  with_library(() => {
+  with_library(sample_library, () => {
     write_file("library/Egmont/Henle/Horns 1-2.pdf", "both")
     expect preview_of(gala).stdout.contains("Horns 1-2.pdf  not needed, as other files fit better")
   })
 }
 
 test "a player's line whose number may be shared is refused" with scenarios {
-  with_library(() => {
-    for name in ["Cornet 2", "Trumpet"] { write_file("library/Bolero/Durand/{name}.pdf", name) }
+  with_library(files_in("Bolero/Durand", ["Cornet 2.pdf", "Trumpet.pdf"]), () => {
     expect preview_of("stand Trumpet 2\n  Tom: Trumpet/Cornet 2\n\npiece Bolero\nedition Durand\n")
       == refused("concert, line 2: can't tell which parts Tom plays")
   })
@@ -204,25 +205,18 @@ test "a player's line whose number may be shared is refused" with scenarios {
 
 const egmont_h = "piece Egmont\nedition H\n"
 
-fn with_egmont_h(files: [Text], scene: fn()) {
-  scenarios.run(main, autostart: false, () => {
-    for name in files { write_file("library/Egmont/H/{name}", name) }
-    scene()
-  })
-}
-
 test "an abbreviation, a page number or a date doesn't send a file to another player"
     with scenarios {
-  files: List<Text> = [
+  files = files_in("Egmont/H", [
     "B. Clarinet.pdf",
     "E. Horn.pdf",
     "Flute 1_0001.tif",
     "Flute 1_0002.tif",
     "Violin 1 - 12.03.26.pdf",
     "C.P.E. Bach - Viola.pdf",
-  ]
+  ])
 
-  with_egmont_h(files, () => {
+  with_library(files, () => {
     winds = "stand Winds\n  Ann: Flute 1\n  Bea: Flute 2\n  Cal: Clarinet 1\n  Hal: Horn 1\n"
     expect preview_of("{winds}stand Strings\n  Ida: Violin 2\n  Jo: Viola\n{egmont_h}") == printed(
       """
@@ -256,14 +250,16 @@ test "an abbreviation, a page number or a date doesn't send a file to another pl
 }
 
 test "a player's line with an abbreviated doubling is refused" with scenarios {
-  with_egmont_h(["Oboe 2.pdf", "English Horn.pdf"], () => {
+  files = files_in("Egmont/H", ["Oboe 2.pdf", "English Horn.pdf"])
+  with_library(files, () => {
     expect preview_of("stand Oboe 2\n  Oli: Oboe 2 and E.H.\n{egmont_h}")
       == refused("concert, line 2: can't tell which parts Oli plays")
   })
 }
 
 test "a player's line that names half of an instrument is refused" with scenarios {
-  with_egmont_h(["E-flat Clarinet.pdf", "Bass Clarinet.pdf", "Double Bass.pdf"], () => {
+  files = files_in("Egmont/H", ["E-flat Clarinet.pdf", "Bass Clarinet.pdf", "Double Bass.pdf"])
+  with_library(files, () => {
     doubling = each("E-flat and Bass Clarinet", "Bass Clarinet and Contrabass")
     expect preview_of("stand Clarinet 3\n  Eve: {doubling}\n{egmont_h}")
       == refused("concert, line 2: can't tell which parts Eve plays")
@@ -305,29 +301,25 @@ test "parts skips initials, pages and half-named instruments, and reads names th
       Tuba_0002.tif                          skipped: its name doesn't say which parts it has
       Viola 1.2.26.pdf                       skipped: its name doesn't say which parts it has
     """
-  files = listing.lines()[1..].map(row => Text(row.trim().cut_text("  ").0))
-  with_egmont_h(files, () => { expect run_command("parts library") == printed(listing) })
+  files = listing.lines()[1..].map(row => "Egmont/H/{row.trim().cut_text("  ").0}")
+  with_library(files, () => { expect run_command("parts library") == printed(listing) })
 }
 
 const carmen = "piece Carmen\nedition Peters\n"
 
-fn add_to_carmen(files: [Text]) {
-  for name in files { write_file("library/Carmen/Peters/{name}.pdf", name) }
-}
-
 test "a player gets the best file under each title" with scenarios {
-  with_library(() => {
-    add_to_carmen([
-      "Act 1 - Horns 1-2",
-      "Act 1 - Violin 1",
-      "Act 1 - Violin 1b",
-      "Act 2 - Horn 1",
-      "Act 2 - Horn 2",
-      "Act 2 - Horns 1-2",
-      "Act 2 - Violin 1",
-      "Act 3 - Horn 1",
-    ])
+  files = files_in("Carmen/Peters", [
+    "Act 1 - Horns 1-2.pdf",
+    "Act 1 - Violin 1.pdf",
+    "Act 1 - Violin 1b.pdf",
+    "Act 2 - Horn 1.pdf",
+    "Act 2 - Horn 2.pdf",
+    "Act 2 - Horns 1-2.pdf",
+    "Act 2 - Violin 1.pdf",
+    "Act 3 - Horn 1.pdf",
+  ])
 
+  with_library(files, () => {
     horns = "stand Horn 1\n  Hal: Horn 1\nstand Horn 2\n  Ida: Horn 2\n"
     expect preview_of("{horns}stand Violins\n  Cal: Violin 1b\n\n{carmen}") == printed("""
       Horn 1
@@ -358,16 +350,16 @@ test "a player gets the best file under each title" with scenarios {
 }
 
 test "digits, one letter, the piece's name and case don't make another title" with scenarios {
-  with_library(() => {
-    add_to_carmen([
-      "03 - Horns 1-2",
-      "B - Horns 1-2",
-      "BIZET - 08 Oboes 1-2",
-      "Bizet - Carmen - 07 Oboe 1",
-      "Carmen - Horn 1",
-      "Horns 1-2",
-    ])
+  files = files_in("Carmen/Peters", [
+    "03 - Horns 1-2.pdf",
+    "B - Horns 1-2.pdf",
+    "BIZET - 08 Oboes 1-2.pdf",
+    "Bizet - Carmen - 07 Oboe 1.pdf",
+    "Carmen - Horn 1.pdf",
+    "Horns 1-2.pdf",
+  ])
 
+  with_library(files, () => {
     seating = "stand Horns\n  Hal: Horn 1\n  Ida: Horn 2\nstand Oboe\n  Oli: Oboe 1\n"
     expect preview_of("{seating}\n{carmen}tacet Ida\n") == printed("""
       Horns
@@ -418,8 +410,7 @@ fn SplitFile.name(self) -> Text { "{@heading.written}{@scoring.written}" }
 
 test "however an edition is split, a player has each movement that they're in" (files: SplitFiles)
     with scenarios {
-  with_library(() => {
-    add_to_carmen(files.map(file => file.name()))
+  with_library(files.map(file => "Carmen/Peters/{file.name()}.pdf"), () => {
     result = preview_of("stand Horns\n  Hal: Horn 1b\n{carmen}")
     playable = files.filter(file => file.scoring.has_part)
     expect result.exit_code == if playable.is_empty() { 1 } else { 0 }
@@ -437,7 +428,7 @@ test "however an edition is split, a player has each movement that they're in" (
 }
 
 test "a concert that can't be followed is refused" with scenarios {
-  with_library(() => {
+  with_library(sample_library, () => {
     expect preview_of(gala.replace("Henle", "Peters"))
       == refused("the library has no Peters edition of Egmont (it has Henle)")
     expect preview_of(gala.replace("Egmont", "../library/Egmont"))
@@ -465,7 +456,7 @@ fn changes_by(command: Str, text: Str) -> Text {
 }
 
 test "the first plan adds everything, and writes nothing" with scenarios {
-  with_library(() => {
+  with_library(sample_library, () => {
     expect changes_by("plan", duet) == """
       Left
         add  01 Egmont [Henle] Flute 1.pdf
@@ -480,7 +471,7 @@ test "the first plan adds everything, and writes nothing" with scenarios {
 }
 
 test "a copy with no record counts as marked, and other files are left alone" with scenarios {
-  with_library(() => {
+  with_library(sample_library, () => {
     write_file("folders/Left/01 Egmont [Henle] Flute 1.pdf", "pencil")
     write_file("folders/Right/07 Egmont [Henle] Horn 1.pdf", "Egmont/Henle/Horn 1.pdf")
     write_file("folders/Right/Warm-ups.pdf", "scales")
@@ -500,7 +491,7 @@ test "a copy with no record counts as marked, and other files are left alone" wi
 }
 
 test "folders that can't be filled are refused" with scenarios {
-  with_library(() => {
+  with_library(sample_library, () => {
     write_file("concert", duet)
     write_file("blocked/Left/01 Egmont [Henle] Flute 1.pdf/page 1", "")
     expect run_command("plan concert library blocked") == refused(
@@ -536,7 +527,7 @@ const right_horn = "Right/01 Egmont [Henle] Horn 1.pdf"
 
 // Starts with the duet's folders filled, and Ann's copy marked.
 fn with_marked_duet(scene: fn()) {
-  with_library(() => {
+  with_library(sample_library, () => {
     _ = changes_by("fill", duet)
     write_file("folders/{left_flute}", "Ann's pencil")
     scene()
@@ -544,7 +535,7 @@ fn with_marked_duet(scene: fn()) {
 }
 
 test "fill does what was planned, and then there's nothing to do" with scenarios {
-  with_library(() => {
+  with_library(sample_library, () => {
     planned = changes_by("plan", duet)
     expect changes_by("fill", duet) == planned.replace("to make", "made")
     expect on_stands() == Map.of_pairs([
@@ -600,7 +591,7 @@ test "two marked copies with one name are both kept" with scenarios {
 }
 
 test "a shortage notice stays on the stand until the part arrives" with scenarios {
-  with_library(() => {
+  with_library(sample_library, () => {
     doubling = duet.replace("Flute 1", "Flute 1 and Piccolo")
     _ = changes_by("fill", doubling)
     expect on_stands()["Left/01 Egmont - MISSING Piccolo.txt"] == """
@@ -626,7 +617,7 @@ test "markings that were copied into the library still count as markings" with s
 }
 
 test "the folders can't overlap the library" with scenarios {
-  with_library(() => {
+  with_library(sample_library, () => {
     write_file("concert", duet)
     expect run_command("{each("plan", "fill")} concert library {each("library", "library/a", ".")}")
       == refused("the library and the folders can't be inside one another")
@@ -646,7 +637,7 @@ const two_anns = """
   """
 
 test "two players with one name are refused, and nothing is touched" with scenarios {
-  with_library(() => {
+  with_library(sample_library, () => {
     write_file("concert", two_anns)
     before = every_file()
     expect run_command("fill concert library folders") == refused(
@@ -660,8 +651,7 @@ test "two players with one name are refused, and nothing is touched" with scenar
 }
 
 test "within a piece, a player may have two stands" with scenarios {
-  with_library(() => {
-    for name in ["Celesta", "Piano"] { write_file("library/Carmen/Peters/{name}.pdf", name) }
+  with_library(files_in("Carmen/Peters", ["Celesta.pdf", "Piano.pdf"]), () => {
     piano = "stand Piano\n  Pat: Piano\n"
     expect preview_of("{piano}\n{carmen}{piano}stand Celesta\n  Pat: Celesta\n") == printed("""
       Piano
@@ -742,7 +732,7 @@ test "markings that were made in Set aside survive being handed out" with scenar
 }
 
 test "another edition's copy leaves the folder, even if the record was lost" with scenarios {
-  with_library(() => {
+  with_library(sample_library, () => {
     durand = "stand Left\n Ann: Flute 1\npiece Bolero\nedition Durand"
     _ = changes_by("fill", durand)
     write_file("folders/Left/01 Bolero [Kalmus] cuts.txt", "Ann's own notes")
@@ -771,7 +761,7 @@ fn flutes_concert(edition: Str, is_bolero_first: Bool) -> Text {
 test "whatever the record knows, a folder holds only the chosen edition" (upsets: Upsets)
     with scenarios {
   set_time_limit(120s)
-  with_library(() => {
+  with_library(sample_library, () => {
     record = "folders/.stands/record.json"
     _ = changes_by("fill", flutes_concert("Durand", false))
     first_record = read_file(record) else panic("a fill saves it")
@@ -804,7 +794,7 @@ test "whatever the record knows, a folder holds only the chosen edition" (upsets
 const egmont = "piece Egmont\nedition Henle\n"
 
 test "when a piece is played twice, each copy's markings follow its own player" with scenarios {
-  with_library(() => {
+  with_library(sample_library, () => {
     twice = "{egmont}stand Left\n Ann: Flute 1\n{egmont}stand Left\n Bea: Flute 1\n"
     _ = changes_by("fill", twice)
     write_file("folders/Left/01 Egmont [Henle] Flute 1.pdf", "Ann's pencil")
@@ -833,7 +823,7 @@ const opening_copy = "Flute/01 Bolero [Durand] Flute 1.pdf"
 
 // The program was Bolero, Egmont and Bolero again, and Ann marked the encore's copy.
 fn with_dropped_encore(scene: fn()) {
-  with_library(() => {
+  with_library(sample_library, () => {
     expect changes_by("fill", flute_stand + durand_bolero + egmont + durand_bolero) == """
       Flute
         add  01 Bolero [Durand] Flute 1.pdf
@@ -926,7 +916,7 @@ const after_reseating: Map<Text, Text> = Map.of_pairs([
 const reseat = "fill reseated library folders"
 
 fn before_reseating(scene: fn()) {
-  with_library(() => {
+  with_library(sample_library, () => {
     _ = changes_by("fill", quartet)
     write_file("folders/A/01 Egmont [Henle] Flute 1.pdf", "Ann's pencil")
     write_file("folders/B/01 Egmont [Henle] Horn 1.pdf", "Hal's pencil")
@@ -1040,7 +1030,7 @@ test "markings that are saved on a copy as it's being displaced are kept too" wi
 
 test "a library file that changes at any moment of a fill isn't taken for markings" with scenarios {
   set_time_limit(120s)
-  with_library(() => {
+  with_library(sample_library, () => {
     write_file("concert", "stand Right\n Hal: Horn 1\npiece Egmont\nedition Henle")
     operation = each(1..=last_operation)
     (first, corrected) = sim.pause_at_file_operation(
@@ -1071,7 +1061,7 @@ table Chair   | part: Str   | egmont: Str    | durand: Str               | kalmu
   inside      | "Violin 1b" | "Violin 1.pdf" | "Violin Ib.pdf"           | ""
 }
 
-const season_files: List<Text> = library_files + ["Bolero/Durand/Piccolo.pdf"]
+const season_files: List<Text> = sample_library + ["Bolero/Durand/Piccolo.pdf"]
 
 table Work | title: Str {
   egmont   | "Egmont"
@@ -1352,8 +1342,7 @@ type Week = List<Event> where it.size <= 3
 type Weeks = List<Week> where it.size <= 10
 
 fn check_season(weeks: [Week], starts_marked: Bool) {
-  with_library(() => {
-    write_file("library/Bolero/Durand/Piccolo.pdf", "the piccolo alone")
+  with_library(season_files, () => {
     var rehearsal = Rehearsal {}, time = 0
     rehearsal.fill_and_check()
     if starts_marked { rehearsal.undergo(:mark_all, time) }
@@ -1454,8 +1443,7 @@ fn ann_at(stand: Str) -> Text { "stand {stand}\n  Ann: Cello\n" }
 
 // Ann gave up her "old" markings at D1 when she moved to D2, where she has made "new" ones.
 fn with_old_and_new_markings(scene: fn()) {
-  with_egmont_h(["Cello.pdf"], () => {
-    write_file("library/Bolero/H/Cello.pdf", "Bolero")
+  with_library(["Bolero/H/Cello.pdf", "Egmont/H/Cello.pdf"], () => {
     plan_and_fill("{ann_at("D1")}stand D2\n  Bob: Cello\n{egmont_h}")
     write_file("folders/D1/{cello}", "old")
     plan_and_fill(ann_at("D2") + egmont_h)
@@ -1558,7 +1546,7 @@ test "however the program changes, no markings leave a folder that keeps a clean
   is_corrected: Bool,
 ) with scenarios {
   set_time_limit(120s)
-  with_library(() => {
+  with_library(sample_library, () => {
     _ = changes_by("fill", program_of(before.map(performance => performance.work)))
     for at, performance in before {
       if performance.is_marked {
@@ -1636,9 +1624,8 @@ const beas_copy = "folders/Violin desk 1/01 {egmont_violin}"
 const cals_copy = "folders/Violin desk 2/01 {egmont_violin}"
 
 // Starts with this concert's folders filled from a library of string parts.
-fn with_strings(text: Str, scene: fn()) {
-  scenarios.run(main, autostart: false, () => {
-    for path in string_files { write_file("library/{path}", path) }
+fn with_filled_strings(text: Str, scene: fn()) {
+  with_library(string_files, () => {
     _ = changes_by("fill", text)
     scene()
   })
@@ -1657,7 +1644,7 @@ fn verdict(word: Str, is_change: Bool) -> CommandResult {
 }
 
 test "bowings are taken from marked copies, and no copy changes" with scenarios {
-  with_strings(strings, () => {
+  with_filled_strings(strings, () => {
     write_file(beas_copy, "bowed")
     before = on_stands()
     expect bowings("'VIOLIN desk 1'") == printed("""
@@ -1680,7 +1667,7 @@ test "bowings are taken from marked copies, and no copy changes" with scenarios 
 
 test "bowings aren't taken from a copy that's empty, set aside or under another name"
     with scenarios {
-  with_strings(strings, () => {
+  with_filled_strings(strings, () => {
     write_file(beas_copy, "")
     write_file("folders/Violin desk 1/Set aside/01 {egmont_violin}", "last year's")
     write_file("folders/Violin desk 1/{egmont_violin}", "her own download")
@@ -1689,7 +1676,7 @@ test "bowings aren't taken from a copy that's empty, set aside or under another 
 }
 
 test "a file has one row, and its earliest marked copy counts" with scenarios {
-  with_strings(string_desks + egmont + egmont, () => {
+  with_filled_strings(string_desks + egmont + egmont, () => {
     write_file("folders/Violin desk 1/02 {egmont_violin}", "")
     write_file("folders/Violin desk 1/100 {egmont_violin}", "later")
     write_file("folders/Violin desk 1/99 {egmont_violin}", "earlier")
@@ -1700,7 +1687,7 @@ test "a file has one row, and its earliest marked copy counts" with scenarios {
 }
 
 test "a notice has no row, and a shortage doesn't change the exit code" with scenarios {
-  with_strings(strings.replace("Bea: Violin 1a", "Bea: Violin 1a\n  Vi: Viola"), () => {
+  with_filled_strings(strings.replace("Bea: Violin 1a", "Bea: Violin 1a\n  Vi: Viola"), () => {
     write_file("folders/Violin desk 1/01 Egmont - MISSING Viola.txt", "seen")
     expect bowings(beas_egmont) == verdict("not marked", false)
     write_file("concert", "{string_desks}{egmont}tacet Bea\n{durand_bolero}")
@@ -1709,7 +1696,7 @@ test "a notice has no row, and a shortage doesn't change the exit code" with sce
 }
 
 test "bowings refuses what the concert lacks, and folders that have no record" with scenarios {
-  with_strings(strings, () => {
+  with_filled_strings(strings, () => {
     write_file(beas_copy, "bowed")
     remove_file("folders/.stands/record.json")
     before = every_file()
@@ -1729,7 +1716,7 @@ test "bowings refuses what the concert lacks, and folders that have no record" w
 
 // Starts with the folders filled, and Bea's bowings for Egmont taken since.
 fn with_beas_bowings(text: Str, scene: fn()) {
-  with_strings(text, () => {
+  with_filled_strings(text, () => {
     write_file(beas_copy, "bowed")
     expect bowings(beas_egmont) == verdict("taken", true)
     scene()
@@ -1773,7 +1760,7 @@ const mixed_desk = "stand Mixed\n Ida: Cello\n Jo: Double Bass\n"
 
 test "a stand that two sections share only gets bowings that both have" with scenarios {
   concert = string_desks + mixed_desk + egmont
-  with_strings(concert, () => {
+  with_filled_strings(concert, () => {
     for (stand, bowed, due) in [
       ("Cello desk 1", "Fay's", ["Fay's", clean_cello]),
       ("Basses", "Hal's", ["Fay's", clean_cello]),
@@ -1795,7 +1782,7 @@ test "a stand that two sections share only gets bowings that both have" with sce
 test "a section that has the stand for another performance reads the file there too"
     with scenarios {
   concert = "{string_desks}{egmont}{egmont}stand Cello desk 2\n Gus: Double Bass\n"
-  with_strings(concert, () => {
+  with_filled_strings(concert, () => {
     write_file("folders/Cello desk 1/01 {egmont_cello}", "Fay's")
     _ = bowings("'Cello desk 1'")
     _ = changes_by("fill", concert)
@@ -1893,7 +1880,7 @@ const outdated = "Bowings made before the library's file changed\n  {egmont_viol
 
 test "bowings stay in use after a correction, and are listed once while they're due"
     with scenarios {
-  with_strings(strings, () => {
+  with_filled_strings(strings, () => {
     write_file(beas_copy, "bowed")
     is_taken_first = each(true, false)
     if is_taken_first { _ = bowings(beas_egmont) }
@@ -1917,7 +1904,7 @@ test "bowings stay in use after a correction, and are listed once while they're 
 
 test "bowings from a copy whose past was lost count as made on the library's file of that day"
     with scenarios {
-  with_strings(strings, () => {
+  with_filled_strings(strings, () => {
     write_file(beas_copy, "bowed")
     remove_file("folders/.stands/record.json")
     _ = changes_by("fill", strings)
@@ -1953,7 +1940,7 @@ test "dropping bowings leaves other sections', and isn't taken for a correction"
 }
 
 test "a week of bowings, corrections and changes of edition" with scenarios {
-  with_strings(strings, () => {
+  with_filled_strings(strings, () => {
     fill_command = "fill concert library folders"
     write_file(beas_copy, "Egmont, bowed by Bea")
     write_file("folders/Violin desk 1/02 Bolero [Durand] Violin 1.pdf", "Bolero, half bowed by Bea")
@@ -2130,8 +2117,8 @@ fn fill_with(text: Str) -> CommandResult {
 
 test "a clean copy is removed as planned, though a marked one with its bytes moves in"
     with scenarios {
-  with_egmont_h(["Cello.pdf", "Viola.pdf"], () => {
-    for name in ["Cello.pdf", "Viola.pdf"] { write_file("library/Bolero/H/{name}", "Bolero") }
+  parts: List<Text> = ["Cello.pdf", "Viola.pdf"]
+  with_library(files_in("Bolero/H", parts) + files_in("Egmont/H", parts), () => {
     expect fill_with("{violas}{ann_at("D1")}stand D2\n  Bob: Cello\n{egmont_h}") == printed("""
       A
         add  01 Egmont [H] Viola.pdf
@@ -2189,8 +2176,7 @@ test "a clean copy is removed as planned, though a marked one with its bytes mov
 
 // Dee's clean copy at B has the bytes of Cy's marked one at A, whose bowings have been dropped.
 fn with_twin_violas(scene: fn()) {
-  with_egmont_h(["Viola.pdf"], () => {
-    write_file("library/Bolero/H/Viola.pdf", "Bolero")
+  with_library(["Bolero/H/Viola.pdf", "Egmont/H/Viola.pdf"], () => {
     plan_and_fill(violas + egmont_h)
     write_file("folders/A/01 Egmont [H] Viola.pdf", "Cy's bowings")
     _ = bowings("A")
@@ -2263,7 +2249,7 @@ test "a fill that's cut short as it hands out bowings loses no markings" with sc
 }
 
 test "a full disk stops the taking of bowings with exit code 3" with scenarios {
-  with_strings(strings, () => {
+  with_filled_strings(strings, () => {
     write_file(beas_copy, "bowed")
     main_host().edit_disk(disk => disk.free_bytes = 0)
     stopped = bowings(beas_egmont)
@@ -2513,8 +2499,7 @@ type BowingWeeks = List<BowingWeek> where it.size <= 8
 test "a season of bowings matches the model" (benches: [Bench; 3], weeks: BowingWeeks)
     with scenarios {
   set_time_limit(120s)
-  scenarios.run(main, autostart: false, () => {
-    for path in string_files { write_file("library/{path}", path) }
+  with_library(string_files, () => {
     var model = Strings { benches: Map.of(Stand.all, stand => (stand, benches[Int(stand)])) }
     var time = 0
     model.fill_and_check()
@@ -2530,26 +2515,22 @@ test "a season of bowings matches the model" (benches: [Bench; 3], weeks: Bowing
   })
 }
 
-fn add_to_suite(files: [Text]) {
-  for name in files { write_file("library/Suite/House/{name}", name) }
-}
-
 const suite = "piece Suite\nedition House\n"
 
 test "a player gets only the preferred type, if any of their files is of it" with scenarios {
-  with_library(() => {
-    add_to_suite([
-      "Clarinet 1 in A.pdf",
-      "Clarinet 1 in A.sib",
-      "Clarinet 1 in Bb.pdf",
-      "Flute 1.pdf",
-      "Flute 1.sib",
-      "Harp.sib",
-      "Harp.tif",
-      "Oboe 1.PDF",
-      "Oboe 1.mscz",
-    ])
+  files = files_in("Suite/House", [
+    "Clarinet 1 in A.pdf",
+    "Clarinet 1 in A.sib",
+    "Clarinet 1 in Bb.pdf",
+    "Flute 1.pdf",
+    "Flute 1.sib",
+    "Harp.sib",
+    "Harp.tif",
+    "Oboe 1.PDF",
+    "Oboe 1.mscz",
+  ])
 
+  with_library(files, () => {
     winds = "stand Winds\n  Ann: Flute 1\n  Bea: Oboe 1\n  Cal: Clarinet 1\n"
     concert = "# Spring concert\nprefer pdf\n\n{winds}stand Harp\n  Dee: Harp\n{suite}"
     expect preview_of(concert) == printed("""
@@ -2578,11 +2559,11 @@ test "a player gets only the preferred type, if any of their files is of it" wit
 }
 
 test "a better fit, or another part, needn't be of the preferred type" with scenarios {
-  with_library(() => {
-    add_to_suite([
-      "Flute 3.pdf", "Flute 3.sib", "Piccolo.tif", "Violin 1.pdf", "Violin 1.sib", "Violin 1b.tif",
-    ])
+  files = files_in("Suite/House", [
+    "Flute 3.pdf", "Flute 3.sib", "Piccolo.tif", "Violin 1.pdf", "Violin 1.sib", "Violin 1b.tif",
+  ])
 
+  with_library(files, () => {
     seating = "stand Flute 3\n  Ann: Flute 3 and Piccolo\n"
       + "stand Violins\n  Bea: Violin 1a\n  Cal: Violin 1b\nstand Tuba\n  Dee: Tuba\n"
     expect preview_of("prefer .PDF\n{seating}{suite}") == printed(
@@ -2611,11 +2592,11 @@ test "a better fit, or another part, needn't be of the preferred type" with scen
 }
 
 test "a movement that has no file of the preferred type is still given" with scenarios {
-  with_library(() => {
-    add_to_suite([
-      "Act 1 - Horn 1.pdf", "Act 1 - Horn 1.sib", "Act 2 - Horn 1.sib", "Act 2 - Horn 1.tif",
-    ])
+  files = files_in("Suite/House", [
+    "Act 1 - Horn 1.pdf", "Act 1 - Horn 1.sib", "Act 2 - Horn 1.sib", "Act 2 - Horn 1.tif",
+  ])
 
+  with_library(files, () => {
     expect preview_of("prefer pdf\nstand Horn\n  Hal: Horn 1\n{suite}") == printed("""
       Horn
         01 Suite [House] Act 1 - Horn 1.pdf  Hal (Horn 1)
@@ -2635,12 +2616,12 @@ test "a movement that has no file of the preferred type is still given" with sce
 
 test "a file that nobody gets for its type isn't needed, even if it has a part that nobody plays"
     with scenarios {
-  with_library(() => {
-    add_to_suite([
-      "Horns 1-2.pdf", "Horns 1-2.sib", "Horns 1-4.sib", "Oboes 1-2.pdf", "Oboes 1, 3.tif",
-      "Tuba.sib",
-    ])
+  files = files_in("Suite/House", [
+    "Horns 1-2.pdf", "Horns 1-2.sib", "Horns 1-4.sib", "Oboes 1-2.pdf", "Oboes 1, 3.tif",
+    "Tuba.sib",
+  ])
 
+  with_library(files, () => {
     seating = "stand Horn\n  Hal: Horn 1\nstand Oboes\n  Oli: Oboe 1\n  Pam: Oboe 3\n"
     expect preview_of("prefer pdf\n{seating}{suite}") == printed("""
       Horn
@@ -2663,8 +2644,8 @@ test "a file that nobody gets for its type isn't needed, even if it has a part t
 }
 
 test "a file that only some players pass over still has its unplayed parts listed" with scenarios {
-  with_library(() => {
-    add_to_suite(["Horns 1-3.pdf", "Horns 3-5.sib"])
+  files = files_in("Suite/House", ["Horns 1-3.pdf", "Horns 3-5.sib"])
+  with_library(files, () => {
     result = preview_of("prefer pdf\nstand Horns\n  Hal: Horn 3\n  Ida: Horn 4\n{suite}")
     expect result.stdout.contains("Horns 3-5.sib  Ida (Horn 4)\n")
     expect result.stdout.contains("Horns 3-5.sib  nobody plays Horn 5\n")
@@ -2687,8 +2668,7 @@ fn TypedFile.name(self) -> Text { "{@split.name()}{@ending.written}" }
 test "a prefer line only takes away files whose movement the player has as a PDF" (
   files: TypedFiles,
 ) with scenarios {
-  with_library(() => {
-    for file in files { write_file("library/Carmen/Peters/{file.name()}", "music") }
+  with_library(files.map(file => "Carmen/Peters/{file.name()}"), () => {
     concert = "stand Horns\n  Hal: Horn 1b\n{carmen}"
     before = preview_of(concert)
     after = preview_of("prefer pdf\n{concert}")
@@ -2709,8 +2689,8 @@ test "a prefer line only takes away files whose movement the player has as a PDF
 const cellos = "stand Desk 1\n  Ann: Cello\nstand Desk 2\n  Bea: Cello\n{suite}"
 
 test "a prefer line that's repeated, late or has two types is refused" with scenarios {
-  with_library(() => {
-    add_to_suite(["Cello.pdf", "Cello.sib"])
+  files = files_in("Suite/House", ["Cello.pdf", "Cello.sib"])
+  with_library(files, () => {
     expect preview_of("prefer pdf\nprefer tif\n{cellos}")
       == refused("concert, line 2: a concert has only one prefer line")
     expect preview_of("{cellos}prefer pdf\n")
@@ -2722,8 +2702,8 @@ test "a prefer line that's repeated, late or has two types is refused" with scen
 
 test "a new prefer line clears the other types from filled folders, and bowings follow it"
     with scenarios {
-  with_library(() => {
-    add_to_suite(["Cello.pdf", "Cello.sib"])
+  files = files_in("Suite/House", ["Cello.pdf", "Cello.sib"])
+  with_library(files, () => {
     write_file("concert", cellos)
     expect run_command("fill concert library folders") == printed("""
       Desk 1
@@ -2774,17 +2754,17 @@ test "a new prefer line clears the other types from filled folders, and bowings 
 
 test "a marked copy of another type is set aside, and comes back when the line goes"
     with scenarios {
-  with_library(() => {
-    add_to_suite(["Cello.pdf", "Cello.sib"])
+  files = files_in("Suite/House", ["Cello.pdf", "Cello.sib"])
+  with_library(files, () => {
     _ = changes_by("fill", cellos)
     write_file("folders/Desk 1/01 Suite [House] Cello.sib", "Ann's pencil")
     before = on_stands()
 
     _ = changes_by("fill", "prefer pdf\n{cellos}")
     expect on_stands() == Map.of_pairs([
-      ("Desk 1/01 Suite [House] Cello.pdf", "Cello.pdf"),
+      ("Desk 1/01 Suite [House] Cello.pdf", "Suite/House/Cello.pdf"),
       ("Desk 1/Set aside/01 Suite [House] Cello.sib", "Ann's pencil"),
-      ("Desk 2/01 Suite [House] Cello.pdf", "Cello.pdf"),
+      ("Desk 2/01 Suite [House] Cello.pdf", "Suite/House/Cello.pdf"),
     ])
 
     _ = changes_by("fill", cellos)
