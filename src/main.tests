@@ -446,10 +446,21 @@ const duet = """
   edition Henle
   """
 
+// The command line for the concert file, the library and the folders that most tests use.
+fn on_folders(command: Str) -> Text { "{command} concert library folders" }
+
+// Fills the folders for the concert file as it stands.
+fn run_fill() -> CommandResult { run_command(on_folders("fill")) }
+
+fn fill_with(text: Str) -> CommandResult {
+  write_file("concert", text)
+  run_fill()
+}
+
 // What a command prints about the folders, without what's uncovered in the library.
 fn changes_by(command: Str, text: Str) -> Text {
   write_file("concert", text)
-  result = run_command("{command} concert library folders")
+  result = run_command(on_folders(command))
   expect result.stderr == ""
   expect result.exit_code == if result.stdout.contains("SHORTAGES") { 1 } else { 0 }
   result.stdout.cut_text("\n\nUncovered").0.cut_text("\n\nNo shortages").0
@@ -504,7 +515,7 @@ test "folders that can't be filled are refused" with scenarios {
 
     long = "{"x".repeat(230)} - Flute 1.pdf"
     write_file("library/Egmont/Henle/{long}", "a long name")
-    expect run_command("plan concert library folders")
+    expect run_command(on_folders("plan"))
       == refused("this name is too long for a file: 01 Egmont [Henle] {long}")
   })
 }
@@ -640,7 +651,7 @@ test "two players with one name are refused, and nothing is touched" with scenar
   with_library(sample_library, () => {
     write_file("concert", two_anns)
     before = every_file()
-    expect run_command("fill concert library folders") == refused(
+    expect run_fill() == refused(
       "concert, line 4: Ann already has a line in the usual seating. "
         + "Different players need different names"
     )
@@ -962,7 +973,7 @@ test "two commands at once act as if one ran after the other" with scenarios {
   with_marked_duet(() => {
     write_file("reseated", "stand Right\n Ann: Flute 1\npiece Egmont\nedition Henle")
     (first, second) = each(
-      (reseat, "fill concert library folders"),
+      (reseat, on_folders("fill")),
       (reseat, "plan reseated library folders"),
       ("plan reseated library folders", reseat),
     )
@@ -974,11 +985,11 @@ test "two commands at once act as if one ran after the other" with scenarios {
 test "markings that displace a copy survive a fill that's cut short" with scenarios {
   set_time_limit(120s)
   with_dropped_encore(() => {
-    first = simulate(() => run_command("fill concert library folders"))
+    first = simulate(() => run_fill())
     expect on_stands().values().has("Ann's pencil")
     if first.exit_code == 0 { expect on_stands() == without_encore }
 
-    expect run_command("fill concert library folders").exit_code == 0
+    expect run_fill().exit_code == 0
 
     // A power cut during the move can leave a twin, which is set aside.
     var found = on_stands()
@@ -1014,7 +1025,7 @@ test "markings that are saved on a copy as it's being displaced are kept too" wi
     (_, saved) = sim.pause_at_file_operation(
       operation,
       1m,
-      () => run_command("fill concert library folders"),
+      () => run_fill(),
       _ => {
         earlier = read_file("folders/{opening_copy}") else ""
         write_file("folders/{opening_copy}", "{earlier}, just now")
@@ -1022,7 +1033,7 @@ test "markings that are saved on a copy as it's being displaced are kept too" wi
     )
 
     if operation == last_operation { expect saved is none }  // So no moment was left out.
-    expect run_command("fill concert library folders").exit_code == 0
+    expect run_fill().exit_code == 0
     expect on_stands().values().any(text => text.starts_with("Ann's pencil"))
     expect on_stands().values().any(text => text.ends_with("just now")) == (saved is not none)
   })
@@ -1036,7 +1047,7 @@ test "a library file that changes at any moment of a fill isn't taken for markin
     (first, corrected) = sim.pause_at_file_operation(
       operation,
       1m,
-      () => run_command("fill concert library folders"),
+      () => run_fill(),
       _ => write_file("library/Egmont/Henle/Horn 1.pdf", "corrected"),
     )
 
@@ -1045,7 +1056,7 @@ test "a library file that changes at any moment of a fill isn't taken for markin
     expect first.exit_code == if first.stderr.contains("changed in the library") { 3 } else { 0 }
 
     write_file("library/Egmont/Henle/Horn 1.pdf", "corrected again")
-    expect run_command("fill concert library folders").exit_code == 0
+    expect run_fill().exit_code == 0
     expect on_stands() == Map.of_pairs([(right_horn, "corrected again")])
   })
 }
@@ -1244,8 +1255,7 @@ fn plan_and_fill(text: Str) {
 fn Rehearsal.fill_and_check(edit self) {
   if Work.all.any(work => Player.all.all(player => @season.place(work, player) is none)) {
     before = on_stands()
-    write_file("concert", @season.concert())
-    expect run_command("fill concert library folders").exit_code == 2 and on_stands() == before
+    expect fill_with(@season.concert()).exit_code == 2 and on_stands() == before
     return
   }
 
@@ -1516,7 +1526,7 @@ test "her latest markings still follow her after a fill that's cut short" with s
     is_dropped = each(true, false)
     if is_dropped { plan_and_fill(ann_at("D2") + bolero_h) }
     write_file("concert", ann_at("D3") + if is_dropped { egmont_h } else { bolero_h })
-    _ = simulate(() => run_command("fill concert library folders"))
+    _ = simulate(() => run_fill())
 
     _ = changes_by("fill", ann_at("D4") + egmont_h)
     expect on_stands()["D4/{cello}"] == "new"
@@ -1631,9 +1641,7 @@ fn with_filled_strings(text: Str, scene: fn()) {
   })
 }
 
-fn bowings(arguments: Str) -> CommandResult {
-  run_command("bowings concert library folders {arguments}")
-}
+fn bowings(arguments: Str) -> CommandResult { run_command("{on_folders("bowings")} {arguments}") }
 
 const beas_egmont = "'Violin desk 1' --piece Egmont"
 
@@ -1807,7 +1815,7 @@ test "bowings that are lost or damaged stop a fill until they're taken again or 
 
     before = every_file()
     for command in ["plan", "fill"] {
-      expect run_command("{command} concert library folders") == refused(lost_bowings)
+      expect run_command(on_folders(command)) == refused(lost_bowings)
     }
 
     expect every_file() == before
@@ -1941,7 +1949,6 @@ test "dropping bowings leaves other sections', and isn't taken for a correction"
 
 test "a week of bowings, corrections and changes of edition" with scenarios {
   with_filled_strings(strings, () => {
-    fill_command = "fill concert library folders"
     write_file(beas_copy, "Egmont, bowed by Bea")
     write_file("folders/Violin desk 1/02 Bolero [Durand] Violin 1.pdf", "Bolero, half bowed by Bea")
     expect bowings("'violin desk 1' --piece egmont") == verdict("taken", true)
@@ -1957,7 +1964,7 @@ test "a week of bowings, corrections and changes of edition" with scenarios {
 
     write_file(beas_copy, "Egmont, bowed by Bea, with her fingerings")
     write_file("folders/Violin desk 3/01 {egmont_violin}", "Egmont, with Dan's cues")
-    expect run_command(fill_command) == printed("""
+    expect run_fill() == printed("""
       Violin desk 1
         keep  01 Egmont [Henle] Violin 1.pdf (marked)
         keep  02 Bolero [Durand] Violin 1.pdf (marked)
@@ -1979,9 +1986,8 @@ test "a week of bowings, corrections and changes of edition" with scenarios {
 
     larger =
       strings.replace("Dan: Violin 1a", "Dan: Violin 1a\nstand Violin desk 4\n Eve: Violin 1")
-    write_file("concert", larger.replace("Durand", "Kalmus"))
     write_file("library/{clean_violin}", "Egmont, corrected")
-    expect run_command(fill_command) == printed("""
+    expect fill_with(larger.replace("Durand", "Kalmus")) == printed("""
       Violin desk 1
         set aside  02 Bolero [Durand] Violin 1.pdf (marked)
         keep       01 Egmont [Henle] Violin 1.pdf (marked)
@@ -2028,8 +2034,7 @@ test "a week of bowings, corrections and changes of edition" with scenarios {
       Run fill to update the desks.
       """)
 
-    write_file("concert", larger)
-    expect run_command(fill_command) == printed("""
+    expect fill_with(larger) == printed("""
       Violin desk 1
         remove   02 Bolero [Kalmus] Violin 1.pdf
         keep     01 Egmont [Henle] Violin 1.pdf (marked; the library's file has changed since)
@@ -2109,11 +2114,6 @@ test "a marked copy that's identical to the bowings outlasts them" with scenario
 
 const violas = "stand A\n  Cy: Viola\nstand B\n  Dee: Viola\n"
 const cy_beside_dee = "stand B\n  Cy: Viola\n  Dee: Viola\n"
-
-fn fill_with(text: Str) -> CommandResult {
-  write_file("concert", text)
-  run_command("fill concert library folders")
-}
 
 test "a clean copy is removed as planned, though a marked one with its bytes moves in"
     with scenarios {
@@ -2201,10 +2201,10 @@ test "a fill that's cut short between twin copies keeps the markings" with scena
   set_time_limit(120s)
   with_twin_violas(() => {
     write_file("concert", cy_beside_dee + bolero_h + egmont_h)
-    _ = simulate(() => run_command("fill concert library folders"))
+    _ = simulate(() => run_fill())
     expect on_stands().values().has("Cy's bowings")
 
-    expect run_command("fill concert library folders").exit_code == 0
+    expect run_fill().exit_code == 0
     expect on_stands()["B/02 Egmont [H] Viola.pdf"] == "Cy's bowings"
     plan_and_fill(cy_beside_dee + bolero_h)
     expect on_stands()["B/Set aside/02 Egmont [H] Viola.pdf"] == "Cy's bowings"
@@ -2238,7 +2238,7 @@ test "a fill that's cut short as it hands out bowings loses no markings" with sc
   with_beas_bowings(concert, () => {
     dans_copy = "folders/Violin desk 3/01 {egmont_violin}"
     write_file(dans_copy, "bowed")
-    first = simulate(() => run_command("fill concert library folders"))
+    first = simulate(() => run_fill())
     if first.exit_code == 0 { expect read_file(cals_copy) == "bowed" }
 
     // Only Cal's copy is clean, whether or not it has the bowings yet.
@@ -2262,8 +2262,8 @@ test "bowings and another command at once act as if one ran after the other" wit
   set_time_limit(120s)
   with_beas_bowings(two_desks + egmont, () => {
     write_file(beas_copy, "bowed again")
-    taking = "bowings concert library folders {beas_egmont}"
-    check_concurrent(taking, each("fill concert library folders", "{taking} --drop"))
+    taking = "{on_folders("bowings")} {beas_egmont}"
+    check_concurrent(taking, each(on_folders("fill"), "{taking} --drop"))
   })
 }
 
@@ -2295,12 +2295,8 @@ test "bowings that are damaged at any moment of a fill aren't handed out" with s
   with_beas_bowings(two_desks + egmont, () => {
     [kept] = kept_bowings() else panic("one file's were taken")
     operation = each(1..=last_operation)
-    (first, damaged) = sim.pause_at_file_operation(
-      operation,
-      1m,
-      () => run_command("fill concert library folders"),
-      _ => write_file(kept, "bowel"),
-    )
+    (first, damaged) =
+      sim.pause_at_file_operation(operation, 1m, () => run_fill(), _ => write_file(kept, "bowel"))
 
     if operation == last_operation { expect damaged is none }  // So no moment was left out.
     expect read_file(cals_copy) == if first.exit_code == 0 { "bowed" } else { clean_violin }
@@ -2704,8 +2700,7 @@ test "a new prefer line clears the other types from filled folders, and bowings 
     with scenarios {
   files = files_in("Suite/House", ["Cello.pdf", "Cello.sib"])
   with_library(files, () => {
-    write_file("concert", cellos)
-    expect run_command("fill concert library folders") == printed("""
+    expect fill_with(cellos) == printed("""
       Desk 1
         add  01 Suite [House] Cello.pdf
         add  01 Suite [House] Cello.sib
@@ -2743,8 +2738,8 @@ test "a new prefer line clears the other types from filled folders, and bowings 
 
       No shortages.
       """
-    expect run_command("plan concert library folders") == printed(report.replace("made", "to make"))
-    expect run_command("fill concert library folders") == printed(report)
+    expect run_command(on_folders("plan")) == printed(report.replace("made", "to make"))
+    expect run_fill() == printed(report)
     expect on_stands() == Map.of_pairs([
       ("Desk 1/01 Suite [House] Cello.pdf", "Ann's bowings"),
       ("Desk 2/01 Suite [House] Cello.pdf", "Ann's bowings"),
