@@ -998,44 +998,45 @@ test "markings that displace a copy survive a fill that's cut short" with scenar
   })
 }
 
-const last_operation = 250
+// Runs a command, and has someone else act just before one of its file operations. The test is run
+// once for each operation up to `last`, which has to be past the command's end. Returns the
+// command's result, and whether it ran for long enough to be interrupted.
+fn interrupt_at_each_moment(
+  arguments: Str,
+  interruption: concurrent fn(),
+  last: Int = 250,
+) -> (CommandResult, Bool) {
+  operation = each(1..=last)
+  (outcome, acted) =
+    sim.pause_at_file_operation(operation, 1m, () => run_command(arguments), _ => interruption())
+
+  if operation == last { expect acted is none }  // So no moment was left out.
+  (outcome, acted is not none)
+}
 
 test "markings that are saved at any moment of a fill are kept" with scenarios {
   set_time_limit(120s)
   before_reseating(() => {
     path = each("C/01 Egmont [Henle] Horn 2.pdf", "D/01 Egmont [Henle] Violin 1.pdf")
-    operation = each(1..=last_operation)
-    (_, saved) = sim.pause_at_file_operation(
-      operation,
-      1m,
-      () => run_command(reseat),
-      _ => write_file("folders/{path}", "just now"),
-    )
+    (_, was_saved) =
+      interrupt_at_each_moment(reseat, () => write_file("folders/{path}", "just now"))
 
-    if operation == last_operation { expect saved is none }  // So no moment was left out.
     expect run_command(reseat).exit_code == 1
-    expect on_stands().values().has("just now") == (saved is not none)
+    expect on_stands().values().has("just now") == was_saved
   })
 }
 
 test "markings that are saved on a copy as it's being displaced are kept too" with scenarios {
   set_time_limit(120s)
   with_dropped_encore(() => {
-    operation = each(1..=last_operation)
-    (_, saved) = sim.pause_at_file_operation(
-      operation,
-      1m,
-      () => run_fill(),
-      _ => {
-        earlier = read_file("folders/{opening_copy}") else ""
-        write_file("folders/{opening_copy}", "{earlier}, just now")
-      },
-    )
+    (_, was_saved) = interrupt_at_each_moment(on_folders("fill"), () => {
+      earlier = read_file("folders/{opening_copy}") else ""
+      write_file("folders/{opening_copy}", "{earlier}, just now")
+    })
 
-    if operation == last_operation { expect saved is none }  // So no moment was left out.
     expect run_fill().exit_code == 0
     expect on_stands().values().any(text => text.starts_with("Ann's pencil"))
-    expect on_stands().values().any(text => text.ends_with("just now")) == (saved is not none)
+    expect on_stands().values().any(text => text.ends_with("just now")) == was_saved
   })
 }
 
@@ -1043,16 +1044,12 @@ test "a library file that changes at any moment of a fill isn't taken for markin
   set_time_limit(120s)
   with_library(sample_library, () => {
     write_file("concert", "stand Right\n Hal: Horn 1\npiece Egmont\nedition Henle")
-    operation = each(1..=last_operation)
-    (first, corrected) = sim.pause_at_file_operation(
-      operation,
-      1m,
-      () => run_fill(),
-      _ => write_file("library/Egmont/Henle/Horn 1.pdf", "corrected"),
+    (first, was_corrected) = interrupt_at_each_moment(
+      on_folders("fill"),
+      () => write_file("library/Egmont/Henle/Horn 1.pdf", "corrected"),
     )
 
-    if operation == last_operation { expect corrected is none }  // So no moment was left out.
-    if corrected is none { return }
+    if not was_corrected { return }
     expect first.exit_code == if first.stderr.contains("changed in the library") { 3 } else { 0 }
 
     write_file("library/Egmont/Henle/Horn 1.pdf", "corrected again")
@@ -1829,12 +1826,12 @@ test "bowings that are lost or damaged stop a fill until they're taken again or 
   })
 }
 
-// What a fill says in brackets about a marked copy of Egmont's violin part that ends up on a stand.
-fn note_on(stand: Str, changes: Str) -> Text {
-  found = changes.split_text("\n\n").first_where(text => text.starts_with("{stand}\n"))
-  rows = found else return ""
-  note = rows.cut_text("{egmont_violin} (").1 else return ""
-  note.cut(')').0.cut_text("; from").0
+// What a report says in brackets about a copy that ends up on this stand, apart from where it came
+// from. `name` can leave out the number in front.
+fn note_on(stand: Str, name: Str, report: Str) -> Text? {
+  rows = try report.split_text("\n\n").first_where(block => block.starts_with("{stand}\n"))
+  note = try rows.cut_text("{name} (").1
+  if note.starts_with("from ") { none } else { note.cut(')').0.cut_text("; from").0 }
 }
 
 const lacking = "marked; lacks the latest bowings"
@@ -1857,13 +1854,13 @@ test "a marked copy lacks the latest bowings unless it began as them or gave the
     }
 
     changes = changes_by("fill", concert)
-    expect [1, 2, 3].map(desk => note_on("Violin desk {desk}", changes))
+    expect [1, 2, 3].map(desk => note_on("Violin desk {desk}", egmont_violin, changes))
       == ["marked", "marked", lacking]
 
     _ = bowings("'Violin desk 3'")
     write_file("folders/Violin desk 3/0{Int(concert != strings) + 1} {egmont_violin}", "more cues")
     later = changes_by("fill", concert)
-    expect [1, 2, 3].map(desk => note_on("Violin desk {desk}", later))
+    expect [1, 2, 3].map(desk => note_on("Violin desk {desk}", egmont_violin, later))
       == [lacking, lacking, "marked"]
   })
 }
@@ -1879,8 +1876,8 @@ test "a copy that began as bowings which were put in the library doesn't lack th
 
     expect bowings(beas_egmont) == verdict("taken", true)
     changes = changes_by("fill", strings)
-    expect note_on("Violin desk 2", changes) == "marked"
-    expect note_on("Violin desk 3", changes) == lacking
+    expect note_on("Violin desk 2", egmont_violin, changes) == "marked"
+    expect note_on("Violin desk 3", egmont_violin, changes) == lacking
   })
 }
 
@@ -1940,8 +1937,8 @@ test "dropping bowings leaves other sections', and isn't taken for a correction"
     _ = bowings("--drop Basses")
 
     changes = changes_by("fill", strings)
-    expect note_on("Violin desk 1", changes) == "marked"
-    expect note_on("Violin desk 2", changes) == "marked"
+    expect note_on("Violin desk 1", egmont_violin, changes) == "marked"
+    expect note_on("Violin desk 2", egmont_violin, changes) == "marked"
     expect read_file("folders/Violin desk 3/01 {egmont_violin}") == clean_violin
     expect read_file("folders/Cello desk 2/01 {egmont_cello}") == "bowed at Cello desk 1"
   })
@@ -2271,16 +2268,13 @@ test "a leader who saves at any moment has one version or the other taken" with 
   set_time_limit(120s)
   with_beas_bowings(two_desks + egmont, () => {
     write_file(beas_copy, "bowed again")
-    operation = each(1..=100)
-    (first, saved) = sim.pause_at_file_operation(
-      operation,
-      1m,
-      () => bowings(beas_egmont),
-      _ => write_file(beas_copy, "just now"),
+    (first, was_saved) = interrupt_at_each_moment(
+      "{on_folders("bowings")} {beas_egmont}",
+      () => write_file(beas_copy, "just now"),
+      last: 100,
     )
 
-    if operation == 100 { expect saved is none }  // So no moment was left out.
-    if saved is none { return }
+    if not was_saved { return }
     _ = changes_by("fill", two_desks + egmont)
     if first.stderr.contains("was being marked") {
       expect first.exit_code == 3 and read_file(cals_copy) == "bowed"
@@ -2294,11 +2288,7 @@ test "bowings that are damaged at any moment of a fill aren't handed out" with s
   set_time_limit(120s)
   with_beas_bowings(two_desks + egmont, () => {
     [kept] = kept_bowings() else panic("one file's were taken")
-    operation = each(1..=last_operation)
-    (first, damaged) =
-      sim.pause_at_file_operation(operation, 1m, () => run_fill(), _ => write_file(kept, "bowel"))
-
-    if operation == last_operation { expect damaged is none }  // So no moment was left out.
+    (first, _) = interrupt_at_each_moment(on_folders("fill"), () => write_file(kept, "bowel"))
     expect read_file(cals_copy) == if first.exit_code == 0 { "bowed" } else { clean_violin }
     if first.exit_code != 0 and first != refused(lost_bowings) {
       expect first.exit_code == 3 and first.stderr.contains("{egmont_violin} has damaged bowings")
@@ -2382,7 +2372,7 @@ fn Strings.pass(edit self, stand: Stand, work: Work, is_drop: Bool) {
     == printed("{stand}\n  {word}  {needed.label}\n\n{ending}")
 }
 
-// Gives a stand its sheet as a fill should, and returns the remark that its row should have.
+// Gives a stand its sheet as a fill should, and returns the note that its row should have.
 fn Strings.provide(edit self, stand: Stand, needed: Needed) -> Text? {
   due = @due(stand, needed.source)
   key = (stand, needed.source)
@@ -2410,14 +2400,6 @@ fn Strings.provide(edit self, stand: Stand, needed: Needed) -> Text? {
   if due is none { none } else { "with bowings" }
 }
 
-// The report's note on the copy that ends up at this path, apart from where it came from.
-fn remark_on(path: Str, changes: Str) -> Text? {
-  (stand, name) = (stand_of(path), path.cut('/').1 else "")
-  rows = try changes.split_text("\n\n").first_where(text => text.starts_with("{stand}\n"))
-  remark = try rows.cut_text("{name} (").1
-  if remark.starts_with("from ") { none } else { remark.cut(')').0.cut_text("; from").0 }
-}
-
 fn Strings.fill_and_check(edit self) {
   changes = changes_by("fill", @concert())
   for _, edit sheet in @sheets { sheet.path = none }
@@ -2426,7 +2408,8 @@ fn Strings.fill_and_check(edit self) {
   for (work, _) in @season.program() {
     for stand in Stand.all {
       needed = @needed(stand, work)
-      expect remark_on(needed.path, changes) == @provide(stand, needed)
+      expect note_on("{stand}", needed.path.trim_prefix("{stand}/"), changes)
+        == @provide(stand, needed)
       if @due(stand, needed.source) is some(due) and due.base != read_file(needed.source) {
         stale.push_unique("\n  {needed.label}")
       }
