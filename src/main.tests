@@ -1,43 +1,17 @@
 // These tests run the real main on a simulated machine.
 import io
-import sim
 import server/scenarios {
   CommandResult, check_concurrent, main_host, read_file, remove_file, run_command, write_file,
 }
-
-const sample_library: List<Text> = [
-  "Bolero/Durand/Flute 1.pdf",
-  "Bolero/Durand/Flute 3 and Piccolo.pdf",
-  "Bolero/Durand/Horns 1-2.pdf",
-  "Bolero/Durand/Violin Ia.pdf",
-  "Bolero/Durand/Violin Ib.pdf",
-  "Bolero/Kalmus/Flute 1.pdf",
-  "Bolero/Kalmus/Oboe 1.pdf",
-  "Egmont/Henle/Flute 1.pdf",
-  "Egmont/Henle/Horn 1.pdf",
-  "Egmont/Henle/Horn 2.pdf",
-  "Egmont/Henle/Violin 1.pdf",
-]
-
-fn printed(text: Str, exit_code: Int = 0) -> CommandResult {
-  CommandResult { exit_code, stdout: "{text}\n" }
+import ./end_to_end/helpers {
+  bowings, changes_by, every_file, files_in, fill_with, interrupt_at_each_moment, is_set_aside,
+  note_on, on_folders, on_stands, plan_and_fill, preview_of, printed, refused, run_fill, stand_of,
+  with_library,
 }
-
-fn refused(message: Str) -> CommandResult {
-  CommandResult { exit_code: 2, stderr: "stands: {message}\n" }
+import ./end_to_end/samples {
+  bolero_h, carmen, duet, durand_bolero, egmont, egmont_h, left_flute, right_horn, sample_library,
+  with_marked_duet,
 }
-
-// Runs a scene on a machine whose library has these files. Each holds its own path, so a copy shows
-// where it came from.
-fn with_library(paths: [Text], scene: fn()) {
-  scenarios.run(main, autostart: false, () => {
-    for path in paths { write_file("library/{path}", path) }
-    scene()
-  })
-}
-
-// The paths in the library of an edition's files, such as those of "Egmont/Henle".
-fn files_in(edition: Str, names: [Text]) -> List<Text> { names.map(name => "{edition}/{name}") }
 
 test "parts shows how each file is read" with scenarios {
   with_library(sample_library, () => {
@@ -125,11 +99,6 @@ const gala = """
     Dee: Flute 3 and Piccolo
   """
 
-fn preview_of(text: Str) -> CommandResult {
-  write_file("concert", text)
-  run_command("preview concert library")
-}
-
 test "preview lists each folder in concert order" with scenarios {
   with_library(sample_library, () => {
     expect preview_of(gala) == printed("""
@@ -202,8 +171,6 @@ test "a player's line whose number may be shared is refused" with scenarios {
       == refused("concert, line 2: can't tell which parts Tom plays")
   })
 }
-
-const egmont_h = "piece Egmont\nedition H\n"
 
 test "an abbreviation, a page number or a date doesn't send a file to another player"
     with scenarios {
@@ -304,8 +271,6 @@ test "parts skips initials, pages and half-named instruments, and reads names th
   files = listing.lines()[1..].map(row => "Egmont/H/{row.trim().cut_text("  ").0}")
   with_library(files, () => { expect run_command("parts library") == printed(listing) })
 }
-
-const carmen = "piece Carmen\nedition Peters\n"
 
 test "a player gets the best file under each title" with scenarios {
   files = files_in("Carmen/Peters", [
@@ -437,35 +402,6 @@ test "a concert that can't be followed is refused" with scenarios {
   })
 }
 
-const duet = """
-  stand Left
-    Ann: Flute 1
-  stand Right
-    Hal: Horn 1
-  piece Egmont
-  edition Henle
-  """
-
-// The command line for the concert file, the library and the folders that most tests use.
-fn on_folders(command: Str) -> Text { "{command} concert library folders" }
-
-// Fills the folders for the concert file as it stands.
-fn run_fill() -> CommandResult { run_command(on_folders("fill")) }
-
-fn fill_with(text: Str) -> CommandResult {
-  write_file("concert", text)
-  run_fill()
-}
-
-// What a command prints about the folders, without what's uncovered in the library.
-fn changes_by(command: Str, text: Str) -> Text {
-  write_file("concert", text)
-  result = run_command(on_folders(command))
-  expect result.stderr == ""
-  expect result.exit_code == if result.stdout.contains("SHORTAGES") { 1 } else { 0 }
-  result.stdout.cut_text("\n\nUncovered").0.cut_text("\n\nNo shortages").0
-}
-
 test "the first plan adds everything, and writes nothing" with scenarios {
   with_library(sample_library, () => {
     expect changes_by("plan", duet) == """
@@ -517,31 +453,6 @@ test "folders that can't be filled are refused" with scenarios {
     write_file("library/Egmont/Henle/{long}", "a long name")
     expect run_command(on_folders("plan"))
       == refused("this name is too long for a file: 01 Egmont [Henle] {long}")
-  })
-}
-
-// Every file in the stands' folders, by its path below them.
-fn on_stands() -> Map<Text, Text> {
-  var found = Map<Text, Text>()
-  for path in main_host().edit_disk(disk => disk.files.keys()).sorted() {
-    below = path.strip_prefix("folders/") else continue
-    if not below.starts_with(".stands/") {
-      found[below] = read_file(path) else panic("it was just listed")
-    }
-  }
-
-  found
-}
-
-const left_flute = "Left/01 Egmont [Henle] Flute 1.pdf"
-const right_horn = "Right/01 Egmont [Henle] Horn 1.pdf"
-
-// Starts with the duet's folders filled, and Ann's copy marked.
-fn with_marked_duet(scene: fn()) {
-  with_library(sample_library, () => {
-    _ = changes_by("fill", duet)
-    write_file("folders/{left_flute}", "Ann's pencil")
-    scene()
   })
 }
 
@@ -802,8 +713,6 @@ test "whatever the record knows, a folder holds only the chosen edition" (upsets
   })
 }
 
-const egmont = "piece Egmont\nedition Henle\n"
-
 test "when a piece is played twice, each copy's markings follow its own player" with scenarios {
   with_library(sample_library, () => {
     twice = "{egmont}stand Left\n Ann: Flute 1\n{egmont}stand Left\n Bea: Flute 1\n"
@@ -829,7 +738,6 @@ test "when a piece is played twice, a marked copy goes on being reported as out 
 }
 
 const flute_stand = "stand Flute\n  Ann: Flute 1\n"
-const durand_bolero = "piece Bolero\nedition Durand\n"
 const opening_copy = "Flute/01 Bolero [Durand] Flute 1.pdf"
 
 // The program was Bolero, Egmont and Bolero again, and Ann marked the encore's copy.
@@ -998,22 +906,6 @@ test "markings that displace a copy survive a fill that's cut short" with scenar
   })
 }
 
-// Runs a command, and has someone else act just before one of its file operations. The test is run
-// once for each operation up to `last`, which has to be past the command's end. Returns the
-// command's result, and whether it ran for long enough to be interrupted.
-fn interrupt_at_each_moment(
-  arguments: Str,
-  interruption: concurrent fn(),
-  last: Int = 250,
-) -> (CommandResult, Bool) {
-  operation = each(1..=last)
-  (outcome, acted) =
-    sim.pause_at_file_operation(operation, 1m, () => run_command(arguments), _ => interruption())
-
-  if operation == last { expect acted is none }  // So no moment was left out.
-  (outcome, acted is not none)
-}
-
 test "markings that are saved at any moment of a fill are kept" with scenarios {
   set_time_limit(120s)
   before_reseating(() => {
@@ -1160,9 +1052,6 @@ fn Marking.turn_at(self, path: Str) -> (Int, Bool) {
   (@weeks_aside, stand_of(@path) != stand_of(path))
 }
 
-fn is_set_aside(path: Str) -> Bool { path.contains("/Set aside/") }
-fn stand_of(path: Str) -> Str { path.cut('/').0 }
-
 // A path without its position, which is the same for each copy of one file in one folder.
 fn unnumbered(path: Str) -> Text { "{stand_of(path)}/{path.cut(' ').1 else ""}" }
 
@@ -1229,23 +1118,6 @@ fn Rehearsal.check_marking(
 fn stat_of(path: Str) -> io.Stat? {
   folders: Path = "folders"
   main_host().run_function(() => io.stat(try folders.inside(path)))
-}
-
-fn every_file() -> Map<Text, List<u8>> { main_host().edit_disk(disk => copy disk.files) }
-
-// Plans and fills, and checks that the plan was true and that nothing else was written.
-fn plan_and_fill(text: Str) {
-  write_file("concert", text)
-  before = every_file()
-  planned = changes_by("plan", text)
-  expect every_file() == before
-  expect changes_by("fill", text) == planned.replace("to make", "made")
-
-  var (old_outside, outside) = (before, every_file())
-  old_outside.retain((path, _) => not path.starts_with("folders/"))
-  outside.retain((path, _) => not path.starts_with("folders/"))
-  expect outside == old_outside
-  expect changes_by("plan", text).ends_with("The folders are up to date.")
 }
 
 // Fills the folders, and checks them against the model.
@@ -1444,7 +1316,6 @@ test "markings stay when two players swap desks, and then follow their new reade
 }
 
 const cello = "01 Egmont [H] Cello.pdf"
-const bolero_h = "piece Bolero\nedition H\n"
 
 fn ann_at(stand: Str) -> Text { "stand {stand}\n  Ann: Cello\n" }
 
@@ -1638,8 +1509,6 @@ fn with_filled_strings(text: Str, scene: fn()) {
   })
 }
 
-fn bowings(arguments: Str) -> CommandResult { run_command("{on_folders("bowings")} {arguments}") }
-
 const beas_egmont = "'Violin desk 1' --piece Egmont"
 
 // The report on Bea's Egmont.
@@ -1824,14 +1693,6 @@ test "bowings that are lost or damaged stop a fill until they're taken again or 
     _ = changes_by("fill", strings)
     expect read_file(cals_copy) == due
   })
-}
-
-// What a report says in brackets about a copy that ends up on this stand, apart from where it came
-// from. `name` can leave out the number in front.
-fn note_on(stand: Str, name: Str, report: Str) -> Text? {
-  rows = try report.split_text("\n\n").first_where(block => block.starts_with("{stand}\n"))
-  note = try rows.cut_text("{name} (").1
-  if note.starts_with("from ") { none } else { note.cut(')').0.cut_text("; from").0 }
 }
 
 const lacking = "marked; lacks the latest bowings"
