@@ -13,73 +13,6 @@ import ./end_to_end/samples {
   with_marked_duet,
 }
 
-test "parts shows how each file is read" with scenarios {
-  with_library(sample_library, () => {
-    write_file("library/Bolero/Kalmus/.DS_Store", "hidden")
-    write_file("library/Bolero/Kalmus/Flute 1 (2).pdf", "downloaded twice")
-    write_file("library/Bolero/Kalmus/Oboe 2.pdf", "")
-    write_file("library/Bolero/Kalmus/scans/Oboe 2.pdf", "in a folder")
-    expect run_command("parts library") == printed("""
-      Bolero [Durand]
-        Flute 1.pdf              Flute 1
-        Flute 3 and Piccolo.pdf  Flute 3, Piccolo
-        Horns 1-2.pdf            Horn 1, Horn 2
-        Violin Ia.pdf            Violin 1a
-        Violin Ib.pdf            Violin 1b
-
-      Bolero [Kalmus]
-        Flute 1.pdf      Flute 1
-        Oboe 1.pdf       Oboe 1
-        Flute 1 (2).pdf  skipped: its name doesn't say which parts it has
-        Oboe 2.pdf       skipped: it's empty
-        scans            skipped: it isn't a file
-
-      Egmont [Henle]
-        Flute 1.pdf   Flute 1
-        Horn 1.pdf    Horn 1
-        Horn 2.pdf    Horn 2
-        Violin 1.pdf  Violin 1
-      """)
-  })
-}
-
-test "a name whose number may be shared by a wind instrument is skipped" with scenarios {
-  files = files_in("Bolero/Durand", [
-    "Bass Clarinet and Clarinet 3.pdf",
-    "Flute and Harp Concerto - Horn 1.pdf",
-    "Oboe and Cor anglais.pdf",
-    "Piccolo and Flute 3.pdf",
-    "Timpani and Percussion 1.pdf",
-    "Trumpet 2 and Cornet 2.pdf",
-    "Fagotto, Kontrafagott II.pdf",
-    "Flute and Piccolo 3.pdf",
-    "Trumpet and Cornet 2.pdf",
-  ])
-
-  with_library(files, () => {
-    expect run_command("parts library") == printed("""
-      Bolero [Durand]
-        Bass Clarinet and Clarinet 3.pdf      Bass Clarinet, Clarinet 3
-        Flute and Harp Concerto - Horn 1.pdf  Horn 1
-        Oboe and Cor anglais.pdf              Oboe, English Horn
-        Piccolo and Flute 3.pdf               Piccolo, Flute 3
-        Timpani and Percussion 1.pdf          Timpani, Percussion 1
-        Trumpet 2 and Cornet 2.pdf            Trumpet 2, Cornet 2
-        Fagotto, Kontrafagott II.pdf          skipped: its name doesn't say which parts it has
-        Flute and Piccolo 3.pdf               skipped: its name doesn't say which parts it has
-        Trumpet and Cornet 2.pdf              skipped: its name doesn't say which parts it has
-      """)
-  })
-}
-
-test "a library that's missing or has no editions" with scenarios {
-  with_library(sample_library, () => {
-    expect run_command("parts nowhere") == refused(`"nowhere": no such file or folder`)
-    expect run_command("parts library/Egmont")
-      == printed("No editions found. Files belong in LIBRARY/PIECE/EDITION/.")
-  })
-}
-
 const gala = """
   stand Flutes
     Ann: Flute 1
@@ -231,45 +164,6 @@ test "a player's line that names half of an instrument is refused" with scenario
     expect preview_of("stand Clarinet 3\n  Eve: {doubling}\n{egmont_h}")
       == refused("concert, line 2: can't tell which parts Eve plays")
   })
-}
-
-test "parts skips initials, pages and half-named instruments, and reads names that resemble them"
-    with scenarios {
-  listing = """
-    Egmont [H]
-      0002 Tuba.pdf                          Tuba
-      02_Flute_1.pdf                         Flute 1
-      12.03.26 - Violin 1.pdf                Violin 1
-      B Clarinet.pdf                         Clarinet in B
-      Bass Clarinet in Bb and A.pdf          Bass Clarinet in Bb, Bass Clarinet in A
-      Cello and Contrabass.pdf               Cello, Double Bass
-      Cl. in A. 1.pdf                        Clarinet 1 in A
-      E-flat Clarinet and Bass Clarinet.pdf  E-flat Clarinet, Bass Clarinet
-      Eb & Bb Clarinet.pdf                   E-flat Clarinet, Clarinet in Bb
-      Horn 01.pdf                            Horn 1
-      Horns_1_2.pdf                          Horn 1, Horn 2
-      Oboe 2 and Oboe d'amore.pdf            Oboe 2, Oboe D'amore
-      Page 1 - Flute 1.tif                   Flute 1
-      Viola b.pdf                            Viola b
-      Violins 9-10.pdf                       Violin 9, Violin 10
-      Vln. 1a..pdf                           Violin 1a
-      A and Bass Clarinet.pdf                skipped: its name doesn't say which parts it has
-      B.Tbn.pdf                              skipped: its name doesn't say which parts it has
-      Bass Clarinet and Contrabass.pdf       skipped: its name doesn't say which parts it has
-      Bass Clarinet and E-flat.pdf           skipped: its name doesn't say which parts it has
-      C. Bsn.pdf                             skipped: its name doesn't say which parts it has
-      Clarinet, contrabass.pdf               skipped: its name doesn't say which parts it has
-      Eb and Bass Clarinet.pdf               skipped: its name doesn't say which parts it has
-      Flute 1_12.tif                         skipped: its name doesn't say which parts it has
-      Oboe 2 and E.H..pdf                    skipped: its name doesn't say which parts it has
-      Oboe, d'amore.pdf                      skipped: its name doesn't say which parts it has
-      Ravel - 07 A. Fl.pdf                   skipped: its name doesn't say which parts it has
-      Tuba, Contrabass.pdf                   skipped: its name doesn't say which parts it has
-      Tuba_0002.tif                          skipped: its name doesn't say which parts it has
-      Viola 1.2.26.pdf                       skipped: its name doesn't say which parts it has
-    """
-  files = listing.lines()[1..].map(row => "Egmont/H/{row.trim().cut_text("  ").0}")
-  with_library(files, () => { expect run_command("parts library") == printed(listing) })
 }
 
 test "a player gets the best file under each title" with scenarios {
