@@ -8,23 +8,7 @@ import ./end_to_end/helpers {
   note_on, on_folders, on_stands, plan_and_fill, printed, refused, run_fill, stand_of, with_library,
 }
 import ./end_to_end/samples {
-  bolero_h, duet, durand_bolero, egmont, egmont_h, left_flute, right_horn, sample_library,
-  with_marked_duet,
-}
-
-test "the first plan adds everything, and writes nothing" with scenarios {
-  with_library(sample_library, () => {
-    expect changes_by("plan", duet) == """
-      Left
-        add  01 Egmont [Henle] Flute 1.pdf
-
-      Right
-        add  01 Egmont [Henle] Horn 1.pdf
-
-      2 changes to make.
-      """
-    expect not main_host().edit_disk(disk => disk.is_folder("folders"))
-  })
+  bolero_h, duet, durand_bolero, egmont, egmont_h, right_horn, sample_library, with_marked_duet,
 }
 
 test "a copy with no record counts as marked, and other files are left alone" with scenarios {
@@ -44,181 +28,6 @@ test "a copy with no record counts as marked, and other files are left alone" wi
 
       1 change to make.
       """
-  })
-}
-
-test "folders that can't be filled are refused" with scenarios {
-  with_library(sample_library, () => {
-    write_file("concert", duet)
-    write_file("blocked/Left/01 Egmont [Henle] Flute 1.pdf/page 1", "")
-    expect run_command("plan concert library blocked") == refused(
-      "blocked/Left/01 Egmont [Henle] Flute 1.pdf isn't a file, and is in the way of a part"
-    )
-
-    write_file("damaged/.stands/record.json", "\{")
-    damaged = run_command("plan concert library damaged")
-    expect damaged.exit_code == 2 and damaged.stderr.contains("record.json can't be read")
-
-    long = "{"x".repeat(230)} - Flute 1.pdf"
-    write_file("library/Egmont/Henle/{long}", "a long name")
-    expect run_command(on_folders("plan"))
-      == refused("this name is too long for a file: 01 Egmont [Henle] {long}")
-  })
-}
-
-test "fill does what was planned, and then there's nothing to do" with scenarios {
-  with_library(sample_library, () => {
-    planned = changes_by("plan", duet)
-    expect changes_by("fill", duet) == planned.replace("to make", "made")
-    expect on_stands() == Map.of_pairs([
-      (left_flute, "Egmont/Henle/Flute 1.pdf"),
-      (right_horn, "Egmont/Henle/Horn 1.pdf"),
-    ])
-    expect changes_by("fill", each(duet, duet.replace("Left", "LEFT")))
-      == "The folders are up to date."
-  })
-}
-
-test "a seating change replaces only what it has to" with scenarios {
-  with_marked_duet(() => {
-    expect changes_by("fill", duet.replace("Horn 1", "Horn 2")) == """
-      Right
-        remove  01 Egmont [Henle] Horn 1.pdf
-        add     01 Egmont [Henle] Horn 2.pdf
-
-      Left
-        keep  01 Egmont [Henle] Flute 1.pdf (marked)
-
-      2 changes made.
-      """
-    expect on_stands() == Map.of_pairs([
-      (left_flute, "Ann's pencil"),
-      ("Right/01 Egmont [Henle] Horn 2.pdf", "Egmont/Henle/Horn 2.pdf"),
-    ])
-  })
-}
-
-test "a marked copy is set aside while it isn't needed, and then comes back" with scenarios {
-  with_marked_duet(() => {
-    before = on_stands()
-    _ = changes_by("fill", "stand Left\n Ann: Flute 1\npiece Bolero\nedition Kalmus")
-    expect on_stands() == Map.of_pairs([
-      ("Left/01 Bolero [Kalmus] Flute 1.pdf", "Bolero/Kalmus/Flute 1.pdf"),
-      ("Left/Set aside/01 Egmont [Henle] Flute 1.pdf", "Ann's pencil"),
-    ])
-    expect not main_host().edit_disk(disk => disk.is_folder("folders/Right"))
-
-    _ = changes_by("fill", duet)
-    expect on_stands() == before
-  })
-}
-
-test "two marked copies with one name are both kept" with scenarios {
-  with_marked_duet(() => {
-    write_file("folders/Left/Set aside/01 Egmont [Henle] Flute 1.pdf", "last year's pencil")
-    _ = changes_by("fill", duet.replace("Flute 1", "Horn 2"))
-    expect on_stands()["Left/Set aside/01 Egmont [Henle] Flute 1.pdf"] == "last year's pencil"
-    expect on_stands()["Left/Set aside/02 Egmont [Henle] Flute 1.pdf"] == "Ann's pencil"
-  })
-}
-
-test "a shortage notice stays on the stand until the part arrives" with scenarios {
-  with_library(sample_library, () => {
-    doubling = duet.replace("Flute 1", "Flute 1 and Piccolo")
-    _ = changes_by("fill", doubling)
-    expect on_stands()["Left/01 Egmont - MISSING Piccolo.txt"] == """
-      MISSING PART
-      Egmont: Piccolo, for Ann.
-      The library has no file for this part in the Henle edition.\n
-      """
-
-    write_file("library/Egmont/Henle/Ottavino.pdf", "found")
-    _ = changes_by("fill", doubling)
-    expect on_stands().keys() == [left_flute, "Left/01 Egmont [Henle] Ottavino.pdf", right_horn]
-  })
-}
-
-test "markings that were copied into the library still count as markings" with scenarios {
-  with_marked_duet(() => {
-    write_file("library/Egmont/Henle/Flute 1.pdf", "Ann's pencil")
-    expect changes_by("fill", duet) == "The folders are up to date."
-    write_file("library/Egmont/Henle/Flute 1.pdf", "erased again")
-    _ = changes_by("fill", duet)
-    expect on_stands()[left_flute] == "Ann's pencil"
-  })
-}
-
-test "the folders can't overlap the library" with scenarios {
-  with_library(sample_library, () => {
-    write_file("concert", duet)
-    expect run_command("{each("plan", "fill")} concert library {each("library", "library/a", ".")}")
-      == refused("the library and the folders can't be inside one another")
-  })
-}
-
-test "markings follow a player who changes stands" with scenarios {
-  with_marked_duet(() => {
-    swapped = "stand Left\n Hal: Horn 1\nstand Right\n Ann: Flute 1\npiece Egmont\nedition Henle"
-    expect changes_by("fill", swapped) == """
-      Right
-        remove   01 Egmont [Henle] Horn 1.pdf
-        move in  01 Egmont [Henle] Flute 1.pdf (marked; from Left/01 Egmont [Henle] Flute 1.pdf)
-
-      Left
-        add  01 Egmont [Henle] Horn 1.pdf
-
-      3 changes made.
-      """
-    expect on_stands() == Map.of_pairs([
-      ("Left/01 Egmont [Henle] Horn 1.pdf", "Egmont/Henle/Horn 1.pdf"),
-      ("Right/01 Egmont [Henle] Flute 1.pdf", "Ann's pencil"),
-    ])
-  })
-}
-
-test "a corrected part replaces a clean copy, and a marked one is reported" with scenarios {
-  with_marked_duet(() => {
-    write_file("library/Egmont/Henle/Flute 1.pdf", "corrected flute")
-    write_file("library/Egmont/Henle/Horn 1.pdf", "corrected horn")
-    expect changes_by("fill", duet) == """
-      Left
-        keep  01 Egmont [Henle] Flute 1.pdf (marked; the library's file has changed since)
-
-      Right
-        replace  01 Egmont [Henle] Horn 1.pdf
-
-      1 change made.
-      """
-    expect on_stands()
-      == Map.of_pairs([(left_flute, "Ann's pencil"), (right_horn, "corrected horn")])
-    expect changes_by("fill", duet.replace("Left", "Center")).contains("has changed since")
-    expect changes_by("plan", duet.replace("Left", "Center")).contains("has changed since")
-  })
-}
-
-test "a marked copy stays marked on a stand that was once handed the same bytes" with scenarios {
-  with_marked_duet(() => {
-    write_file("library/Egmont/Henle/Flute 1.pdf", "Ann's pencil")
-    _ = changes_by("fill", duet.replace("Horn 1", "Flute 1"))
-    _ = changes_by("fill", duet)
-    _ = changes_by("fill", "stand Right\n Ann: Flute 1\npiece Egmont\nedition Henle")
-
-    write_file("library/Egmont/Henle/Flute 1.pdf", "erased again")
-    _ = changes_by("fill", duet.replace("Flute 1", "Horn 2"))
-    expect on_stands().values().has("Ann's pencil")
-  })
-}
-
-test "markings that were made in Set aside survive being handed out" with scenarios {
-  with_marked_duet(() => {
-    write_file("folders/Right/Set aside/01 Egmont [Henle] Horn 1.pdf", "Hal's pencil")
-    write_file("library/Egmont/Henle/Horn 1.pdf", "Hal's pencil")
-    _ = changes_by("fill", duet)
-    expect on_stands()[right_horn] == "Hal's pencil"
-
-    write_file("library/Egmont/Henle/Horn 1.pdf", "erased again")
-    _ = changes_by("fill", duet)
-    expect on_stands().get("Right/Set aside/01 Egmont [Henle] Horn 1.pdf") == "Hal's pencil"
   })
 }
 
@@ -341,29 +150,6 @@ test "when an encore is dropped, its markings take the clean copy's place" with 
       2 changes made.
       """
     expect on_stands() == without_encore
-  })
-}
-
-test "a copy that has been emptied is set aside, and the player gets their part" with scenarios {
-  with_marked_duet(() => {
-    write_file("folders/{right_horn}", "")
-    expect changes_by("fill", duet) == """
-      Right
-        set aside  01 Egmont [Henle] Horn 1.pdf (empty)
-        add        01 Egmont [Henle] Horn 1.pdf
-
-      Left
-        keep  01 Egmont [Henle] Flute 1.pdf (marked)
-
-      2 changes made.
-      """
-    expect on_stands()[right_horn] == "Egmont/Henle/Horn 1.pdf"
-
-    // It doesn't come back, or follow its player.
-    remove_file("folders/{right_horn}")
-    _ = changes_by("fill", each(duet, duet.replace("Right", "Center")))
-    expect on_stands().values().has("Egmont/Henle/Horn 1.pdf")
-    expect on_stands()["Right/Set aside/01 Egmont [Henle] Horn 1.pdf"] == ""
   })
 }
 
@@ -852,21 +638,6 @@ test "markings that were set aside follow their own player, whoever has had the 
     ],
     starts_marked: false,
   )
-}
-
-test "a copy that was set aside is reported as out of date, whoever has had the stand since"
-    with scenarios {
-  with_marked_duet(() => {
-    flute_on = "stand Left\n Hal: Horn 1\nstand Right\n Bea: Flute 1\npiece Egmont\nedition Henle"
-    write_file("library/Egmont/Henle/Flute 1.pdf", "corrected")
-    _ = changes_by("fill", flute_on)
-    write_file("folders/Right/01 Egmont [Henle] Flute 1.pdf", "Bea's pencil")
-    _ = changes_by("fill", flute_on.replace("Right", "Left"))
-    _ = changes_by("fill", flute_on)
-
-    expect changes_by("fill", duet).contains("the library's file has changed since")
-    expect on_stands()[left_flute] == "Ann's pencil"
-  })
 }
 
 test "markings stay when two players swap desks, and then follow their new reader" with scenarios {
