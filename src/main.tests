@@ -8,87 +8,8 @@ import ./end_to_end/helpers {
   note_on, on_folders, on_stands, plan_and_fill, printed, refused, run_fill, stand_of, with_library,
 }
 import ./end_to_end/samples {
-  bolero_h, duet, durand_bolero, egmont, egmont_h, right_horn, sample_library, with_marked_duet,
-}
-
-test "a copy with no record counts as marked, and other files are left alone" with scenarios {
-  with_library(sample_library, () => {
-    write_file("folders/Left/01 Egmont [Henle] Flute 1.pdf", "pencil")
-    write_file("folders/Right/07 Egmont [Henle] Horn 1.pdf", "Egmont/Henle/Horn 1.pdf")
-    write_file("folders/Right/Warm-ups.pdf", "scales")
-    expect changes_by("plan", duet) == """
-      Left
-        keep  01 Egmont [Henle] Flute 1.pdf (marked)
-
-      Right
-        move in  01 Egmont [Henle] Horn 1.pdf (from Right/07 Egmont [Henle] Horn 1.pdf)
-
-      Other files, left alone
-        Right/Warm-ups.pdf
-
-      1 change to make.
-      """
-  })
-}
-
-test "another edition's copy leaves the folder, even if the record was lost" with scenarios {
-  with_library(sample_library, () => {
-    durand = "stand Left\n Ann: Flute 1\npiece Bolero\nedition Durand"
-    _ = changes_by("fill", durand)
-    write_file("folders/Left/01 Bolero [Kalmus] cuts.txt", "Ann's own notes")
-    remove_file("folders/.stands/record.json")
-
-    _ = changes_by("fill", durand.replace("Durand", "Kalmus"))
-    expect on_stands() == Map.of_pairs([
-      ("Left/01 Bolero [Kalmus] Flute 1.pdf", "Bolero/Kalmus/Flute 1.pdf"),
-      ("Left/01 Bolero [Kalmus] cuts.txt", "Ann's own notes"),
-      ("Left/Set aside/01 Bolero [Durand] Flute 1.pdf", "Bolero/Durand/Flute 1.pdf"),
-    ])
-  })
-}
-
-// Ways in which the folders come to hold copies that the record doesn't know of.
-type Mishap = nothing | lose_record | restore_first_record | carry_to_other_stand
-data Upset { mishap: Mishap, is_kalmus: Bool, is_bolero_first: Bool }
-type Upsets = List<Upset> where it.size <= 5
-
-fn flutes_concert(edition: Str, is_bolero_first: Bool) -> Text {
-  bolero = "piece Bolero\nedition {edition}\n"
-  "stand Left\n Ann: Flute 1\nstand Right\n Hal: Horn 1\n"
-    + if is_bolero_first { bolero + egmont } else { egmont + bolero }
-}
-
-test "whatever the record knows, a folder holds only the chosen edition" (upsets: Upsets)
-    with scenarios {
-  set_time_limit(120s)
-  with_library(sample_library, () => {
-    record = "folders/.stands/record.json"
-    _ = changes_by("fill", flutes_concert("Durand", false))
-    first_record = read_file(record) else panic("a fill saves it")
-    write_file("folders/Left/02 Bolero [Durand] Flute 1.pdf", "Bolero/Durand/ with Ann's pencil")
-
-    for upset in upsets {
-      match upset.mishap {
-        :nothing => {}
-        :lose_record => remove_file(record)
-        :restore_first_record => write_file(record, first_record)
-        :carry_to_other_stand => for path, text in on_stands() {
-          if stand_of(path) == "Left" {
-            write_file("folders/Right{path.trim_prefix("Left")}", text)
-          }
-        }
-      }
-
-      edition = if upset.is_kalmus { "Kalmus" } else { "Durand" }
-      plan_and_fill(flutes_concert(edition, upset.is_bolero_first))
-      expect on_stands().values().has("Bolero/Durand/ with Ann's pencil")
-      for path, text in on_stands() {
-        if text.starts_with("Bolero/") and not is_set_aside(path) {
-          expect text.starts_with("Bolero/{edition}/")
-        }
-      }
-    }
-  })
+  ann_at, bolero_h, cello, duet, durand_bolero, egmont, egmont_h, right_horn, sample_library,
+  with_marked_duet,
 }
 
 test "when a piece is played twice, each copy's markings follow its own player" with scenarios {
@@ -653,93 +574,6 @@ test "markings stay when two players swap desks, and then follow their new reade
     ],
     starts_marked: true,
   )
-}
-
-const cello = "01 Egmont [H] Cello.pdf"
-
-fn ann_at(stand: Str) -> Text { "stand {stand}\n  Ann: Cello\n" }
-
-// Ann gave up her "old" markings at D1 when she moved to D2, where she has made "new" ones.
-fn with_old_and_new_markings(scene: fn()) {
-  with_library(["Bolero/H/Cello.pdf", "Egmont/H/Cello.pdf"], () => {
-    plan_and_fill("{ann_at("D1")}stand D2\n  Bob: Cello\n{egmont_h}")
-    write_file("folders/D1/{cello}", "old")
-    plan_and_fill(ann_at("D2") + egmont_h)
-    write_file("folders/D2/{cello}", "new")
-    scene()
-  })
-}
-
-test "a player's latest markings follow her, and not those that she gave up" with scenarios {
-  with_old_and_new_markings(() => {
-    if each("stays", "is dropped") == "is dropped" { plan_and_fill(ann_at("D2") + bolero_h) }
-    stand = each("D3", "D2", "D1")
-    plan_and_fill(ann_at(stand) + egmont_h)
-    expect on_stands()
-      == Map.of_pairs([("{stand}/{cello}", "new"), ("D1/Set aside/{cello}", "old")])
-  })
-}
-
-test "a copy that's changed in Set aside keeps its turn" with scenarios {
-  with_old_and_new_markings(() => {
-    // Both end up in one Set aside, with "old" under the first name.
-    plan_and_fill(ann_at("D1") + egmont_h)
-    for _ in 0..each(1, 2) { plan_and_fill(ann_at("D1") + bolero_h) }
-    changed = each("old", "new")
-    for path, text in on_stands() {
-      if text == changed { write_file("folders/{path}", "{text}, changed") }
-    }
-
-    stand = each("D1", "D3")
-    plan_and_fill(ann_at(stand) + egmont_h)
-    expect on_stands()["{stand}/{cello}"].starts_with("new")
-  })
-}
-
-test "a copy that's put in Set aside by hand was in the folder at the last fill" with scenarios {
-  with_old_and_new_markings(() => {
-    write_file("folders/D2/Set aside/{cello}", "by hand")
-    is_moved = each(true, false)
-    if is_moved { remove_file("folders/D2/{cello}") }
-    if each(true, false) { plan_and_fill(ann_at("D2") + bolero_h) }
-    plan_and_fill(ann_at("D3") + egmont_h)
-    expect on_stands()["D3/{cello}"] == if is_moved { "by hand" } else { "new" }
-  })
-}
-
-// Leaves the record as it was written before it had a timeline.
-fn forget_timeline() {
-  path = "folders/.stands/record.json"
-  saved = read_file(path) else panic("a fill saves it")
-  (earlier, some(_)) = saved.cut_text(",\n  \"timeline\"") else panic("it's the last field")
-  write_file(path, "{earlier}}")
-}
-
-test "copies that an earlier version set aside tie as the oldest" with scenarios {
-  with_old_and_new_markings(() => {
-    is_tie = each(true, false)
-    if is_tie { plan_and_fill(ann_at("D2") + bolero_h) }
-    forget_timeline()
-    if each(true, false) { plan_and_fill(ann_at("D2") + bolero_h) }
-
-    stand = each("D1", "D2", "D3")
-    plan_and_fill(ann_at(stand) + egmont_h)
-    expect on_stands()["{stand}/{cello}"] == if is_tie and stand != "D2" { "old" } else { "new" }
-  })
-}
-
-test "her latest markings still follow her after a fill that's cut short" with scenarios {
-  set_time_limit(120s)
-  with_old_and_new_markings(() => {
-    is_dropped = each(true, false)
-    if is_dropped { plan_and_fill(ann_at("D2") + bolero_h) }
-    write_file("concert", ann_at("D3") + if is_dropped { egmont_h } else { bolero_h })
-    _ = simulate(() => run_fill())
-
-    _ = changes_by("fill", ann_at("D4") + egmont_h)
-    expect on_stands()["D4/{cello}"] == "new"
-    expect on_stands()["D1/Set aside/{cello}"] == "old"
-  })
 }
 
 data Performance { work: Work, is_marked: Bool }

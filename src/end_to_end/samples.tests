@@ -44,3 +44,7 @@ pub fn with_marked_duet(scene: fn()) {
     scene()
   })
 }
+
+pub const cello = "01 Egmont [H] Cello.pdf"
+
+pub fn ann_at(stand: Str) -> Text { "stand {stand}\n  Ann: Cello\n" }
