@@ -16,6 +16,11 @@ pub const sample_library: List<Text> = [
   "Egmont/Henle/Violin 1.pdf",
 ]
 
+pub table Work | title: Str {
+  egmont       | "Egmont"
+  bolero       | "Bolero"
+}
+
 pub const egmont = "piece Egmont\nedition Henle\n"
 pub const durand_bolero = "piece Bolero\nedition Durand\n"
 
