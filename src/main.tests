@@ -1,58 +1,15 @@
 // These tests run the real main on a simulated machine.
 import server/scenarios {
-  CommandResult, check_concurrent, main_host, read_file, remove_file, run_command, write_file,
+  check_concurrent, main_host, read_file, remove_file, run_command, write_file,
 }
 import ./end_to_end/helpers {
   bowings, changes_by, every_file, files_in, fill_with, interrupt_at_each_moment, is_set_aside,
   note_on, on_folders, on_stands, plan_and_fill, printed, refused, run_fill, with_library,
 }
-import ./end_to_end/samples { Work, ann_at, bolero_h, cello, durand_bolero, egmont, egmont_h }
-import ./end_to_end/season_model { Season, Stand }
-
-const string_files: List<Text> = [
-  "Bolero/Durand/Cello and Bass.pdf",
-  "Bolero/Durand/Violin 1.pdf",
-  "Bolero/Kalmus/Cello and Bass.pdf",
-  "Bolero/Kalmus/Violin 1.pdf",
-  "Egmont/Henle/Cello and Bass.pdf",
-  "Egmont/Henle/Violin 1.pdf",
-]
-
-const string_desks = """
-  stand Violin desk 1
-    Bea: Violin 1a
-  stand Violin desk 2
-    Cal: Violin 1b
-  stand Violin desk 3
-    Dan: Violin 1a
-  stand Cello desk 1
-    Fay: Cello
-  stand Cello desk 2
-    Gus: Cello
-  stand Basses
-    Hal: Double Bass\n
-  """
-
-const strings = string_desks + egmont + durand_bolero
-const egmont_violin = "Egmont [Henle] Violin 1.pdf"
-const egmont_cello = "Egmont [Henle] Cello and Bass.pdf"
-const beas_copy = "folders/Violin desk 1/01 {egmont_violin}"
-const cals_copy = "folders/Violin desk 2/01 {egmont_violin}"
-
-// Starts with this concert's folders filled from a library of string parts.
-fn with_filled_strings(text: Str, scene: fn()) {
-  with_library(string_files, () => {
-    _ = changes_by("fill", text)
-    scene()
-  })
-}
-
-const beas_egmont = "'Violin desk 1' --piece Egmont"
-
-// The report on Bea's Egmont.
-fn verdict(word: Str, is_change: Bool) -> CommandResult {
-  ending = if is_change { "Run fill to update the desks." } else { "Nothing changed." }
-  printed("Violin desk 1\n  {word}  {egmont_violin}\n\n{ending}")
+import ./end_to_end/samples { ann_at, bolero_h, cello, durand_bolero, egmont, egmont_h }
+import ./end_to_end/string_samples {
+  beas_copy, beas_egmont, cals_copy, clean_cello, clean_violin, egmont_cello, egmont_violin,
+  lacking, string_desks, strings, two_desks, verdict, with_beas_bowings, with_filled_strings,
 }
 
 test "bowings are taken from marked copies, and no copy changes" with scenarios {
@@ -125,18 +82,6 @@ test "bowings refuses what the concert lacks, and folders that have no record" w
     expect not main_host().edit_disk(disk => disk.is_folder("nowhere"))
   })
 }
-
-// Starts with the folders filled, and Bea's bowings for Egmont taken since.
-fn with_beas_bowings(text: Str, scene: fn()) {
-  with_filled_strings(text, () => {
-    write_file(beas_copy, "bowed")
-    expect bowings(beas_egmont) == verdict("taken", true)
-    scene()
-  })
-}
-
-const clean_violin = "Egmont/Henle/Violin 1.pdf"
-const clean_cello = "Egmont/Henle/Cello and Bass.pdf"
 
 test "a fill hands bowings to the section, and later ones replace them" with scenarios {
   with_beas_bowings(string_desks + egmont, () => {
@@ -232,8 +177,6 @@ test "bowings that are lost or damaged stop a fill until they're taken again or 
     expect read_file(cals_copy) == due
   })
 }
-
-const lacking = "marked; lacks the latest bowings"
 
 test "a marked copy lacks the latest bowings unless it began as them or gave them" with scenarios {
   with_beas_bowings(strings, () => {
@@ -607,8 +550,6 @@ test "a fill that's cut short between twin copies keeps the markings" with scena
   })
 }
 
-const two_desks = "stand Violin desk 1\n Bea: Violin 1\nstand Violin desk 2\n Cal: Violin 1\n"
-
 test "taking or dropping bowings that's cut short leaves the old or the new ones whole"
     with scenarios {
   set_time_limit(120s)
@@ -691,204 +632,6 @@ test "bowings that are damaged at any moment of a fill aren't handed out" with s
     expect read_file(cals_copy) == if first.exit_code == 0 { "bowed" } else { clean_violin }
     if first.exit_code != 0 and first != refused(lost_bowings) {
       expect first.exit_code == 3 and first.stderr.contains("{egmont_violin} has damaged bowings")
-    }
-  })
-}
-
-// A model of bowings over a season. Players stay at their desks, and it calls none of the code.
-table Bench | first: Str    | second: Str | file: Str            | sections: Str {
-  cello     | "Cello"       | ""          | "Cello and Bass.pdf" | "cellos"
-  bass      | "Double Bass" | ""          | "Cello and Bass.pdf" | "basses"
-  mixed     | "Cello b"     | "Bass"      | "Cello and Bass.pdf" | "cellos basses"
-  outside   | "Violin 1a"   | ""          | "Violin 1.pdf"       | "firsts"
-  inside    | "Violin 1b"   | ""          | "Violin 1.pdf"       | "firsts"
-}
-
-// `base` is the library's text that it goes back to, and `carries` the bowings it began as or gave.
-data Sheet { text: Text, path: Text?, is_marked: Bool, base: Text, carries: Set<Text> = Set() }
-data Bowing { text: Text, base: Text, from: Stand }
-
-// Sheets and bowings are by their file's path in the library. A sheet with no path is set aside.
-data Strings {
-  benches: Map<Stand, Bench>,
-  season: Season = Season {},
-  sheets: Map<(Stand, Text), Sheet> = Map(),
-  taken: Map<(Text, Text), Bowing> = Map(),
-}
-
-data Needed { source: Text, label: Text, path: Text }
-
-fn Strings.needed(self, stand: Stand, work: Work) -> Needed {
-  index = Int(@season.program()[0].0 != work)
-  (edition, file) = (@season.program()[index].1, @benches[stand].file)
-  label = "{work.title} [{edition}] {file}"
-  Needed {
-    source: "library/{work.title}/{edition}/{file}",
-    label,
-    path: "{stand}/0{index + 1} {label}",
-  }
-}
-
-fn Strings.concert(self) -> Text {
-  var text = ""
-  for stand, bench in @benches {
-    text += "stand {stand}\n {stand} player: {bench.first}\n"
-    if bench.second != "" { text += " {stand} partner: {bench.second}\n" }
-  }
-
-  text
-    + @season.program().map(((work, edition)) => "piece {work.title}\nedition {edition}\n").join("")
-}
-
-fn Strings.owners(self, stand: Stand, source: Str) -> List<(Text, Text)> {
-  @benches[stand].sections.words().map(section => (copy source, copy section))
-}
-
-fn Strings.due(self, stand: Stand, source: Str) -> Bowing? {
-  found = @owners(stand, source).map(one => @taken.get(one))
-  if found.all(other => other == found[0]) { found[0] } else { none }
-}
-
-fn Strings.pass(edit self, stand: Stand, work: Work, is_drop: Bool) {
-  needed = @needed(stand, work)
-  (owners, before) = (@owners(stand, needed.source), copy @taken)
-  var word = if is_drop { "none" } else { "not marked" }
-  if is_drop {
-    @taken.retain((one, _) => not owners.has(one))
-    if @taken != before { word = "dropped" }
-  } else if edit @sheets.get((stand, needed.source)) is some(sheet)
-      and sheet.is_marked
-      and sheet.path is not none {
-    sheet.carries.add(sheet.text)
-    bowing = Bowing { text: sheet.text, base: sheet.base, from: stand }
-    for one in owners { @taken[one] = bowing }
-    word = if @taken == before { "unchanged" } else { "taken" }
-  }
-
-  write_file("concert", @concert())
-  ending = if @taken == before { "Nothing changed." } else { "Run fill to update the desks." }
-  expect bowings("{stand} --piece {work}{if is_drop { " --drop" } else { "" }}")
-    == printed("{stand}\n  {word}  {needed.label}\n\n{ending}")
-}
-
-// Gives a stand its sheet as a fill should, and returns the note that its row should have.
-fn Strings.provide(edit self, stand: Stand, needed: Needed) -> Text? {
-  due = @due(stand, needed.source)
-  key = (stand, needed.source)
-  current = read_file(needed.source) else panic("the library has every file")
-  text = due?.text else current
-  if edit @sheets.get(key) is some(sheet) and (sheet.is_marked or sheet.text == text) {
-    sheet.path = needed.path
-    if sheet.text == text { return none }
-    if due is none and sheet.base != current {
-      return "marked; the library's file has changed since"
-    }
-
-    return if due is none or sheet.carries.has(text) { "marked" } else { lacking }
-  }
-
-  var fresh = Sheet {
-    text,
-    path: needed.path,
-    is_marked: due?.from == stand,
-    base: due?.base else current,
-  }
-
-  if due is not none { fresh.carries.add(text) }
-  @sheets[key] = fresh
-  if due is none { none } else { "with bowings" }
-}
-
-fn Strings.fill_and_check(edit self) {
-  changes = changes_by("fill", @concert())
-  for _, edit sheet in @sheets { sheet.path = none }
-
-  var stale = List<Text>()
-  for (work, _) in @season.program() {
-    for stand in Stand.all {
-      needed = @needed(stand, work)
-      expect note_on("{stand}", needed.path.trim_prefix("{stand}/"), changes)
-        == @provide(stand, needed)
-      if @due(stand, needed.source) is some(due) and due.base != read_file(needed.source) {
-        stale.push_unique("\n  {needed.label}")
-      }
-    }
-  }
-
-  expect (changes.cut_text("Bowings made before the library's file changed").1 else "")
-    == stale.join("")
-
-  @sheets.retain((_, sheet) => sheet.is_marked or sheet.path is not none)
-  found = on_stands()
-  expect found.size == @sheets.size
-  for (stand, _), sheet in @sheets {
-    if sheet.path is some(path) {
-      expect found.get(path) == sheet.text
-    } else {
-      expect found.any(
-        (path, text) => path.starts_with("{stand}/Set aside/") and text == sheet.text
-      )
-    }
-  }
-}
-
-type BowingEvent =
-  | bow(Stand, Work)  // Marks a copy, and has it taken.
-  | mark(Stand, Work)
-  | pass(Stand, Work)
-  | drop(Stand, Work)
-  | lose(Stand, Work)
-  | correct(Stand, Work)
-  | seat(Stand, Bench)
-  | change_edition
-  | change_order
-
-fn Strings.undergo(edit self, event: BowingEvent, time: Int) {
-  match event {
-    :bow(stand, work) => {
-      @undergo(:mark(stand, work), time)
-      @pass(stand, work, is_drop: false)
-    }
-    :mark(stand, work) => {
-      key = (stand, @needed(stand, work).source)
-      edit sheet = @sheets.get(key) else return
-      path = sheet.path else return
-      (sheet.text, sheet.is_marked) = ("marked at {time}", true)
-      write_file("folders/{path}", sheet.text)
-    }
-    :pass(stand, work) => @pass(stand, work, is_drop: false)
-    :drop(stand, work) => @pass(stand, work, is_drop: true)
-    :lose(stand, work) => {
-      key = (stand, @needed(stand, work).source)
-      path = @sheets.get(key)?.path else return
-      remove_file("folders/{path}")
-      _ = @sheets.swap_remove(key)
-    }
-    :correct(stand, work) => write_file(@needed(stand, work).source, "corrected at {time}")
-    :seat(stand, bench) => @benches[stand] = bench
-    :change_edition => @season.is_kalmus = not @season.is_kalmus
-    :change_order => @season.is_bolero_first = not @season.is_bolero_first
-  }
-}
-
-type BowingWeek = List<BowingEvent> where it.size <= 4
-type BowingWeeks = List<BowingWeek> where it.size <= 8
-
-test "a season of bowings matches the model" (benches: [Bench; 3], weeks: BowingWeeks)
-    with scenarios {
-  set_time_limit(120s)
-  with_library(string_files, () => {
-    var model = Strings { benches: Map.of(Stand.all, stand => (stand, benches[Int(stand)])) }
-    var time = 0
-    model.fill_and_check()
-    model.undergo(:bow(:front, :egmont), time)
-    for week in weeks {
-      for event in week {
-        time += 1
-        model.undergo(event, time)
-      }
-
-      model.fill_and_check()
     }
   })
 }
