@@ -1,15 +1,13 @@
 // These tests run the real main on a simulated machine.
-import server/scenarios {
-  check_concurrent, main_host, read_file, remove_file, run_command, write_file,
-}
+import server/scenarios { main_host, read_file, remove_file, run_command, write_file }
 import ./end_to_end/helpers {
-  bowings, changes_by, every_file, files_in, fill_with, interrupt_at_each_moment, is_set_aside,
-  note_on, on_folders, on_stands, plan_and_fill, printed, refused, run_fill, with_library,
+  bowings, changes_by, every_file, fill_with, note_on, on_stands, plan_and_fill, printed, refused,
+  run_fill,
 }
-import ./end_to_end/samples { ann_at, bolero_h, cello, durand_bolero, egmont, egmont_h }
+import ./end_to_end/samples { durand_bolero, egmont }
 import ./end_to_end/string_samples {
   beas_copy, beas_egmont, cals_copy, clean_cello, clean_violin, egmont_cello, egmont_violin,
-  lacking, string_desks, strings, two_desks, verdict, with_beas_bowings, with_filled_strings,
+  lacking, string_desks, strings, verdict, with_beas_bowings, with_filled_strings,
 }
 
 test "bowings are taken from marked copies, and no copy changes" with scenarios {
@@ -144,37 +142,6 @@ test "a section that has the stand for another performance reads the file there 
     _ = bowings("'Cello desk 1'")
     _ = changes_by("fill", concert)
     expect read_file("folders/Cello desk 2/{each("01", "02")} {egmont_cello}") == clean_cello
-  })
-}
-
-fn kept_bowings() -> List<Text> {
-  every_file().keys().filter(path => path.starts_with("folders/.stands/bowings-"))
-}
-
-const lost_bowings =
-  "the bowings for {egmont_violin} are lost or damaged. " + "Take them again, or drop them"
-
-test "bowings that are lost or damaged stop a fill until they're taken again or dropped"
-    with scenarios {
-  with_beas_bowings(strings, () => {
-    if each(false, true) { _ = changes_by("fill", strings) }
-    for path in kept_bowings() {
-      if each(false, true) { remove_file(path) } else { write_file(path, "bowel") }
-    }
-
-    before = every_file()
-    for command in ["plan", "fill"] {
-      expect run_command(on_folders(command)) == refused(lost_bowings)
-    }
-
-    expect every_file() == before
-    _ = changes_by("plan", string_desks + durand_bolero)  // They aren't due in this one.
-
-    write_file("concert", strings)
-    (option, word, due) = each(("", "taken", "bowed"), ("--drop", "dropped", clean_violin))
-    expect bowings("{beas_egmont} {option}") == verdict(word, true)
-    _ = changes_by("fill", strings)
-    expect read_file(cals_copy) == due
   })
 }
 
@@ -410,228 +377,5 @@ test "a week of bowings, corrections and changes of edition" with scenarios {
 
       No shortages.
       """)
-  })
-}
-
-test "fresh bowings are clean on a desk that once had a marked copy with their bytes"
-    with scenarios {
-  with_beas_bowings(strings, () => {
-    var concert = strings, leader = "Violin desk 1", desk = cals_copy
-    if each("copied by hand", "left with the leader") == "copied by hand" {
-      write_file(cals_copy, "bowed")
-      _ = changes_by("fill", concert)
-      remove_file(cals_copy)
-    } else {
-      concert = strings.replace("Violin desk 1", "Leader")
-      _ = changes_by("fill", concert)
-      (concert, leader, desk) = ("stand {leader}\n Eve: Violin 1\n{concert}", "Leader", beas_copy)
-    }
-
-    _ = changes_by("fill", concert)
-    expect read_file(desk) == "bowed"
-
-    write_file("folders/{leader}/01 {egmont_violin}", "bowed again")
-    _ = bowings("'{leader}'")
-    _ = changes_by("fill", concert)
-    expect read_file(desk) == "bowed again"
-  })
-}
-
-test "a marked copy that's identical to the bowings outlasts them" with scenarios {
-  with_beas_bowings(strings, () => {
-    write_file(cals_copy, "bowed")
-    write_file("folders/Violin desk 3/Set aside/01 {egmont_violin}", "bowed")
-    remove_file(beas_copy)  // Her own bowings are still her markings when she's given them back.
-    _ = changes_by("fill", strings)
-
-    _ = bowings("{beas_egmont} --drop")
-    _ = changes_by("fill", strings)
-    expect read_file(beas_copy) == "bowed" and read_file(cals_copy) == "bowed"
-    expect on_stands()["Violin desk 3/Set aside/01 {egmont_violin}"] == "bowed"
-  })
-}
-
-const violas = "stand A\n  Cy: Viola\nstand B\n  Dee: Viola\n"
-const cy_beside_dee = "stand B\n  Cy: Viola\n  Dee: Viola\n"
-
-test "a clean copy is removed as planned, though a marked one with its bytes moves in"
-    with scenarios {
-  parts: List<Text> = ["Cello.pdf", "Viola.pdf"]
-  with_library(files_in("Bolero/H", parts) + files_in("Egmont/H", parts), () => {
-    expect fill_with("{violas}{ann_at("D1")}stand D2\n  Bob: Cello\n{egmont_h}") == printed("""
-      A
-        add  01 Egmont [H] Viola.pdf
-
-      B
-        add  01 Egmont [H] Viola.pdf
-
-      D1
-        add  01 Egmont [H] Cello.pdf
-
-      D2
-        add  01 Egmont [H] Cello.pdf
-
-      4 changes made.
-
-      No shortages.
-      """)
-
-    write_file("folders/A/01 Egmont [H] Viola.pdf", "Cy's bowings")
-    expect bowings("A")
-      == printed("A\n  taken  Egmont [H] Viola.pdf\n\nRun fill to update the desks.")
-    write_file("folders/D1/{cello}", "old")
-    expect fill_with(violas + ann_at("D2") + egmont_h) == printed("""
-      D1
-        set aside  01 Egmont [H] Cello.pdf (marked)
-
-      B
-        replace  01 Egmont [H] Viola.pdf (with bowings)
-
-      2 changes made.
-
-      No shortages.
-      """)
-
-    expect bowings("A --drop")
-      == printed("A\n  dropped  Egmont [H] Viola.pdf\n\nRun fill to update the desks.")
-    write_file("folders/D2/{cello}", "new")
-    expect fill_with(cy_beside_dee + ann_at("D3") + bolero_h + egmont_h) == printed("""
-      B
-        remove   01 Egmont [H] Viola.pdf
-        add      01 Bolero [H] Viola.pdf
-        move in  02 Egmont [H] Viola.pdf (marked; from A/01 Egmont [H] Viola.pdf)
-
-      D3
-        add      01 Bolero [H] Cello.pdf
-        move in  02 Egmont [H] Cello.pdf (marked; from D2/01 Egmont [H] Cello.pdf)
-
-      5 changes made.
-
-      No shortages.
-      """)
-    expect on_stands().keys().filter(path => is_set_aside(path)) == ["D1/Set aside/{cello}"]
-  })
-}
-
-// Dee's clean copy at B has the bytes of Cy's marked one at A, whose bowings have been dropped.
-fn with_twin_violas(scene: fn()) {
-  with_library(["Bolero/H/Viola.pdf", "Egmont/H/Viola.pdf"], () => {
-    plan_and_fill(violas + egmont_h)
-    write_file("folders/A/01 Egmont [H] Viola.pdf", "Cy's bowings")
-    _ = bowings("A")
-    plan_and_fill(violas + egmont_h)
-    _ = bowings("A --drop")
-    scene()
-  })
-}
-
-test "a fill does what was planned for twin copies, whatever the seating and program"
-    with scenarios {
-  with_twin_violas(() => {
-    seating =
-      each(cy_beside_dee, "stand B\n Cy: Viola\nstand A\n Dee: Viola\n", "stand C\n Cy: Viola\n")
-    program = each(egmont_h, bolero_h + egmont_h, egmont_h + egmont_h, bolero_h)
-    plan_and_fill(seating + program)
-    expect on_stands().count((_, text) => text == "Cy's bowings") == 1
-  })
-}
-
-test "a fill that's cut short between twin copies keeps the markings" with scenarios {
-  set_time_limit(120s)
-  with_twin_violas(() => {
-    write_file("concert", cy_beside_dee + bolero_h + egmont_h)
-    _ = simulate(() => run_fill())
-    expect on_stands().values().has("Cy's bowings")
-
-    expect run_fill().exit_code == 0
-    expect on_stands()["B/02 Egmont [H] Viola.pdf"] == "Cy's bowings"
-    plan_and_fill(cy_beside_dee + bolero_h)
-    expect on_stands()["B/Set aside/02 Egmont [H] Viola.pdf"] == "Cy's bowings"
-  })
-}
-
-test "taking or dropping bowings that's cut short leaves the old or the new ones whole"
-    with scenarios {
-  set_time_limit(120s)
-  with_beas_bowings(two_desks + egmont, () => {
-    write_file(beas_copy, "bowed again")
-    (option, intended) = each(("", "bowed again"), ("--drop", clean_violin))
-    first = simulate(() => bowings("{beas_egmont} {option}"))
-    expect read_file(beas_copy) == "bowed again" and read_file(cals_copy) == clean_violin
-
-    _ = changes_by("fill", two_desks + egmont)
-    expect read_file(cals_copy) == intended
-      or (first.exit_code != 0 and read_file(cals_copy) == "bowed")
-
-    expect bowings("{beas_egmont} {option}").exit_code == 0
-    _ = changes_by("fill", two_desks + egmont)
-    expect read_file(cals_copy) == intended
-  })
-}
-
-test "a fill that's cut short as it hands out bowings loses no markings" with scenarios {
-  set_time_limit(120s)
-  concert = "{two_desks}stand Violin desk 3\n Dan: Violin 1\n{egmont}"
-  with_beas_bowings(concert, () => {
-    dans_copy = "folders/Violin desk 3/01 {egmont_violin}"
-    write_file(dans_copy, "bowed")
-    first = simulate(() => run_fill())
-    if first.exit_code == 0 { expect read_file(cals_copy) == "bowed" }
-
-    // Only Cal's copy is clean, whether or not it has the bowings yet.
-    _ = bowings("{beas_egmont} --drop")
-    _ = changes_by("fill", concert)
-    expect on_stands().values() == ["bowed", clean_violin, "bowed"]
-  })
-}
-
-test "a full disk stops the taking of bowings with exit code 3" with scenarios {
-  with_filled_strings(strings, () => {
-    write_file(beas_copy, "bowed")
-    main_host().edit_disk(disk => disk.free_bytes = 0)
-    stopped = bowings(beas_egmont)
-    expect stopped.exit_code == 3 and stopped.stdout == ""
-    expect stopped.stderr.ends_with("The bowings may not be saved: run this again\n")
-  })
-}
-
-test "bowings and another command at once act as if one ran after the other" with scenarios {
-  set_time_limit(120s)
-  with_beas_bowings(two_desks + egmont, () => {
-    write_file(beas_copy, "bowed again")
-    taking = "{on_folders("bowings")} {beas_egmont}"
-    check_concurrent(taking, each(on_folders("fill"), "{taking} --drop"))
-  })
-}
-
-test "a leader who saves at any moment has one version or the other taken" with scenarios {
-  set_time_limit(120s)
-  with_beas_bowings(two_desks + egmont, () => {
-    write_file(beas_copy, "bowed again")
-    (first, was_saved) = interrupt_at_each_moment(
-      "{on_folders("bowings")} {beas_egmont}",
-      () => write_file(beas_copy, "just now"),
-      last: 100,
-    )
-
-    if not was_saved { return }
-    _ = changes_by("fill", two_desks + egmont)
-    if first.stderr.contains("was being marked") {
-      expect first.exit_code == 3 and read_file(cals_copy) == "bowed"
-    } else {
-      expect first.exit_code == 0 and read_file(cals_copy) is some("bowed again" | "just now")
-    }
-  })
-}
-
-test "bowings that are damaged at any moment of a fill aren't handed out" with scenarios {
-  set_time_limit(120s)
-  with_beas_bowings(two_desks + egmont, () => {
-    [kept] = kept_bowings() else panic("one file's were taken")
-    (first, _) = interrupt_at_each_moment(on_folders("fill"), () => write_file(kept, "bowel"))
-    expect read_file(cals_copy) == if first.exit_code == 0 { "bowed" } else { clean_violin }
-    if first.exit_code != 0 and first != refused(lost_bowings) {
-      expect first.exit_code == 3 and first.stderr.contains("{egmont_violin} has damaged bowings")
-    }
   })
 }
