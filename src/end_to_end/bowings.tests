@@ -1,10 +1,8 @@
-// These tests run the real main on a simulated machine.
+// Which bowings are taken from a leader's stand, and which desks get them.
 import server/scenarios { main_host, read_file, remove_file, run_command, write_file }
-import ./end_to_end/helpers {
-  bowings, changes_by, every_file, on_stands, plan_and_fill, printed, refused,
-}
-import ./end_to_end/samples { durand_bolero, egmont }
-import ./end_to_end/string_samples {
+import ./helpers { bowings, changes_by, every_file, on_stands, plan_and_fill, printed, refused }
+import ./samples { durand_bolero, egmont }
+import ./string_samples {
   beas_copy, beas_egmont, cals_copy, clean_cello, clean_violin, egmont_cello, egmont_violin,
   string_desks, strings, verdict, with_beas_bowings, with_filled_strings,
 }
