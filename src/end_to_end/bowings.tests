@@ -1,6 +1,8 @@
 // Which bowings are taken from a leader's stand, and which desks get them.
 import server/scenarios { main_host, read_file, remove_file, run_command, write_file }
-import ./helpers { bowings, changes_by, every_file, on_stands, plan_and_fill, printed, refused }
+import ./helpers {
+  bowings, changes_by, every_file, on_stands, plan_and_fill, printed, record_path, refused,
+}
 import ./samples { durand_bolero, egmont }
 import ./string_samples {
   beas_copy, beas_egmont, cals_copy, clean_cello, clean_violin, egmont_cello, egmont_violin,
@@ -62,7 +64,7 @@ test "a notice has no row, and a shortage doesn't change the exit code" with sce
 test "bowings refuses what the concert lacks, and folders that have no record" with scenarios {
   with_filled_strings(strings, () => {
     write_file(beas_copy, "bowed")
-    remove_file("folders/.stands/record.json")
+    remove_file(record_path)
     before = every_file()
     expect bowings("'Viola desk 1'") == refused("the concert has no stand called Viola desk 1")
     expect bowings("Basses --piece Carmen") == refused("the concert has no piece called Carmen")

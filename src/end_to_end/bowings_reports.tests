@@ -1,6 +1,6 @@
 // What the reports say about copies that lack the bowings, and about bowings on a corrected file.
 import server/scenarios { read_file, remove_file, write_file }
-import ./helpers { bowings, changes_by, fill_with, note_on, printed, run_fill }
+import ./helpers { bowings, changes_by, fill_with, note_on, printed, record_path, run_fill }
 import ./samples { durand_bolero, egmont }
 import ./string_samples {
   beas_copy, beas_egmont, cals_copy, clean_violin, egmont_cello, egmont_violin, lacking,
@@ -40,7 +40,7 @@ test "a copy that began as bowings which were put in the library doesn't lack th
   with_beas_bowings(strings, () => {
     write_file(beas_copy, "rebowed")
     write_file("library/{clean_violin}", "rebowed")
-    remove_file("folders/.stands/record.json")
+    remove_file(record_path)
     remove_file(cals_copy)
     _ = changes_by("fill", strings)
     write_file(cals_copy, "rebowed, with Cal's cues")
@@ -82,7 +82,7 @@ test "bowings from a copy whose past was lost count as made on the library's fil
     with scenarios {
   with_filled_strings(strings, () => {
     write_file(beas_copy, "bowed")
-    remove_file("folders/.stands/record.json")
+    remove_file(record_path)
     _ = changes_by("fill", strings)
     _ = bowings(beas_egmont)
     expect not changes_by("plan", strings).contains("changed")

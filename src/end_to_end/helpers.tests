@@ -98,6 +98,8 @@ pub fn note_on(stand: Str, name: Str, report: Str) -> Text? {
 
 // Looking at the files.
 
+pub const record_path = "folders/.stands/record.json"
+
 // Every file in the stands' folders, by its path below them.
 pub fn on_stands() -> Map<Text, Text> {
   var found = Map<Text, Text>()

@@ -1,6 +1,6 @@
 // Which of a player's marked copies follows her, when she has left several behind.
 import server/scenarios { read_file, remove_file, write_file }
-import ./helpers { changes_by, on_stands, plan_and_fill, run_fill, with_library }
+import ./helpers { changes_by, on_stands, plan_and_fill, record_path, run_fill, with_library }
 import ./samples { ann_at, bolero_h, cello, egmont_h }
 
 // Ann gave up her "old" markings at D1 when she moved to D2, where she has made "new" ones.
@@ -53,10 +53,9 @@ test "a copy that's put in Set aside by hand was in the folder at the last fill"
 
 // Leaves the record as it was written before it had a timeline.
 fn forget_timeline() {
-  path = "folders/.stands/record.json"
-  saved = read_file(path) else panic("a fill saves it")
+  saved = read_file(record_path) else panic("a fill saves it")
   (earlier, some(_)) = saved.cut_text(",\n  \"timeline\"") else panic("it's the last field")
-  write_file(path, "{earlier}}")
+  write_file(record_path, "{earlier}}")
 }
 
 test "copies that an earlier version set aside tie as the oldest" with scenarios {

@@ -33,6 +33,55 @@ test "parts shows how each file is read" with scenarios {
   })
 }
 
+test "parts reads names in many styles, and skips those that could mean several things"
+    with scenarios {
+  files = files_in("Bolero/Durand", [
+    "02 Violin.pdf",
+    "03 - Tuba.pdf",
+    "2nd Oboe (Cor anglais).pdf",
+    "Bass Clarinet 1a and b.pdf",
+    "Bolero_Flute_1.pdf",
+    "Clarinet 1 in B-flat.pdf",
+    "Corni I e II.pdf",
+    "Violin I div. 1 and 2.pdf",
+    "Wagner - 07 Tuba.pdf",
+    "2 Violin.pdf",
+    "3 - Tuba.pdf",
+    "Alto - Flute.pdf",
+    "B. Clarinet - Tuba.pdf",
+    "Clarinet 2 and E-flat.pdf",
+    "Harp (2).pdf",
+    "Trombones 1-2 and Bass.pdf",
+    "scans/Harp.pdf",
+    ".DS_Store",
+  ])
+
+  with_library(files, () => {
+    write_file("library/Bolero/Durand/Viola.pdf", "")
+    expect run_command("parts library") == printed("""
+      Bolero [Durand]
+        02 Violin.pdf               Violin
+        03 - Tuba.pdf               Tuba
+        2nd Oboe (Cor anglais).pdf  Oboe 2, English Horn
+        Bass Clarinet 1a and b.pdf  Bass Clarinet 1a, Bass Clarinet 1b
+        Bolero_Flute_1.pdf          Flute 1
+        Clarinet 1 in B-flat.pdf    Clarinet 1 in Bb
+        Corni I e II.pdf            Horn 1, Horn 2
+        Violin I div. 1 and 2.pdf   Violin 1a, Violin 1b
+        Wagner - 07 Tuba.pdf        Tuba
+        2 Violin.pdf                skipped: its name doesn't say which parts it has
+        3 - Tuba.pdf                skipped: its name doesn't say which parts it has
+        Alto - Flute.pdf            skipped: its name doesn't say which parts it has
+        B. Clarinet - Tuba.pdf      skipped: its name doesn't say which parts it has
+        Clarinet 2 and E-flat.pdf   skipped: its name doesn't say which parts it has
+        Harp (2).pdf                skipped: its name doesn't say which parts it has
+        Trombones 1-2 and Bass.pdf  skipped: its name doesn't say which parts it has
+        Viola.pdf                   skipped: it's empty
+        scans                       skipped: it isn't a file
+      """)
+  })
+}
+
 test "a name whose number may be shared by a wind instrument is skipped" with scenarios {
   files = files_in("Bolero/Durand", [
     "Bass Clarinet and Clarinet 3.pdf",

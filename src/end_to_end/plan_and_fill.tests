@@ -1,7 +1,9 @@
 // What plan and fill do with clean copies and notices, and which folders they refuse.
 import server/scenarios { main_host, remove_file, run_command, write_file }
-import ./helpers { changes_by, on_folders, on_stands, refused, with_library }
-import ./samples { duet, left_flute, right_horn, sample_library, with_marked_duet }
+import ./helpers {
+  changes_by, files_in, fill_with, on_folders, on_stands, printed, refused, run_fill, with_library,
+}
+import ./samples { duet, egmont, left_flute, right_horn, sample_library, with_marked_duet }
 
 test "the first plan adds everything, and writes nothing" with scenarios {
   with_library(sample_library, () => {
@@ -47,6 +49,62 @@ test "a seating change replaces only what it has to" with scenarios {
       (left_flute, "Ann's pencil"),
       ("Right/01 Egmont [Henle] Horn 2.pdf", "Egmont/Henle/Horn 2.pdf"),
     ])
+  })
+}
+
+test "a concert is planned, filled and reseated, and a missing edition changes nothing"
+    with scenarios {
+  with_library(files_in("Egmont/Henle", ["Cello.pdf", "Flute 1.pdf"]), () => {
+    flute = "stand Flute\n  Ann: Flute 1 and Piccolo\n"
+    write_file("concert", "{flute}stand Desk 1\n  Bea: Cello\nstand Desk 2\n  Cal: Cello\n{egmont}")
+    report = """
+      Flute
+        add  01 Egmont [Henle] Flute 1.pdf
+        add  01 Egmont - MISSING Piccolo.txt
+
+      Desk 1
+        add  01 Egmont [Henle] Cello.pdf
+
+      Desk 2
+        add  01 Egmont [Henle] Cello.pdf
+
+      4 changes to make.
+
+      SHORTAGES
+        Egmont [Henle]  no Piccolo for Ann at Flute
+      """
+    expect run_command(on_folders("plan")) == printed(report, exit_code: 1)
+    expect run_fill() == printed(report.replace("to make", "made"), exit_code: 1)
+
+    write_file("library/Egmont/Henle/Piccolo.pdf", "piccolo")
+    write_file("folders/Desk 1/01 Egmont [Henle] Cello.pdf", "Bea's pencil")
+    write_file("folders/Desk 2/01 Egmont [Henle] Cello.pdf", "")
+    write_file("folders/Flute/Warm-ups.pdf", "scales")
+    swapped = "{flute}stand Desk 1\n  Cal: Cello\nstand Desk 2\n  Bea: Cello\n{egmont}"
+    expect fill_with(swapped) == printed("""
+      Flute
+        remove  01 Egmont - MISSING Piccolo.txt
+        add     01 Egmont [Henle] Piccolo.pdf
+
+      Desk 2
+        set aside  01 Egmont [Henle] Cello.pdf (empty)
+        add        01 Egmont [Henle] Cello.pdf
+
+      Desk 1
+        keep  01 Egmont [Henle] Cello.pdf (marked)
+
+      Other files, left alone
+        Flute/Warm-ups.pdf
+
+      4 changes made.
+
+      No shortages.
+      """)
+
+    before = on_stands()
+    expect fill_with(swapped.replace("Henle", "Kalmus"))
+      == refused("the library has no Kalmus edition of Egmont (it has Henle)")
+    expect on_stands() == before
   })
 }
 

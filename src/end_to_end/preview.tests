@@ -96,6 +96,54 @@ test "a part that only another edition has is a shortage" with scenarios {
   })
 }
 
+test "a key chooses between files, and an undivided seat doesn't get a divided one" with scenarios {
+  egmont_files = files_in("Egmont/Henle", [
+    "Clarinet 1 in A.pdf",
+    "Clarinet 1 in Bb.pdf",
+    "Violin 1a.pdf",
+    "Violin 1b.pdf",
+  ])
+
+  with_library(egmont_files + ["Syrinx/Jobert/Flute.pdf"], () => {
+    concert = """
+      stand Clarinet
+        Cal: Clarinet 1 in Bb
+      stand Violins
+        Bea: Violin 1
+
+      piece egmont
+      edition HENLE
+
+      piece Syrinx
+      edition Jobert
+      tacet all
+      stand Solo
+        Ann: Flute 1
+      """
+    expect preview_of(concert) == printed(
+      """
+        Clarinet
+          01 Egmont [Henle] Clarinet 1 in Bb.pdf  Cal (Clarinet 1 in Bb)
+
+        Violins
+          01 Egmont - MISSING Violin 1.txt  Bea (Violin 1)
+
+        Solo
+          02 Syrinx [Jobert] Flute.pdf  Ann (Flute 1)
+
+        Uncovered in the library
+          Egmont [Henle]  Clarinet 1 in A.pdf  nobody plays Clarinet 1 in A
+          Egmont [Henle]  Violin 1a.pdf        nobody plays Violin 1a
+          Egmont [Henle]  Violin 1b.pdf        nobody plays Violin 1b
+
+        SHORTAGES
+          Egmont [Henle]  no Violin 1 for Bea at Violins; it has Violin 1a, Violin 1b
+        """,
+      exit_code: 1,
+    )
+  })
+}
+
 test "a file that a closer fit leaves out is reported" with scenarios {
   with_library(sample_library, () => {
     write_file("library/Egmont/Henle/Horns 1-2.pdf", "both")

@@ -1,7 +1,13 @@
-// Folders whose record of what was handed out is missing, or out of date.
+// Folders whose record of what was handed out is missing, is out of date or was saved by an
+// earlier version.
+import json
 import server/scenarios { read_file, remove_file, write_file }
-import ./helpers { changes_by, is_set_aside, on_stands, plan_and_fill, stand_of, with_library }
-import ./samples { duet, egmont, sample_library }
+import ../record { Record }
+import ./helpers {
+  changes_by, fill_with, is_set_aside, on_stands, plan_and_fill, printed, record_path, stand_of,
+  with_library,
+}
+import ./samples { ann_at, cello, duet, egmont, egmont_h, sample_library }
 
 test "a copy with no record counts as marked, and other files are left alone" with scenarios {
   with_library(sample_library, () => {
@@ -28,7 +34,7 @@ test "another edition's copy leaves the folder, even if the record was lost" wit
     durand = "stand Left\n Ann: Flute 1\npiece Bolero\nedition Durand"
     _ = changes_by("fill", durand)
     write_file("folders/Left/01 Bolero [Kalmus] cuts.txt", "Ann's own notes")
-    remove_file("folders/.stands/record.json")
+    remove_file(record_path)
 
     _ = changes_by("fill", durand.replace("Durand", "Kalmus"))
     expect on_stands() == Map.of_pairs([
@@ -54,16 +60,15 @@ test "whatever the record knows, a folder holds only the chosen edition" (upsets
     with scenarios {
   set_time_limit(120s)
   with_library(sample_library, () => {
-    record = "folders/.stands/record.json"
     _ = changes_by("fill", flutes_concert("Durand", false))
-    first_record = read_file(record) else panic("a fill saves it")
+    first_record = read_file(record_path) else panic("a fill saves it")
     write_file("folders/Left/02 Bolero [Durand] Flute 1.pdf", "Bolero/Durand/ with Ann's pencil")
 
     for upset in upsets {
       match upset.mishap {
         :nothing => {}
-        :lose_record => remove_file(record)
-        :restore_first_record => write_file(record, first_record)
+        :lose_record => remove_file(record_path)
+        :restore_first_record => write_file(record_path, first_record)
         :carry_to_other_stand => for path, text in on_stands() {
           if stand_of(path) == "Left" {
             write_file("folders/Right{path.trim_prefix("Left")}", text)
@@ -81,4 +86,63 @@ test "whatever the record knows, a folder holds only the chosen edition" (upsets
       }
     }
   })
+}
+
+// Folders that are already filled have records like these, so never bring them up to date. Their
+// fingerprints are those of the texts in the tests below.
+const early_record: [u8] = embed "records/early.json"
+const record_with_timeline: [u8] = embed "records/with_timeline.json"
+
+test "an early record still tells a clean copy from a marked one, and whose that is"
+    with scenarios {
+  with_library([], () => {
+    write_file("library/Egmont/H/Cello.pdf", "Egmont")
+    write_file(record_path, early_record)
+    write_file("folders/D1/{cello}", "Ann's pencil")
+    write_file("folders/D2/{cello}", "Egmont")
+    expect fill_with(ann_at("D3") + egmont_h) == printed("""
+      D2
+        remove  01 Egmont [H] Cello.pdf
+
+      D3
+        move in  01 Egmont [H] Cello.pdf (marked; from D1/01 Egmont [H] Cello.pdf)
+
+      2 changes made.
+
+      No shortages.
+      """)
+  })
+}
+
+test "a saved record still gives the bowings, and a player's latest markings" with scenarios {
+  with_library([], () => {
+    for piece in ["Bolero", "Egmont"] { write_file("library/{piece}/H/Cello.pdf", piece) }
+    write_file(record_path, record_with_timeline)
+    write_file(
+      "folders/.stands/bowings-9a548daa71736d81709c1b247d454f80b7a963d33734bbfffd0f8bd03b43f03d",
+      "bowed",
+    )
+
+    write_file("folders/D1/Set aside/{cello}", "old")
+    write_file("folders/D2/01 Bolero [H] Cello.pdf", "Bolero")
+    write_file("folders/D2/Set aside/{cello}", "bowed, with fingerings")
+    expect fill_with("{ann_at("D3")}stand D4\n  Cy: Cello\n{egmont_h}") == printed("""
+      D2
+        remove  01 Bolero [H] Cello.pdf
+
+      D3
+        move in  01 Egmont [H] Cello.pdf (marked; from D2/Set aside/01 Egmont [H] Cello.pdf)
+
+      D4
+        add  01 Egmont [H] Cello.pdf (with bowings)
+
+      3 changes made.
+
+      No shortages.
+      """)
+  })
+}
+
+test "a record is saved in the form in which it was read" {
+  expect json.decode_saved<Record>(record_with_timeline).encoded().bytes == record_with_timeline
 }
