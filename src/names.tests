@@ -1,3 +1,5 @@
+import ./part { Division, Number }
+
 fn reading(name: Str) -> Text { part.titles(read(name) else return "unreadable") }
 
 fn file_reading(name: Str) -> Text {
