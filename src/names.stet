@@ -2,98 +2,14 @@
 import unicode
 import ./instruments
 import ./part { Part }
-import ./terms { Parsed, Term, key_at, parse, terms_in, words_in }
+import ./refusals
+import ./terms { parse, terms_in, words_in }
 import ./tokens
-
-// "Bass" alone is the double bass among strings, but not in "Trombones 1-2 and Bass".
-fn has_unclear_bass(terms: [Term]) -> Bool {
-  named = terms.filter(term => not term.words.is_empty())
-  named.any(term => term.words is ["bass" | "basso"])
-    and named.any(term => instruments.find(term.words)?.family != :strings)
-}
-
-// Nor is "Piccolo" alone the small flute in "Trumpet 1 and Piccolo".
-fn has_unclear_piccolo(terms: [Term]) -> Bool {
-  named = terms.filter_map(term => instruments.find(term.words))
-  named.has(:piccolo) and named.has(:trumpet) and not named.has(:flute)
-}
-
-// Whether some words could be a part of their own, or else belong to another term's instrument, as
-// in "Flute, Alto" and "Horns 1 and 2 (old)". In "Flutes 1 (Piccolo), 2 (Piccolo)" a number could.
-fn has_stray_words(terms: [Term]) -> Bool {
-  named = terms.filter(term => not term.words.is_empty())
-  for at, term in named {
-    if named.any(other => instruments.could_qualify(term.words, other.words)) { return true }
-    continues_list = at > 0 and term.starts_with_number and not named[at - 1].starts_with_number
-    if continues_list and (not term.is_ordinal or instruments.find(term.words) is none) {
-      return true
-    }
-  }
-
-  false
-}
-
-// "Clarinet 2 and E-flat" could be one clarinet or two.
-fn has_unclear_key(group: [Term]) -> Bool {
-  some(first) = group.first() else return false
-  first.key is none and group.any(term => {
-    term.is_only_key()
-      and instruments.standard_name(first.words, term.key)
-        != instruments.standard_name(first.words, none)
-  })
-}
-
-fn has_unclear_list(parsed: Parsed) -> Bool {
-  has_unclear_bass(parsed.terms)
-    or has_unclear_piccolo(parsed.terms)
-    or has_stray_words(parsed.terms)
-    or parsed.groups.any(group => has_unclear_key(group))
-}
-
-// In "Trumpet and Cornet 2" the number may be the trumpet's too, so that isn't the first chair's.
-fn has_unclear_chair(parts: [Part]) -> Bool {
-  last_numbered = parts.find_last_where(part => part.number is not none) else return false
-  parts[..last_numbered].any(
-    part => part.number is none and instruments.has_chairs(part.instrument)
-  )
-}
-
-// In "E-flat and Bass Clarinet" the key names a clarinet of its own, and isn't the bass's.
-fn has_key_for_clarinet(group: [Term]) -> Bool {
-  words = group.first_where(term => not term.words.is_empty())?.words else return false
-  if not instruments.is_clarinet(words) { return false }
-
-  for at, term in group {
-    if term.has_in { break }
-    if term.is_only_key() and instruments.standard_name(words, none) != "Clarinet" { return true }
-
-    // A letter is a key too, unless it goes on from a division, as in "Bass Clarinet 1a and b". It
-    // takes its neighbor's key, which makes "A and D Clarinet" the E-flat Clarinet.
-    is_key = term.is_only_letter and group[..at].all(earlier => earlier.divisions.is_empty())
-    if is_key and instruments.standard_name(words, key_at(group, at)) != "Clarinet" { return true }
-  }
-
-  false
-}
-
-// Whether a term is half of an instrument's name, and relies on another term for the rest, as in
-// "Bass Clarinet and Contrabass".
-fn has_half_name(parsed: Parsed) -> Bool {
-  has_contrabass = parsed.terms.any(term => term.is_only_word("contrabass"))
-  parsed.groups.any(group => has_key_for_clarinet(group))
-    or (has_contrabass and parsed.terms.any(term => instruments.comes_in_contrabass(term.words)))
-    or parsed.terms.any(term => term.is_only_word("d'amore") or term.is_only_word("d’amore"))
-}
 
 // The parts that a name such as "Flute 3 and Piccolo" stands for, or none if it can't be read.
 pub fn read(name: Str) -> List<Part>? {
   parsed = try parse(name)
-  is_refused = has_unclear_list(parsed)
-    or has_unclear_chair(parsed.parts)
-    or has_half_name(parsed)
-    or tokens.has_initial(name)
-    or tokens.has_page_or_date(name)
-  if is_refused { none } else { Set.of(parsed.parts).keys() }
+  if refusals.refuses_name(name, parsed) { none } else { Set.of(parsed.parts).keys() }
 }
 
 fn without_extension(file_name: Str) -> Str {
@@ -115,7 +31,7 @@ fn without_sort_number(name: Str) -> Str? {
   if not is_set_apart { return name }
 
   has_own_number = parse(rest) is some(parsed)
-    and not has_unclear_list(parsed)
+    and not refusals.has_unclear_list(parsed)
     and parsed.parts[0].number is not none
   is_range = rest.skip(0, digits) > 0 or tokens.read(rest) is some([:joiner, ..])
   if digit_count > 1 or (has_own_number and not is_range) { rest } else { none }

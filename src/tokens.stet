@@ -24,6 +24,8 @@ fn kind_of(char: Char) -> CharKind {
   if char is '\'' | '’' | '#' or unicode.is_letter(char) { :letter } else { :space }
 }
 
+pub fn is_letter_or_digit(char: Char) -> Bool { kind_of(char) is :letter | :digit }
+
 fn is_unusual_numeral(char: Char) -> Bool {
   not char.is_digit() and unicode.category(char) is :decimal_number | :letter_number | :other_number
 }
@@ -42,7 +44,7 @@ pub fn with_plain_numerals(name: Str) -> Text {
 }
 
 // Runs of letters, runs of digits and single signs, in lower case.
-fn pieces_of(name: Str) -> List<Text> {
+pub fn pieces_of(name: Str) -> List<Text> {
   chars = unicode.lower(unicode.nfc(name)).replace("♭", "b").replace("♯", "#").char_list()
   var pieces = List<Text>(), previous = CharKind.space
   for at, char in chars {
@@ -117,7 +119,7 @@ fn is_joiner(piece: Str) -> Bool {
 }
 
 fn is_link(piece: Str) -> Bool { piece is "-" | "–" or is_joiner(piece) }
-fn is_divisi(piece: Str) -> Bool { piece is "div" | "divisi" }
+pub fn is_divisi(piece: Str) -> Bool { piece is "div" | "divisi" }
 fn is_ordinal_ending(piece: Str) -> Bool { piece is "st" | "nd" | "rd" | "th" }
 
 // Whether the number at the front is a chair's, even straight after "div. 1 and".
@@ -196,38 +198,6 @@ fn word_tokens(piece: Str) -> List<Token> {
   }
 
   [:word(piece)]
-}
-
-fn ends_with_lone_letter(text: Str) -> Bool {
-  chars = unicode.nfc(text).char_list()
-  is_attached = chars is [.., previous, _] and kind_of(previous) is :letter | :digit
-  chars.last() is some('a'..='h' | 'A'..='H') and not is_attached
-}
-
-// Whether a letter that would pass for a key or a division may be short for a word, as it is in
-// "B. Clarinet".
-pub fn has_initial(name: Str) -> Bool {
-  plain = with_plain_numerals(name)
-  stretches = plain.split('.').list()
-  var pieces = List<Text>()
-  for before_dot in stretches[..stretches.size - 1] {
-    pieces.append(pieces_of(before_dot))
-    is_announced = pieces is [.., lead, _] and (lead == "in" or is_divisi(lead))
-    if ends_with_lone_letter(before_dot) and not is_announced { return true }
-  }
-
-  false
-}
-
-// Whether numbers that would pass for chairs are written as pages and dates are, as in
-// "Flute 1_0002" and "12.03.26".
-pub fn has_page_or_date(name: Str) -> Bool {
-  var shape = ""
-  for byte in with_plain_numerals(name).bytes {
-    shape += if byte.is_digit() { "0" } else if byte is '.' | '_' { "." } else { " " }
-  }
-
-  ["000", "00.0", "0.00"].any(pattern => shape.contains(pattern))
 }
 
 // Returns none if the name has a number that can't be a part's, such as a year, or one that
