@@ -1,3 +1,4 @@
+import ./instruments
 import ./part { Division, Number }
 
 fn reading(name: Str) -> Text { part.titles(read(name) else return "unreadable") }
@@ -213,7 +214,7 @@ test "a file's extension, sort number and titles are dropped" {
 
 fn title_of(name: Str) -> Text? { read_file_name("{name}.pdf", "Bolero")?.title }
 
-test "a file's title is the sections before its part, whatever their case" {
+test "a file's title is the segments before its part, whatever their case" {
   expect title_of(each("Act 1 - Horn 1", "ACT 1  - 07 Horn 1", "03 - Act 1 - b - Bolero - Tuba"))
     == "act 1"
   expect title_of("Ravel - Act 1 - Horn 1 - offstage") == "ravel - act 1"
@@ -223,8 +224,8 @@ test "a file's title is the sections before its part, whatever their case" {
 }
 
 test "digits, one letter and the piece's own title aren't a file's title" {
-  section = each("3", "2024", "０３", "٣", "03 ", "B", "I", "É", "E\u{301}", "BOLERO", "")
-  expect title_of("{section} - Horn 1") == ""
+  segment = each("3", "2024", "０３", "٣", "03 ", "B", "I", "É", "E\u{301}", "BOLERO", "")
+  expect title_of("{segment} - Horn 1") == ""
   expect title_of(each("Horn 1 - Bolero", "Bolero_07_Tuba", "07 - Ondes Martenot")) == ""
 }
 

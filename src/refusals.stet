@@ -7,7 +7,8 @@
 import unicode
 import ./instruments
 import ./part { Part }
-import ./terms { Parsed, Term, key_at }
+import ./terms { Parsed, Term, key_at, words_in }
+import ./titles { Split }
 import ./tokens
 
 // The rules for a player's line, and for the part in a file's name.
@@ -17,6 +18,15 @@ pub fn refuses_name(name: Str, parsed: Parsed) -> Bool {
     or has_half_name(parsed)
     or has_initial(name)
     or has_page_or_date(name)
+}
+
+// The further rules for a file, whose part has been read as `parts`. In "2 Violin", the number
+// could mean the second violins, both violins or the second file.
+pub fn refuses_file(split: Split, parts: [Part]) -> Bool {
+  split.has_unclear_number
+    or is_numbered_duplicate(split.rest)
+    or could_begin(split.last_dropped, split.rest)
+    or (could_be_chair(split.last_dropped) and parts[0].number is none)
 }
 
 // These rules also help to tell a file's titles from its part. So one that's added here can turn a
@@ -135,4 +145,30 @@ fn has_page_or_date(name: Str) -> Bool {
   has_three_digits = shape.contains("000")
   joins_two_digits_to_a_number = shape.contains("00.0") or shape.contains("0.00")
   has_three_digits or joins_two_digits_to_a_number
+}
+
+// Whether it ends as a second download does, in "Harp (2)".
+fn is_numbered_duplicate(name: Str) -> Bool {
+  (_, some(inside)) = name.cut_last('(') else return false
+  inside.strip_suffix(")") is some(number) and number.to_int() is not none
+}
+
+// Whether a segment could say which instrument, key or division the name after it is, as in
+// "Alto - Flute". A single letter only sorts the files. After a number that does, as in
+// "Wagner - 07 Tuba", only a place such as offstage still applies.
+fn could_begin(segment: Str, name: Str) -> Bool {
+  all = tokens.read(segment) else return false
+  words = words_in(all)
+  if segment.size == 1 or titles.begins_with_number(name) { return instruments.has_place(words) }
+  instruments.could_qualify(words, titles.phrases_in(name).first() else [])
+    or (words.is_empty()
+      and all.any(token => token is :key(_) | :in_key(_) | :division(_) | :letter(_)))
+}
+
+// Whether a segment is just a number, as in "II - Violin", and not one that's only for sorting,
+// such as "07".
+fn could_be_chair(segment: Str) -> Bool {
+  all = tokens.read(segment) else return false
+  is_for_sorting = segment.size > 1 and segment.bytes.all(byte => byte.is_digit())
+  all.any(token => token.is_number()) and words_in(all).is_empty() and not is_for_sorting
 }
