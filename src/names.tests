@@ -1,9 +1,9 @@
 import ./instruments
 import ./part { Division, Number }
 
-fn reading(name: Str) -> Text { part.titles(read(name) else return "unreadable") }
+pub fn reading(name: Str) -> Text { part.titles(read(name) else return "unreadable") }
 
-fn file_reading(name: Str) -> Text {
+pub fn file_reading(name: Str) -> Text {
   part.titles(read_file_name(name, "Bolero")?.parts else return "unreadable")
 }
 
@@ -168,20 +168,10 @@ test "only a plain wind instrument, and only a later number, makes a chair uncle
   expect file_reading("Flute and Harp Concerto No. 2 - Horn 1.pdf") == "Horn 1"
 }
 
-test "a name whose chair is unclear doesn't become a title" {
-  expect file_reading("{each("Flute", "1 Flute 1, Oboe")} and Horn 2 - Tuba.pdf") == "unreadable"
-}
-
 test "numbers that aren't written alike aren't a range or a list of chairs" {
   expect reading(each("Violin I-2", "Violin II, 1", "Violin 1 - II")) == "unreadable"
   expect reading(each("Horn ⅠⅡ", "Horn ①②", "Horn 1²")) == "unreadable"
   expect reading("Horn １２") == "Horn 12"
-}
-
-test "a title that begins with an instrument isn't a part" {
-  expect file_reading("Mozart - Flute and Harp Concerto - Horn 1.pdf") == "Horn 1"
-  expect file_reading("Ravel - Flute 3 (Piccolo).pdf") == "Flute 3, Piccolo"
-  expect file_reading("Piano and Harmonium - offstage.pdf") == "unreadable"
 }
 
 test "a chair's number counts however it's typed" {
@@ -189,50 +179,6 @@ test "a chair's number counts however it's typed" {
   expect file_reading("Violin {each("٢", "२", "❷")}.pdf") == "unreadable"
   expect file_reading("０２ Horn.pdf") == file_reading("02 Horn.pdf")
   expect reading("Viola Ⅱ {each("upper", "outside")}") == "Viola 2a"
-}
-
-test "a file's extension, sort number and titles are dropped" {
-  name = each(
-    "Flute 1.pdf",
-    "Fl.1",
-    "Fl.I",
-    "1st Flute.PDF",
-    "02_Flute_1.pdf",
-    "2. Flute 1.pdf",
-    "Symphony No. 104 - 02 Flute 1.pdf",
-    "Violin Concerto - Flute 1.pdf",
-    "Flute 1 - bolero.pdf",
-    "Bolero_Flute_1.pdf",
-    "BOLERO-02 Flute 1.pdf",
-  )
-
-  expect file_reading(name) == "Flute 1"
-  expect file_reading("12 Tuba.pdf") == "Tuba"
-  expect file_reading("Ravel - 3rd and 4th Horns.pdf") == "Horn 3, Horn 4"
-  expect file_reading("Bolero - Ondes Martenot.pdf") == "Ondes Martenot"
-}
-
-fn title_of(name: Str) -> Text? { read_file_name("{name}.pdf", "Bolero")?.title }
-
-test "a file's title is the segments before its part, whatever their case" {
-  expect title_of(each("Act 1 - Horn 1", "ACT 1  - 07 Horn 1", "03 - Act 1 - b - Bolero - Tuba"))
-    == "act 1"
-  expect title_of("Ravel - Act 1 - Horn 1 - offstage") == "ravel - act 1"
-  expect title_of("{each("II", "Ⅱ")} - Horn 1") == "ii"
-  expect title_of("No. 1 - Horn 1") == "no. 1"
-  expect title_of("Bolero 02 - {each("Tuba", "Ondes Martenot")}") == "bolero 02"
-}
-
-test "digits, one letter and the piece's own title aren't a file's title" {
-  segment = each("3", "2024", "０３", "٣", "03 ", "B", "I", "É", "E\u{301}", "BOLERO", "")
-  expect title_of("{segment} - Horn 1") == ""
-  expect title_of(each("Horn 1 - Bolero", "Bolero_07_Tuba", "07 - Ondes Martenot")) == ""
-}
-
-test "words that make it another part are kept" {
-  expect file_reading(each("Trumpet 1 - offstage.pdf", "Offstage - Trumpet 1.pdf"))
-    == "Offstage Trumpet 1"
-  expect file_reading("Flute 1 (old).pdf") == "Flute Old 1"
 }
 
 // Words that make a file someone else's, and a player of the plain instrument who mustn't get it.
@@ -262,7 +208,7 @@ table Variant | word: Str        | plain: Str   | bystander: Str {
   divided     | "div. b"         | "Violin 1"   | "Violin 1a"
 }
 
-fn is_given(file_name: Str, seat: Str) -> Bool {
+pub fn is_given(file_name: Str, seat: Str) -> Bool {
   some([wanted]) = read(seat) else panic("a test's seat has one part")
   read_file_name(file_name, "Bolero")?.parts.any(offered => offered.serves(wanted)) == true
 }
@@ -276,7 +222,7 @@ test "a word that makes it another part counts wherever it stands" {
   expect not is_given("{title}{name}.pdf", variant.bystander)
 }
 
-const winds: List<Text> = [
+pub const winds: List<Text> = [
   "Flute", "Oboe", "Clarinet", "Bassoon", "Horn", "Trumpet", "Cornet", "Trombone",
 ]
 
@@ -349,33 +295,21 @@ test "other letters and dots are still read" {
   expect read_file_name("Mass in B. Oboe 1.pdf", "Mass in B")?.parts == read("Oboe 1")
 }
 
-test "a name with an initial doesn't become a title" {
-  expect file_reading("{each("B. Clarinet", "1 B. Clarinet 2")} - Tuba.pdf") == "unreadable"
-}
-
 // One instrument's share of a name, with the parts that its writer means.
-table Phrase    | written: Str                  | meant: Str                     | is_clear: Bool {
-  alone         | "Harp"                        | "Harp"                         | true
-  single        | "Oboe 2"                      | "Oboe 2"                       | true
-  list          | "Horns 1, 3 and 4"            | "Horn 1, Horn 3, Horn 4"       | true
-  range         | "Trombones II-III"            | "Trombone 2, Trombone 3"       | true
-  ordinal       | "2nd Bassoon"                 | "Bassoon 2"                    | true
-  ordinals      | "3rd and 4th Cornets"         | "Cornet 3, Cornet 4"           | true
-  same_family   | "2nd Bass Trombone"           | "Bass Trombone 2"              | true
-  lettered      | "Violin 2a and b"             | "Violin 2a, Violin 2b"         | true
-  divided       | "Violin I div. 2 & 3"         | "Violin 1b, Violin 1c"         | true
-  divided_range | "Viola div. 1-2"              | "Viola a, Viola b"             | true
-  last_doubles  | "Flutes 1 and 2 (Piccolo)"    | "Flute 1, Flute 2, Piccolo"    | true
-  first_doubles | "Flutes 3 (Alto Flute) and 4" | "Flute 3, Alto Flute, Flute 4" | false
-  both_double   | "Oboes 3 (EH), 4 (EH)"        | "Oboe 3, English Horn, Oboe 4" | false
-}
-
-test "no title changes how the part after it is read" {
-  phrase = each(Phrase.all)
-  soloists = each("", "Violin ", "Flute and Harp ", "Alto, Oboe & Cello ", "Oboe/Violin ")
-  title = each("{soloists}Concerto", "Concerto for {soloists}No. 2", "{soloists}Duo in Eb, Op. 2")
-  name = "{each("", "Mozart - ")}{title} - {phrase.written}.pdf"
-  expect read_file_name(name, "K299")?.parts == read(phrase.written)
+pub table Phrase | written: Str                  | meant: Str                     | is_clear: Bool {
+  alone          | "Harp"                        | "Harp"                         | true
+  single         | "Oboe 2"                      | "Oboe 2"                       | true
+  list           | "Horns 1, 3 and 4"            | "Horn 1, Horn 3, Horn 4"       | true
+  range          | "Trombones II-III"            | "Trombone 2, Trombone 3"       | true
+  ordinal        | "2nd Bassoon"                 | "Bassoon 2"                    | true
+  ordinals       | "3rd and 4th Cornets"         | "Cornet 3, Cornet 4"           | true
+  same_family    | "2nd Bass Trombone"           | "Bass Trombone 2"              | true
+  lettered       | "Violin 2a and b"             | "Violin 2a, Violin 2b"         | true
+  divided        | "Violin I div. 2 & 3"         | "Violin 1b, Violin 1c"         | true
+  divided_range  | "Viola div. 1-2"              | "Viola a, Viola b"             | true
+  last_doubles   | "Flutes 1 and 2 (Piccolo)"    | "Flute 1, Flute 2, Piccolo"    | true
+  first_doubles  | "Flutes 3 (Alto Flute) and 4" | "Flute 3, Alto Flute, Flute 4" | false
+  both_double    | "Oboes 3 (EH), 4 (EH)"        | "Oboe 3, English Horn, Oboe 4" | false
 }
 
 // Two sizes of one instrument, which a writer may name with the instrument's word only once.
@@ -449,10 +383,6 @@ test "d'amore needs its instrument" {
   amore = each("d'amore", "D’Amore")
   expect reading(each("{amore}", "Viola/{amore}", "Oboe 2 and {amore}")) == "unreadable"
   expect read("Viola {amore}")?.size == 1
-}
-
-test "a name with half of an instrument doesn't become a title" {
-  expect file_reading("1 Bass Clarinet 2, Eb, Oboe 1 - Tuba.pdf") == "unreadable"
 }
 
 type Day = Int where 1 <= it <= 31
@@ -549,8 +479,3 @@ test "parts that are written out read back as themselves" (
 }
 
 test "any name can be read or refused" (name: Text) { _ = read_file_name(name, "Bolero") }
-
-test "a title that could be a part's name is kept" {
-  expect read_file_name("Solo Violin.pdf", "Solo")?.parts == read("Solo Violin")
-  expect read_file_name("Flöte 1.pdf", "Air")?.parts == read("Flute 1")
-}

@@ -6,11 +6,11 @@ import ./refusals
 import ./terms { parse, terms_in }
 import ./tokens
 
-// The examples are for "Act 1 - B - Bolero_07_Tuba.pdf", in the piece Bolero.
+// The examples are for "Act 1 - B - 07 Tuba.pdf".
 pub data Split {
   title: Text,  // "act 1". It's only for comparing files, and is empty if the name has none.
   last_dropped: Text,  // "B", the last segment that was dropped. It may not be a title after all.
-  rest: Text,  // "Bolero_07_Tuba", which is all that comes after that segment.
+  rest: Text,  // "07 Tuba", which is all that comes after that segment.
   part: Text,  // "Tuba"
   has_unclear_number: Bool,  // The part begins with a number that may only sort the files.
 }
