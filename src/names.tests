@@ -1,3 +1,4 @@
+// How names are read. refusals.tests has those that are refused, and titles.tests has titles.
 import ./instruments
 import ./part { Division, Number }
 
@@ -6,6 +7,13 @@ pub fn reading(name: Str) -> Text { part.titles(read(name) else return "unreadab
 pub fn file_reading(name: Str) -> Text {
   part.titles(read_file_name(name, "Bolero")?.parts else return "unreadable")
 }
+
+pub fn is_given(file_name: Str, seat: Str) -> Bool {
+  some([wanted]) = read(seat) else panic("a test's seat has one part")
+  read_file_name(file_name, "Bolero")?.parts.any(offered => offered.serves(wanted)) == true
+}
+
+// Doublings and lists.
 
 test "doubling" {
   expect reading(
@@ -32,105 +40,6 @@ test "ranges and lists" {
   expect reading("Horn 1 and Horn 1") == "Horn 1"
 }
 
-test "divided sections" {
-  expect reading(each("Violin 1a-b", "Violin I a/b", "Violin 1a and 1b")) == "Violin 1a, Violin 1b"
-  expect reading("Violas div. a-c") == "Viola a, Viola b, Viola c"
-}
-
-test "keys" {
-  expect reading(each("E-flat Clarinet in D", "Clarinet in D")) == "E-flat Clarinet in D"
-  expect reading(each("Horns 1 and 2 in F", "Horn in F 1, 2")) == "Horn 1 in F, Horn 2 in F"
-  expect reading("Horns 1 in F, 2 in Eb") == "Horn 1 in F, Horn 2 in Eb"
-  expect reading("Clarinet 1 in Bb and A") == "Clarinet 1 in Bb, Clarinet 1 in A"
-}
-
-test "a name that could mean several things isn't guessed at" {
-  expect reading("Trombones 1-2 and Bass") == "unreadable"
-  expect reading(each("Viola a b", "Horn in F in D")) == "unreadable"
-  expect file_reading("Harp (2).pdf") == "unreadable"
-  expect reading(each("", "3", "Flute 1 (2)", "Flute 1-1", "Horns 4-1", "Viola b-a", "Flute 2024"))
-    == "unreadable"
-  expect file_reading(each("2 Violin.pdf", "2. Violine.pdf", "1-2 Horn.pdf", "1 & 2 Horn.pdf"))
-    == "unreadable"
-}
-
-test "a number before a dash may be the chair's, so the file doesn't go to the first chair" {
-  number = each("2", "2nd", "II", "Second", "1-2", "1st & 2nd")
-  expect file_reading("{each("", "Ravel - ", "Bolero - ")}{number} - Violin.pdf") == "unreadable"
-}
-
-test "a number before a dash only sorts a file that can't be taken for another chair's" {
-  expect file_reading("{each("2", "II", "07")} - Flute 1.pdf") == "Flute 1"
-  expect file_reading(each("07 - Tuba.pdf", "Symphony 2 - Tuba.pdf", "2 - Bolero - Tuba.pdf"))
-    == "Tuba"
-}
-
-test "a word before a dash that may be the instrument's isn't dropped as a title" {
-  name = each(
-    "Alto - Flute",
-    "English - Horn",
-    "Eb - Clarinet",
-    "Wagner - Tuba",
-    "Lower - Viola",
-    "Ravel - 2nd Alto - Flute",
-    "Off-stage - Trumpet 1",
-  )
-
-  expect file_reading("{name}.pdf") == "unreadable"
-}
-
-test "a file for players off the stage doesn't go to those on it" {
-  ensemble = each("Offstage Brass", "Stage Band", "Act 2 Banda")
-  expect file_reading("{ensemble} - {each("", "01 ")}Trumpet 1.pdf") == "unreadable"
-}
-
-test "a title that only resembles such a word is still dropped" {
-  title = each("Wagner", "English Suite", "Alto Rhapsody", "Symphony in Eb", "B")
-  expect file_reading("{title} - Flute 1.pdf") == "Flute 1"
-  expect file_reading(each("Wagner - 07 Tuba.pdf", "Wagner - Bolero - Tuba.pdf")) == "Tuba"
-  expect file_reading("French - Horn 1.pdf") == "Horn 1"
-}
-
-test "a word after a comma that may belong to the instrument isn't a part of its own" {
-  name = each(
-    "Flute, Alto",
-    "Horn, English",
-    "Trumpet 1, offstage",
-    "Trumpets 1, 2 (offstage)",
-    "Horns 1 and 2 (old)",
-    "Trumpet 1 and Piccolo",
-    "Clarinet 2 and E-flat",
-  )
-
-  expect reading(name) == "unreadable"
-}
-
-test "a number or a division after a comma says which part it is" {
-  expect reading(each("Violin, II", "Violin, 2nd")) == "Violin 2"
-  expect reading("Horns, 3 and 4") == "Horn 3, Horn 4"
-  expect reading(each("Violin 1, div. b", "Violin, 1, lower", "Lower, Violin 1")) == "Violin 1b"
-  expect reading("Clarinet 1b in Bb and A") == "Clarinet 1b in Bb, Clarinet 1b in A"
-}
-
-test "a list that only resembles those is still read" {
-  expect reading("Soprano, Alto") == "Soprano, Alto"
-  expect reading("Offstage Bells") == "Offstage Bell"
-  expect reading("Piano and Harmonium") == "Piano, Harmonium"
-  expect reading("Flauto 3 e Piccolo") == "Flute 3, Piccolo"
-  expect reading("Clarinet 1, Bb") == "Clarinet 1 in Bb"
-  expect reading("Clarinet 3 in Bb and Eb") == "Clarinet 3 in Bb, E-flat Clarinet 3"
-  expect reading("Violin 1 and 1b") == "Violin 1, Violin 1b"
-  expect reading("Violin 1a and 2") == "Violin 1a, Violin 2"
-}
-
-test "numbers after div. are all divisions" {
-  expect reading("Violin I div. {each("1 and 2", "1, 2", "1-2", "I & II")}")
-    == "Violin 1a, Violin 1b"
-  expect reading("Viola div. 1-3") == "Viola a, Viola b, Viola c"
-  expect reading("Violin 1a, b divisi") == "Violin 1a, Violin 1b"
-  expect reading("Violin I div. 2, II div. 1") == "Violin 1b, Violin 2a"
-}
-
 test "a number doesn't go to a neighboring instrument" {
   expect reading("Piccolo, 1st and 2nd Flutes") == "Piccolo, Flute 1, Flute 2"
   expect reading("Piccolo and 2nd Flute") == "Piccolo, Flute 2"
@@ -146,33 +55,37 @@ test "a number doesn't go to a neighboring instrument" {
   expect reading(name) == "unreadable"
 }
 
-test "a plain wind instrument with no number can't come before one that has a number" {
-  name = each(
-    "Flute and 2nd Oboe",
-    "Flute, Piccolo and Alto Flute 3",
-    "Oboe 1, Horns and Harmonium 1",
-    "Clarinet in A and Bass Clarinet 2",
-    "Flauto/Flute 2",
-    "Piccolo 3, Flute and Piccolo 3",
-  )
-
-  expect reading(name) == "unreadable"
-  expect file_reading("{each("Ravel - ", "07 ", "Bolero_")}{name}.pdf") == "unreadable"
+// One instrument's share of a name, with the parts that its writer means.
+pub table Phrase | written: Str                  | meant: Str                     | is_clear: Bool {
+  alone          | "Harp"                        | "Harp"                         | true
+  single         | "Oboe 2"                      | "Oboe 2"                       | true
+  list           | "Horns 1, 3 and 4"            | "Horn 1, Horn 3, Horn 4"       | true
+  range          | "Trombones II-III"            | "Trombone 2, Trombone 3"       | true
+  ordinal        | "2nd Bassoon"                 | "Bassoon 2"                    | true
+  ordinals       | "3rd and 4th Cornets"         | "Cornet 3, Cornet 4"           | true
+  same_family    | "2nd Bass Trombone"           | "Bass Trombone 2"              | true
+  lettered       | "Violin 2a and b"             | "Violin 2a, Violin 2b"         | true
+  divided        | "Violin I div. 2 & 3"         | "Violin 1b, Violin 1c"         | true
+  divided_range  | "Viola div. 1-2"              | "Viola a, Viola b"             | true
+  last_doubles   | "Flutes 1 and 2 (Piccolo)"    | "Flute 1, Flute 2, Piccolo"    | true
+  first_doubles  | "Flutes 3 (Alto Flute) and 4" | "Flute 3, Alto Flute, Flute 4" | false
+  both_double    | "Oboes 3 (EH), 4 (EH)"        | "Oboe 3, English Horn, Oboe 4" | false
 }
 
-test "only a plain wind instrument, and only a later number, makes a chair unclear" {
-  expect reading("Clarinet in Eb and Clarinet 2") == "E-flat Clarinet, Clarinet 2"
-  expect reading("Solo Cornet and Trumpet 2") == "Solo Cornet, Trumpet 2"
-  expect reading("Piccolo 2 and Flute") == "Piccolo 2, Flute"
-  expect reading("Oboe and Viola div. 2") == "Oboe, Viola b"
-  expect file_reading("Flute and Harp Concerto No. 2 - Horn 1.pdf") == "Horn 1"
+type Phrases = List<Phrase> where 1 <= it.size <= 4
+
+test "a name of several instruments is read as its writer meant, or not at all" (phrases: Phrases) {
+  name = phrases.map(phrase => phrase.written).join(each(", ", " and ", "/"))
+  meant =
+    Set.of(phrases.flat_map(phrase => phrase.meant.split_text(", ").map(title => Text(title))))
+  if read(name) is some(parts) {
+    expect Set.of(parts.map(part => part.title())) == meant
+  } else {
+    expect phrases.any(phrase => not phrase.is_clear)
+  }
 }
 
-test "numbers that aren't written alike aren't a range or a list of chairs" {
-  expect reading(each("Violin I-2", "Violin II, 1", "Violin 1 - II")) == "unreadable"
-  expect reading(each("Horn ⅠⅡ", "Horn ①②", "Horn 1²")) == "unreadable"
-  expect reading("Horn １２") == "Horn 12"
-}
+// Chairs, divisions and keys.
 
 test "a chair's number counts however it's typed" {
   expect file_reading("Violin {each("Ⅱ", "ⅱ", "２", "²", "②")}.pdf") == "Violin 2"
@@ -180,6 +93,35 @@ test "a chair's number counts however it's typed" {
   expect file_reading("０２ Horn.pdf") == file_reading("02 Horn.pdf")
   expect reading("Viola Ⅱ {each("upper", "outside")}") == "Viola 2a"
 }
+
+test "divided sections" {
+  expect reading(each("Violin 1a-b", "Violin I a/b", "Violin 1a and 1b")) == "Violin 1a, Violin 1b"
+  expect reading("Violas div. a-c") == "Viola a, Viola b, Viola c"
+}
+
+test "numbers after div. are all divisions" {
+  expect reading("Violin I div. {each("1 and 2", "1, 2", "1-2", "I & II")}")
+    == "Violin 1a, Violin 1b"
+  expect reading("Viola div. 1-3") == "Viola a, Viola b, Viola c"
+  expect reading("Violin 1a, b divisi") == "Violin 1a, Violin 1b"
+  expect reading("Violin I div. 2, II div. 1") == "Violin 1b, Violin 2a"
+}
+
+test "a number or a division after a comma says which part it is" {
+  expect reading(each("Violin, II", "Violin, 2nd")) == "Violin 2"
+  expect reading("Horns, 3 and 4") == "Horn 3, Horn 4"
+  expect reading(each("Violin 1, div. b", "Violin, 1, lower", "Lower, Violin 1")) == "Violin 1b"
+  expect reading("Clarinet 1b in Bb and A") == "Clarinet 1b in Bb, Clarinet 1b in A"
+}
+
+test "keys" {
+  expect reading(each("E-flat Clarinet in D", "Clarinet in D")) == "E-flat Clarinet in D"
+  expect reading(each("Horns 1 and 2 in F", "Horn in F 1, 2")) == "Horn 1 in F, Horn 2 in F"
+  expect reading("Horns 1 in F, 2 in Eb") == "Horn 1 in F, Horn 2 in Eb"
+  expect reading("Clarinet 1 in Bb and A") == "Clarinet 1 in Bb, Clarinet 1 in A"
+}
+
+// Rules that hold for every name.
 
 // Words that make a file someone else's, and a player of the plain instrument who mustn't get it.
 table Variant | word: Str        | plain: Str   | bystander: Str {
@@ -208,11 +150,6 @@ table Variant | word: Str        | plain: Str   | bystander: Str {
   divided     | "div. b"         | "Violin 1"   | "Violin 1a"
 }
 
-pub fn is_given(file_name: Str, seat: Str) -> Bool {
-  some([wanted]) = read(seat) else panic("a test's seat has one part")
-  read_file_name(file_name, "Bolero")?.parts.any(offered => offered.serves(wanted)) == true
-}
-
 test "a word that makes it another part counts wherever it stands" {
   variant = each(Variant.all)
   (title, between) = (each("", "Ravel - ", "07 "), each(" ", "_", "-", " - ", ", ", "/"))
@@ -225,222 +162,6 @@ test "a word that makes it another part counts wherever it stands" {
 pub const winds: List<Text> = [
   "Flute", "Oboe", "Clarinet", "Bassoon", "Horn", "Trumpet", "Cornet", "Trombone",
 ]
-
-data Spelled { instrument: instruments.Instrument, choice: u8 }
-
-fn Spelled.text(self) -> Text {
-  spellings = "{@instrument.title},{@instrument.spellings}".split(',').map(text => Text(text))
-  spellings[@choice % spellings.size]
-}
-
-type Neighbors = List<Spelled> where 1 <= it.size <= 2
-
-test "a later chair's file never goes to a first wind player" (choice: u8, others: Neighbors) {
-  instrument = each(instruments.Instrument.all.filter(known => winds.has(known.title)))
-  wind = Spelled { instrument, choice }.text() + each("", " in F")
-  shared = ([wind] + others.map(other => other.text())).join(each(" and ", "/", ", "))
-  expect not is_given("{shared} {each("2", "III", "3-4")}.pdf", "{instrument.title} 1")
-  expect is_given("{wind}.pdf", "{instrument.title} 1")
-}
-
-fn is_known_title(name: Str) -> Bool {
-  instruments.Instrument.all.any(known => known.title == name)
-}
-
-test "an instrument with a word cut to its initial is never lost, or taken for another" {
-  instrument = each(instruments.Instrument.all)
-  spelling = each("{instrument.title},{instrument.spellings}".split(',').map(text => Text(text)))
-  (first, some(second)) = spelling.cut(' ') else return
-  (start, end) = ("{first.first_bytes(1)}.", "{second.first_bytes(1)}.")
-  short = each("{start} {second}", "{start}{second}", "{first} {end}", "{start}{end}")
-  if short == "corno i." { return }  // That's how the first horn is written.
-
-  name = each("{short}", "{short} 2", "Harp and {short}", "{short}/Harp")
-  parts = each(read(name), read_file_name("{each("", "Ravel - 07 ")}{name}.pdf", "Bolero")?.parts)
-    else return
-  expect parts.size == 1 + Int(name.contains("Harp"))
-  for found in parts {
-    expect found.instrument == instrument.title
-      or found.instrument == "Harp"
-      or not is_known_title(found.instrument)
-  }
-}
-
-test "a lone letter from A to H can't have a dot after it" {
-  letter = each("abcdefghABCDEFGH".char_list())
-  name = each(
-    "{letter}. Clarinet",
-    "{letter}.Tbn",
-    "Viola {letter}.",
-    "Violin {letter}.",
-    "Violin 1_{letter}.",
-    "Oboe 2 ({letter}.)",
-    "Horn in F, {letter}. Tuba",
-    "Clarinet in Bb and {letter}.",
-  )
-
-  expect reading(name) == "unreadable"
-  expect file_reading("{each("", "Ravel - 07 ", "Bolero_")}{name}.pdf") == "unreadable"
-}
-
-test "other letters and dots are still read" {
-  expect reading(each("Cl. in A. 1", "Cl.1 (IN a.)")) == "Clarinet 1 in A"
-  expect reading("Viola {each("div. b.", "div.b.", "Divisi B.")}") == "Viola b"
-  expect reading("Vln. {each("1a.", "Ia.", "Ⅰa.", "１a.")}") == "Violin 1a"
-  expect reading(each("Vln. I.", "Violine.1")) == "Violin 1"
-  expect reading("Bb. Clarinet") == "Clarinet in Bb"
-  expect reading("B Clarinet") == "Clarinet in B"
-  expect reading("Marimbe\u{301}e. 2") == "Marimbée 2"
-  expect file_reading(each("Viola b.pdf", "C.P.E. Bach - Viola b.pdf")) == "Viola b"
-  expect read_file_name("Mass in B. Oboe 1.pdf", "Mass in B")?.parts == read("Oboe 1")
-}
-
-// One instrument's share of a name, with the parts that its writer means.
-pub table Phrase | written: Str                  | meant: Str                     | is_clear: Bool {
-  alone          | "Harp"                        | "Harp"                         | true
-  single         | "Oboe 2"                      | "Oboe 2"                       | true
-  list           | "Horns 1, 3 and 4"            | "Horn 1, Horn 3, Horn 4"       | true
-  range          | "Trombones II-III"            | "Trombone 2, Trombone 3"       | true
-  ordinal        | "2nd Bassoon"                 | "Bassoon 2"                    | true
-  ordinals       | "3rd and 4th Cornets"         | "Cornet 3, Cornet 4"           | true
-  same_family    | "2nd Bass Trombone"           | "Bass Trombone 2"              | true
-  lettered       | "Violin 2a and b"             | "Violin 2a, Violin 2b"         | true
-  divided        | "Violin I div. 2 & 3"         | "Violin 1b, Violin 1c"         | true
-  divided_range  | "Viola div. 1-2"              | "Viola a, Viola b"             | true
-  last_doubles   | "Flutes 1 and 2 (Piccolo)"    | "Flute 1, Flute 2, Piccolo"    | true
-  first_doubles  | "Flutes 3 (Alto Flute) and 4" | "Flute 3, Alto Flute, Flute 4" | false
-  both_double    | "Oboes 3 (EH), 4 (EH)"        | "Oboe 3, English Horn, Oboe 4" | false
-}
-
-// Two sizes of one instrument, which a writer may name with the instrument's word only once.
-table Sizes      | noun: Str  | one: Str | other: Str {
-  small_and_bass | "Clarinet" | "E-flat" | "Bass"
-  short_key      | "Cl."      | "Eb"     | "Bass"
-  small_and_alto | "Clarinet" | "E♭"     | "Alto"
-  a_and_bass     | "Clarinet" | "A"      | "Bass"
-  a_and_small    | "Clarinet" | "A"      | "E-flat"
-  two_flats      | "Clarinet" | "Bb"     | "Eb"
-  low_clarinets  | "Clarinet" | "Bass"   | "Contrabass"
-  key_and_lowest | "Clarinet" | "B-flat" | "Contrabass"
-  trombones      | "Trombone" | "Bass"   | "Contrabass"
-  tubas          | "Tuba"     | "Bass"   | "Contrabass"
-  flutes         | "Flute"    | "Alto"   | "Bass"
-}
-
-fn parts_in(name: Str) -> Set<Part>? { Set.of(try read(name)) }
-
-test "a doubling that shares a word is read as if it were written in full, or not at all" {
-  sizes = each(Sizes.all)
-  (one, other) = each((sizes.one, sizes.other), (sizes.other, sizes.one))
-  (noun, joiner) = (sizes.noun, each(" and ", "/", ", ", " & "))
-  found = parts_in(each("{one}{joiner}{other} {noun}", "{one} {noun}{joiner}{other}"))
-  expect found is none or found == parts_in("{one} {noun} and {other} {noun}")
-}
-
-test "a key by itself can't go to a clarinet other than the plain one" {
-  key = each("A", "c", "E", "Bb", "E♭", "E-flat", "B flat", "A-")
-  clarinet = each(
-    "Bass Clarinet",
-    "Bcl 2",
-    "Clarinetto basso",
-    "E-flat Clarinet",
-    "Alto Cl.",
-    "Contrabass Clarinets",
-    "Bassklarinette",
-    "Solo Clarinet",
-  )
-
-  name = each("{key} and {clarinet}", "{clarinet}, {key}", "Horn in F, {clarinet}/{key}")
-  expect reading(name) == "unreadable"
-  expect file_reading("Bolero - 07 {name}.pdf") == "unreadable"
-}
-
-test "such a key is read if its own clarinet has an in before it" {
-  expect reading(each("Bass Clarinet Bb and A", "Eb and Bass Clarinet in Bb", "A and Eb Cl."))
-    == "unreadable"
-  expect reading("Bass Clarinet{each(" in Bb/A", ", in Bb and A", " in Bb and in A")}")
-    == "Bass Clarinet in Bb, Bass Clarinet in A"
-  expect reading(each("Bb Bass Clarinet", "Bass Clarinet (Bb)")) == "Bass Clarinet in Bb"
-}
-
-test "a division, or another instrument's key, is still read" {
-  expect reading("Bass Clarinet 1a and b") == "Bass Clarinet 1a, Bass Clarinet 1b"
-  expect reading("Bass Clarinet, {each("div. b", "lower")}") == "Bass Clarinet b"
-  expect reading("Bass Clarinet and Alto Sax, Eb") == "Bass Clarinet, Alto Saxophone in Eb"
-  expect reading("Clarinet, Bb and Bass Clarinet") == "Clarinet in Bb, Bass Clarinet"
-}
-
-test "Contrabass by itself is the double bass, unless there's a clarinet, trombone or tuba" {
-  wind = each("Cl. 3", "Bcl", "Alto Clarinet", "Tenor Trombones", "Bassposaune", "Wagner Tuba")
-  expect reading(each("{wind} and CONTRABASS", "Contrabass, Cello, {wind}")) == "unreadable"
-  expect reading("{wind} and Double Bass").ends_with(", Double Bass")
-  other = each("Cello", "Vcl.", "Bassoon", "Tubular Bells")
-  expect reading("{other} and Contrabass").ends_with(", Double Bass")
-  expect file_reading("Tuba Concerto - Contrabass.pdf") == "Double Bass"
-}
-
-test "d'amore needs its instrument" {
-  amore = each("d'amore", "D’Amore")
-  expect reading(each("{amore}", "Viola/{amore}", "Oboe 2 and {amore}")) == "unreadable"
-  expect read("Viola {amore}")?.size == 1
-}
-
-type Day = Int where 1 <= it <= 31
-type Month = Int where 1 <= it <= 12
-type Year = Int where 10 <= it <= 99
-
-test "a scanner's page number or a date never adds a chair" (
-  page: Number,
-  day: Day,
-  month: Month,
-  year: Year,
-) {
-  phrase = each(Phrase.all)
-  stamp = each(
-    page.zero_pad(3),
-    page.zero_pad(4),
-    "{day}.{month}.{year}",
-    "{day.zero_pad(2)}.{month.zero_pad(2)}",
-    "{year}_{month.zero_pad(2)}_{day.zero_pad(2)}",
-  )
-
-  name = "{phrase.written}{each("_", ".", " ", "-", " - ", ", ")}{stamp}.tif"
-  parts = read_file_name(name, "Bolero")?.parts
-  expect parts is none or parts == read(phrase.written)
-}
-
-test "a chair has one or two digits, and only one beside a dot or an underscore that joins two" {
-  (first, second) = (each("1", "01", "10", "001", "０１"), each("2", "02", "12", "002", "０２"))
-  (joint, sizes) = (each("_", ".", ", ", " & "), [first.char_count(), second.char_count()])
-  most = if joint is "_" | "." { 1 } else { 2 }
-  name = "Horns {first}{joint}{second}"
-  expect (read(name) is not none) == sizes.all(size => size <= most)
-  expect read_file_name(
-    "{each("", "0007_", "12.03.26 - ", "Op. 104 - ")}{name}.pdf",
-    "Bolero",
-  )?.parts == read(name)
-}
-
-test "a page number can come before the part, and a short one is still a chair" {
-  expect file_reading(each("Page 1 - Flute 1.tif", "02_Flute_01.pdf", "Fl.01.pdf")) == "Flute 1"
-  expect read_file_name("K299_Flute_1.pdf", "K299")?.parts == read("Flute 1")
-  expect file_reading("0002 Tuba.pdf") == "Tuba"
-  expect reading(each("Flute 1_2", "Flute 1-02")) == "Flute 1, Flute 2"
-  expect file_reading(each("Viola div. 002.pdf", "Flute 1_0001 - Tuba.pdf")) == "unreadable"
-}
-
-type Phrases = List<Phrase> where 1 <= it.size <= 4
-
-test "a name of several instruments is read as its writer meant, or not at all" (phrases: Phrases) {
-  name = phrases.map(phrase => phrase.written).join(each(", ", " and ", "/"))
-  meant =
-    Set.of(phrases.flat_map(phrase => phrase.meant.split_text(", ").map(title => Text(title))))
-  if read(name) is some(parts) {
-    expect Set.of(parts.map(part => part.title())) == meant
-  } else {
-    expect phrases.any(phrase => not phrase.is_clear)
-  }
-}
 
 type Key = c | f | a
 
