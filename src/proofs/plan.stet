@@ -1,6 +1,34 @@
 // What the loops in plan.stet keep true, and the lemmas that its claims need.
 part of plan
 
+// Each item has a copy of its own that it can use, or none.
+spec fn is_matching(needs: [Wanted], held: [Held], matches: [Size?]) -> Bool {
+  matches.size == needs.size and is_one_to_one(matches) and every index in 0..needs.size {
+    if matches[index] is some(at) { at < held.size and rank(held[at], needs[index]) < unusable }
+  }
+}
+
+// If this item and this copy aren't put together, one of them has a match that's as good.
+spec fn is_settled(needs: [Wanted], held: [Held], matches: [Size?], index: Int, at: Int) -> Bool {
+  any other in 0..min(needs.size, matches.size) {
+    matches[other] is some(used)
+      and (other == index or used == at)
+      and used < held.size
+      and 0 <= index < needs.size
+      and 0 <= at < held.size
+      and rank(held[used], needs[other]) <= rank(held[at], needs[index])
+  }
+}
+
+spec fn is_all_settled(needs: [Wanted], held: [Held], matches: [Size?]) -> Bool {
+  opaque
+  every index in 0..needs.size {
+    every at in 0..held.size {
+      if rank(held[at], needs[index]) < unusable { is_settled(needs, held, matches, index, at) }
+    }
+  }
+}
+
 spec fn is_free(unused: Map<Text, List<Size>>, label: Text, at: Int) -> Bool {
   unused.get(label) is some(candidates) and any free in candidates { free == at }
 }
