@@ -55,8 +55,8 @@ pub fn Wanted.is_read_by(self, players: [Text]) -> Bool {
 type Match = in_place | marked_on_stand | clean_on_stand | marked_by_player | marked_aside
 
 fn Held.fits(self, wanted: Wanted, kind: Match) -> Bool {
-  claim if result { rank(self, wanted) <= Int(kind) }
-  claim if rank(self, wanted) == Int(kind) { result }
+  claim if result { rank(self, wanted) <= rank_for(kind) }
+  claim if rank(self, wanted) == rank_for(kind) { result }
 
   is_here = @stand == wanted.item.stand
   @label == wanted.item.label() and not @is_empty and match kind {

@@ -100,7 +100,7 @@ spec fn tracks_left_overs(
 }
 
 spec fn could_displace(existing: Held, wanted: Wanted) -> Bool {
-  existing.is_marked and rank(existing, wanted) <= 1
+  existing.is_marked and rank(existing, wanted) <= marked_on_this_stand
 }
 
 // Among the first `count` items, a clean copy has given way just where a marked one was left over.
@@ -193,7 +193,8 @@ proof fn unmatched_copy_is_left_over(work: Work, at: Int) {
 
   steps_follow_matches(work)
   prove every i in 0..work.needs.size {
-    rank_of(work.planned[work.leaving + i]) <= max(rank(work.held[at], work.needs[i]), 1)
+    rank_of(work.planned[work.leaving + i])
+      <= max(rank(work.held[at], work.needs[i]), marked_on_this_stand)
   } by {
     prove is_matched(work.planned[work.leaving + i], work.needs[i], work.held, work.matches[i])
     prove if rank(work.held[at], work.needs[i]) < unusable {
@@ -206,7 +207,7 @@ proof fn unmatched_copy_is_left_over(work: Work, at: Int) {
 proof fn displaced_copy_is_removed(work: Work, index: Int) {
   require work.is_done(), 0 <= index < work.needs.size, work.matches[index] != work.first[index]
   claim work.first[index] is some(clean)
-    and rank(work.held[clean], work.needs[index]) == 0
+    and rank(work.held[clean], work.needs[index]) == at_its_place
     and any step in work.planned { step is :remove(gone) and gone == work.held[clean] }
 }
 
@@ -234,7 +235,7 @@ proof fn pair_is_no_better(work: Work, index: Int, at: Int) {
       displaced_copy_is_removed(work, other)
       prove could_displace(work.held[marked], work.needs[index])
       unmatched_copy_is_left_over(work, marked)
-      prove rank_of(work.planned[work.leaving + index]) <= 1
+      prove rank_of(work.planned[work.leaving + index]) <= marked_on_this_stand
     }
   }
 }
@@ -319,7 +320,9 @@ proof fn place_is_kept(work: Work, existing: Held, wanted: Wanted) {
     prove is_matched(step, wanted, work.held, work.matches[index]) and has_reason(step)
     if work.matches[index] != work.first[index] and work.matches[index] is some(marked) {
       unmatched_copy_is_left_over(work, marked)
-      prove rank_of(step) == 1 and step is :move(other, _) and other == work.held[marked]
+      prove rank_of(step) == marked_on_this_stand
+        and step is :move(other, _)
+        and other == work.held[marked]
     } else {
       prove step is :keep(kept, _) | :replace(kept, _) and kept == existing
     }

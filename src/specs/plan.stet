@@ -4,18 +4,39 @@ part of plan
 
 // How a copy suits an item.
 
-// How well a copy suits an item, for the claims. Lower is better.
-spec fn rank(existing: Held, wanted: Wanted) -> Int {
-  if existing.label != wanted.item.label() or existing.is_empty { return unusable }
-  if is_at_place(existing, wanted) { return 0 }
-  is_here = existing.stand == wanted.item.stand
-  if is_here and not existing.is_aside and existing.is_marked { return 1 }
-  if is_here and not existing.is_aside and existing.fingerprint == wanted.fingerprint { return 2 }
-  if existing.is_marked and was_read_by_its_player(existing, wanted) { return 3 }
-  if is_here and existing.is_marked { 4 } else { unusable }
+// The ranks, best first. They don't take their order from `Match`, since they're what it's held to.
+const at_its_place = 0
+const marked_on_this_stand = 1
+const current_on_this_stand = 2
+const follows_its_player = 3
+const aside_on_this_stand = 4
+const unusable = 5
+
+spec fn rank_for(kind: Match) -> Int {
+  // The planner tries the kinds of match in the order of their ranks.
+  claim result == Int(kind)
+
+  match kind {
+    :in_place => at_its_place
+    :marked_on_stand => marked_on_this_stand
+    :clean_on_stand => current_on_this_stand
+    :marked_by_player => follows_its_player
+    :marked_aside => aside_on_this_stand
+  }
 }
 
-const unusable = 5
+spec fn rank(existing: Held, wanted: Wanted) -> Int {
+  if existing.label != wanted.item.label() or existing.is_empty { return unusable }
+  if is_at_place(existing, wanted) { return at_its_place }
+  is_here = existing.stand == wanted.item.stand
+  if is_here and not existing.is_aside and existing.is_marked { return marked_on_this_stand }
+  if is_here and not existing.is_aside and existing.fingerprint == wanted.fingerprint {
+    return current_on_this_stand
+  }
+
+  if existing.is_marked and was_read_by_its_player(existing, wanted) { return follows_its_player }
+  if is_here and existing.is_marked { aside_on_this_stand } else { unusable }
+}
 
 spec fn is_at_place(existing: Held, wanted: Wanted) -> Bool {
   not existing.is_aside
@@ -135,9 +156,9 @@ spec fn is_best_pairing(planned: [Step]) -> Bool {
 
 // The step puts a marked copy from the same folder in the place of a clean one that's removed.
 spec fn displaces(step: Step, planned: [Step]) -> Bool {
-  need_in(step) is some(wanted)
-    and rank_of(step) == 1
-    and any other in planned { other is :remove(clean) and rank(clean, wanted) == 0 }
+  need_in(step) is some(wanted) and rank_of(step) == marked_on_this_stand and any other in planned {
+    other is :remove(clean) and rank(clean, wanted) == at_its_place
+  }
 }
 
 // If a copy with music in it is set aside, its stand ends up with only marked copies of that file.
@@ -165,8 +186,9 @@ spec fn keeps_place(existing: Held, wanted: Wanted, planned: [Step]) -> Bool {
   any step in planned {
     need_in(step) == wanted and match step {
       :keep(own, _) | :replace(own, _) => own == existing
-      :move(other, _) =>
-        not existing.is_marked and rank_of(step) == 1 and is_left_over(other, planned)
+      :move(other, _) => not existing.is_marked
+        and rank_of(step) == marked_on_this_stand
+        and is_left_over(other, planned)
       else => false
     }
   }
@@ -175,7 +197,9 @@ spec fn keeps_place(existing: Held, wanted: Wanted, planned: [Step]) -> Bool {
 // Each item that could use this copy has a marked one from its own folder, or one that's as good.
 spec fn is_left_over(existing: Held, planned: [Step]) -> Bool {
   every step in planned {
-    if need_in(step) is some(wanted) { rank_of(step) <= max(rank(existing, wanted), 1) }
+    if need_in(step) is some(wanted) {
+      rank_of(step) <= max(rank(existing, wanted), marked_on_this_stand)
+    }
   }
 }
 
@@ -196,8 +220,8 @@ spec fn passes_over(one: Step, other: Step) -> Bool {
 
 // Both copies could follow a player to this item, and the wrong one does.
 spec fn is_passed_over(existing: Held, chosen: Held, wanted: Wanted) -> Bool {
-  rank(existing, wanted) == 3
-    and rank(chosen, wanted) == 3
+  rank(existing, wanted) == follows_its_player
+    and rank(chosen, wanted) == follows_its_player
     and has_first_call(existing, chosen, wanted)
 }
 
