@@ -6,8 +6,8 @@
 import io
 import ./contents { Item }
 import ./folders { Survey, aside_folder, path_of, place_of, record_path }
-import ./plan { Fingerprint, Held, Step, Wanted, copy_in }
-import ./record { Record, finds_marked, fingerprint, hands_out, passes_on }
+import ./plan { Held, Step, Wanted, copy_in }
+import ./record { Record, fingerprint }
 
 const own_folder = ".stands"
 pub const incoming_path = ".stands/incoming"
@@ -162,72 +162,11 @@ fn sync_earlier_work(top: io.Folder, known: Record) {
   top.sync_all(possible.filter(folder => top.exists(folder)))
 }
 
-spec fn stays_marked(
-  known: Record,
-  steps: [Step],
-  stand: Text,
-  label: Text,
-  contents: Fingerprint,
-) -> Bool {
-  known.was_found_marked(stand, label, contents)
-    and every step in steps { not passes_on(step, stand, label, contents) }
-}
-
-// The record as it has to be saved before these steps are taken.
-fn record_for(survey: Survey) -> Record {
-  claim every stand: Text, label: Text, contents: Fingerprint {
-    result.was_handed_out(stand, label, contents)
-      == (survey.record.was_handed_out(stand, label, contents)
-        or any step in survey.steps { hands_out(step, stand, label, contents) })
-  }
-
-  claim every stand: Text, label: Text, contents: Fingerprint {
-    result.was_found_marked(stand, label, contents)
-      == (stays_marked(survey.record, survey.steps, stand, label, contents)
-        or any step in survey.steps { finds_marked(step, stand, label, contents) })
-  }
-
-  claim identical(result.bowings, survey.record.bowings)
-
-  // No marked copy comes to count as clean, whether or not its step is taken.
-  claim every step in survey.steps {
-    if step is :keep(held, _) | :move(held, _) | :set_aside(held) | :leave_aside(held)
-        and held.is_marked {
-      result.was_found_marked(held.stand, held.label, held.fingerprint)
-    }
-  }
-
-  var known = copy survey.record
-  for at, step in survey.steps {
-    invariant every stand: Text, label: Text, contents: Fingerprint {
-      known.was_handed_out(stand, label, contents)
-          == survey.record.was_handed_out(stand, label, contents)
-        and known.was_found_marked(stand, label, contents)
-          == stays_marked(survey.record, survey.steps[..at], stand, label, contents)
-    }
-
-    known.clear_for_bowings(step)
-  }
-
-  for at, step in survey.steps {
-    invariant every stand: Text, label: Text, contents: Fingerprint {
-      known.was_found_marked(stand, label, contents)
-        == (stays_marked(survey.record, survey.steps, stand, label, contents)
-          or any done in survey.steps[..at] { finds_marked(done, stand, label, contents) })
-    }
-
-    known.note(step)
-  }
-
-  known.note_times(survey.steps)
-  known
-}
-
 fn carry_out(top: io.Folder, survey: Survey, stands: [Text], library_folder: Path) -> List<Text> {
   // Only planned steps are taken, and not until the record that describes them is saved.
   claim before take_step(_, step, _) {
     survey.steps.has(step) and any io.Folder.save(_, path, saved) returned _ {
-      path == record_path and saved == record_for(survey).encoded()
+      path == record_path and saved == survey.record.for_fill(survey.steps).encoded()
     }
   }
 
@@ -255,7 +194,7 @@ fn carry_out(top: io.Folder, survey: Survey, stands: [Text], library_folder: Pat
 
   sync_earlier_work(top, survey.record)
 
-  known = record_for(survey)
+  known = survey.record.for_fill(survey.steps)
   top.make_folders(own_folder)
   top.save(record_path, known.encoded())
 

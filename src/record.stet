@@ -146,7 +146,7 @@ pub fn Record.describe(
 }
 
 // The step puts a fresh copy with these contents on this stand.
-pub spec fn hands_out(step: Step, stand: Text, label: Text, contents: Fingerprint) -> Bool {
+spec fn hands_out(step: Step, stand: Text, label: Text, contents: Fingerprint) -> Bool {
   step is :add(wanted) | :replace(_, wanted)
     and wanted.item.stand == stand
     and wanted.item.label() == label
@@ -154,7 +154,7 @@ pub spec fn hands_out(step: Step, stand: Text, label: Text, contents: Fingerprin
 }
 
 // The step keeps a marked copy with these contents, which is on this stand before it or after it.
-pub spec fn finds_marked(step: Step, stand: Text, label: Text, contents: Fingerprint) -> Bool {
+spec fn finds_marked(step: Step, stand: Text, label: Text, contents: Fingerprint) -> Bool {
   match step {
     :keep(held, wanted) | :move(held, wanted) => held.is_marked
       and held.fingerprint == contents
@@ -167,16 +167,15 @@ pub spec fn finds_marked(step: Step, stand: Text, label: Text, contents: Fingerp
 }
 
 // The step puts bowings with these contents on this stand, for players other than their leader.
-pub spec fn passes_on(step: Step, stand: Text, label: Text, contents: Fingerprint) -> Bool {
+spec fn passes_on(step: Step, stand: Text, label: Text, contents: Fingerprint) -> Bool {
   hands_out(step, stand, label, contents)
     and step is :add(wanted) | :replace(_, wanted)
     and wanted.bowed is some(bowed)
     and not bowed.is_for_leader
 }
 
-// Bowings start out clean on a desk, even if a marked copy with their bytes was once there. Call
-// this before any step is noted, so that one that's there still is found marked again.
-pub fn Record.clear_for_bowings(edit self, step: Step) {
+// Bowings start out clean on a desk, even if a marked copy with their bytes was once there.
+fn Record.clear_for_bowings(edit self, step: Step) {
   claim every stand: Text, label: Text, contents: Fingerprint {
     @was_handed_out(stand, label, contents) == (old self).was_handed_out(stand, label, contents)
       and @was_found_marked(stand, label, contents)
@@ -202,7 +201,7 @@ fn Record.note_marked(edit self, on_stand: Text, with_label: Text, found: Finger
 }
 
 // The record gains just what the step hands out or finds marked, and forgets neither.
-pub fn Record.note(edit self, step: Step) {
+fn Record.note(edit self, step: Step) {
   claim every stand: Text, label: Text, contents: Fingerprint {
     @was_handed_out(stand, label, contents)
       == ((old self).was_handed_out(stand, label, contents)
@@ -245,8 +244,67 @@ pub fn Record.note(edit self, step: Step) {
   }
 }
 
-// Call this once for each fill.
-pub fn Record.note_times(edit self, steps: [Step]) { @timeline.note_fill(steps) }
+spec fn stays_marked(
+  known: Record,
+  steps: [Step],
+  stand: Text,
+  label: Text,
+  contents: Fingerprint,
+) -> Bool {
+  known.was_found_marked(stand, label, contents)
+    and every step in steps { not passes_on(step, stand, label, contents) }
+}
+
+// The record as it has to be saved before a fill takes these steps.
+pub fn Record.for_fill(self, steps: [Step]) -> Record {
+  claim every stand: Text, label: Text, contents: Fingerprint {
+    result.was_handed_out(stand, label, contents)
+      == (@was_handed_out(stand, label, contents)
+        or any step in steps { hands_out(step, stand, label, contents) })
+  }
+
+  claim every stand: Text, label: Text, contents: Fingerprint {
+    result.was_found_marked(stand, label, contents)
+      == (stays_marked(self, steps, stand, label, contents)
+        or any step in steps { finds_marked(step, stand, label, contents) })
+  }
+
+  claim identical(result.bowings, @bowings)
+
+  // No marked copy comes to count as clean, whether or not its step is taken.
+  claim every step in steps {
+    if step is :keep(held, _) | :move(held, _) | :set_aside(held) | :leave_aside(held)
+        and held.is_marked {
+      result.was_found_marked(held.stand, held.label, held.fingerprint)
+    }
+  }
+
+  // All the clearing comes before any step is noted, so that a marked copy which has the bowings'
+  // bytes, and is still there, is found marked again.
+  var known = copy self
+  for at, step in steps {
+    invariant every stand: Text, label: Text, contents: Fingerprint {
+      known.was_handed_out(stand, label, contents) == @was_handed_out(stand, label, contents)
+        and known.was_found_marked(stand, label, contents)
+          == stays_marked(self, steps[..at], stand, label, contents)
+    }
+
+    known.clear_for_bowings(step)
+  }
+
+  for at, step in steps {
+    invariant every stand: Text, label: Text, contents: Fingerprint {
+      known.was_found_marked(stand, label, contents)
+        == (stays_marked(self, steps, stand, label, contents)
+          or any done in steps[..at] { finds_marked(done, stand, label, contents) })
+    }
+
+    known.note(step)
+  }
+
+  known.timeline.note_fill(steps)
+  known
+}
 
 // Makes these the owners' bowings, and remembers the marked copy that they were taken from.
 pub fn Record.take_bowings(edit self, owners: [Owner], latest: Bowings, source: Held) {
