@@ -77,7 +77,7 @@ fn origin_of(held: Held, file: LibraryFile, known: Record, library_folder: Path)
     }
   }
 
-  held.original
+  held.history.original
     else fingerprint(library.read_file(library_folder, file.piece, file.edition, file.name))
 }
 

@@ -19,6 +19,15 @@ pub data Bowed {
 
 pub fn Wanted.has_bowings(self) -> Bool { @bowed is not none }
 
+// What's known of a copy's past. The record saves it.
+pub data History {
+  players: List<Text>,              // Who last read from it.
+  original: Fingerprint?,           // The library's file that it goes back to, if that's known.
+  bowings: List<Fingerprint> = [],  // Those that it began as, or that were taken from it.
+}
+
+pub fn History.unknown() -> History { History { players: [], original: none } }
+
 // A file that's in a stand's folder now, or set aside there.
 pub data Held {
   stand: Text,
@@ -28,10 +37,8 @@ pub data Held {
   fingerprint: Fingerprint,
   is_marked: Bool,
   is_empty: Bool = false,
-  players: List<Text> = [],         // Who last read from it.
-  original: Fingerprint? = none,    // The library's file that it goes back to, if that's known.
-  bowings: List<Fingerprint> = [],  // Those that it began as, or that were taken from it.
-  left_at: Int = 0,                 // If it's set aside, when it was last in the folder.
+  history: History = History.unknown(),
+  left_at: Int = 0,  // If it's set aside, when it was last in the folder.
 }
 
 pub type Step =
@@ -63,7 +70,7 @@ fn Held.fits(self, wanted: Wanted, kind: Match) -> Bool {
     :in_place => @is_in_place(wanted)
     :marked_on_stand => is_here and not @is_aside and @is_marked
     :clean_on_stand => is_here and not @is_aside and @fingerprint == wanted.fingerprint
-    :marked_by_player => @is_marked and wanted.is_read_by(@players)
+    :marked_by_player => @is_marked and wanted.is_read_by(@history.players)
     :marked_aside => is_here and @is_marked
   }
 }

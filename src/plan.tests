@@ -70,7 +70,9 @@ test "a marked copy that was set aside comes back" {
   expect steps([first], [aside(marked(first))]) == [:move(aside(marked(first)), first)]
 }
 
-fn anns(held: Held) -> Held { Held { ..held, players: ["ann"] } }
+fn anns(held: Held) -> Held {
+  Held { ..held, history: History { players: ["ann"], original: none } }
+}
 
 test "a marked copy that its stand no longer needs follows its player, and nobody else" {
   (moved, other) = (need("B", "Flute 1"), need("C", "Flute 1", player: "Bea"))

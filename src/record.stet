@@ -8,15 +8,8 @@ import sha256
 import unicode { name_key }
 import ./bowings { Bowings, Owner, Taken }
 import ./contents { Item }
-import ./plan { Fingerprint, Held, Step, Wanted }
+import ./plan { Fingerprint, Held, History, Step, Wanted }
 import ./timeline { Timeline }
-
-// What's known of a copy's past. The fields mean what `Held`'s do.
-data History { players: List<Text>, original: Fingerprint?, bowings: List<Fingerprint> = [] }
-
-fn past_of(held: Held) -> History {
-  History { players: held.players, original: held.original, bowings: held.bowings }
-}
 
 fn fresh_history(wanted: Wanted) -> History {
   bowings: List<Fingerprint> = if wanted.has_bowings() { [wanted.fingerprint] } else { [] }
@@ -24,27 +17,42 @@ fn fresh_history(wanted: Wanted) -> History {
   History { players: wanted.item.players(), original, bowings }
 }
 
-// Each copy has its own history: by its name in the folder, where a piece that's played twice has
-// two, and by its contents once it's set aside. `players`, `original` and `bowings` are those of
-// the latest copy in the folder, and stand in for a copy that has none.
+// What's known of one stand's copies of one file.
 data Entry {
   handed_out: List<Fingerprint> = [],
   found_marked: List<Fingerprint> = [],
+
+  // These three are the `History` of the latest copy in the folder. They're spelled out because the
+  // saved record has them at this level, where any of them may be missing.
   players: List<Text> = [],
   original: Fingerprint? = none,
   bowings: List<Fingerprint> = [],
-  set_aside: Map<Fingerprint, History> = Map(),
-  in_folder: Map<Text, History> = Map(),
+
+  // Each copy also has a history of its own. Set aside may rename a copy, so there it goes by its
+  // contents. In the folder, where it's still being marked, it goes by its name.
+  aside_histories: Map<Fingerprint, History> = Map(),
+  folder_histories: Map<Text, History> = Map(),
 }
 
+// Folders that are already filled have these names in their records.
+Entry is Json {
+  aside_histories as "set_aside"
+  folder_histories as "in_folder"
+}
+
+fn Entry.latest_history(self) -> History {
+  History { players: @players, original: @original, bowings: @bowings }
+}
+
+// A copy that has no history of its own takes that of the latest copy in the folder.
 fn Entry.history_of(self, name: Str, contents: Fingerprint, is_aside: Bool) -> History {
-  own = if is_aside { @set_aside.get(contents) } else { @in_folder.get(name) }
-  own else History { players: @players, original: @original, bowings: @bowings }
+  own = if is_aside { @aside_histories.get(contents) } else { @folder_histories.get(name) }
+  own else @latest_history()
 }
 
 fn Entry.note_in_folder(edit self, name: Str, history: History) {
   (@players, @original, @bowings) = (history.players, history.original, history.bowings)
-  @in_folder[name] = history
+  @folder_histories[name] = history
 }
 
 // The entries are by stand, and then by label.
@@ -129,7 +137,7 @@ pub fn Record.describe(
   claim result.is_marked == not @is_clean(stand, label, fingerprint(bytes))
 
   contents = fingerprint(bytes)
-  history = @entry(stand, label)?.history_of(name, contents, is_aside)
+  history = @entry(stand, label)?.history_of(name, contents, is_aside) else History.unknown()
   Held {
     stand,
     is_aside,
@@ -138,9 +146,7 @@ pub fn Record.describe(
     fingerprint: contents,
     is_marked: not @is_clean(stand, label, contents),
     is_empty: bytes.is_empty(),
-    players: history?.players else [],
-    original: history?.original,
-    bowings: history?.bowings else [],
+    history,
     left_at: if is_aside { @timeline.left_at(stand, name, label) } else { 0 },
   }
 }
@@ -223,7 +229,7 @@ fn Record.note(edit self, step: Step) {
     :keep(held, wanted) | :move(held, wanted) => {
       // A clean copy is the same as a fresh one, whatever an unfinished fill recorded for it.
       history = if held.is_marked {
-        History { ..past_of(held), players: wanted.item.players() }
+        History { ..held.history, players: wanted.item.players() }
       } else {
         fresh_history(wanted)
       }
@@ -237,7 +243,7 @@ fn Record.note(edit self, step: Step) {
       }
     }
     :set_aside(held) | :leave_aside(held) => {
-      @entry_for(held.stand, held.label).set_aside[held.fingerprint] = past_of(held)
+      @entry_for(held.stand, held.label).aside_histories[held.fingerprint] = held.history
       @note_marked(held.stand, held.label, held.fingerprint)
     }
     :remove(_) => {}
@@ -314,7 +320,7 @@ pub fn Record.take_bowings(edit self, owners: [Owner], latest: Bowings, source: 
 
   for owner in owners { @bowings[owner] = latest }
 
-  var history = History { ..past_of(source), original: source.original else latest.made_on }
+  var history = History { ..source.history, original: source.history.original else latest.made_on }
   history.bowings.push_unique(latest.fingerprint)
   @entry_for(source.stand, source.label).note_in_folder(source.name, history)
   @note_marked(source.stand, source.label, source.fingerprint)

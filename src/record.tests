@@ -46,7 +46,7 @@ test "a record from before copies kept their own history still reads" {
   saved = `{"stands":{"A":{"Horn":{"handed_out":["1"],"found_marked":[],"players":["Hal"]}}}}`
   known = json.decode_saved<Record>(saved)
   expect known.is_clean("A", "Horn", "1") and known.bowings.is_empty()
-  expect known.describe("A", true, "01 Horn", "Horn", "pencil").players == ["Hal"]
+  expect known.describe("A", true, "01 Horn", "Horn", "pencil").history.players == ["Hal"]
 }
 
 type Position = first | encore
@@ -67,14 +67,14 @@ test "each copy in a folder is remembered with its own player and original" (
 
     wanted = Wanted { ..horn, item }
     elsewhere = known.describe("C", false, item.file_name(), item.label(), "pencil")
-    arriving = Held { ..elsewhere, original: wanted.fingerprint }
+    arriving = Held { ..elsewhere, history: History { players: [], original: wanted.fingerprint } }
     known.note(if delivery.is_fresh { :add(wanted) } else { :move(arriving, wanted) })
     latest["{item.stand}/{item.file_name()}"] = (wanted, delivery.player)
   }
 
   for _, (wanted, player) in latest {
     item = wanted.item
-    found = known.describe(item.stand, false, item.file_name(), item.label(), "more pencil")
+    found = known.describe(item.stand, false, item.file_name(), item.label(), "more pencil").history
     expect found.players == [player.name] and found.original == wanted.fingerprint
   }
 }

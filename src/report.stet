@@ -105,12 +105,13 @@ pub fn preview(program: [AssignedPiece], items: [Item]) -> Text {
 fn marking_note(held: Held, wanted: Wanted) -> List<Text> {
   if held.fingerprint == wanted.fingerprint { return [] }
   if wanted.has_bowings() {
-    has_latest = held.bowings.has(wanted.fingerprint) or held.original == wanted.fingerprint
+    has_latest =
+      held.history.bowings.has(wanted.fingerprint) or held.history.original == wanted.fingerprint
     return if has_latest { ["marked"] } else { ["marked", "lacks the latest bowings"] }
   }
 
   is_outdated = wanted.item.content is :file(_)
-    and held.original is some(original)
+    and held.history.original is some(original)
     and original != wanted.fingerprint
   if is_outdated { ["marked", "the library's file has changed since"] } else { ["marked"] }
 }

@@ -46,7 +46,7 @@ spec fn is_at_place(existing: Held, wanted: Wanted) -> Bool {
 
 spec fn was_read_by_its_player(existing: Held, wanted: Wanted) -> Bool {
   any reader in wanted.item.readers {
-    any last in existing.players { name_key(last) == name_key(reader.player) }
+    any last in existing.history.players { name_key(last) == name_key(reader.player) }
   }
 }
 
