@@ -5,12 +5,10 @@
 // refuses to replace anything.
 import io
 import ./contents { Item }
-import ./folders { Survey, aside_folder, path_of, place_of, record_path }
+import ./folders { Survey, aside_folder, path_of, place_of }
+import ./own_files { bowings_path, incoming_path, own_folder, record_path }
 import ./plan { Held, Step, Wanted, copy_in }
 import ./record { Record, fingerprint }
-
-const own_folder = ".stands"
-pub const incoming_path = ".stands/incoming"
 
 // The fill failed after it may have changed something.
 pub data Interrupted { reason: Text }
@@ -82,7 +80,7 @@ fn stage(top: io.Folder, wanted: Wanted, library_folder: Path) {
   }
 
   bytes = if wanted.has_bowings() {
-    top.read(folders.bowings_path(wanted.fingerprint))
+    top.read(bowings_path(wanted.fingerprint))
   } else {
     folders.bytes_of(wanted.item, library_folder)
   }

@@ -1,15 +1,14 @@
 // Looks at the stands' folders. Nothing here changes them.
 import io
-import json
 import unicode { name_key }
 import ./bowings { Taken }
 import ./concert { max_name_bytes }
 import ./contents { Item, LibraryFile }
 import ./library
+import ./own_files
 import ./plan { Fingerprint, Held, Step, Wanted, copy_in, need_in }
 import ./record { Record, fingerprint }
 
-pub const record_path = ".stands/record.json"
 const aside_name = "Set aside"
 
 // A reason that the folders can't be filled.
@@ -25,8 +24,6 @@ pub fn path_of(held: Held) -> Text {
 }
 
 pub fn place_of(item: Item) -> Text { "{item.stand}/{item.file_name()}" }
-
-pub fn bowings_path(contents: Fingerprint) -> Text { ".stands/bowings-{contents}" }
 
 pub fn bytes_of(item: Item, library_folder: Path) -> List<u8> {
   claim if succeeds and item.content is :file(name) {
@@ -96,35 +93,6 @@ fn needs_of(items: [Item], library_folder: Path, known: Record) -> List<Wanted> 
   }
 
   needs
-}
-
-// Bowings that can't be read are as good as lost, whatever the reason.
-pub fn has_whole_bowings(folders: io.Folder, contents: Fingerprint) -> Bool {
-  bytes = folders.read(bowings_path(contents)) catch _ { return false }
-  fingerprint(bytes) == contents
-}
-
-// The library's file never stands in for bowings that are due.
-fn check_bowings(folders: io.Folder, needs: [Wanted]) {
-  bowed = needs.filter(wanted => wanted.has_bowings())
-  due = Set.of(bowed.map(wanted => (wanted.item.label(), wanted.fingerprint))).keys()
-  lost = due.filter(((_, contents)) => not has_whole_bowings(folders, contents))
-  if lost.is_empty() { return }
-
-  labels = Set.of(lost.map(((label, _)) => label)).keys().join(", ")
-  fail Obstacle {
-    message: "the bowings for {labels} are lost or damaged. Take them again, or drop them",
-  }
-}
-
-pub fn read_record(folders: io.Folder) -> Record {
-  saved = folders.read(record_path) catch io.Error { reason: :missing, .. } { return Record.new() }
-  json.decode_saved<Record>(saved) catch e {
-    fail Obstacle {
-      message: "{folders.name_of(record_path)} can't be read ({e}). Restore it, or remove it to "
-        + "treat every copy as marked and forget any bowings",
-    }
-  }
 }
 
 // What follows the position in a name such as "02 Bolero [Durand] Tuba.pdf".
@@ -232,7 +200,7 @@ fn due_now(folders: io.Folder, items: [Item], library_folder: Path, known: Recor
   }
 
   needs = bowings.apply(needs_of(items, library_folder, known), known.bowings)
-  check_bowings(folders, needs)
+  own_files.check_bowings(folders, needs)
   needs
 }
 
@@ -276,7 +244,7 @@ pub fn survey(folders: io.Folder, items: [Item], library_folder: Path) -> Survey
 
   claim if succeeds { result.discards_only_clean() }
 
-  var known = read_record(folders), found = Found {}
+  var known = own_files.read_record(folders), found = Found {}
   needs = due_now(folders, items, library_folder, known)
   for wanted in needs { known.introduce(wanted.item) }
   for stand in known.stand_names() {

@@ -6,8 +6,9 @@ import io
 import unicode { name_key }
 import ./bowings { Bowings, Owner, Taken, owner }
 import ./contents { Item, LibraryFile, Reader }
-import ./folders { Obstacle, bowings_path, path_of, record_path }
+import ./folders { Obstacle, path_of }
 import ./library
+import ./own_files { bowings_path, record_path }
 import ./plan { Fingerprint, Held }
 import ./record { Record, fingerprint }
 
@@ -53,7 +54,7 @@ fn open(path: Path) -> io.Folder {
 
 fn record_in(top: io.Folder) -> Record {
   if not top.exists(record_path) { fail never_filled(top.name) }
-  folders.read_record(top)
+  own_files.read_record(top)
 }
 
 // Sorts names by the number in front, however many digits it has.
@@ -157,7 +158,7 @@ pub fn take_bowings(path: Path, desk: Desk, library_folder: Path) -> Verdicts {
 
     owners = readers.map(reader => owner(file, reader))
     is_same = owners.all(one => known.bowings.get(one)?.fingerprint == held.fingerprint)
-      and folders.has_whole_bowings(top, held.fingerprint)
+      and own_files.has_whole_bowings(top, held.fingerprint)
     by_file[file] = if is_same { :unchanged } else { :taken }
     made_on = origin_of(held, file, known, library_folder)
     leaders = Set.of(readers.map(reader => reader.player)).keys()

@@ -9,6 +9,7 @@ import ./fill
 import ./folders
 import ./leader
 import ./library
+import ./own_files
 import ./record
 import ./report
 
@@ -32,9 +33,9 @@ BowingOptions is cli.Cli { piece as "--piece TITLE" }
 // Nothing is overwritten but the program's own files, and only `discard` removes a file. Bowings
 // are only saved under their own fingerprint, so new ones never take the place of old ones.
 claim before io.Folder.save(_, path, saved) {
-  path == folders.record_path
-    or path == fill.incoming_path
-    or path == folders.bowings_path(record.fingerprint(saved))
+  path == own_files.record_path
+    or path == own_files.incoming_path
+    or path == own_files.bowings_path(record.fingerprint(saved))
 }
 
 claim never uses files except [
@@ -127,7 +128,9 @@ fn plan(concert_file: Path, library_folder: Path, stand_folders: Path) -> Outcom
 fn fill_folders(concert_file: Path, library_folder: Path, stand_folders: Path) -> Outcome {
   claim before fill.fill(_, _, _) { check_apart returned _ }
   claim never uses files except [files.read, fill.fill]
-  claim before io.Folder.save(_, path) { path == folders.record_path or path == fill.incoming_path }
+  claim before io.Folder.save(_, path) {
+    path == own_files.record_path or path == own_files.incoming_path
+  }
 
   // The folders are filled with what the concert calls for, and a shortage is reported.
   claim if succeeds {
@@ -152,7 +155,10 @@ fn pass_bowings(
   options: BowingOptions,
 ) -> Outcome {
   // It changes no copy, and nothing in the library.
-  claim before io.Folder.save(_, path) { path != fill.incoming_path and check_apart returned _ }
+  claim before io.Folder.save(_, path) {
+    path != own_files.incoming_path and check_apart returned _
+  }
+
   claim never uses files except [files.read, io.Folder.open_to_edit, io.Folder.lock, io.Folder.save]
 
   check_apart(library_folder, stand_folders)
