@@ -5,10 +5,12 @@
 // refuses to replace anything.
 import io
 import ./contents { Item }
-import ./folders { Survey, aside_folder, path_of, place_of }
+import ./folders { aside_folder, path_of, place_of }
+import ./needs
 import ./own_files { bowings_path, incoming_path, own_folder, record_path }
 import ./plan { Held, Step, Wanted, copy_in }
 import ./record { Record, fingerprint }
+import ./survey { Survey, survey_folders }
 
 // The fill failed after it may have changed something.
 pub data Interrupted { reason: Text }
@@ -82,7 +84,7 @@ fn stage(top: io.Folder, wanted: Wanted, library_folder: Path) {
   bytes = if wanted.has_bowings() {
     top.read(bowings_path(wanted.fingerprint))
   } else {
-    folders.bytes_of(wanted.item, library_folder)
+    needs.bytes_of(wanted.item, library_folder)
   }
 
   if fingerprint(bytes) != wanted.fingerprint {
@@ -213,7 +215,7 @@ fn carry_out(top: io.Folder, survey: Survey, stands: [Text], library_folder: Pat
 pub fn fill(path: Path, items: [Item], library_folder: Path) -> Filled {
   claim if succeeds { result.survey.provides(items) }
   claim before carry_out(_, planned, _, _) {
-    last folders.survey(_, _, _) returned surveyed and identical(planned, surveyed)
+    last survey_folders(_, _, _) returned surveyed and identical(planned, surveyed)
   }
 
   claim if succeeds {
@@ -222,7 +224,7 @@ pub fn fill(path: Path, items: [Item], library_folder: Path) -> Filled {
 
   // Only a copy that the survey found clean is discarded.
   claim before discard(_, held) {
-    last folders.survey(_, _, _) returned surveyed
+    last survey_folders(_, _, _) returned surveyed
       and surveyed.record.is_clean(held.stand, held.label, held.fingerprint)
   }
 
@@ -230,7 +232,7 @@ pub fn fill(path: Path, items: [Item], library_folder: Path) -> Filled {
 
   top = io.Folder.open_or_create(path)
   _lock = top.lock()
-  survey = folders.survey(top, items, library_folder)
+  survey = survey_folders(top, items, library_folder)
   stands = Set.of(items.map(item => item.stand)).keys()
   rescued = carry_out(top, survey, stands, library_folder) catch io.Error(e) {
     fail Interrupted { reason: "{e}" }

@@ -12,6 +12,7 @@ import ./library
 import ./own_files
 import ./record
 import ./report
+import ./survey { survey_at }
 
 // Fills each music stand's concert folder with the parts that its players need.
 type Command =
@@ -113,15 +114,13 @@ fn plan(concert_file: Path, library_folder: Path, stand_folders: Path) -> Outcom
   claim if succeeds {
     any read_program(_, _) returned assigned {
       result.has_shortage == has_shortage(assigned)
-        and any folders.survey_at(_, items, _) returned _ {
-          contents.follows_program(items, assigned)
-        }
+        and any survey_at(_, items, _) returned _ { contents.follows_program(items, assigned) }
     }
   }
 
   check_apart(library_folder, stand_folders)
   program = read_program(concert_file, library_folder)
-  survey = folders.survey_at(stand_folders, contents.items_of(program), library_folder)
+  survey = survey_at(stand_folders, contents.items_of(program), library_folder)
   Outcome { text: report.planned(program, survey), has_shortage: has_shortage(program) }
 }
 

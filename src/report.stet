@@ -3,11 +3,12 @@ import printf
 import unicode
 import ./assignment { AssignedPiece, Assignment }
 import ./contents { Item }
-import ./folders { Survey }
+import ./folders
 import ./leader { Verdicts }
 import ./library { Edition }
 import ./part
 import ./plan { Held, Step, Wanted }
+import ./survey { Survey }
 
 // File names come from other people, so they mustn't be able to control the terminal.
 fn heading(text: Str) -> Text { "{printf.replace_control_chars(text)}\n" }

@@ -1,0 +1,102 @@
+// Sets what the stands are due beside what their folders hold, and gets a plan. It changes nothing.
+import io
+import ./contents { Item }
+import ./folders { Found, Obstacle, is_judged_by, path_of, place_of, was_examined }
+import ./needs { are_needs_for, due_now, is_true_copy, needs_of }
+import ./own_files
+import ./plan { Step, copy_in, need_in }
+import ./record { Record, fingerprint }
+
+// `strangers` are the paths of files that this program didn't make, and leaves alone.
+pub data Survey { record: Record, steps: List<Step>, strangers: List<Text> = [] }
+
+// The steps provide each of the items, and nothing else.
+pub spec fn Survey.provides(self, items: [Item]) -> Bool {
+  are_needs_for(@steps.filter_map(step => need_in(step)), items)
+}
+
+pub spec fn Survey.discards_only_clean(self) -> Bool {
+  opaque
+  every step in @steps {
+    if step is :remove(held) | :replace(held, _) {
+      @record.is_clean(held.stand, held.label, held.fingerprint)
+    }
+  }
+}
+
+// Another edition's copy has to leave the folder even if the record doesn't know of it.
+fn is_ours(known: Record, items: [Item], stand: Str, label: Str) -> Bool {
+  known.knows(stand, label) or items.any(item => item.is_other_edition(label))
+}
+
+pub fn survey_folders(folders: io.Folder, items: [Item], library_folder: Path) -> Survey {
+  claim if succeeds {
+    any plan.steps(_, _) returned planned { planned == result.steps }
+  }
+
+  claim if succeeds { result.provides(items) }
+  claim if succeeds {
+    every step in result.steps {
+      if copy_in(step) is some(held) { was_examined(held, result.record) }
+    }
+  }
+
+  claim if succeeds {
+    every step in result.steps {
+      if need_in(step) is some(wanted) { is_true_copy(wanted, result.record.bowings) }
+    }
+  }
+
+  // No bowings that are due are left out of the plan.
+  claim if succeeds {
+    any due_now(_, _, _, read_from) returned due {
+      identical(read_from.bowings, result.record.bowings)
+        and result.steps.filter_map(step => need_in(step)) == due
+    }
+  }
+
+  // A copy is only planned away if it has the very bytes that were handed out to its stand.
+  claim if succeeds {
+    every step in result.steps {
+      if step is :remove(held) | :replace(held, _) {
+        any io.Folder.read(_, path) returned bytes {
+          path == path_of(held)
+            and result.record.was_handed_out(held.stand, held.label, fingerprint(bytes))
+        }
+      }
+    }
+  }
+
+  claim if succeeds { result.discards_only_clean() }
+
+  var known = own_files.read_record(folders), found = Found {}
+  needs = due_now(folders, items, library_folder, known)
+  for wanted in needs { known.introduce(wanted.item) }
+  for stand in known.stand_names() {
+    invariant every held in found.held { was_examined(held, known) }
+    invariant every held in found.held { is_judged_by(held, known) }
+
+    found.look_in(folders, known, stand, false, label => is_ours(known, items, stand, label))
+    found.look_in(folders, known, stand, true, label => is_ours(known, items, stand, label))
+  }
+
+  places = Set.of(needs.map(wanted => place_of(wanted.item)))
+  if found.strangers.first_where(path => places.has(path)) is some(path) {
+    fail Obstacle { message: "{folders.name_of(path)} isn't a file, and is in the way of a part" }
+  }
+
+  Survey { record: known, steps: plan.steps(needs, found.held), strangers: found.strangers }
+}
+
+// Like `survey_folders`, but the folders needn't exist yet.
+pub fn survey_at(path: Path, items: [Item], library_folder: Path) -> Survey {
+  claim if succeeds { result.provides(items) }
+
+  folders = io.Folder.open_to_read(path) catch io.Error { reason: :missing, .. } {
+    known = Record.new()
+    return Survey { record: known, steps: plan.steps(needs_of(items, library_folder, known), []) }
+  }
+
+  _lock = folders.lock(shared: true)
+  survey_folders(folders, items, library_folder)
+}
