@@ -23,6 +23,9 @@ fn label_in(name: Str) -> Str? {
   if position.size >= 2 and position.bytes.all(byte => byte.is_digit()) { label } else { none }
 }
 
+// Where on a stand to look.
+pub type Area = main_folder | set_aside
+
 pub data Found { held: List<Held> = [], strangers: List<Text> = [] }
 
 pub spec fn is_judged_by(held: Held, known: Record) -> Bool {
@@ -43,7 +46,7 @@ pub fn Found.look_in(
   folders: io.Folder,
   known: Record,
   stand: Str,
-  is_aside: Bool,
+  area: Area,
   is_copy: fn(Str) -> Bool,
 ) {
   claim every held in @held { (old @held).has(held) or was_examined(held, known) }
@@ -51,6 +54,7 @@ pub fn Found.look_in(
   // A claim that names no call can be passed on to `fill`.
   claim every held in @held { (old @held).has(held) or is_judged_by(held, known) }
 
+  is_aside = area == :set_aside
   folder: Text = if is_aside { aside_folder(stand) } else { stand }
   if folders.stat(folder) is none { return }
   for name in folders.list_names(folder) {
@@ -73,6 +77,6 @@ pub fn copies_on(
 ) -> List<Held> {
   labels = Set.of(files.map(file => file.label()))
   var found = Found {}
-  found.look_in(folders, known, stand, false, label => labels.has(label))
+  found.look_in(folders, known, stand, :main_folder, label => labels.has(label))
   found.held
 }

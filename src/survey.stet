@@ -76,8 +76,8 @@ pub fn survey_folders(folders: io.Folder, items: [Item], library_folder: Path) -
     invariant every held in found.held { was_examined(held, known) }
     invariant every held in found.held { is_judged_by(held, known) }
 
-    found.look_in(folders, known, stand, false, label => is_ours(known, items, stand, label))
-    found.look_in(folders, known, stand, true, label => is_ours(known, items, stand, label))
+    found.look_in(folders, known, stand, :main_folder, label => is_ours(known, items, stand, label))
+    found.look_in(folders, known, stand, :set_aside, label => is_ours(known, items, stand, label))
   }
 
   places = Set.of(needs.map(wanted => place_of(wanted.item)))
