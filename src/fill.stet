@@ -163,6 +163,9 @@ fn sync_earlier_work(top: io.Folder, known: Record) {
 }
 
 fn carry_out(top: io.Folder, survey: Survey, stands: [Text], library_folder: Path) -> List<Text> {
+  // The steps are taken on trust, so the caller has to show that they discard no marked copy.
+  proved require survey.discards_only_clean()
+
   // Only planned steps are taken, and not until the record that describes them is saved.
   claim before take_step(_, step, _) {
     survey.steps.has(step) and any io.Folder.save(_, path, saved) returned _ {
@@ -177,9 +180,7 @@ fn carry_out(top: io.Folder, survey: Survey, stands: [Text], library_folder: Pat
   }
 
   claim before discard(_, held) {
-    if survey.discards_only_clean() {
-      survey.record.is_clean(held.stand, held.label, held.fingerprint)
-    }
+    survey.record.is_clean(held.stand, held.label, held.fingerprint)
   }
 
   // Only a step moves or removes a file.

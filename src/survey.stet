@@ -1,11 +1,11 @@
 // Sets what the stands are due beside what their folders hold, and gets a plan. It changes nothing.
 import io
 import ./contents { Item }
-import ./folders { Found, Obstacle, is_judged_by, path_of, place_of, was_examined }
+import ./folders { Found, Obstacle, is_judged_by, place_of, was_examined }
 import ./needs { are_needs_for, due_now, is_true_copy, needs_of }
 import ./own_files
 import ./plan { Step, copy_in, need_in }
-import ./record { Record, fingerprint }
+import ./record { Record }
 
 // `strangers` are the paths of files that this program didn't make, and leaves alone.
 pub data Survey { record: Record, steps: List<Step>, strangers: List<Text> = [] }
@@ -55,18 +55,8 @@ pub fn survey_folders(folders: io.Folder, items: [Item], library_folder: Path) -
     }
   }
 
-  // A copy is only planned away if it has the very bytes that were handed out to its stand.
-  claim if succeeds {
-    every step in result.steps {
-      if step is :remove(held) | :replace(held, _) {
-        any io.Folder.read(_, path) returned bytes {
-          path == path_of(held)
-            and result.record.was_handed_out(held.stand, held.label, fingerprint(bytes))
-        }
-      }
-    }
-  }
-
+  // With `was_examined` above, this says that a copy is only planned away if it has the very bytes
+  // that were handed out to its stand.
   claim if succeeds { result.discards_only_clean() }
 
   var known = own_files.read_record(folders), found = Found {}
