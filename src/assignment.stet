@@ -9,7 +9,7 @@ pub data Assignment {
   player: Text,
   part: Part,
   files: List<Text>,
-  passed_over: List<Text>,  // These fit as well, but aren't of the preferred type.
+  not_preferred: List<Text>,  // These fit as well, but aren't of the preferred type.
 }
 
 pub data AssignedPiece { edition: Edition, assignments: List<Assignment> }
@@ -139,7 +139,7 @@ fn titles_with_type(files: [PartFile], file_type: Text?) -> Set<Text> {
   Set.of(files.filter(file => has_type(file.name, file_type)).map(file => file.title))
 }
 
-fn is_kept(file: PartFile, preferred_type: Text?, covered_titles: Set<Text>) -> Bool {
+fn is_given(file: PartFile, preferred_type: Text?, covered_titles: Set<Text>) -> Bool {
   has_type(file.name, preferred_type) or not covered_titles.has(file.title)
 }
 
@@ -149,7 +149,7 @@ spec fn has_preferred_rival(file: PartFile, best: [PartFile], preferred_type: Te
   }
 }
 
-data Choice { given: List<Text>, passed_over: List<Text> }
+data Choice { given: List<Text>, not_preferred: List<Text> }
 
 fn choose_by_type(best: [PartFile], preferred_type: Text?) -> Choice {
   claim every name in result.given {
@@ -167,11 +167,11 @@ fn choose_by_type(best: [PartFile], preferred_type: Text?) -> Choice {
   }
 
   covered_titles = titles_with_type(best, preferred_type)
-  kept = best.filter(file => is_kept(file, preferred_type, covered_titles))
-  dropped = best.filter(file => not is_kept(file, preferred_type, covered_titles))
+  given = best.filter(file => is_given(file, preferred_type, covered_titles))
+  dropped = best.filter(file => not is_given(file, preferred_type, covered_titles))
   Choice {
-    given: kept.map(file => copy file.name),
-    passed_over: dropped.map(file => copy file.name),
+    given: given.map(file => copy file.name),
+    not_preferred: dropped.map(file => copy file.name),
   }
 }
 
@@ -283,13 +283,13 @@ pub fn assign(seats: [Seat], take edition: Edition, preferred_type: Text? = none
   var assignments = List<Assignment>()
   for seat in seats {
     for part in seat.parts {
-      Choice { given, passed_over } = choose(edition.files, part, seat.parts, preferred_type)
+      Choice { given, not_preferred } = choose(edition.files, part, seat.parts, preferred_type)
       assignments.push(Assignment {
         stand: seat.stand,
         player: seat.player,
         part,
         files: given,
-        passed_over,
+        not_preferred,
       })
     }
   }
@@ -311,6 +311,6 @@ pub fn AssignedPiece.hands_out(self, file: PartFile) -> Bool {
 }
 
 // Whether nobody gets this file, though someone would if no type were preferred.
-pub fn AssignedPiece.passes_over(self, file: PartFile) -> Bool {
-  @assignments.any(assignment => assignment.passed_over.has(file.name)) and not @hands_out(file)
+pub fn AssignedPiece.leaves_out_by_type(self, file: PartFile) -> Bool {
+  @assignments.any(assignment => assignment.not_preferred.has(file.name)) and not @hands_out(file)
 }

@@ -215,7 +215,7 @@ fn Draft.finish(self, usual: [Seat]) -> Piece {
 }
 
 fn concert_in(lines: [Line]) -> Concert {
-  claim if succeeds { result.pieces.size == section(lines, lines.size) }
+  claim if succeeds { result.pieces.size == piece_number(lines, lines.size) }
   claim if succeeds {
     every index, piece in result.pieces { is_seated_by(lines, index + 1, piece.seats) }
   }
@@ -225,13 +225,15 @@ fn concert_in(lines: [Line]) -> Concert {
 
   claim if succeeds {
     every at, line in lines {
-      if line is :piece(title) { result.pieces.get(section(lines, at))?.title == title }
+      if line is :piece(title) { result.pieces.get(piece_number(lines, at))?.title == title }
     }
   }
 
   claim if succeeds {
     every at, line in lines {
-      if line is :edition(name) { result.pieces.get(section(lines, at) - 1)?.edition == name }
+      if line is :edition(name) {
+        result.pieces.get(piece_number(lines, at) - 1)?.edition == name
+      }
     }
   }
 

@@ -1,6 +1,6 @@
 // Takes or drops the bowings of a leader's stand. No copy changes here.
 //
-// Bowings are kept under their own fingerprint, and only count once the record names them. So
+// Bowings are saved under their own fingerprint, and only count once the record names them. So
 // saving the record changes all the old ones for the new at once.
 import io
 import unicode { name_key }
@@ -82,7 +82,7 @@ fn origin_of(held: Held, file: LibraryFile, known: Record, library_folder: Path)
     else fingerprint(library.read_file(library_folder, file.piece, file.edition, file.name))
 }
 
-fn keep(top: io.Folder, held: Held) {
+fn save_bowings(top: io.Folder, held: Held) {
   claim if succeeds {
     last io.Folder.save(_, path, saved) returned _
       and path == bowings_path(held.fingerprint)
@@ -103,12 +103,12 @@ fn save(top: io.Folder, sources: [Held], known: Record) {
   // The record never names bowings that haven't been saved yet.
   claim before save_record(_, _) {
     every held in sources {
-      any keep(_, kept) returned _ { kept == held }
+      any save_bowings(_, saved) returned _ { saved == held }
     }
   }
 
   {
-    for held in sources { keep(top, held) }
+    for held in sources { save_bowings(top, held) }
     save_record(top, known)
   } catch io.Error(e) {
     fail Unsaved { reason: "{e}" }

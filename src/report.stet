@@ -13,14 +13,12 @@ import ./survey { Survey }
 // File names come from other people, so they mustn't be able to control the terminal.
 fn heading(text: Str) -> Text { "{printf.replace_control_chars(text)}\n" }
 
-fn section(title: Str, rows: [List<Text>]) -> Text {
+fn block(title: Str, rows: [List<Text>]) -> Text {
   if rows.is_empty() { return "" }
   heading(title) + unicode.format_table(rows, []).lines().map(line => "  {line}\n").join("")
 }
 
-fn join_sections(sections: [Text]) -> Text {
-  sections.filter(text => not text.is_empty()).join("\n")
-}
+fn join_blocks(blocks: [Text]) -> Text { blocks.filter(text => not text.is_empty()).join("\n") }
 
 fn edition_title(edition: Edition) -> Text { "{edition.piece} [{edition.name}]" }
 
@@ -29,17 +27,17 @@ pub fn catalog(editions: [Edition]) -> Text {
     return "No editions found. Files belong in LIBRARY/PIECE/EDITION/.\n"
   }
 
-  join_sections(editions.map(edition => {
+  join_blocks(editions.map(edition => {
     var rows = List<List<Text>>()
     for file in edition.files { rows.push([file.name, part.titles(file.parts)]) }
     for file in edition.skipped { rows.push([file.name, "skipped: {file.reason.message}"]) }
     if rows.is_empty() { rows.push(["no files"]) }
-    section(edition_title(edition), rows)
+    block(edition_title(edition), rows)
   }))
 }
 
-fn folder_section(stand: Str, items: [Item]) -> Text {
-  section(stand, items.map(item => {
+fn folder_block(stand: Str, items: [Item]) -> Text {
+  block(stand, items.map(item => {
     readers = item.players().map(player => {
       own = item.readers.filter(reader => reader.player == player).map(reader => reader.part)
       "{player} ({part.titles(own)})"
@@ -62,7 +60,7 @@ fn leftover_rows(piece: AssignedPiece) -> List<List<Text>> {
   var rows = List<List<Text>>()
   for file in piece.edition.files {
     unplayed = piece.unplayed(file)
-    if not unplayed.is_empty() and not piece.passes_over(file) {
+    if not unplayed.is_empty() and not piece.leaves_out_by_type(file) {
       rows.push([title, file.name, "nobody plays {part.titles(unplayed)}"])
     } else if not piece.hands_out(file) {
       rows.push([title, file.name, "not needed, as other files fit better"])
@@ -89,17 +87,17 @@ fn coverage(program: [AssignedPiece]) -> Text {
     piece.shortages().map(short => shortage_row(piece.edition, short))
   })
 
-  join_sections([
-    section("Uncovered in the library", program.flat_map(piece => leftover_rows(piece))),
-    section("Several files fit, so all are given", program.flat_map(piece => tie_rows(piece))),
-    section("SHORTAGES", shortages),
+  join_blocks([
+    block("Uncovered in the library", program.flat_map(piece => leftover_rows(piece))),
+    block("Several files fit, so all are given", program.flat_map(piece => tie_rows(piece))),
+    block("SHORTAGES", shortages),
     if shortages.is_empty() { "No shortages.\n" } else { "" },
   ])
 }
 
 pub fn preview(program: [AssignedPiece], items: [Item]) -> Text {
-  stands = items.group_by(item => copy item.stand).map((stand, own) => folder_section(stand, own))
-  join_sections(stands + [coverage(program)])
+  stands = items.group_by(item => copy item.stand).map((stand, own) => folder_block(stand, own))
+  join_blocks(stands + [coverage(program)])
 }
 
 // A copy that's the same as a fresh one may count as marked, but it would be odd to say so.
@@ -161,7 +159,7 @@ fn outdated_bowings(steps: [Step]) -> Text {
   })
 
   files = Set.of(labels).keys()
-  section("Bowings made before the library's file changed", files.map(label => [label]))
+  block("Bowings made before the library's file changed", files.map(label => [label]))
 }
 
 fn changes(survey: Survey, state: Str) -> Text {
@@ -173,32 +171,29 @@ fn changes(survey: Survey, state: Str) -> Text {
     "{count.with_noun("change", "changes")} {state}."
   }
 
-  join_sections(
-    stands.map((stand, rows) => section(stand, rows.map(((_, cells)) => cells)))
-      + [section("Other files, left alone", survey.strangers.map(path => [path])), "{summary}\n"]
+  join_blocks(
+    stands.map((stand, rows) => block(stand, rows.map(((_, cells)) => cells)))
+      + [block("Other files, left alone", survey.strangers.map(path => [path])), "{summary}\n"]
       + [outdated_bowings(survey.steps)]
   )
 }
 
 pub fn planned(program: [AssignedPiece], survey: Survey) -> Text {
-  join_sections([changes(survey, "to make"), coverage(program)])
+  join_blocks([changes(survey, "to make"), coverage(program)])
 }
 
 pub fn filled(program: [AssignedPiece], survey: Survey, rescued: [Text]) -> Text {
-  join_sections([
+  join_blocks([
     changes(survey, "made"),
-    section("Being marked during the fill, so set aside after all", rescued.map(path => [path])),
+    block("Being marked during the fill, so set aside after all", rescued.map(path => [path])),
     coverage(program),
   ])
 }
 
 pub fn bowings(verdicts: Verdicts) -> Text {
   is_changed = verdicts.by_file.any((_, verdict) => verdict.is_change)
-  join_sections([
-    section(
-      verdicts.stand,
-      verdicts.by_file.map((file, verdict) => row(verdict.word, file.label())),
-    ),
+  join_blocks([
+    block(verdicts.stand, verdicts.by_file.map((file, verdict) => row(verdict.word, file.label()))),
     if is_changed { "Run fill to update the desks.\n" } else { "Nothing changed.\n" },
   ])
 }

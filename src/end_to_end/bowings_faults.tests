@@ -13,7 +13,7 @@ import ./string_samples {
   verdict, with_beas_bowings, with_filled_strings,
 }
 
-fn kept_bowings() -> List<Text> {
+fn saved_bowings() -> List<Text> {
   every_file().keys().filter(path => path.starts_with("folders/.stands/bowings-"))
 }
 
@@ -24,7 +24,7 @@ test "bowings that are lost or damaged stop a fill until they're taken again or 
     with scenarios {
   with_beas_bowings(strings, () => {
     if each(false, true) { _ = changes_by("fill", strings) }
-    for path in kept_bowings() {
+    for path in saved_bowings() {
       if each(false, true) { remove_file(path) } else { write_file(path, "bowel") }
     }
 
@@ -121,8 +121,8 @@ test "a leader who saves at any moment has one version or the other taken" with 
 test "bowings that are damaged at any moment of a fill aren't handed out" with scenarios {
   set_time_limit(120s)
   with_beas_bowings(two_desks + egmont, () => {
-    [kept] = kept_bowings() else panic("one file's were taken")
-    (first, _) = interrupt_at_each_moment(on_folders("fill"), () => write_file(kept, "bowel"))
+    [saved] = saved_bowings() else panic("one file's were taken")
+    (first, _) = interrupt_at_each_moment(on_folders("fill"), () => write_file(saved, "bowel"))
     expect read_file(cals_copy) == if first.exit_code == 0 { "bowed" } else { clean_violin }
     if first.exit_code != 0 and first != refused(lost_bowings) {
       expect first.exit_code == 3 and first.stderr.contains("{egmont_violin} has damaged bowings")

@@ -135,7 +135,8 @@ test "a file that nobody gets for its type isn't needed, even if it has a part t
   })
 }
 
-test "a file that only some players pass over still has its unplayed parts listed" with scenarios {
+test "a file that only some players lose for its type still has its unplayed parts listed"
+    with scenarios {
   files = files_in("Suite/House", ["Horns 1-3.pdf", "Horns 3-5.sib"])
   with_library(files, () => {
     result = preview_of("prefer pdf\nstand Horns\n  Hal: Horn 3\n  Ida: Horn 4\n{suite}")

@@ -1,15 +1,17 @@
 // What the parser knows after each line, and the lemmas that concert.stet's claims need.
 part of concert
 
-// These are the seats on the section's lines, among the first `count` of the file.
+// These are the seats on this piece's lines, among the first `count` of the file.
 spec fn are_seats_of(lines: [Line], count: Int, piece: Int, seats: [Seat]) -> Bool {
   (every at in 0..min(count, lines.size) {
-    if section(lines, at) == piece and lines[at] is :player(_, _) {
+    if piece_number(lines, at) == piece and lines[at] is :player(_, _) {
       any seat in seats { is_seat_on(lines, at, seat) }
     }
   })
     and every seat in seats {
-      any at in 0..count { section(lines, at) == piece and is_seat_on(lines, at, seat) }
+      any at in 0..count {
+        piece_number(lines, at) == piece and is_seat_on(lines, at, seat)
+      }
     }
 }
 
@@ -17,7 +19,9 @@ spec fn are_resting_in(lines: [Line], count: Int, piece: Int, resting: Set<Text>
   opaque
   every key: Text {
     resting.has(key) == any at in 0..min(count, lines.size) {
-      section(lines, at) == piece and lines[at] is :tacet(players) and is_named(lines, players, key)
+      piece_number(lines, at) == piece
+        and lines[at] is :tacet(players)
+        and is_named(lines, players, key)
     }
   }
 }
@@ -27,9 +31,9 @@ spec fn are_headed_by(lines: [Line], count: Int, drafts: [Draft]) -> Bool {
   every at in 0..min(count, lines.size) {
     match lines[at] {
       :piece(title) =>
-        section(lines, at) < drafts.size and drafts[section(lines, at)].title == title
-      :edition(name) =>
-        1 <= section(lines, at) <= drafts.size and drafts[section(lines, at) - 1].edition == name
+        piece_number(lines, at) < drafts.size and drafts[piece_number(lines, at)].title == title
+      :edition(name) => 1 <= piece_number(lines, at) <= drafts.size
+        and drafts[piece_number(lines, at) - 1].edition == name
       else => true
     }
   }
@@ -43,7 +47,7 @@ spec fn is_current_stand(lines: [Line], count: Int, stand: Text?) -> Bool {
 
 spec fn Parser.has_read(self, lines: [Line], count: Int) -> Bool {
   opaque
-  @drafts.size == section(lines, count)
+  @drafts.size == piece_number(lines, count)
     and @spells_stands()
     and is_current_stand(lines, count, @stand)
     and are_headed_by(lines, count, @drafts)
@@ -52,12 +56,12 @@ spec fn Parser.has_read(self, lines: [Line], count: Int) -> Bool {
     and every index, draft in @drafts { are_resting_in(lines, count, index + 1, draft.resting) }
 }
 
-proof fn sections_rise(lines: [Line], earlier: Int, later: Int) {
-  about section(lines, earlier), section(lines, later)
+proof fn piece_numbers_rise(lines: [Line], earlier: Int, later: Int) {
+  about piece_number(lines, earlier), piece_number(lines, later)
 
   require 0 <= earlier <= later <= lines.size
 
-  claim section(lines, earlier) <= section(lines, later)
+  claim piece_number(lines, earlier) <= piece_number(lines, later)
 }
 
 spec fn is_seated(seats: [Seat], key: Text) -> Bool {
@@ -176,14 +180,14 @@ proof fn seat_is_read(
 ) {
   require 0 <= count < lines.size, are_seats_of(lines, count, piece, before)
   require is_current_stand(lines, count, stand)
-  require gains_seat(before, after, section(lines, count) == piece, lines[count], stand)
+  require gains_seat(before, after, piece_number(lines, count) == piece, lines[count], stand)
   claim are_seats_of(lines, count + 1, piece, after)
 }
 
-// Once a section has ended, its players are all known.
+// Once a piece or the usual seating has ended, its players are all known.
 proof fn players_are_known(lines: [Line], count: Int, piece: Int, seats: [Seat]) {
   require 0 <= count <= lines.size, are_seats_of(lines, count, piece, seats)
-  require count == lines.size or section(lines, count) > piece
+  require count == lines.size or piece_number(lines, count) > piece
   claim every key: Text { is_seated(seats, key) == has_line_in(lines, piece, key) }
 }
 
@@ -197,10 +201,10 @@ proof fn tacet_is_read(
 ) {
   require 0 <= count < lines.size, piece > 0, are_resting_in(lines, count, piece, before)
   require are_seats_of(lines, count, 0, usual)
-  require gains_resting(before, after, section(lines, count) == piece, lines[count], usual)
+  require gains_resting(before, after, piece_number(lines, count) == piece, lines[count], usual)
   claim are_resting_in(lines, count + 1, piece, after)
 
-  if section(lines, count) == piece and lines[count] is :tacet(players) {
+  if piece_number(lines, count) == piece and lines[count] is :tacet(players) {
     players_are_known(lines, count, 0, usual)
     prove every key: Text {
       is_named_among(usual, players, key) == is_named(lines, players, key)
@@ -209,15 +213,15 @@ proof fn tacet_is_read(
 }
 
 proof fn heading_is_read(lines: [Line], count: Int, before: [Draft], after: [Draft]) {
-  require 0 <= count < lines.size, before.size == section(lines, count)
+  require 0 <= count < lines.size, before.size == piece_number(lines, count)
   require are_headed_by(lines, count, before), gains_heading(before, after, lines[count])
   claim are_headed_by(lines, count + 1, after)
 }
 
 proof fn piece_begins_empty(lines: [Line], count: Int, draft: Draft) {
   require 0 <= count < lines.size, draft.seats.size == 0, draft.resting.size == 0
-  claim are_seats_of(lines, count + 1, section(lines, count) + 1, draft.seats)
-  claim are_resting_in(lines, count + 1, section(lines, count) + 1, draft.resting)
+  claim are_seats_of(lines, count + 1, piece_number(lines, count) + 1, draft.seats)
+  claim are_resting_in(lines, count + 1, piece_number(lines, count) + 1, draft.resting)
 }
 
 proof fn line_is_read(lines: [Line], count: Int, before: Parser, after: Parser) {
@@ -225,7 +229,7 @@ proof fn line_is_read(lines: [Line], count: Int, before: Parser, after: Parser) 
   require follows_line(before, after, lines[count])
   claim after.has_read(lines, count + 1)
 
-  prove after.drafts.size == section(lines, count + 1)
+  prove after.drafts.size == piece_number(lines, count + 1)
   prove is_current_stand(lines, count + 1, after.stand)
 
   heading_is_read(lines, count, before.drafts, after.drafts)

@@ -3,20 +3,20 @@
 part of concert
 
 // The piece that a line is in, counting from 1. The usual seating is 0.
-spec fn section(lines: [Line], at: Int) -> Int {
+spec fn piece_number(lines: [Line], at: Int) -> Int {
   claim result >= 0
 
   if at <= 0 or at > lines.size {
     0
   } else {
-    section(lines, at - 1) + Int(lines[at - 1] is :piece(_))
+    piece_number(lines, at - 1) + Int(lines[at - 1] is :piece(_))
   }
 }
 
 // For the claims, since a proof can't assume that `name_key` returns. This is none if it doesn't.
 fn key_of(name: Str) -> Text? { name_key(name) }
 
-// Whether the last stand line above, in the same section, names the stand with this key.
+// Whether the last stand line above, with no piece line since, names the stand with this key.
 spec fn is_under_stand(lines: [Line], at: Int, key: Text) -> Bool {
   0 < at <= lines.size and match lines[at - 1] {
     :stand(name) => key_of(name) == key
@@ -37,7 +37,7 @@ spec fn is_seat_on(lines: [Line], at: Int, seat: Seat) -> Bool {
 
 spec fn has_line_in(lines: [Line], piece: Int, key: Text) -> Bool {
   any at in 0..lines.size {
-    section(lines, at) == piece and lines[at] is :player(name, _) and key_of(name) == key
+    piece_number(lines, at) == piece and lines[at] is :player(name, _) and key_of(name) == key
   }
 }
 
@@ -53,7 +53,9 @@ fn keys_of(players: Str) -> List<Text>? { listed_keys(players) }
 
 spec fn is_tacet(lines: [Line], piece: Int, key: Text) -> Bool {
   any at in 0..lines.size {
-    section(lines, at) == piece and lines[at] is :tacet(players) and is_named(lines, players, key)
+    piece_number(lines, at) == piece
+      and lines[at] is :tacet(players)
+      and is_named(lines, players, key)
   }
 }
 
@@ -68,7 +70,8 @@ spec fn stays(lines: [Line], piece: Int, player: Str) -> Bool {
 spec fn applies_to(lines: [Line], at: Int, piece: Int) -> Bool {
   0 <= at < lines.size
     and lines[at] is :player(name, _)
-    and (section(lines, at) == piece or (section(lines, at) == 0 and stays(lines, piece, name)))
+    and (piece_number(lines, at) == piece
+      or (piece_number(lines, at) == 0 and stays(lines, piece, name)))
 }
 
 // The piece has a seat for each line that applies to it, and no others.
@@ -93,7 +96,7 @@ spec fn has_no_namesakes(lines: [Line], count: Int) -> Bool {
 }
 
 spec fn usual_key(lines: [Line], at: Int) -> Text? {
-  if 0 <= at < lines.size and section(lines, at) == 0 and lines[at] is :player(name, _) {
+  if 0 <= at < lines.size and piece_number(lines, at) == 0 and lines[at] is :player(name, _) {
     key_of(name)
   } else {
     none
