@@ -24,8 +24,9 @@ fn label_in(name: Str) -> Str? {
 }
 
 // Where on a stand to look.
-pub type Area = main_folder | set_aside
+type Area = main_folder | set_aside
 
+// `strangers` are the paths of the files that aren't copies.
 pub data Found { held: List<Held> = [], strangers: List<Text> = [] }
 
 pub spec fn is_judged_by(held: Held, known: Record) -> Bool {
@@ -41,7 +42,7 @@ pub spec fn was_examined(held: Held, known: Record) -> Bool {
   }
 }
 
-pub fn Found.look_in(
+fn Found.look_in(
   edit self,
   folders: io.Folder,
   known: Record,
@@ -79,4 +80,31 @@ pub fn copies_on(
   var found = Found {}
   found.look_in(folders, known, stand, :main_folder, label => labels.has(label))
   found.held
+}
+
+// Another edition's copy has to leave the folder even if the record doesn't know of it.
+fn is_ours(known: Record, items: [Item], stand: Str, label: Str) -> Bool {
+  known.knows(stand, label) or items.any(item => item.is_other_edition(label))
+}
+
+// What's on every stand that the record knows of, including what's set aside there.
+pub fn look_at_stands(folders: io.Folder, known: Record, items: [Item]) -> Found {
+  claim if succeeds {
+    every held in result.held { was_examined(held, known) }
+  }
+
+  claim if succeeds {
+    every held in result.held { is_judged_by(held, known) }
+  }
+
+  var found = Found {}
+  for stand in known.stand_names() {
+    invariant every held in found.held { was_examined(held, known) }
+    invariant every held in found.held { is_judged_by(held, known) }
+
+    found.look_in(folders, known, stand, :main_folder, label => is_ours(known, items, stand, label))
+    found.look_in(folders, known, stand, :set_aside, label => is_ours(known, items, stand, label))
+  }
+
+  found
 }

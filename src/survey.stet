@@ -1,7 +1,7 @@
-// Sets what the stands are due beside what their folders hold, and gets a plan. It changes nothing.
+// Compares what the stands are due with what their folders hold. Nothing here changes them.
 import io
 import ./contents { Item }
-import ./folders { Found, Obstacle, is_judged_by, place_of, was_examined }
+import ./folders { Obstacle, look_at_stands, place_of, was_examined }
 import ./needs { are_needs_for, due_now, is_true_copy, needs_of }
 import ./own_files
 import ./plan { Step, copy_in, need_in }
@@ -22,11 +22,6 @@ pub spec fn Survey.discards_only_clean(self) -> Bool {
       @record.is_clean(held.stand, held.label, held.fingerprint)
     }
   }
-}
-
-// Another edition's copy has to leave the folder even if the record doesn't know of it.
-fn is_ours(known: Record, items: [Item], stand: Str, label: Str) -> Bool {
-  known.knows(stand, label) or items.any(item => item.is_other_edition(label))
 }
 
 pub fn survey_folders(folders: io.Folder, items: [Item], library_folder: Path) -> Survey {
@@ -59,16 +54,10 @@ pub fn survey_folders(folders: io.Folder, items: [Item], library_folder: Path) -
   // that were handed out to its stand.
   claim if succeeds { result.discards_only_clean() }
 
-  var known = own_files.read_record(folders), found = Found {}
+  var known = own_files.read_record(folders)
   needs = due_now(folders, items, library_folder, known)
   for wanted in needs { known.introduce(wanted.item) }
-  for stand in known.stand_names() {
-    invariant every held in found.held { was_examined(held, known) }
-    invariant every held in found.held { is_judged_by(held, known) }
-
-    found.look_in(folders, known, stand, :main_folder, label => is_ours(known, items, stand, label))
-    found.look_in(folders, known, stand, :set_aside, label => is_ours(known, items, stand, label))
-  }
+  found = look_at_stands(folders, known, items)
 
   places = Set.of(needs.map(wanted => place_of(wanted.item)))
   if found.strangers.first_where(path => places.has(path)) is some(path) {
