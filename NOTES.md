@@ -27,7 +27,7 @@ These are the rules that neither SPEC.md nor README.md gives.
   offstage, banda and any unknown word make a different instrument, which isn't the plain one.
 - Words after the part, as in `Horn 1 - Adagio`, or before an instrument that isn't known, as in
   `Adagio - Harmonium`, aren't a title. They make another instrument, which nobody plays. The piece's own
-  title is dropped there too.
+  title is dropped even there.
 
 ### More names that can't be read
 - A name can't be read if its words could be a part of their own or belong to their neighbor, as in
