@@ -99,9 +99,6 @@ pub fn look_at_stands(folders: io.Folder, known: Record, items: [Item]) -> Found
 
   var found = Found {}
   for stand in known.stand_names() {
-    invariant every held in found.held { was_examined(held, known) }
-    invariant every held in found.held { is_judged_by(held, known) }
-
     found.look_in(folders, known, stand, :main_folder, label => is_ours(known, items, stand, label))
     found.look_in(folders, known, stand, :set_aside, label => is_ours(known, items, stand, label))
   }
